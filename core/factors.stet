@@ -1,0 +1,104 @@
+// The knobs of an experiment, and the settings that they can take.
+import ./refusal { Refusal }
+
+pub type Setting = number(F64) | label(Text)
+
+pub Setting is Shown {
+  fn text(self) -> Text {
+    match self {
+      :number(value) => "{value}"
+      :label(label) => label
+    }
+  }
+}
+
+// The settings that a new run may use.
+pub type Levels = numbers(List<F64>) | labels(List<Text>)
+
+pub data Factor { name: Text, levels: Levels }
+
+// A factor that can be set to any of these numbers.
+pub fn Factor.numbers(take name: Text, take values: List<F64>) -> Factor {
+  Factor { name, levels: :numbers(values) }
+}
+
+// A factor that can be set to `count` evenly spaced numbers, from `low` to `high`.
+pub fn Factor.range(take name: Text, low: F64, high: F64, count: Size) -> Factor {
+  Factor.numbers(name, List.filled_by(count, step => {
+    if step == 0 { return low }
+    if step == count - 1 { return high }
+    share = F64(step) / F64(count - 1)
+    without_noise(low * (1.0 - share) + high * share, max(low.abs(), high.abs()))
+  }))
+}
+
+// A factor whose settings have no order, such as suppliers.
+pub fn Factor.labels(take name: Text, take labels: List<Text>) -> Factor {
+  Factor { name, levels: :labels(labels) }
+}
+
+// Rounds to the 14th digit of `scale`. Otherwise a range would offer 0.30000000000000004, which a
+// rule about 0.3 would miss.
+fn without_noise(value: F64, scale: F64) -> F64 {
+  // If either step fails, the range is empty or isn't finite, and is refused when it's used.
+  magnitude = scale.log10().floor().to_int() else return value
+  digits = (value / F64.from_decimal(1, magnitude - 13)).round().to_int() else return value
+  F64.from_decimal(digits, magnitude - 13)
+}
+
+// A position in an Axis's settings.
+pub type Level = Size
+
+// A level for each factor, in the factors' order.
+pub type Point = List<Level>
+
+// How a factor enters the model. Numbers are mapped to -1..1.
+pub type Scale = numeric(center: F64, half_range: F64) | categorical
+
+// A factor that has been checked, with its settings numbered.
+pub type Axis {
+  pub readonly name: Text,
+  pub readonly scale: Scale,
+  pub readonly settings: List<Setting>,
+}
+
+fn Axis.new(factor: Factor) -> Axis {
+  name = factor.name
+  match factor.levels {
+    :numbers(values) => {
+      sorted = values.sorted_by(value => value)
+      if values.size < 2 or not are_finite(values) { fail Refusal.bad_levels(name) }
+      for at in 1..sorted.size {
+        if sorted[at - 1] == sorted[at] { fail Refusal.bad_levels(name) }
+      }
+
+      // Halving first keeps the largest floats from overflowing.
+      (low, high) = (sorted[0] / 2.0, sorted[sorted.size - 1] / 2.0)
+      Axis {
+        name,
+        scale: :numeric(center: low + high, half_range: high - low),
+        settings: sorted.map(value => Setting.number(value)),
+      }
+    }
+    :labels(labels) => {
+      if labels.size < 2 or Set.of(labels).size < labels.size { fail Refusal.bad_levels(name) }
+      Axis { name, scale: :categorical, settings: labels.map(label => Setting.label(label)) }
+    }
+  }
+}
+
+pub fn are_finite(values: [F64]) -> Bool { values.all(value => value.is_finite()) }
+
+pub fn axes_of(factors: [Factor]) -> List<Axis> {
+  var names = Set<Text>()
+  for factor in factors {
+    if names.has(factor.name) { fail Refusal.duplicate_factor(factor.name) }
+    _ = names.add(factor.name)
+  }
+
+  factors.map(factor => Axis.new(factor))
+}
+
+pub fn settings_at(axes: [Axis], point: [Level]) -> List<Setting> {
+  List.filled_by(axes.size, factor => axes[factor].settings[point[factor]])
+}

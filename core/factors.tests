@@ -1,0 +1,34 @@
+test "a range has the numbers that a person would write" {
+  expect Factor.range("t", 150.0, 200.0, 3).levels == :numbers([150.0, 175.0, 200.0])
+  expect Factor.range("x", 0.1, 0.7, 7).levels == :numbers([0.1, 0.2, 0.3, 0.4, 0.5, 0.6, 0.7])
+  expect Factor.range("x", -0.1, 0.2, 4).levels == :numbers([-0.1, 0.0, 0.1, 0.2])
+  expect Factor.range("x", 1e-20, 4e-20, 4).levels == :numbers([1e-20, 2e-20, 3e-20, 4e-20])
+}
+
+test "numbers are sorted, and labels keep their order" {
+  axes = axes_of([Factor.numbers("t", [30.0, 10.0, 15.0]), Factor.labels("f", ["rye", "oat"])])
+  expect axes[0].scale == :numeric(center: 20.0, half_range: 10.0)
+  expect settings_at(axes, [1, 0]) == [:number(15.0), :label("rye")]
+}
+
+test "levels that can't be used are refused" {
+  factor = each(
+    Factor.numbers("x", []),
+    Factor.numbers("x", [1.0]),
+    Factor.numbers("x", [1.0, 2.0, 1.0]),
+    Factor.numbers("x", [0.0, -0.0]),
+    Factor.numbers("x", [1.0, F64.nan()]),
+    Factor.range("x", 0.0, F64.infinity(), 3),
+    Factor.range("x", 0.0, 0.0, 3),
+    Factor.range("x", 0.0, 1.0, 1),
+    Factor.labels("x", ["a"]),
+    Factor.labels("x", ["a", "b", "a"]),
+  )
+
+  expect axes_of([factor]) fails :bad_levels("x")
+}
+
+test "two factors can't share a name" {
+  factors = [Factor.labels("x", ["a", "b"]), Factor.numbers("x", [1.0, 2.0])]
+  expect axes_of(factors) fails :duplicate_factor("x")
+}
