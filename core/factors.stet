@@ -99,6 +99,10 @@ pub fn axes_of(factors: [Factor]) -> List<Axis> {
   factors.map(factor => Axis.new(factor))
 }
 
+pub fn find_factor(axes: [Axis], name: Str) -> Size {
+  axes.find_where(axis => axis.name == name) else fail Refusal.unknown_factor(name)
+}
+
 pub fn settings_at(axes: [Axis], point: [Level]) -> List<Setting> {
   List.filled_by(axes.size, factor => axes[factor].settings[point[factor]])
 }

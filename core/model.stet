@@ -1,0 +1,116 @@
+// Turns the effects that a user asks for into the columns of a linear model.
+import ./factors { Axis, Level, find_factor }
+import ./refusal { Refusal }
+
+pub type Effect =
+  | main_effects      // Each factor by itself.
+  | interactions      // Each pair of factors.
+  | squares           // The square of each factor that has three or more numbers.
+  | term(List<Text>)  // The product of the named factors. Repeat a name for a power.
+
+// The factors of a product, in rising order. The intercept has none.
+pub type Term = List<Size>
+
+// Returns the intercept, and then each term once, in the order of its first mention.
+pub fn terms_of(axes: [Axis], effects: [Effect]) -> List<Term> {
+  var terms = Set<Term>()
+  _ = terms.add([])
+  for effect in effects {
+    match effect {
+      :main_effects => for factor in 0..axes.size { _ = terms.add([factor]) }
+      :interactions => for first in 0..axes.size {
+        for second in first + 1..axes.size { _ = terms.add([first, second]) }
+      }
+      :squares => for factor, axis in axes {
+        if axis.scale is :numeric(_, _) and axis.settings.size >= 3 {
+          _ = terms.add([factor, factor])
+        }
+      }
+      :term(names) => _ = terms.add(named_term(axes, names))
+    }
+  }
+
+  terms.keys()
+}
+
+fn named_term(axes: [Axis], names: [Text]) -> Term {
+  term = names.map(name => find_factor(axes, name)).sorted()
+  for at in 1..term.size {
+    axis = axes[term[at]]
+    if term[at] == term[at - 1] and axis.scale is :categorical {
+      fail Refusal.not_numeric(axis.name)
+    }
+  }
+
+  term
+}
+
+// One factor's share in a column, with its value at each level.
+data Part { factor: Size, name: Text, values: List<F64> }
+
+// A column has one coefficient to estimate. Its value in a run is the product of its parts'.
+pub type Column { parts: List<Part> }
+
+pub inline fn Column.value_at(self, point: [Level]) -> F64 {
+  var product = 1.0
+  for part in @parts { product *= part.values[point[part.factor]] }
+  product
+}
+
+pub fn Column.name(self) -> Text {
+  if @parts.is_empty() { "intercept" } else { @parts.map(part => part.name).join("*") }
+}
+
+pub type Model {
+  pub readonly columns: List<Column>,
+  // For each factor, the columns that change with it.
+  pub readonly columns_using: List<List<Size>>,
+}
+
+pub fn Model.new(axes: [Axis], terms: [Term]) -> Model {
+  columns = terms.flat_map(term => columns_of(axes, term))
+  var columns_using = List.filled(axes.size, List<Size>())
+  for at, column in columns {
+    for part in column.parts { columns_using[part.factor].push(at) }
+  }
+
+  Model { columns, columns_using }
+}
+
+// Returns a run's row of the model matrix.
+pub fn Model.row_at(self, point: [Level]) -> List<F64> {
+  @columns.map(column => column.value_at(point))
+}
+
+fn columns_of(axes: [Axis], term: Term) -> List<Column> {
+  var columns: List<Column> = [Column { parts: [] }]
+  for repeats in term.chunks_by(factor => factor) {
+    parts = parts_of(axes[repeats[0]], repeats[0], power: repeats.size)
+    columns = columns.flat_map(column => parts.map(part => Column { parts: column.parts + [part] }))
+  }
+
+  columns
+}
+
+// A number has one part. Labels have one for each but the last, coded so that the labels' effects
+// add up to zero.
+fn parts_of(axis: Axis, factor: Size, power: Int) -> List<Part> {
+  match axis.scale {
+    :numeric(center, half_range) => {
+      values = axis.settings.map(setting => {
+        :number(value) = setting else panic("a numeric axis holds only numbers")
+        ((value - center) / half_range).powi(power)
+      })
+
+      [Part { factor, name: if power == 1 { axis.name } else { "{axis.name}^{power}" }, values }]
+    }
+    :categorical => {
+      last = axis.settings.size - 1
+      List.filled_by(last, label => Part {
+        factor,
+        name: "{axis.name}[{axis.settings[label]}]",
+        values: List.filled_by(last + 1, level => F64(Int(level == label) - Int(level == last))),
+      })
+    }
+  }
+}
