@@ -1,0 +1,39 @@
+import random
+import /tests/plain
+
+fn random_rows(seed: u32, height: Size, width: Size) -> Matrix {
+  var rng = random.new(seed)
+  List.filled_by(height, _ => List.filled_by(width, _ => rng.normal()))
+}
+
+type Width = Int where 1 <= it <= 9
+
+test "Cholesky gives the textbook's determinant and inverse" (seed: u32, width: Width) {
+  rows = random_rows(seed, width + 3, width)
+  products = plain.product(plain.transposed(rows), rows)
+  factors = Cholesky.new(cross_products(rows, width))
+  expect plain.is_close(factors.log_determinant(), plain.determinant(products).ln())
+  expect plain.are_close(factors.inverse(), plain.inverse(products))
+}
+
+test "columns that earlier ones explain are listed" (seed: u32) {
+  rows = random_rows(seed, 6, 2).map(row => {
+    columns: List<F64> = [1.0, row[0], 0.3 * row[0] - 0.1, 1e-17 * row[1], row[1]]
+    columns
+  })
+
+  expect Cholesky.new(cross_products(rows, 5)).dependent == [2, 3]
+  expect Cholesky.new(cross_products([], 2)).dependent == [0, 1]
+}
+
+test "solve agrees with the textbook" (seed: u32, width: Width) {
+  square = random_rows(seed, width, width)
+  var right = plain.identity(width)
+  expect plain.is_close(solve(square, edit right), plain.determinant(square))
+  expect plain.are_close(right, plain.inverse(square))
+}
+
+test "solve reports a singular matrix" {
+  var right = plain.identity(2)
+  expect solve([[1.0, 2.0], [2.0, 4.0]], edit right) == 0.0
+}
