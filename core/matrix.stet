@@ -40,7 +40,7 @@ pub fn cross_products(rows: Matrix, width: Size) -> Matrix {
 
 // Rounding leaves about 1e-16 of a column that the earlier ones explain exactly, and more if they
 // are close to one another. A column with less than this share left counts as explained.
-const least_share = 1e-11
+pub const least_share = 1e-11
 
 // X'X as L times its transpose. `dependent` lists the columns of X that earlier ones explain.
 pub type Cholesky { lower: Matrix, pub readonly dependent: List<Size> }

@@ -1,0 +1,103 @@
+// What a sheet tells about the model, and how that changes when a setting does.
+//
+// The information matrix M is X'X, where X has a row for each run. Only its inverse is kept, since
+// with that a change to a few rows can be scored and applied without factoring M again.
+import math
+import ./matrix { Cholesky, Matrix, add_scaled, combine }
+
+// The runs can't tell this column from the others.
+pub data Singular { column: Size }
+
+pub type Information {
+  // The natural logarithm of M's determinant.
+  pub readonly score: F64,
+  pub readonly inverse: Matrix,
+}
+
+// The first column has to be the intercept. `ridge` adds that share of the intercept's information
+// to every column, so that a singular sheet has a score to improve.
+pub fn Information.of(rows: Matrix, width: Size, ridge: F64 = 0.0) -> Information fails Singular {
+  var products = matrix.cross_products(rows, width)
+  unit = products[0][0]
+  for at, edit row in products { row[at] += ridge * unit }
+  factors = Cholesky.new(products)
+  if factors.dependent.first() is some(column) { fail Singular { column } }
+
+  // Rounding can hide a dependence from the factors, but it then shows as an absurd variance.
+  inverse = factors.inverse()
+  for column, row in inverse {
+    if not (row[column] * unit * matrix.least_share < 1.0) { fail Singular { column } }
+  }
+
+  Information { score: factors.log_determinant(), inverse }
+}
+
+// A change to some entries of a row.
+pub data Shift { columns: [Size], amounts: [F64] }
+
+// A row's products with the inverse, which every shift of that row needs.
+pub type Leverage { image: List<F64>, pub readonly variance: F64 }
+
+pub fn Information.leverage(self, row: [F64]) -> Leverage {
+  image = combine(row, @inverse)
+  Leverage { variance: math.dot(row, image), image }
+}
+
+fn Leverage.covariance_with(self, shift: Shift) -> F64 {
+  var total = 0.0
+  for at, column in shift.columns { total += shift.amounts[at] * @image[column] }
+  total
+}
+
+fn Information.variance_of(self, shift: Shift) -> F64 {
+  var total = 0.0
+  for at, column in shift.columns {
+    amount = shift.amounts[at]
+    if amount == 0.0 { continue }
+    row = @inverse[column]
+    var earlier = 0.0
+    for other in 0..at { earlier += shift.amounts[other] * row[shift.columns[other]] }
+    total += amount * (2.0 * earlier + amount * row[column])
+  }
+
+  total
+}
+
+// Returns what the determinant would be multiplied by if the leverage's row were shifted. This is
+// Fedorov's formula, and its cost depends only on the size of the shift.
+pub fn Information.ratio_for_shift(self, leverage: Leverage, shift: Shift) -> F64 {
+  along = 1.0 + leverage.covariance_with(shift)
+  along * along + @variance_of(shift) * (1.0 - leverage.variance)
+}
+
+// Adds L'R + R'L to M, where L and R have the same few rows.
+pub data Update { left: Matrix, right: Matrix }
+
+// Returns the update that shifts one row.
+pub fn Update.for_shift(row: [F64], shift: Shift) -> Update {
+  var midpoint = copy row, step = List.filled(row.size, 0.0)
+  for at, column in shift.columns {
+    midpoint[column] += shift.amounts[at] / 2.0
+    step[column] = shift.amounts[at]
+  }
+
+  Update { left: [midpoint], right: [step] }
+}
+
+// Applies an update by Woodbury's identity. It has to leave M's determinant above zero.
+pub fn Information.apply(edit self, take update: Update) {
+  rank = update.left.size
+  rows = take update.left + take update.right
+  images = rows.map(row => combine(row, @inverse))
+  var core = images.map(image => rows.map(row => math.dot(image, row)))
+  for at in 0..rank {
+    core[at][rank + at] += 1.0
+    core[rank + at][at] += 1.0
+  }
+
+  var solved = copy images
+  @score += matrix.solve(core, edit solved).abs().ln()
+  for column, edit row in @inverse {
+    for at, image in images { add_scaled(edit row, -image[column], solved[at]) }
+  }
+}
