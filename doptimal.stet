@@ -2,12 +2,46 @@
 
 pub module
 
+import ./core/design
+import ./core/exchange
 import ./core/factors
 import ./core/model
 import ./core/refusal
+import ./core/study { Problem }
 
+// What goes in.
+pub type Study = study.Study
 pub type Factor = factors.Factor
 pub type Levels = factors.Levels
 pub type Setting = factors.Setting
 pub type Effect = model.Effect
+
+// What comes out.
+pub type Design = design.Design
+pub type Run = design.Run
+pub type Precision = design.Precision
 pub type Refusal = refusal.Refusal
+
+pub type Starts = Size where it > 0
+
+pub data Options {
+  // How many random sheets to climb from. More starts never give a worse sheet.
+  starts: Starts = 200,
+  // The same study and options always give the same design.
+  seed: Int = 1,
+}
+
+// Returns the most informative sheet that the search finds, and how good it is.
+pub fn plan(study: Study, options: Options = Options {}) -> Design fails Refusal {
+  problem = Problem.new(study)
+  sheet = exchange.best_sheet(problem, options.starts, options.seed)
+  Design {
+    factors: study.factors.map(factor => factor.name),
+    runs: sheet.points.map(point => Run { settings: factors.settings_at(problem.axes, point) }),
+    score: sheet.information.score,
+    precisions: List.filled_by(problem.model.columns.size, at => Precision {
+      effect: problem.model.columns[at].name(),
+      standard_error: sheet.information.inverse[at][at].sqrt(),
+    }),
+  }
+}

@@ -45,6 +45,22 @@ fn named_term(axes: [Axis], names: [Text]) -> Term {
   term
 }
 
+// Counts a model's columns without building them. A count beyond any Int is given as the largest.
+pub fn column_count(axes: [Axis], terms: [Term]) -> Int {
+  var total = 0
+  for term in terms {
+    var product = 1
+    for factor in term {
+      axis = axes[factor]
+      if axis.scale is :categorical { product = product.saturating_mul(axis.settings.size - 1) }
+    }
+
+    total = total.saturating_add(product)
+  }
+
+  total
+}
+
 // One factor's share in a column, with its value at each level.
 data Part { factor: Size, name: Text, values: List<F64> }
 
@@ -80,6 +96,18 @@ pub fn Model.new(axes: [Axis], terms: [Term]) -> Model {
 // Returns a run's row of the model matrix.
 pub fn Model.row_at(self, point: [Level]) -> List<F64> {
   @columns.map(column => column.value_at(point))
+}
+
+// Sets `amounts` to how far the point's row is from `row`, in each of the given columns.
+pub fn Model.differences(
+  self,
+  point: [Level],
+  row: [F64],
+  columns: [Size],
+  edit amounts: List<F64>,
+) {
+  amounts.clear()
+  for column in columns { amounts.push(@columns[column].value_at(point) - row[column]) }
 }
 
 fn columns_of(axes: [Axis], term: Term) -> List<Column> {

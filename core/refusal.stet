@@ -5,6 +5,8 @@ pub type Refusal =
   | bad_levels(Text)
   | unknown_factor(Text)
   | not_numeric(Text)
+  | too_few_runs(needed: Int)
+  | cannot_estimate(Text)
 
 pub Refusal is Shown {
   fn text(self) -> Text {
@@ -14,6 +16,8 @@ pub Refusal is Shown {
         "\"{name}\" needs two or more levels, all different and none infinite or NaN"
       :unknown_factor(name) => "no factor is named \"{name}\""
       :not_numeric(name) => "\"{name}\" has labels, but is used as a number"
+      :too_few_runs(needed) => "too few runs: this study needs at least {needed}"
+      :cannot_estimate(effect) => "found no sheet that can tell {effect} from the other effects"
     }
   }
 }

@@ -1,0 +1,131 @@
+// Coordinate exchange: improves a sheet one setting at a time, until no change helps.
+import parallel
+import random
+import ./factors { Level, Point }
+import ./information { Information, Leverage, Shift, Singular, Update }
+import ./refusal { Refusal }
+import ./study { Problem }
+
+// A smaller gain than this could be rounding error, and chasing those would go round in circles.
+const least_ratio = 1.0 + 1e-9
+
+// Small enough that making one more column estimable outweighs any other gain.
+const repair_ridge = 1e-6
+
+// A new level for a factor, and what it multiplies the determinant by.
+type Exchange { level: Level, ratio: F64 }
+
+// Keeps the offered level if it improves the score, and by more than the best so far.
+fn consider(edit best: Exchange?, level: Level, ratio: F64) {
+  if ratio > (best?.ratio else least_ratio) { best = Exchange { level, ratio } }
+}
+
+// `information` is always that of `points`.
+pub type Sheet { pub readonly points: List<Point>, pub readonly information: Information }
+
+// Tries each factor of one run in turn.
+fn Sheet.improve_run(edit self, problem: Problem, run: Size) {
+  var row = problem.model.row_at(@points[run])
+  var leverage = @information.leverage(row)
+  var amounts = List<F64>()
+  for factor, axis in problem.axes {
+    columns = problem.model.columns_using[factor]
+    current = @points[run][factor]
+    var best: Exchange? = none
+    for level in 0..axis.settings.size {
+      if level == current { continue }
+      @points[run][factor] = level
+      problem.model.differences(@points[run], row, columns, edit amounts)
+      consider(edit best, level, @information.ratio_for_shift(leverage, Shift { columns, amounts }))
+    }
+
+    @points[run][factor] = best?.level else current
+    if best is none { continue }
+    problem.model.differences(@points[run], row, columns, edit amounts)
+    @information.apply(Update.for_shift(row, Shift { columns, amounts }))
+    row = problem.model.row_at(@points[run])
+    leverage = @information.leverage(row)
+  }
+}
+
+// Runs are visited in a random order, so that the sheet's order is random too.
+fn Sheet.sweep(edit self, problem: Problem, edit rng: random.Rng) {
+  for run in shuffled(0, @points.size, edit rng) { @improve_run(problem, run) }
+}
+
+fn shuffled(from: Size, to: Size, edit rng: random.Rng) -> List<Size> {
+  var order = List.filled_by(to - from, at => Size(from + at))
+  rng.shuffle(edit order)
+  order
+}
+
+// Sweeps until that stops helping. Each sweep is scored afresh, so that the updates' rounding
+// errors neither build up nor pass for progress.
+fn climb(problem: Problem, take start: Sheet, ridge: F64, edit rng: random.Rng) -> Sheet {
+  var best = start
+  loop {
+    var next = copy best
+    next.sweep(problem, edit rng)
+    if next.points == best.points { return best }
+    next.information = problem.information(next.points, ridge) catch _ { return best }
+    if not (next.information.score > best.information.score) { return best }
+    best = next
+  }
+}
+
+fn random_sheet(problem: Problem, edit rng: random.Rng) -> List<Point> {
+  List.filled_by(problem.runs, _ => problem.axes.map(axis => Size(rng.below(axis.settings.size))))
+}
+
+// With few runs to spare, most random sheets are singular. This climbs until one isn't.
+fn repaired(problem: Problem, take points: List<Point>, edit rng: random.Rng) -> Sheet {
+  start = Sheet { information: problem.information(points, repair_ridge), points }
+  climbed = climb(problem, start, repair_ridge, edit rng)
+  Sheet { information: problem.information(climbed.points), points: climbed.points }
+}
+
+type Outcome = found(Sheet) | singular(column: Size)
+
+fn run_start(problem: Problem, edit rng: random.Rng) -> Outcome {
+  points = random_sheet(problem, edit rng)
+  start = Sheet { information: problem.information(points), points } catch _ {
+    repaired(problem, points, edit rng) catch e { return :singular(column: e.column) }
+  }
+
+  :found(climb(problem, start, 0.0, edit rng))
+}
+
+fn Outcome.score(self) -> F64 {
+  if self is :found(sheet) { sheet.information.score } else { -F64.infinity() }
+}
+
+// A tie goes to the earlier start.
+fn keep_better(edit best: Outcome?, take other: Outcome?) {
+  if other is some(offered)
+      and (best is none or best is some(kept) and offered.score() > kept.score()) {
+    best = other
+  }
+}
+
+// Returns the best sheet that any start reaches. Each start has its own stream of random numbers,
+// so the answer doesn't depend on how many cores share them.
+pub fn best_sheet(problem: Problem, starts: Size, seed: Int) -> Sheet {
+  require starts > 0
+
+  nothing: Outcome? = none
+  outcome = parallel.fold(
+    starts,
+    min(starts, 64),
+    nothing,
+    (edit best, start) => {
+      var rng = random.stream(seed, start)
+      keep_better(edit best, run_start(problem, edit rng))
+    },
+    (edit best, take other) => keep_better(edit best, other),
+  )
+
+  match outcome else panic("there's at least one start") {
+    :found(sheet) => sheet
+    :singular(column) => fail Refusal.cannot_estimate(problem.model.columns[column].name())
+  }
+}

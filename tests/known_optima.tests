@@ -1,0 +1,50 @@
+// Studies whose best sheet is known from theory or from the literature.
+import doptimal { Factor, Options, Study, plan }
+import ./plain { is_close }
+import ./samples { column, knobs }
+
+const quick = Options { starts: 20 }
+
+test "a line is best estimated from its ends" {
+  design = plan(Study { factors: [Factor.range("dose", 10.0, 50.0, 9)], runs: 4 }, quick)
+  expect column(design, 0).sorted_by(dose => dose) == [10.0, 10.0, 50.0, 50.0]
+  expect design.precisions.map(each => each.effect) == ["intercept", "dose"]
+  expect design.precisions.all(each => is_close(each.standard_error, 0.5))
+}
+
+test "a cubic is best estimated from its ends and from one over root five" {
+  cubic = Study {
+    factors: knobs(1, 41),
+    effects: [:main_effects, :squares, :term(["a", "a", "a"])],
+    runs: 4,
+  }
+
+  expect column(plan(cubic, quick), 0).sorted_by(a => a) == [-1.0, -0.45, 0.45, 1.0]
+}
+
+test "seven switches in eight runs make a Hadamard matrix" {
+  design = plan(Study { factors: knobs(7, 2), runs: 8 }, quick)
+  expect is_close(design.score, 8.0 * (8.0).ln())
+}
+
+test "small saturated sheets reach the largest determinants of matrices of 1 and -1" {
+  (runs, largest) = each((3, 4.0), (5, 48.0), (6, 160.0), (7, 576.0))
+  design = plan(Study { factors: knobs(runs - 1, 2), runs }, quick)
+  expect is_close(design.score, 2.0 * largest.ln())
+}
+
+test "four three-way choices in nine runs make an orthogonal array" {
+  factors = ["a", "b", "c", "d"].map(name => Factor.labels(name, ["x", "y", "z"]))
+  design = plan(Study { factors, runs: 9 }, quick)
+  for second in 0..4 {
+    for first in 0..second {
+      expect Set.of(design.runs.map(run => "{run.settings[first]}{run.settings[second]}")).size == 9
+    }
+  }
+}
+
+test "a start that's almost surely singular is repaired" {
+  labels = List.filled_by(15, at => "variety {at}")
+  design = plan(Study { factors: [Factor.labels("seed", labels)], runs: 15 }, Options { starts: 1 })
+  expect Set.of(design.runs.map(run => "{run.settings[0]}")).size == 15
+}
