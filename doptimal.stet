@@ -4,7 +4,7 @@ pub module
 
 import ./core/design
 import ./core/exchange
-import ./core/factors
+import ./core/factors { Point }
 import ./core/model
 import ./core/refusal
 import ./core/study { Problem }
@@ -37,11 +37,16 @@ pub fn plan(study: Study, options: Options = Options {}) -> Design fails Refusal
   sheet = exchange.best_sheet(problem, options.starts, options.seed)
   Design {
     factors: study.factors.map(factor => factor.name),
-    runs: sheet.points.map(point => Run { settings: factors.settings_at(problem.axes, point) }),
+    runs: List.filled_by(study.runs, at => run_at(study, problem, sheet.points[at], at)),
     score: sheet.information.score,
     precisions: List.filled_by(problem.model.columns.size, at => Precision {
       effect: problem.model.columns[at].name(),
       standard_error: sheet.information.inverse[at][at].sqrt(),
     }),
   }
+}
+
+fn run_at(study: Study, problem: Problem, point: Point, at: Size) -> Run {
+  if study.completed.get(at) is some(settings) { return Run { settings, is_completed: true } }
+  Run { settings: factors.settings_at(problem.axes, point), is_completed: false }
 }

@@ -4,6 +4,7 @@ import ./factors { Setting }
 pub data Run {
   // One for each factor, in the study's order.
   settings: List<Setting>,
+  is_completed: Bool,
 }
 
 // How well one coefficient will be estimated. The unit is the standard deviation of a run's noise.

@@ -32,7 +32,7 @@ fn Sheet.improve_run(edit self, problem: Problem, run: Size) {
     columns = problem.model.columns_using[factor]
     current = @points[run][factor]
     var best: Exchange? = none
-    for level in 0..axis.settings.size {
+    for level in 0..axis.offered {
       if level == current { continue }
       @points[run][factor] = level
       problem.model.differences(@points[run], row, columns, edit amounts)
@@ -50,7 +50,7 @@ fn Sheet.improve_run(edit self, problem: Problem, run: Size) {
 
 // Runs are visited in a random order, so that the sheet's order is random too.
 fn Sheet.sweep(edit self, problem: Problem, edit rng: random.Rng) {
-  for run in shuffled(0, @points.size, edit rng) { @improve_run(problem, run) }
+  for run in shuffled(problem.completed.size, @points.size, edit rng) { @improve_run(problem, run) }
 }
 
 fn shuffled(from: Size, to: Size, edit rng: random.Rng) -> List<Size> {
@@ -74,7 +74,12 @@ fn climb(problem: Problem, take start: Sheet, ridge: F64, edit rng: random.Rng) 
 }
 
 fn random_sheet(problem: Problem, edit rng: random.Rng) -> List<Point> {
-  List.filled_by(problem.runs, _ => problem.axes.map(axis => Size(rng.below(axis.settings.size))))
+  var points = copy problem.completed
+  while points.size < problem.runs {
+    points.push(problem.axes.map(axis => Size(rng.below(axis.offered))))
+  }
+
+  points
 }
 
 // With few runs to spare, most random sheets are singular. This climbs until one isn't.

@@ -60,6 +60,8 @@ pub type Axis {
   pub readonly name: Text,
   pub readonly scale: Scale,
   pub readonly settings: List<Setting>,
+  // New runs choose among this many settings. Those after them come from completed runs.
+  pub readonly offered: Size,
 }
 
 fn Axis.new(factor: Factor) -> Axis {
@@ -78,16 +80,32 @@ fn Axis.new(factor: Factor) -> Axis {
         name,
         scale: :numeric(center: low + high, half_range: high - low),
         settings: sorted.map(value => Setting.number(value)),
+        offered: values.size,
       }
     }
     :labels(labels) => {
       if labels.size < 2 or Set.of(labels).size < labels.size { fail Refusal.bad_levels(name) }
-      Axis { name, scale: :categorical, settings: labels.map(label => Setting.label(label)) }
+      Axis {
+        name,
+        scale: :categorical,
+        settings: labels.map(label => Setting.label(label)),
+        offered: labels.size,
+      }
     }
   }
 }
 
-pub fn are_finite(values: [F64]) -> Bool { values.all(value => value.is_finite()) }
+// Returns the level of a completed run's setting, or none if it doesn't suit the factor. Any number
+// will do, since real runs miss their targets, and ranges change between rounds.
+pub fn Axis.admit(edit self, setting: Setting) -> Level? {
+  if @settings[..@offered].find(setting) is some(level) { return level }
+  :number(value) = setting else return none
+  if @scale is :categorical or not value.is_finite() { return none }
+  @settings.push(setting)
+  @settings.size - 1
+}
+
+fn are_finite(values: [F64]) -> Bool { values.all(value => value.is_finite()) }
 
 pub fn axes_of(factors: [Factor]) -> List<Axis> {
   var names = Set<Text>()

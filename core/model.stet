@@ -22,9 +22,7 @@ pub fn terms_of(axes: [Axis], effects: [Effect]) -> List<Term> {
         for second in first + 1..axes.size { _ = terms.add([first, second]) }
       }
       :squares => for factor, axis in axes {
-        if axis.scale is :numeric(_, _) and axis.settings.size >= 3 {
-          _ = terms.add([factor, factor])
-        }
+        if axis.scale is :numeric(_, _) and axis.offered >= 3 { _ = terms.add([factor, factor]) }
       }
       :term(names) => _ = terms.add(named_term(axes, names))
     }

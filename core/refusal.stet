@@ -1,4 +1,4 @@
-// The reasons why a study gets no sheet.
+// The reasons why a study gets no sheet. Runs are numbered from 1.
 
 pub type Refusal =
   | duplicate_factor(Text)
@@ -7,6 +7,7 @@ pub type Refusal =
   | not_numeric(Text)
   | too_few_runs(needed: Int)
   | cannot_estimate(Text)
+  | bad_completed_run(run: Int)
 
 pub Refusal is Shown {
   fn text(self) -> Text {
@@ -18,6 +19,8 @@ pub Refusal is Shown {
       :not_numeric(name) => "\"{name}\" has labels, but is used as a number"
       :too_few_runs(needed) => "too few runs: this study needs at least {needed}"
       :cannot_estimate(effect) => "found no sheet that can tell {effect} from the other effects"
+      :bad_completed_run(run) =>
+        "completed run {run} needs a usable number or a known label for each factor"
     }
   }
 }

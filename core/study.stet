@@ -1,6 +1,8 @@
 // What a user asks for, and the checked form of it that the search works on.
-import ./factors { Axis, Factor, Point, axes_of }
+import math
+import ./factors { Axis, Factor, Point, Setting, axes_of }
 import ./information { Information }
+import ./matrix { Cholesky }
 import ./model { Effect, Model }
 import ./refusal { Refusal }
 
@@ -8,19 +10,47 @@ pub data Study {
   factors: List<Factor>,
   // The intercept is always estimated too.
   effects: List<Effect> = [:main_effects],
+  // The size of the whole sheet, counting the completed runs.
   runs: Size,
+  // Runs that are already done, each with a setting for every factor, in order.
+  completed: List<List<Setting>> = [],
 }
 
-pub data Problem { axes: List<Axis>, model: Model, runs: Size }
+pub data Problem { axes: List<Axis>, model: Model, runs: Size, completed: List<Point> }
 
 pub fn Problem.new(study: Study) -> Problem {
-  axes = axes_of(study.factors)
+  var axes = axes_of(study.factors)
   terms = model.terms_of(axes, study.effects)
+  completed = List.filled_by(study.completed.size, at => {
+    admit_run(edit axes, study.completed[at]) else fail Refusal.bad_completed_run(run: at + 1)
+  })
 
-  // This comes first, since a model that's far too large might not fit in memory.
-  needed = model.column_count(axes, terms)
+  // This rough count comes first, since a model that's far too large might not fit in memory.
+  require_runs(study, max(model.column_count(axes, terms), completed.size))
+  problem = Problem { model: Model.new(axes, terms), axes, runs: study.runs, completed }
+  require_runs(study, completed.size + problem.open_columns())
+  problem
+}
+
+fn require_runs(study: Study, needed: Int) {
   if study.runs < needed { fail Refusal.too_few_runs(needed: needed) }
-  Problem { axes, model: Model.new(axes, terms), runs: study.runs }
+}
+
+fn admit_run(edit axes: [Axis], settings: [Setting]) -> Point? {
+  if settings.size != axes.size { return none }
+  var point = Point()
+  for factor, setting in settings { point.push(try axes[factor].admit(setting)) }
+  point
+}
+
+// Counts the columns that the completed runs leave open. A new run can settle at most one.
+fn Problem.open_columns(self) -> Size {
+  rows = @completed.map(point => @model.row_at(point))
+  if rows.find_where(row => not math.dot(row, row).is_finite()) is some(at) {
+    fail Refusal.bad_completed_run(run: at + 1)
+  }
+
+  Cholesky.new(matrix.cross_products(rows, @model.columns.size)).dependent.size
 }
 
 // Works out a sheet's information afresh.
