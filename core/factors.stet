@@ -105,6 +105,13 @@ pub fn Axis.admit(edit self, setting: Setting) -> Level? {
   @settings.size - 1
 }
 
+pub fn Axis.numbers(self) -> List<F64> {
+  @settings.map(setting => {
+    :number(value) = setting else fail Refusal.not_numeric(@name)
+    value
+  })
+}
+
 fn are_finite(values: [F64]) -> Bool { values.all(value => value.is_finite()) }
 
 pub fn axes_of(factors: [Factor]) -> List<Axis> {

@@ -123,11 +123,7 @@ fn columns_of(axes: [Axis], term: Term) -> List<Column> {
 fn parts_of(axis: Axis, factor: Size, power: Int) -> List<Part> {
   match axis.scale {
     :numeric(center, half_range) => {
-      values = axis.settings.map(setting => {
-        :number(value) = setting else panic("a numeric axis holds only numbers")
-        ((value - center) / half_range).powi(power)
-      })
-
+      values = axis.numbers().map(value => ((value - center) / half_range).powi(power))
       [Part { factor, name: if power == 1 { axis.name } else { "{axis.name}^{power}" }, values }]
     }
     :categorical => {

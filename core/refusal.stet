@@ -8,6 +8,9 @@ pub type Refusal =
   | too_few_runs(needed: Int)
   | cannot_estimate(Text)
   | bad_completed_run(run: Int)
+  | unknown_setting(Text, Text)
+  | rule_not_finite
+  | too_many_dead_ends
 
 pub Refusal is Shown {
   fn text(self) -> Text {
@@ -21,6 +24,11 @@ pub Refusal is Shown {
       :cannot_estimate(effect) => "found no sheet that can tell {effect} from the other effects"
       :bad_completed_run(run) =>
         "completed run {run} needs a usable number or a known label for each factor"
+      :unknown_setting(name, setting) =>
+        "a rule mentions \"{setting}\", which isn't a setting of \"{name}\""
+      :rule_not_finite => "a rule has a limit or a sum that's infinite or NaN"
+      :too_many_dead_ends =>
+        "gave up looking for an allowed run: loosen the rules, or raise max_dead_ends"
     }
   }
 }

@@ -1,0 +1,63 @@
+import ./factors { Factor, axes_of }
+
+// Each factor's levels are 0, 0.1, 0.2 and so on, up to 1.
+fn region_of(count: Size, forbidden: [Rule], max_dead_ends: Size = 1000) -> Region {
+  factors = List.filled_by(count, at => Factor.range("x{at}", 0.0, 1.0, 11))
+  Region.new(axes_of(factors + [Factor.labels("kind", ["p", "q"])]), forbidden, max_dead_ends)
+}
+
+fn all_of(count: Size) -> List<(Text, F64)> { List.filled_by(count, at => ("x{at}", 1.0)) }
+
+fn drawn(region: Region, seed: u32) -> Point? {
+  var rng = random.new(seed)
+  region.draw(region.blank, edit rng)
+}
+
+fn forbidden_levels(condition: Condition) -> List<Int> {
+  region = region_of(2, [[condition]])
+  List.filled_by(11, level => level).filter(level => not region.allows([level, 1, 0]))
+}
+
+test "each condition is exact at its limit" {
+  expect forbidden_levels(:equals("x0", :number(0.3))) == [3]
+  expect forbidden_levels(:above("x0", 0.7)) == [8, 9, 10]
+  expect forbidden_levels(:at_least("x0", 0.7)) == [7, 8, 9, 10]
+  expect forbidden_levels(:below("x0", 0.3)) == [0, 1, 2]
+  expect forbidden_levels(:at_most("x0", 0.3)) == [0, 1, 2, 3]
+  expect forbidden_levels(:sum_above(all_of(2), 0.3)) == [3, 4, 5, 6, 7, 8, 9, 10]
+  expect forbidden_levels(:sum_below(all_of(2), 0.8)) == [0, 1, 2, 3, 4, 5, 6]
+  expect forbidden_levels(:sum_below([("x0", 1.0), ("x1", -3.0)], 0.0)) == [0, 1, 2]
+}
+
+test "a rule forbids only the runs that meet all of its conditions" {
+  region = region_of(1, [[:above("x0", 0.5), :equals("kind", :label("q"))]])
+  expect region.allows([9, 0]) and region.allows([2, 1]) and not region.allows([9, 1])
+}
+
+test "a rule that can't be what was meant is refused" {
+  expect region_of(1, [[:above("y", 0.0)]]) fails :unknown_factor("y")
+  expect region_of(1, [[:equals("kind", :label("Q"))]]) fails :unknown_setting("kind", "Q")
+  expect region_of(1, [[:equals("x0", :number(0.25))]]) fails :unknown_setting("x0", "0.25")
+  expect region_of(1, [[:below("kind", 1.0)]]) fails :not_numeric("kind")
+  expect region_of(1, [[:above("x0", F64.nan())]]) fails :rule_not_finite
+  expect region_of(1, [[:sum_above([("x0", F64.infinity())], 1.0)]]) fails :rule_not_finite
+}
+
+test "a run is drawn even if hardly any are allowed" (seed: u32) {
+  region = region_of(12, [[:sum_above(all_of(12), 0.2)], [:sum_below(all_of(12), 0.2)]])
+  expect drawn(region, seed) is some(point) and point[..12].sum() == 2
+}
+
+test "a draw backs out of a choice that leads nowhere" (seed: u32) {
+  // No two of the levels add up to 0.95, so the kind has to be q.
+  is_p = Condition.equals("kind", :label("p"))
+  region = region_of(2, [[is_p, :sum_above(all_of(2), 0.95)], [is_p, :sum_below(all_of(2), 0.95)]])
+  expect drawn(region, seed) is some(point) and point[2] == 1
+}
+
+test "a draw tells having nothing to find from giving up" {
+  expect drawn(region_of(1, [[]]), 1) is none
+  impossible: List<Rule> = [[:sum_above(all_of(3), 1.55)], [:sum_below(all_of(3), 1.55)]]
+  expect drawn(region_of(3, impossible), 1) is none
+  expect drawn(region_of(3, impossible, max_dead_ends: 40), 1) fails :too_many_dead_ends
+}
