@@ -7,7 +7,10 @@ import ./core/exchange
 import ./core/factors { Point }
 import ./core/model
 import ./core/refusal
+import ./core/region
 import ./core/study { Problem }
+
+pub type Starts = study.Starts
 
 // What goes in.
 pub type Study = study.Study
@@ -15,6 +18,9 @@ pub type Factor = factors.Factor
 pub type Levels = factors.Levels
 pub type Setting = factors.Setting
 pub type Effect = model.Effect
+pub type Rule = region.Rule
+pub type Condition = region.Condition
+pub type Options = study.Options
 
 // What comes out.
 pub type Design = design.Design
@@ -22,18 +28,9 @@ pub type Run = design.Run
 pub type Precision = design.Precision
 pub type Refusal = refusal.Refusal
 
-pub type Starts = Size where it > 0
-
-pub data Options {
-  // How many random sheets to climb from. More starts never give a worse sheet.
-  starts: Starts = 200,
-  // The same study and options always give the same design.
-  seed: Int = 1,
-}
-
 // Returns the most informative sheet that the search finds, and how good it is.
 pub fn plan(study: Study, options: Options = Options {}) -> Design fails Refusal {
-  problem = Problem.new(study)
+  problem = Problem.new(study, options)
   sheet = exchange.best_sheet(problem, options.starts, options.seed)
   Design {
     factors: study.factors.map(factor => factor.name),

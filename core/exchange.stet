@@ -35,6 +35,7 @@ fn Sheet.improve_run(edit self, problem: Problem, run: Size) {
     for level in 0..axis.offered {
       if level == current { continue }
       @points[run][factor] = level
+      if not problem.region.still_allows(@points[run], factor) { continue }
       problem.model.differences(@points[run], row, columns, edit amounts)
       consider(edit best, level, @information.ratio_for_shift(leverage, Shift { columns, amounts }))
     }
@@ -76,7 +77,9 @@ fn climb(problem: Problem, take start: Sheet, ridge: F64, edit rng: random.Rng) 
 fn random_sheet(problem: Problem, edit rng: random.Rng) -> List<Point> {
   var points = copy problem.completed
   while points.size < problem.runs {
-    points.push(problem.axes.map(axis => Size(rng.below(axis.offered))))
+    points.push(
+      problem.region.draw(problem.region.blank, edit rng) else fail Refusal.everything_forbidden
+    )
   }
 
   points

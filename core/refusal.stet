@@ -11,6 +11,7 @@ pub type Refusal =
   | unknown_setting(Text, Text)
   | rule_not_finite
   | too_many_dead_ends
+  | everything_forbidden
 
 pub Refusal is Shown {
   fn text(self) -> Text {
@@ -29,6 +30,7 @@ pub Refusal is Shown {
       :rule_not_finite => "a rule has a limit or a sum that's infinite or NaN"
       :too_many_dead_ends =>
         "gave up looking for an allowed run: loosen the rules, or raise max_dead_ends"
+      :everything_forbidden => "the rules forbid every run"
     }
   }
 }

@@ -5,6 +5,7 @@ import ./information { Information }
 import ./matrix { Cholesky }
 import ./model { Effect, Model }
 import ./refusal { Refusal }
+import ./region { Region, Rule }
 
 pub data Study {
   factors: List<Factor>,
@@ -12,13 +13,32 @@ pub data Study {
   effects: List<Effect> = [:main_effects],
   // The size of the whole sheet, counting the completed runs.
   runs: Size,
+  // No new run meets all the conditions of any of these rules.
+  forbidden: List<Rule> = [],
   // Runs that are already done, each with a setting for every factor, in order.
   completed: List<List<Setting>> = [],
 }
 
-pub data Problem { axes: List<Axis>, model: Model, runs: Size, completed: List<Point> }
+pub type Starts = Size where it > 0
 
-pub fn Problem.new(study: Study) -> Problem {
+pub data Options {
+  // How many random sheets to climb from. More starts never give a worse sheet.
+  starts: Starts = 200,
+  // The same study and options always give the same design.
+  seed: Int = 1,
+  // How long to look for one allowed run, if the rules interlock like a puzzle.
+  max_dead_ends: Size = 100_000,
+}
+
+pub data Problem {
+  axes: List<Axis>,
+  model: Model,
+  region: Region,
+  runs: Size,
+  completed: List<Point>,
+}
+
+pub fn Problem.new(study: Study, options: Options) -> Problem {
   var axes = axes_of(study.factors)
   terms = model.terms_of(axes, study.effects)
   completed = List.filled_by(study.completed.size, at => {
@@ -27,7 +47,14 @@ pub fn Problem.new(study: Study) -> Problem {
 
   // This rough count comes first, since a model that's far too large might not fit in memory.
   require_runs(study, max(model.column_count(axes, terms), completed.size))
-  problem = Problem { model: Model.new(axes, terms), axes, runs: study.runs, completed }
+  problem = Problem {
+    model: Model.new(axes, terms),
+    region: Region.new(axes, study.forbidden, options.max_dead_ends),
+    axes,
+    runs: study.runs,
+    completed,
+  }
+
   require_runs(study, completed.size + problem.open_columns())
   problem
 }
