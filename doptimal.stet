@@ -5,6 +5,7 @@ pub module
 import ./core/design
 import ./core/exchange
 import ./core/factors { Point }
+import ./core/layout
 import ./core/model
 import ./core/refusal
 import ./core/region
@@ -20,6 +21,7 @@ pub type Setting = factors.Setting
 pub type Effect = model.Effect
 pub type Rule = region.Rule
 pub type Condition = region.Condition
+pub type Blocks = layout.Blocks
 pub type Options = study.Options
 
 // What comes out.
@@ -44,6 +46,10 @@ pub fn plan(study: Study, options: Options = Options {}) -> Design fails Refusal
 }
 
 fn run_at(study: Study, problem: Problem, point: Point, at: Size) -> Run {
-  if study.completed.get(at) is some(settings) { return Run { settings, is_completed: true } }
-  Run { settings: factors.settings_at(problem.axes, point), is_completed: false }
+  block: Int? = if study.blocks is :unblocked { none } else { problem.layout.block_of(at) + 1 }
+  if study.completed.get(at) is some(settings) {
+    return Run { settings, block, is_completed: true }
+  }
+
+  Run { settings: factors.settings_at(problem.axes, point), block, is_completed: false }
 }

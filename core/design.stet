@@ -4,6 +4,8 @@ import ./factors { Setting }
 pub data Run {
   // One for each factor, in the study's order.
   settings: List<Setting>,
+  // Blocks are numbered from 1. It's none if the study has no blocks.
+  block: Int?,
   is_completed: Bool,
 }
 

@@ -3,6 +3,7 @@ import parallel
 import random
 import ./factors { Level, Point }
 import ./information { Information, Leverage, Shift, Singular, Update }
+import ./layout { Block, total_of }
 import ./refusal { Refusal }
 import ./study { Problem }
 
@@ -23,10 +24,12 @@ fn consider(edit best: Exchange?, level: Level, ratio: F64) {
 // `information` is always that of `points`.
 pub type Sheet { pub readonly points: List<Point>, pub readonly information: Information }
 
-// Tries each factor of one run in turn.
-fn Sheet.improve_run(edit self, problem: Problem, run: Size) {
+// Tries each factor of one run in turn. `total` is the sum of its block's rows, and is kept so.
+fn Sheet.improve_run(edit self, problem: Problem, block: Block, run: Size, edit total: [F64]) {
+  weight = 1.0 - block.pooling
   var row = problem.model.row_at(@points[run])
-  var leverage = @information.leverage(row)
+  var weighted = block.weighted(row, total)
+  var leverage = @information.leverage(weighted)
   var amounts = List<F64>()
   for factor, axis in problem.axes {
     columns = problem.model.columns_using[factor]
@@ -37,21 +40,34 @@ fn Sheet.improve_run(edit self, problem: Problem, run: Size) {
       @points[run][factor] = level
       if not problem.region.still_allows(@points[run], factor) { continue }
       problem.model.differences(@points[run], row, columns, edit amounts)
-      consider(edit best, level, @information.ratio_for_shift(leverage, Shift { columns, amounts }))
+      shift = Shift { columns, amounts }
+      consider(edit best, level, @information.ratio_for_shift(leverage, weight, shift))
     }
 
     @points[run][factor] = best?.level else current
     if best is none { continue }
     problem.model.differences(@points[run], row, columns, edit amounts)
-    @information.apply(Update.for_shift(row, Shift { columns, amounts }))
-    row = problem.model.row_at(@points[run])
-    leverage = @information.leverage(row)
+    @information.apply(Update.for_shift(weighted, weight, Shift { columns, amounts }))
+    for at, column in columns {
+      row[column] += amounts[at]
+      total[column] += amounts[at]
+    }
+
+    weighted = block.weighted(row, total)
+    leverage = @information.leverage(weighted)
   }
 }
 
-// Runs are visited in a random order, so that the sheet's order is random too.
+// Blocks and runs are visited in a random order, so that the sheet's order is random too.
 fn Sheet.sweep(edit self, problem: Problem, edit rng: random.Rng) {
-  for run in shuffled(problem.completed.size, @points.size, edit rng) { @improve_run(problem, run) }
+  done = problem.completed.size
+  for at in shuffled(problem.layout.block_of(done), problem.layout.blocks.size, edit rng) {
+    block = problem.layout.blocks[at]
+    var total = total_of(problem.model.rows_at(@points[block.from..block.to]))
+    for run in shuffled(max(block.from, done), block.to, edit rng) {
+      @improve_run(problem, block, run, edit total)
+    }
+  }
 }
 
 fn shuffled(from: Size, to: Size, edit rng: random.Rng) -> List<Size> {

@@ -1,7 +1,8 @@
 // What a sheet tells about the model, and how that changes when a setting does.
 //
-// The information matrix M is X'X, where X has a row for each run. Only its inverse is kept, since
-// with that a change to a few rows can be scored and applied without factoring M again.
+// The information matrix M is X'WX, where X has a row for each run, and W is the inverse of the
+// runs' covariance. Only M's inverse is kept, since with that a change to a few rows can be scored
+// and applied without factoring M again.
 import math
 import ./matrix { Cholesky, Matrix, add_scaled, combine }
 
@@ -14,8 +15,8 @@ pub type Information {
   pub readonly inverse: Matrix,
 }
 
-// The first column has to be the intercept. `ridge` adds that share of the intercept's information
-// to every column, so that a singular sheet has a score to improve.
+// The rows have to be whitened, and start with the intercept. `ridge` adds that share of the
+// intercept's information to every column, so that a singular sheet has a score to improve.
 pub fn Information.of(rows: Matrix, width: Size, ridge: F64 = 0.0) -> Information fails Singular {
   var products = matrix.cross_products(rows, width)
   unit = products[0][0]
@@ -63,21 +64,22 @@ fn Information.variance_of(self, shift: Shift) -> F64 {
   total
 }
 
-// Returns what the determinant would be multiplied by if the leverage's row were shifted. This is
-// Fedorov's formula, and its cost depends only on the size of the shift.
-pub fn Information.ratio_for_shift(self, leverage: Leverage, shift: Shift) -> F64 {
+// Returns what the determinant would be multiplied by if a run's row of X were shifted. The
+// leverage is that of its row of WX, and `weight` is its entry on W's diagonal. This is Fedorov's
+// formula, and its cost depends only on the size of the shift.
+pub fn Information.ratio_for_shift(self, leverage: Leverage, weight: F64, shift: Shift) -> F64 {
   along = 1.0 + leverage.covariance_with(shift)
-  along * along + @variance_of(shift) * (1.0 - leverage.variance)
+  along * along + @variance_of(shift) * (weight - leverage.variance)
 }
 
 // Adds L'R + R'L to M, where L and R have the same few rows.
 pub data Update { left: Matrix, right: Matrix }
 
-// Returns the update that shifts one row.
-pub fn Update.for_shift(row: [F64], shift: Shift) -> Update {
+// Returns the update that shifts one run's row of X, given its row of WX and its entry of W.
+pub fn Update.for_shift(row: [F64], weight: F64, shift: Shift) -> Update {
   var midpoint = copy row, step = List.filled(row.size, 0.0)
   for at, column in shift.columns {
-    midpoint[column] += shift.amounts[at] / 2.0
+    midpoint[column] += weight * shift.amounts[at] / 2.0
     step[column] = shift.amounts[at]
   }
 

@@ -16,8 +16,8 @@ test "a run of cheap updates agrees with starting afresh" (seed: u32) {
     amounts = columns.map(_ => rng.normal())
     shift = Shift { columns, amounts }
     before = plain.determinant(products_of(rows))
-    ratio = information.ratio_for_shift(information.leverage(rows[run]), shift)
-    information.apply(Update.for_shift(rows[run], shift))
+    ratio = information.ratio_for_shift(information.leverage(rows[run]), 1.0, shift)
+    information.apply(Update.for_shift(rows[run], 1.0, shift))
 
     for at, column in columns { rows[run][column] += amounts[at] }
     after = plain.determinant(products_of(rows))

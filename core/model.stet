@@ -1,5 +1,6 @@
 // Turns the effects that a user asks for into the columns of a linear model.
-import ./factors { Axis, Level, find_factor }
+import ./factors { Axis, Level, Point, find_factor }
+import ./matrix { Matrix }
 import ./refusal { Refusal }
 
 pub type Effect =
@@ -95,6 +96,8 @@ pub fn Model.new(axes: [Axis], terms: [Term]) -> Model {
 pub fn Model.row_at(self, point: [Level]) -> List<F64> {
   @columns.map(column => column.value_at(point))
 }
+
+pub fn Model.rows_at(self, points: [Point]) -> Matrix { points.map(point => @row_at(point)) }
 
 // Sets `amounts` to how far the point's row is from `row`, in each of the given columns.
 pub fn Model.differences(

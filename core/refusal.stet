@@ -12,6 +12,8 @@ pub type Refusal =
   | rule_not_finite
   | too_many_dead_ends
   | everything_forbidden
+  | bad_block_sizes
+  | bad_block_variance
 
 pub Refusal is Shown {
   fn text(self) -> Text {
@@ -31,6 +33,8 @@ pub Refusal is Shown {
       :too_many_dead_ends =>
         "gave up looking for an allowed run: loosen the rules, or raise max_dead_ends"
       :everything_forbidden => "the rules forbid every run"
+      :bad_block_sizes => "block sizes must be above zero, and add up to the number of runs"
+      :bad_block_variance => "block_variance must be finite, and not negative"
     }
   }
 }

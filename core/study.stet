@@ -2,6 +2,7 @@
 import math
 import ./factors { Axis, Factor, Point, Setting, axes_of }
 import ./information { Information }
+import ./layout { Blocks, Layout }
 import ./matrix { Cholesky }
 import ./model { Effect, Model }
 import ./refusal { Refusal }
@@ -17,6 +18,9 @@ pub data Study {
   forbidden: List<Rule> = [],
   // Runs that are already done, each with a setting for every factor, in order.
   completed: List<List<Setting>> = [],
+  blocks: Blocks = :unblocked,
+  // The variance of the shift from block to block, over that of the noise from run to run.
+  block_variance: F64 = 1.0,
 }
 
 pub type Starts = Size where it > 0
@@ -34,6 +38,7 @@ pub data Problem {
   axes: List<Axis>,
   model: Model,
   region: Region,
+  layout: Layout,
   runs: Size,
   completed: List<Point>,
 }
@@ -50,6 +55,7 @@ pub fn Problem.new(study: Study, options: Options) -> Problem {
   problem = Problem {
     model: Model.new(axes, terms),
     region: Region.new(axes, study.forbidden, options.max_dead_ends),
+    layout: Layout.new(study.blocks, study.runs, study.block_variance),
     axes,
     runs: study.runs,
     completed,
@@ -72,7 +78,7 @@ fn admit_run(edit axes: [Axis], settings: [Setting]) -> Point? {
 
 // Counts the columns that the completed runs leave open. A new run can settle at most one.
 fn Problem.open_columns(self) -> Size {
-  rows = @completed.map(point => @model.row_at(point))
+  rows = @model.rows_at(@completed)
   if rows.find_where(row => not math.dot(row, row).is_finite()) is some(at) {
     fail Refusal.bad_completed_run(run: at + 1)
   }
@@ -82,5 +88,7 @@ fn Problem.open_columns(self) -> Size {
 
 // Works out a sheet's information afresh.
 pub fn Problem.information(self, points: [Point], ridge: F64 = 0.0) -> Information {
-  Information.of(points.map(point => @model.row_at(point)), @model.columns.size, ridge)
+  var rows = @model.rows_at(points)
+  @layout.whiten(edit rows)
+  Information.of(rows, @model.columns.size, ridge)
 }

@@ -1,0 +1,69 @@
+// How a sheet is split into blocks, and what that does to its information.
+//
+// Each block adds a random shift to all of its runs. In units of a run's own noise, a block's
+// covariance is V = I + variance * 11', and a sheet's information is the sum of X' V^-1 X.
+import ./matrix { Matrix, add_scaled }
+import ./refusal { Refusal }
+
+// Blocks are consecutive, and cover the whole sheet, completed runs included.
+pub type Blocks =
+  | unblocked
+  | of_size(Size)  // The last block is smaller if the runs don't divide evenly.
+  | sizes(List<Size>)
+
+// The runs from..to. V^-1 is I - pooling * 11'.
+pub data Block { from: Size, to: Size, pooling: F64 } where from < to
+
+pub type Layout { pub readonly blocks: List<Block>, variance: F64 }
+
+// Without blocks, each run is treated as a block of its own that adds no shift.
+pub fn Layout.new(asked: Blocks, runs: Size, block_variance: F64) -> Layout {
+  if not (block_variance.is_finite() and block_variance >= 0.0) { fail Refusal.bad_block_variance }
+  variance = if asked is :unblocked { 0.0 } else { block_variance }
+  var blocks = List<Block>(), from = 0
+  for size in sizes_of(asked, runs) {
+    if size == 0 or size > runs - from { fail Refusal.bad_block_sizes }
+    blocks.push(Block { from, to: from + size, pooling: variance / (1.0 + variance * F64(size)) })
+    from += size
+  }
+
+  if from != runs { fail Refusal.bad_block_sizes }
+  Layout { blocks, variance }
+}
+
+fn sizes_of(blocks: Blocks, runs: Size) -> List<Size> {
+  match blocks {
+    :unblocked => List.filled(runs, Size(1))
+    :of_size(0) => fail Refusal.bad_block_sizes
+    :of_size(size) => List.filled_by(runs.ceil_div(size), at => Size(min(size, runs - at * size)))
+    :sizes(sizes) => sizes
+  }
+}
+
+pub fn Layout.block_of(self, run: Size) -> Size {
+  @blocks.partition_point(block => block.to <= run)
+}
+
+pub fn total_of(rows: [List<F64>]) -> List<F64> {
+  var total = List.filled(rows[0].size, 0.0)
+  for row in rows { add_scaled(edit total, 1.0, row) }
+  total
+}
+
+// Turns a run's row of X into its row of V^-1 X, given the total of its block's rows.
+pub fn Block.weighted(self, row: [F64], total: [F64]) -> List<F64> {
+  var weighted = copy row
+  add_scaled(edit weighted, -@pooling, total)
+  weighted
+}
+
+// Multiplies the rows by the square root of V^-1, so that their cross products are X' V^-1 X.
+pub fn Layout.whiten(self, edit rows: Matrix) {
+  if @variance == 0.0 { return }
+  for block in @blocks {
+    size = F64(block.to - block.from)
+    share = (1.0 - 1.0 / (1.0 + @variance * size).sqrt()) / size
+    total = total_of(rows[block.from..block.to])
+    for run in block.from..block.to { add_scaled(edit rows[run], -share, total) }
+  }
+}
