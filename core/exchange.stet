@@ -4,6 +4,7 @@ import random
 import ./factors { Level, Point }
 import ./information { Information, Leverage, Shift, Singular, Update }
 import ./layout { Block, total_of }
+import ./matrix
 import ./refusal { Refusal }
 import ./study { Problem }
 
@@ -24,18 +25,19 @@ fn consider(edit best: Exchange?, level: Level, ratio: F64) {
 // `information` is always that of `points`.
 pub type Sheet { pub readonly points: List<Point>, pub readonly information: Information }
 
-// Tries each factor of one run in turn. `total` is the sum of its block's rows, and is kept so.
+// Tries each easy factor of one run in turn. `total` is the sum of its block's rows, and is kept
+// so.
 fn Sheet.improve_run(edit self, problem: Problem, block: Block, run: Size, edit total: [F64]) {
   weight = 1.0 - block.pooling
   var row = problem.model.row_at(@points[run])
   var weighted = block.weighted(row, total)
   var leverage = @information.leverage(weighted)
   var amounts = List<F64>()
-  for factor, axis in problem.axes {
+  for factor in problem.easy {
     columns = problem.model.columns_using[factor]
     current = @points[run][factor]
     var best: Exchange? = none
-    for level in 0..axis.offered {
+    for level in 0..problem.axes[factor].offered {
       if level == current { continue }
       @points[run][factor] = level
       if not problem.region.still_allows(@points[run], factor) { continue }
@@ -58,11 +60,47 @@ fn Sheet.improve_run(edit self, problem: Problem, block: Block, run: Size, edit 
   }
 }
 
+// Tries each level of a hard-to-change factor, in all of a block's runs at once.
+fn Sheet.improve_block(edit self, problem: Problem, block: Block, factor: Size) {
+  columns = problem.model.columns_using[factor]
+  if columns.is_empty() { return }
+  var points = copy @points[block.from..block.to]
+  rows = problem.model.rows_at(points)
+  total = total_of(rows)
+  weighted = rows.map(row => block.weighted(row, total))
+  var amounts = matrix.zeros(points.size, columns.size)
+  var best: Exchange? = none
+  for level in 0..problem.axes[factor].offered {
+    if level == @points[block.from][factor] { continue }
+    for edit point in points { point[factor] = level }
+    if not points.all(point => problem.region.still_allows(point, factor)) { continue }
+    for at, point in points {
+      problem.model.differences(point, rows[at], columns, edit amounts[at])
+    }
+
+    update = Update.for_block(block, weighted, columns, amounts)
+    consider(edit best, level, @information.ratio_for(update))
+  }
+
+  chosen = best else return
+  for at, row in rows {
+    edit point = @points[block.from + at]
+    point[factor] = chosen.level
+    problem.model.differences(point, row, columns, edit amounts[at])
+  }
+
+  @information.apply(Update.for_block(block, weighted, columns, amounts))
+}
+
 // Blocks and runs are visited in a random order, so that the sheet's order is random too.
 fn Sheet.sweep(edit self, problem: Problem, edit rng: random.Rng) {
   done = problem.completed.size
   for at in shuffled(problem.layout.block_of(done), problem.layout.blocks.size, edit rng) {
     block = problem.layout.blocks[at]
+    if block.from >= done {
+      for factor in problem.hard { @improve_block(problem, block, factor) }
+    }
+
     var total = total_of(problem.model.rows_at(@points[block.from..block.to]))
     for run in shuffled(max(block.from, done), block.to, edit rng) {
       @improve_run(problem, block, run, edit total)
@@ -90,12 +128,21 @@ fn climb(problem: Problem, take start: Sheet, ridge: F64, edit rng: random.Rng) 
   }
 }
 
+// A block's first run, whether it's completed or drawn, sets its hard-to-change factors.
 fn random_sheet(problem: Problem, edit rng: random.Rng) -> List<Point> {
   var points = copy problem.completed
-  while points.size < problem.runs {
-    points.push(
-      problem.region.draw(problem.region.blank, edit rng) else fail Refusal.everything_forbidden
-    )
+  for at, block in problem.layout.blocks {
+    if points.size == block.from {
+      first = problem.region.draw(problem.region.blank, edit rng)
+      points.push(first else fail Refusal.everything_forbidden)
+    }
+
+    var fixed = copy problem.region.blank
+    for factor in problem.hard { fixed[factor] = points[block.from][factor] }
+    while points.size < block.to {
+      next = problem.region.draw(fixed, edit rng)
+      points.push(next else fail Refusal.block_forbidden(block: at + 1))
+    }
   }
 
   points

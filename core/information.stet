@@ -4,6 +4,7 @@
 // runs' covariance. Only M's inverse is kept, since with that a change to a few rows can be scored
 // and applied without factoring M again.
 import math
+import ./layout { Block, total_of }
 import ./matrix { Cholesky, Matrix, add_scaled, combine }
 
 // The runs can't tell this column from the others.
@@ -77,17 +78,49 @@ pub data Update { left: Matrix, right: Matrix }
 
 // Returns the update that shifts one run's row of X, given its row of WX and its entry of W.
 pub fn Update.for_shift(row: [F64], weight: F64, shift: Shift) -> Update {
-  var midpoint = copy row, step = List.filled(row.size, 0.0)
-  for at, column in shift.columns {
-    midpoint[column] += weight * shift.amounts[at] / 2.0
-    step[column] = shift.amounts[at]
-  }
-
-  Update { left: [midpoint], right: [step] }
+  var midpoint = copy row
+  for at, column in shift.columns { midpoint[column] += weight * shift.amounts[at] / 2.0 }
+  Update { left: [midpoint], right: [spread(shift.columns, shift.amounts, row.size)] }
 }
 
-// Applies an update by Woodbury's identity. It has to leave M's determinant above zero.
-pub fn Information.apply(edit self, take update: Update) {
+// Returns the update that shifts every run of a block, given the block's rows of WX. Each row of
+// `amounts` is one run's shift in the given columns.
+pub fn Update.for_block(
+  block: Block,
+  weighted: Matrix,
+  columns: [Size],
+  amounts: Matrix,
+) -> Update {
+  width = weighted[0].size
+  total = total_of(amounts)
+  var midpoints = copy weighted
+  for run, edit midpoint in midpoints {
+    for at, amount in block.weighted(amounts[run], total) { midpoint[columns[at]] += amount / 2.0 }
+  }
+
+  // The same update can be written with a row for each run or a row for each column, and its cost
+  // grows quickly with its rows.
+  if amounts.size <= columns.size {
+    return Update { left: midpoints, right: amounts.map(row => spread(columns, row, width)) }
+  }
+
+  Update {
+    left: List.filled_by(columns.size, at => combine(amounts.map(row => row[at]), midpoints)),
+    right: columns.map(column => spread([column], [1.0], width)),
+  }
+}
+
+fn spread(columns: [Size], amounts: [F64], width: Size) -> List<F64> {
+  var row = List.filled(width, 0.0)
+  for at, column in columns { row[column] = amounts[at] }
+  row
+}
+
+// The two pieces of Woodbury's identity. With Y as the update's left rows above its right ones,
+// `images` is Y times the inverse, and `core` is images * Y' + [0 I; I 0].
+data Woodbury { images: Matrix, core: Matrix }
+
+fn Information.woodbury(self, take update: Update) -> Woodbury {
   rank = update.left.size
   rows = take update.left + take update.right
   images = rows.map(row => combine(row, @inverse))
@@ -97,6 +130,19 @@ pub fn Information.apply(edit self, take update: Update) {
     core[rank + at][at] += 1.0
   }
 
+  Woodbury { images, core }
+}
+
+// Returns what the update would multiply the determinant by.
+pub fn Information.ratio_for(self, take update: Update) -> F64 {
+  core = @woodbury(update).core
+  var nothing = matrix.zeros(core.size, 0)
+  matrix.solve(core, edit nothing).abs()
+}
+
+// The update has to leave M's determinant above zero.
+pub fn Information.apply(edit self, take update: Update) {
+  Woodbury { images, core } = @woodbury(update)
   var solved = copy images
   @score += matrix.solve(core, edit solved).abs().ln()
   for column, edit row in @inverse {

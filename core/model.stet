@@ -76,6 +76,10 @@ pub fn Column.name(self) -> Text {
   if @parts.is_empty() { "intercept" } else { @parts.map(part => part.name).join("*") }
 }
 
+pub fn Column.uses_only(self, factors: [Size]) -> Bool {
+  @parts.all(part => factors.has(part.factor))
+}
+
 pub type Model {
   pub readonly columns: List<Column>,
   // For each factor, the columns that change with it.

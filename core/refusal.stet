@@ -14,6 +14,9 @@ pub type Refusal =
   | everything_forbidden
   | bad_block_sizes
   | bad_block_variance
+  | too_few_blocks(needed: Int)
+  | changed_in_block(Text, run: Int)
+  | block_forbidden(block: Int)
 
 pub Refusal is Shown {
   fn text(self) -> Text {
@@ -35,6 +38,10 @@ pub Refusal is Shown {
       :everything_forbidden => "the rules forbid every run"
       :bad_block_sizes => "block sizes must be above zero, and add up to the number of runs"
       :bad_block_variance => "block_variance must be finite, and not negative"
+      :too_few_blocks(needed) => "too few blocks: the hard-to-change factors need at least {needed}"
+      :changed_in_block(name, run) =>
+        "\"{name}\" is hard to change, but completed run {run} changes it inside a block"
+      :block_forbidden(block) => "the rules forbid every run that could finish block {block}"
     }
   }
 }

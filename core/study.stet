@@ -1,6 +1,6 @@
 // What a user asks for, and the checked form of it that the search works on.
 import math
-import ./factors { Axis, Factor, Point, Setting, axes_of }
+import ./factors { Axis, Factor, Point, Setting, axes_of, find_factor }
 import ./information { Information }
 import ./layout { Blocks, Layout }
 import ./matrix { Cholesky }
@@ -19,6 +19,8 @@ pub data Study {
   // Runs that are already done, each with a setting for every factor, in order.
   completed: List<List<Setting>> = [],
   blocks: Blocks = :unblocked,
+  // The factors that have to stay constant within a block.
+  hard_to_change: List<Text> = [],
   // The variance of the shift from block to block, over that of the noise from run to run.
   block_variance: F64 = 1.0,
 }
@@ -39,6 +41,8 @@ pub data Problem {
   model: Model,
   region: Region,
   layout: Layout,
+  hard: List<Size>,
+  easy: List<Size>,
   runs: Size,
   completed: List<Point>,
 }
@@ -50,18 +54,24 @@ pub fn Problem.new(study: Study, options: Options) -> Problem {
     admit_run(edit axes, study.completed[at]) else fail Refusal.bad_completed_run(run: at + 1)
   })
 
+  hard = Set.of(study.hard_to_change).map(name => find_factor(axes, name)).sorted()
+  easy = List.filled_by(axes.size, factor => Size(factor)).filter(factor => not hard.has(factor))
+
   // This rough count comes first, since a model that's far too large might not fit in memory.
   require_runs(study, max(model.column_count(axes, terms), completed.size))
   problem = Problem {
     model: Model.new(axes, terms),
     region: Region.new(axes, study.forbidden, options.max_dead_ends),
     layout: Layout.new(study.blocks, study.runs, study.block_variance),
+    hard,
+    easy,
     axes,
     runs: study.runs,
     completed,
   }
 
   require_runs(study, completed.size + problem.open_columns())
+  problem.check_blocks(study)
   problem
 }
 
@@ -74,6 +84,23 @@ fn admit_run(edit axes: [Axis], settings: [Setting]) -> Point? {
   var point = Point()
   for factor, setting in settings { point.push(try axes[factor].admit(setting)) }
   point
+}
+
+fn Problem.check_blocks(self, study: Study) {
+  if @hard.is_empty() { return }
+
+  // A column that's constant within each block can only be estimated by comparing blocks.
+  needed = @model.columns.count(column => column.uses_only(@hard))
+  if study.blocks is :unblocked or @layout.blocks.size < needed {
+    fail Refusal.too_few_blocks(needed: needed)
+  }
+
+  for run, settings in study.completed {
+    first = study.completed[@layout.blocks[@layout.block_of(run)].from]
+    if @hard.first_where(factor => settings[factor] != first[factor]) is some(factor) {
+      fail Refusal.changed_in_block(@axes[factor].name, run: run + 1)
+    }
+  }
 }
 
 // Counts the columns that the completed runs leave open. A new run can settle at most one.

@@ -1,6 +1,6 @@
 import doptimal { Options, Study, plan }
 import ./plain { is_close }
-import ./samples { column, knobs }
+import ./samples { column, knobs, numbers }
 
 const quick = Options { starts: 10 }
 
@@ -16,4 +16,66 @@ test "a factor is compared within each block, where the block's shift cancels" {
 
 test "a sheet without blocks numbers none" {
   expect plan(Study { factors: knobs(1, 2), runs: 2 }, quick).runs.all(run => run.block is none)
+}
+
+fn split_plot() -> Study {
+  Study {
+    factors: knobs(3, 2),
+    effects: [:main_effects, :interactions],
+    runs: 16,
+    blocks: :of_size(4),
+    hard_to_change: ["a"],
+  }
+}
+
+test "the classical split-plot sheet is found, and its hard factor is the less precise" {
+  design = plan(split_plot(), quick)
+  for block in column(design, 0).chunks(4) { expect block.all(a => a == block[0]) }
+  for precision in design.precisions {
+    variance = if precision.effect is "intercept" | "a" {
+      1.0 / 4.0 + 1.0 / 16.0
+    } else {
+      1.0 / 16.0
+    }
+
+    expect is_close(precision.standard_error, variance.sqrt())
+  }
+}
+
+test "a block that's been started is finished at the setting that it really has" {
+  completed = [numbers([0.9, 1.0, 1.0]), numbers([0.9, -1.0, 1.0])]
+  hard = column(plan(Study { ..split_plot(), completed }, quick), 0)
+  expect hard[..4] == [0.9, 0.9, 0.9, 0.9]
+  expect hard[4..].all(a => a.abs() == 1.0)
+}
+
+test "a block isn't finished at a forbidden setting" {
+  study = Study {
+    ..split_plot(),
+    completed: [numbers([2.0, 1.0, 1.0])],
+    forbidden: [[:above("a", 1.5)]],
+  }
+
+  expect plan(study, quick) fails :block_forbidden(block: 1)
+  expect plan(Study { ..study, blocks: :sizes([1, 5, 5, 5]) }, quick).runs.size == 16
+}
+
+test "completed runs that change a hard factor inside a block are refused" {
+  completed = [numbers([1.0, 1.0, 1.0]), numbers([-1.0, 1.0, 1.0])]
+  expect plan(Study { ..split_plot(), completed }, quick) fails :changed_in_block("a", run: 2)
+}
+
+test "hard factors need enough blocks" {
+  expect plan(Study {
+    ..split_plot(),
+    blocks: each(:unblocked, :of_size(16)),
+  }) fails :too_few_blocks(needed: 2)
+
+  two_hard = Study { ..split_plot(), hard_to_change: ["b", "a", "b"] }
+  expect plan(Study { ..two_hard, blocks: :of_size(6) }) fails :too_few_blocks(needed: 4)
+  expect plan(two_hard, quick).runs.size == 16
+}
+
+test "a misspelled hard factor is refused" {
+  expect plan(Study { ..split_plot(), hard_to_change: ["A"] }) fails :unknown_factor("A")
 }

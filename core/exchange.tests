@@ -1,0 +1,52 @@
+import /tests/plain
+import /tests/samples { knobs }
+import ./study { Options, Study }
+
+// A change to a block has one form for blocks of up to 4 runs here, and another for larger ones.
+fn uneven_blocks(block_variance: F64) -> Problem {
+  asked = Study {
+    factors: knobs(3, 4),
+    effects: [:main_effects, :interactions, :squares],
+    runs: 22,
+    blocks: :sizes([1, 2, 3, 4, 5, 7]),
+    hard_to_change: ["a"],
+    block_variance,
+  }
+
+  Problem.new(asked, Options {})
+}
+
+// Either nothing changed, or the score rose. And the updated information is the true one.
+fn expect_sound_step(problem: Problem, before: Sheet, after: Sheet) {
+  fresh = problem.information(after.points, ridge: 0.01)
+  expect after.points == before.points
+    or fresh.score > problem.information(before.points, ridge: 0.01).score
+  expect plain.is_close(after.information.score, fresh.score)
+  expect plain.are_close(after.information.inverse, fresh.inverse)
+}
+
+test "every accepted exchange improves the score" (seed: u32, variance: u8) {
+  problem = uneven_blocks(F64(variance) / 16.0)
+  var rng = random.new(seed)
+  points = random_sheet(problem, edit rng)
+
+  // The ridge gives even a singular start a score.
+  var sheet = Sheet { information: problem.information(points, ridge: 0.01), points }
+  for block in problem.layout.blocks {
+    before_block = copy sheet
+    sheet.improve_block(problem, block, 0)
+    expect_sound_step(problem, before_block, sheet)
+
+    var total = total_of(problem.model.rows_at(sheet.points[block.from..block.to]))
+    for run in block.from..block.to {
+      // One factor at a time, so that a loss can't hide behind a gain.
+      for factor in problem.easy {
+        before_run = copy sheet
+        sheet.improve_run(Problem { ..problem, easy: [factor] }, block, run, edit total)
+        expect_sound_step(problem, before_run, sheet)
+      }
+    }
+  }
+
+  expect sheet.points != points
+}
