@@ -7,6 +7,7 @@ import ./core/exchange
 import ./core/factors { Point }
 import ./core/layout
 import ./core/model
+import ./core/prediction
 import ./core/refusal
 import ./core/region
 import ./core/study { Problem }
@@ -28,12 +29,14 @@ pub type Options = study.Options
 pub type Design = design.Design
 pub type Run = design.Run
 pub type Precision = design.Precision
+pub type WeakSpot = design.WeakSpot
 pub type Refusal = refusal.Refusal
 
 // Returns the most informative sheet that the search finds, and how good it is.
 pub fn plan(study: Study, options: Options = Options {}) -> Design fails Refusal {
   problem = Problem.new(study, options)
   sheet = exchange.best_sheet(problem, options.starts, options.seed)
+  peaks = prediction.find_peaks(problem, sheet.information, options)
   Design {
     factors: study.factors.map(factor => factor.name),
     runs: List.filled_by(study.runs, at => run_at(study, problem, sheet.points[at], at)),
@@ -42,6 +45,11 @@ pub fn plan(study: Study, options: Options = Options {}) -> Design fails Refusal
       effect: problem.model.columns[at].name(),
       standard_error: sheet.information.inverse[at][at].sqrt(),
     }),
+    weak_spots: peaks.highest_first.map(peak => WeakSpot {
+      settings: factors.settings_at(problem.axes, peak.point),
+      standard_error: peak.variance.sqrt(),
+    }),
+    is_weakest_exact: peaks.is_first_exact,
   }
 }
 

@@ -65,6 +65,11 @@ fn Information.variance_of(self, shift: Shift) -> F64 {
   total
 }
 
+// Returns the variance of the prediction at the leverage's row, once that's shifted.
+pub fn Information.variance_after(self, leverage: Leverage, shift: Shift) -> F64 {
+  leverage.variance + 2.0 * leverage.covariance_with(shift) + @variance_of(shift)
+}
+
 // Returns what the determinant would be multiplied by if a run's row of X were shifted. The
 // leverage is that of its row of WX, and `weight` is its entry on W's diagonal. This is Fedorov's
 // formula, and its cost depends only on the size of the shift.

@@ -32,6 +32,10 @@ pub data Options {
   starts: Starts = 200,
   // The same study and options always give the same design.
   seed: Int = 1,
+  // The most weak spots to list.
+  weak_spots: Size = 5,
+  // With at most this many combinations of settings, each is tried in looking for the weakest.
+  max_scan: Size = 100_000,
   // How long to look for one allowed run, if the rules interlock like a puzzle.
   max_dead_ends: Size = 100_000,
 }
