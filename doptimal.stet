@@ -2,6 +2,7 @@
 
 pub module
 
+import ./core/audit
 import ./core/design
 import ./core/exchange
 import ./core/factors { Point }
@@ -34,12 +35,35 @@ pub type Refusal = refusal.Refusal
 
 // Returns the most informative sheet that the search finds, and how good it is.
 pub fn plan(study: Study, options: Options = Options {}) -> Design fails Refusal {
+  // The sheet has the requested size, and that's at least one run for each coefficient.
+  claim if succeeds {
+    result.runs.size == study.runs and result.precisions.size <= study.runs
+  }
+
+  // It starts with all the completed runs, unchanged, and calls no other run completed.
+  claim if succeeds {
+    study.completed.size <= result.runs.size and every at, run in result.runs {
+      run.is_completed == (at < study.completed.size)
+        and if run.is_completed { identical(run.settings, study.completed[at]) }
+    }
+  }
+
+  // No new run is forbidden, has a setting that wasn't offered or changes a hard factor in a block.
+  claim if succeeds {
+    every at in study.completed.size..result.runs.size { audit.may_add(study, result.runs, at) }
+  }
+
   problem = Problem.new(study, options)
   sheet = exchange.best_sheet(problem, options.starts, options.seed)
+  runs = List.filled_by(study.runs, at => run_at(study, problem, sheet.points[at], at))
+  for at in study.completed.size..runs.size {
+    if not audit.may_add(study, runs, at) { panic("the search chose a run that breaks the rules") }
+  }
+
   peaks = prediction.find_peaks(problem, sheet.information, options)
   Design {
     factors: study.factors.map(factor => factor.name),
-    runs: List.filled_by(study.runs, at => run_at(study, problem, sheet.points[at], at)),
+    runs,
     score: sheet.information.score,
     precisions: List.filled_by(problem.model.columns.size, at => Precision {
       effect: problem.model.columns[at].name(),

@@ -16,6 +16,7 @@ const repair_ridge = 1e-6
 
 // A new level for a factor, and what it multiplies the determinant by.
 type Exchange { level: Level, ratio: F64 }
+  claim @ratio > 1.0
 
 // Keeps the offered level if it improves the score, and by more than the best so far.
 fn consider(edit best: Exchange?, level: Level, ratio: F64) {
@@ -117,6 +118,8 @@ fn shuffled(from: Size, to: Size, edit rng: random.Rng) -> List<Size> {
 // Sweeps until that stops helping. Each sweep is scored afresh, so that the updates' rounding
 // errors neither build up nor pass for progress.
 fn climb(problem: Problem, take start: Sheet, ridge: F64, edit rng: random.Rng) -> Sheet {
+  claim identical(result, old start) or result.information.score > (old start).information.score
+
   var best = start
   loop {
     var next = copy best

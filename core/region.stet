@@ -18,7 +18,7 @@ pub type Condition =
 pub type Rule = List<Condition>
 
 // Each term of a sum is given this benefit of the doubt, so that 0.1 + 0.2 isn't above 0.3.
-pub const sum_slack = 1e-12
+const sum_slack = 1e-12
 
 // What one factor adds to a sum, at each level. One more value, the least that a new run can add,
 // stands for a factor that isn't set yet.
@@ -149,6 +149,7 @@ pub fn Region.draw(self, fixed: Point, edit rng: random.Rng) -> Point? fails Ref
 
 // Sets the open factors by backtracking, the most restricted one first. If it returns false, the
 // point is as it was.
+// allow(deep-input): it goes one call deeper for each factor that a rule mentions.
 fn Region.fill(
   self,
   edit point: Point,
@@ -156,12 +157,14 @@ fn Region.fill(
   edit dead_ends_left: Int,
   edit rng: random.Rng,
 ) -> Bool {
+  decreases open.size
+
   var choices = open.map(factor => @possible_levels(edit point, factor))
   tightest = choices.find_min_by(levels => levels.size) else return true
-  factor = open[tightest]
+  var rest = copy open
+  factor = rest.swap_remove(tightest)
   var levels = choices.swap_remove(tightest)
   rng.shuffle(edit levels)
-  rest = open.filter(other => other != factor)
   for level in levels {
     point[factor] = level
     if @fill(edit point, rest, edit dead_ends_left, edit rng) { return true }

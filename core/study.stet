@@ -52,6 +52,10 @@ pub data Problem {
 }
 
 pub fn Problem.new(study: Study, options: Options) -> Problem {
+  claim if succeeds {
+    max(result.model.columns.size, study.completed.size) <= study.runs
+  }
+
   var axes = axes_of(study.factors)
   terms = model.terms_of(axes, study.effects)
   completed = List.filled_by(study.completed.size, at => {
@@ -74,7 +78,7 @@ pub fn Problem.new(study: Study, options: Options) -> Problem {
     completed,
   }
 
-  require_runs(study, completed.size + problem.open_columns())
+  require_runs(study, max(problem.model.columns.size, completed.size + problem.open_columns()))
   problem.check_blocks(study)
   problem
 }
