@@ -31,8 +31,7 @@ pub type Sheet { pub readonly points: List<Point>, pub readonly information: Inf
 fn Sheet.improve_run(edit self, problem: Problem, block: Block, run: Size, edit total: [F64]) {
   weight = 1.0 - block.pooling
   var row = problem.model.row_at(@points[run])
-  var weighted = block.weighted(row, total)
-  var leverage = @information.leverage(weighted)
+  var leverage = @information.leverage(block.weighted(row, total))
   var amounts = List<F64>()
   for factor in problem.easy {
     columns = problem.model.columns_using[factor]
@@ -50,14 +49,11 @@ fn Sheet.improve_run(edit self, problem: Problem, block: Block, run: Size, edit 
     @points[run][factor] = best?.level else current
     if best is none { continue }
     problem.model.differences(@points[run], row, columns, edit amounts)
-    @information.apply(Update.for_shift(weighted, weight, Shift { columns, amounts }))
+    @information.apply_shift(edit leverage, weight, Shift { columns, amounts })
     for at, column in columns {
       row[column] += amounts[at]
       total[column] += amounts[at]
     }
-
-    weighted = block.weighted(row, total)
-    leverage = @information.leverage(weighted)
   }
 }
 

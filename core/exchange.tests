@@ -50,3 +50,13 @@ test "every accepted exchange improves the score" (seed: u32, variance: u8) {
 
   expect sheet.points != points
 }
+
+test "the information stays true through several exchanges in one run" (seed: u32, variance: u8) {
+  problem = uneven_blocks(F64(variance) / 16.0)
+  var rng = random.new(seed)
+  points = random_sheet(problem, edit rng)
+  before = Sheet { information: problem.information(points, ridge: 0.01), points }
+  var after = copy before
+  after.sweep(problem, edit rng)
+  expect_sound_step(problem, before, after)
+}

@@ -78,15 +78,29 @@ pub fn Information.ratio_for_shift(self, leverage: Leverage, weight: F64, shift:
   along * along + @variance_of(shift) * (weight - leverage.variance)
 }
 
+// Makes that shift, and moves the leverage along with its row. The search spends most of its time
+// here, so this is `apply` worked out by hand for one run, which passes over the inverse just once.
+pub fn Information.apply_shift(edit self, edit leverage: Leverage, weight: F64, shift: Shift) {
+  variance = @variance_of(shift)
+  (along, spare) = (1.0 + leverage.covariance_with(shift), weight - leverage.variance)
+  ratio = along * along + variance * spare
+
+  size = @inverse.size
+  row_image = leverage.image
+  shift_image = combine(spread(shift.columns, shift.amounts, size), @inverse)
+  regained =
+    List.filled_by(size, at => (variance * row_image[at] - along * shift_image[at]) / ratio)
+  image = List.filled_by(size, at => (along * row_image[at] + spare * shift_image[at]) / ratio)
+  for at, edit row in @inverse {
+    matrix.add_two_scaled(edit row, row_image[at], regained, -shift_image[at], image)
+  }
+
+  @score += ratio.ln()
+  leverage = Leverage { image, variance: weight - spare / ratio }
+}
+
 // Adds L'R + R'L to M, where L and R have the same few rows.
 pub data Update { left: Matrix, right: Matrix }
-
-// Returns the update that shifts one run's row of X, given its row of WX and its entry of W.
-pub fn Update.for_shift(row: [F64], weight: F64, shift: Shift) -> Update {
-  var midpoint = copy row
-  for at, column in shift.columns { midpoint[column] += weight * shift.amounts[at] / 2.0 }
-  Update { left: [midpoint], right: [spread(shift.columns, shift.amounts, row.size)] }
-}
 
 // Returns the update that shifts every run of a block, given the block's rows of WX. Each row of
 // `amounts` is one run's shift in the given columns.

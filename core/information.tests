@@ -16,14 +16,17 @@ test "a run of cheap updates agrees with starting afresh" (seed: u32) {
     amounts = columns.map(_ => rng.normal())
     shift = Shift { columns, amounts }
     before = plain.determinant(products_of(rows))
-    ratio = information.ratio_for_shift(information.leverage(rows[run]), 1.0, shift)
-    information.apply(Update.for_shift(rows[run], 1.0, shift))
+    var leverage = information.leverage(rows[run])
+    ratio = information.ratio_for_shift(leverage, 1.0, shift)
+    information.apply_shift(edit leverage, 1.0, shift)
 
     for at, column in columns { rows[run][column] += amounts[at] }
     after = plain.determinant(products_of(rows))
     expect plain.is_close(ratio, after / before)
     expect plain.is_close(information.score, after.ln())
     expect plain.are_close(information.inverse, plain.inverse(products_of(rows)))
+    fresh = information.leverage(rows[run])
+    expect plain.are_close([leverage.image + [leverage.variance]], [fresh.image + [fresh.variance]])
   }
 }
 

@@ -12,6 +12,12 @@ pub simd fn add_scaled(edit sums: [F64], scale: F64, values: [F64]) {
   for at in 0..sums.size { sums[at] += scale * values[at] }
 }
 
+pub simd fn add_two_scaled(edit sums: [F64], a: F64, xs: [F64], b: F64, ys: [F64]) {
+  require sums.size == xs.size, sums.size == ys.size
+
+  for at in 0..sums.size { sums[at] += a * xs[at] + b * ys[at] }
+}
+
 // Returns the row vector `weights` times `rows`. Zero weights cost nothing.
 pub fn combine(weights: [F64], rows: Matrix) -> List<F64> {
   require weights.size == rows.size, rows.size > 0
