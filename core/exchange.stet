@@ -1,4 +1,6 @@
 // Coordinate exchange: improves a sheet one setting at a time, until no change helps.
+part forced
+
 import parallel
 import random
 import ./factors { Level, Point }
@@ -14,13 +16,13 @@ const least_ratio = 1.0 + 1e-9
 // Small enough that making one more column estimable outweighs any other gain.
 const repair_ridge = 1e-6
 
-// A new level for a factor, and what it multiplies the determinant by.
-type Exchange { level: Level, ratio: F64 }
+// A change that's worth making, and what it multiplies the determinant by.
+type Exchange<T: Owned> { choice: T, ratio: F64 }
   claim @ratio > 1.0
 
-// Keeps the offered level if it improves the score, and by more than the best so far.
-fn consider(edit best: Exchange?, level: Level, ratio: F64) {
-  if ratio > (best?.ratio else least_ratio) { best = Exchange { level, ratio } }
+// Keeps the offered choice if it improves the score, and by more than the best so far.
+fn consider<T: Owned>(edit best: Exchange<T>?, take choice: T, ratio: F64) {
+  if ratio > (best?.ratio else least_ratio) { best = Exchange { choice, ratio } }
 }
 
 // `information` is always that of `points`.
@@ -36,7 +38,7 @@ fn Sheet.improve_run(edit self, problem: Problem, block: Block, run: Size, edit 
   for factor in problem.easy {
     columns = problem.model.columns_using[factor]
     current = @points[run][factor]
-    var best: Exchange? = none
+    var best: Exchange<Level>? = none
     for level in 0..problem.axes[factor].offered {
       if level == current { continue }
       @points[run][factor] = level
@@ -46,7 +48,7 @@ fn Sheet.improve_run(edit self, problem: Problem, block: Block, run: Size, edit 
       consider(edit best, level, @information.ratio_for_shift(leverage, weight, shift))
     }
 
-    @points[run][factor] = best?.level else current
+    @points[run][factor] = best?.choice else current
     if best is none { continue }
     problem.model.differences(@points[run], row, columns, edit amounts)
     @information.apply_shift(edit leverage, weight, Shift { columns, amounts })
@@ -66,7 +68,7 @@ fn Sheet.improve_block(edit self, problem: Problem, block: Block, factor: Size) 
   total = total_of(rows)
   weighted = rows.map(row => block.weighted(row, total))
   var amounts = matrix.zeros(points.size, columns.size)
-  var best: Exchange? = none
+  var best: Exchange<Level>? = none
   for level in 0..problem.axes[factor].offered {
     if level == @points[block.from][factor] { continue }
     for edit point in points { point[factor] = level }
@@ -82,25 +84,37 @@ fn Sheet.improve_block(edit self, problem: Problem, block: Block, factor: Size) 
   chosen = best else return
   for at, row in rows {
     edit point = @points[block.from + at]
-    point[factor] = chosen.level
+    point[factor] = chosen.choice
     problem.model.differences(point, row, columns, edit amounts[at])
   }
 
   @information.apply(Update.for_block(block, weighted, columns, amounts))
 }
 
+type Moves = single | forced
+
 // Blocks and runs are visited in a random order, so that the sheet's order is random too.
-fn Sheet.sweep(edit self, problem: Problem, edit rng: random.Rng) {
+fn Sheet.sweep(edit self, problem: Problem, moves: Moves, edit rng: random.Rng) {
   done = problem.completed.size
   for at in shuffled(problem.layout.block_of(done), problem.layout.blocks.size, edit rng) {
     block = problem.layout.blocks[at]
     if block.from >= done {
-      for factor in problem.hard { @improve_block(problem, block, factor) }
+      for factor in problem.hard {
+        match moves {
+          :single => @improve_block(problem, block, factor)
+          :forced => @force_block(problem, block, factor, edit rng)
+        }
+      }
     }
 
     var total = total_of(problem.model.rows_at(@points[block.from..block.to]))
     for run in shuffled(max(block.from, done), block.to, edit rng) {
-      @improve_run(problem, block, run, edit total)
+      match moves {
+        :single => @improve_run(problem, block, run, edit total)
+        :forced => for factor in problem.easy {
+          @force_run(problem, block, run, factor, edit total, edit rng)
+        }
+      }
     }
   }
 }
@@ -119,7 +133,11 @@ fn climb(problem: Problem, take start: Sheet, ridge: F64, edit rng: random.Rng) 
   var best = start
   loop {
     var next = copy best
-    next.sweep(problem, edit rng)
+    next.sweep(problem, :single, edit rng)
+    if next.points == best.points and problem.region.has_ties() {
+      next.sweep(problem, :forced, edit rng)
+    }
+
     if next.points == best.points { return best }
     next.information = problem.information(next.points, ridge) catch _ { return best }
     if not (next.information.score > best.information.score) { return best }

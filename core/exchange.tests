@@ -1,9 +1,10 @@
 import /tests/plain
 import /tests/samples { knobs }
+import ./region { Rule }
 import ./study { Options, Study }
 
 // A change to a block has one form for blocks of up to 4 runs here, and another for larger ones.
-fn uneven_blocks(block_variance: F64) -> Problem {
+fn uneven_blocks(block_variance: F64, forbidden: [Rule] = []) -> Problem {
   asked = Study {
     factors: knobs(3, 4),
     effects: [:main_effects, :interactions, :squares],
@@ -11,6 +12,7 @@ fn uneven_blocks(block_variance: F64) -> Problem {
     blocks: :sizes([1, 2, 3, 4, 5, 7]),
     hard_to_change: ["a"],
     block_variance,
+    forbidden,
   }
 
   Problem.new(asked, Options {})
@@ -57,6 +59,30 @@ test "the information stays true through several exchanges in one run" (seed: u3
   points = random_sheet(problem, edit rng)
   before = Sheet { information: problem.information(points, ridge: 0.01), points }
   var after = copy before
-  after.sweep(problem, edit rng)
+  after.sweep(problem, :single, edit rng)
   expect_sound_step(problem, before, after)
+}
+
+test "every forced exchange improves the score too" (seed: u32, variance: u8) {
+  total: List<(Text, F64)> = [("a", 1.0), ("b", 1.0), ("c", 1.0)]
+  problem = uneven_blocks(F64(variance) / 16.0, [[:sum_above(total, 0.5)]])
+  var rng = random.new(seed)
+  points = random_sheet(problem, edit rng)
+  var sheet = Sheet { information: problem.information(points, ridge: 0.01), points }
+  for block in problem.layout.blocks {
+    before_block = copy sheet
+    sheet.force_block(problem, block, 0, edit rng)
+    expect_sound_step(problem, before_block, sheet)
+
+    var sum = total_of(problem.model.rows_at(sheet.points[block.from..block.to]))
+    for run in block.from..block.to {
+      for factor in problem.easy {
+        before_run = copy sheet
+        sheet.force_run(problem, block, run, factor, edit sum, edit rng)
+        expect_sound_step(problem, before_run, sheet)
+      }
+    }
+  }
+
+  expect sheet.points.all(point => problem.region.allows(point))
 }

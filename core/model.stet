@@ -103,6 +103,8 @@ pub fn Model.row_at(self, point: [Level]) -> List<F64> {
 
 pub fn Model.rows_at(self, points: [Point]) -> Matrix { points.map(point => @row_at(point)) }
 
+pub fn Model.all_columns(self) -> List<Size> { List.filled_by(@columns.size, at => Size(at)) }
+
 // Sets `amounts` to how far the point's row is from `row`, in each of the given columns.
 pub fn Model.differences(
   self,

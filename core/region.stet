@@ -20,6 +20,9 @@ pub type Rule = List<Condition>
 // Each term of a sum is given this benefit of the doubt, so that 0.1 + 0.2 isn't above 0.3.
 const sum_slack = 1e-12
 
+// How many dead ends a draw puts up with before it first starts over.
+const first_patience = 16
+
 // What one factor adds to a sum, at each level. One more value, the least that a new run can add,
 // stands for a factor that isn't set yet.
 data Share { factor: Size, values: List<F64> }
@@ -85,6 +88,8 @@ pub type Region {
   rules: List<List<Threshold>>,
   // For each factor, the rules that mention it.
   rules_using: List<List<Size>>,
+  // For each factor, the others that it's tied to, by a rule or a chain of rules.
+  ties: List<List<Size>>,
   offered: List<Size>,
   // The point in which no factor is set yet.
   pub readonly blank: Point,
@@ -103,6 +108,7 @@ pub fn Region.new(axes: [Axis], forbidden: [Rule], max_dead_ends: Size) -> Regio
   }
 
   Region {
+    ties: List.filled_by(axes.size, factor => ties_of(factor, rules, rules_using)),
     rules,
     rules_using,
     offered: axes.map(axis => axis.offered),
@@ -110,6 +116,25 @@ pub fn Region.new(axes: [Axis], forbidden: [Rule], max_dead_ends: Size) -> Regio
     max_dead_ends,
   }
 }
+
+fn ties_of(factor: Size, rules: [List<Threshold>], rules_using: [List<Size>]) -> List<Size> {
+  var reached: List<Size> = [factor], next = 0
+  var followed = Set<Size>()
+  while next < reached.size {
+    for rule in rules_using[reached[next]] {
+      if not followed.add(rule) { continue }
+      for threshold in rules[rule] {
+        for share in threshold.shares { _ = reached.push_unique(share.factor) }
+      }
+    }
+
+    next += 1
+  }
+
+  reached[1..]
+}
+
+pub fn Region.has_ties(self) -> Bool { @ties.any(others => not others.is_empty()) }
 
 // If some factors aren't set, false means that no way of setting them would do.
 pub fn Region.allows(self, point: [Level]) -> Bool {
@@ -124,6 +149,27 @@ pub fn Region.still_allows(self, point: [Level], factor: Size) -> Bool {
 // Returns a random allowed run that agrees with `fixed` wherever that's set, or none if there's no
 // such run. Drawing until one is allowed wouldn't do, since the allowed runs may be very rare.
 pub fn Region.draw(self, fixed: Point, edit rng: random.Rng) -> Point? fails Refusal {
+  @draw_within(fixed, @max_dead_ends, edit rng)
+}
+
+// Draws the factors that are tied to this one again, apart from the held ones, to make the point
+// allowed. It only looks briefly, since the search can do without any one such move.
+pub fn Region.make_room(
+  self,
+  point: Point,
+  factor: Size,
+  held: [Size],
+  edit rng: random.Rng,
+) -> Point? {
+  var fixed = copy point
+  for other in @ties[factor] {
+    if not held.has(other) { fixed[other] = @blank[other] }
+  }
+
+  @draw_within(fixed, first_patience, edit rng) catch _ { none }
+}
+
+fn Region.draw_within(self, fixed: Point, max_dead_ends: Size, edit rng: random.Rng) -> Point? {
   if not @allows(fixed) { return none }
   var point = copy fixed, open = List<Size>()
   for factor, level in fixed {
@@ -136,14 +182,14 @@ pub fn Region.draw(self, fixed: Point, edit rng: random.Rng) -> Point? fails Ref
   }
 
   // An unlucky first choice can take ages to undo, so this starts over, ever more patiently.
-  var patience = min(16, @max_dead_ends)
+  var patience = min(first_patience, max_dead_ends)
   loop {
     var dead_ends_left: Int = patience
     rng.shuffle(edit open)
     if @fill(edit point, open, edit dead_ends_left, edit rng) { return point }
     if dead_ends_left >= 0 { return none }
-    if patience == @max_dead_ends { fail Refusal.too_many_dead_ends }
-    patience = min(2 * patience, @max_dead_ends)
+    if patience == max_dead_ends { fail Refusal.too_many_dead_ends }
+    patience = min(2 * patience, max_dead_ends)
   }
 }
 

@@ -1,4 +1,4 @@
-import doptimal { Factor, Options, Study, plan }
+import doptimal { Factor, Options, Rule, Study, plan }
 import ./samples { column, knobs, numbers }
 
 const quick = Options { starts: 10 }
@@ -51,4 +51,45 @@ test "rules that hide an effect are refused, naming the effect" {
   }
 
   expect plan(study, quick) fails :cannot_estimate("a*b")
+}
+
+// Each of twelve machines takes only its own tool, so neither can ever be changed alone.
+fn machines_and_tools() -> Study {
+  names = List.filled_by(12, at => "no. {at}")
+  var forbidden = List<Rule>()
+  for machine in names {
+    for tool in names.filter(name => name != machine) {
+      forbidden.push([:equals("machine", :label(machine)), :equals("tool", :label(tool))])
+    }
+  }
+
+  Study {
+    factors: [Factor.labels("machine", names), Factor.labels("tool", names)],
+    effects: [:term(["machine"])],
+    runs: 12,
+    forbidden,
+  }
+}
+
+test "settings that the rules tie together are changed together" {
+  hard: List<List<Text>> = [[], ["machine"], ["machine", "tool"]]
+  study = Study { ..machines_and_tools(), blocks: :of_size(1), hard_to_change: hard[each(0..3)] }
+  design = plan(study, Options { starts: 1 })
+  expect Set.of(design.runs.map(run => "{run.settings[0]}")).size == 12
+}
+
+test "a mixture whose parts add up to one is explored from its pure ingredients" {
+  parts = ["a", "b", "c", "d"].map(name => Factor.range(name, 0.0, 1.0, 11))
+  total = parts.map(part => (part.name, 1.0))
+  study = Study {
+    factors: parts,
+    effects: [:term(["a"]), :term(["b"]), :term(["c"])],
+    runs: 8,
+    forbidden: [[:sum_above(total, 1.0)], [:sum_below(total, 1.0)]],
+  }
+
+  design = plan(study, quick)
+  for part in 0..4 {
+    expect column(design, part).count(share => share == 1.0) == 2
+  }
 }
