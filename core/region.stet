@@ -30,7 +30,7 @@ data Share { factor: Size, values: List<F64> }
 // Every condition is turned into this form. It holds if its shares add up to more than the limit.
 data Threshold { shares: List<Share>, limit: F64 }
 
-fn Threshold.holds(self, point: [Level]) -> Bool {
+inline fn Threshold.holds(self, point: [Level]) -> Bool {
   var total = 0.0
   for share in @shares { total += share.values[point[share.factor]] }
   total > @limit
@@ -181,6 +181,9 @@ fn Region.draw_within(self, fixed: Point, max_dead_ends: Size, edit rng: random.
     }
   }
 
+  rng.shuffle(edit open)
+  if @fill_in_order(point, open, edit rng) is some(filled) { return filled }
+
   // An unlucky first choice can take ages to undo, so this starts over, ever more patiently.
   var patience = min(first_patience, max_dead_ends)
   loop {
@@ -191,6 +194,17 @@ fn Region.draw_within(self, fixed: Point, max_dead_ends: Size, edit rng: random.
     if patience == max_dead_ends { fail Refusal.too_many_dead_ends }
     patience = min(2 * patience, max_dead_ends)
   }
+}
+
+// Most rules have no dead ends, and this is then several times as fast as `fill`.
+fn Region.fill_in_order(self, start: Point, open: [Size], edit rng: random.Rng) -> Point? {
+  var point = copy start
+  for factor in open {
+    levels = @possible_levels(edit point, factor)
+    point[factor] = try rng.choice(levels)
+  }
+
+  point
 }
 
 // Sets the open factors by backtracking, the most restricted one first. If it returns false, the
