@@ -1,4 +1,4 @@
-import doptimal { Options, Study, plan }
+import doptimal { Factor, Options, Study, plan }
 import ./plain { is_close }
 import ./samples { knobs, numbers }
 
@@ -33,4 +33,10 @@ test "no more weak spots are listed than were asked for" {
   weak_spots = each(0, 1, 3)
   design = plan(Study { factors: knobs(3, 2), runs: 4 }, Options { ..quick, weak_spots })
   expect design.weak_spots.size == weak_spots
+}
+
+test "more combinations than an Int can count are searched, and not scanned" {
+  factors = List.filled_by(70, at => Factor.range("x{at}", 0.0, 1.0, 2))
+  design = plan(Study { factors, effects: [:term(["x69"])], runs: 2 }, quick)
+  expect not design.is_weakest_exact and is_close(design.weak_spots[0].standard_error, 1.0)
 }

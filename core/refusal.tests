@@ -1,0 +1,7 @@
+test "a refusal says what to change" {
+  expect "{Refusal.too_few_runs(needed: 10)}" == "too few runs: this study needs at least 10"
+  expect "{Refusal.unknown_setting("flour", "Rye")}"
+    == `a rule mentions "Rye", which isn't a setting of "flour"`
+  expect "{Refusal.changed_in_block("oven", run: 2)}"
+    == `"oven" is hard to change, but completed run 2 changes it inside a block`
+}
