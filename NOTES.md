@@ -5,6 +5,9 @@
   in the usual split-plot model, whose variance is by default that of one run's noise.
 - SPEC.md doesn't say whether a block that's partly done may be carried on. Here it is: completed
   runs fill the sheet from the top, and the rest of their block keeps their hard-to-change settings.
+- SPEC.md says that one setting changes at a time, but rules can tie settings so that none can
+  change alone. So once single changes stop helping, a forbidden one is also tried with the settings
+  that are tied to it drawn again. Without that, some studies that have a sheet would be refused.
 
 ## What must always hold
 1. My sheet has exactly as many runs as I asked for, counting those that I've done.
@@ -14,3 +17,22 @@
 5. An exchange is accepted only if it improves the score.
 6. If my runs are too few to estimate my effects, I'm told so, and get no sheet.
 7. The precision that I'm told is that of the sheet that I'm given.
+
+## Other rules
+- Too few runs also means too few once the completed ones are counted for what they tell: three
+  copies of one run settle only one coefficient. The number in a refusal is a lower bound.
+- A sheet may have exactly as many runs as coefficients, which leaves none to estimate the noise.
+- Hard-to-change factors need blocks: at least one for the intercept, and one for each coefficient
+  that involves only hard factors.
+- Completed runs that change a hard factor inside a block are refused. So is a started block that
+  can only be finished with forbidden runs. Ending it early, with `:sizes`, gets past both.
+- A completed run's label has to be one of its factor's labels.
+- `:equals` with a setting that its factor doesn't have is refused, since it would forbid nothing.
+- A rule with no conditions forbids every run.
+- A sum counts as on its limit, and so is allowed, if it's off by under 1e-12 of its terms' sizes.
+- The inner levels of a range are rounded to 14 digits, so that 0.3 is exactly 0.3.
+- An effect that the others explain to all but 1e-11 counts as impossible to estimate. A completed
+  run that's about a thousand times outside its range can cause that in a quadratic model.
+- An effect that's asked for twice is estimated once. A factor in no effect is set at random.
+- Each weak spot is a local peak: no allowed change to one of its settings is weaker. So there may
+  be fewer than were asked for.
