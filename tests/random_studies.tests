@@ -98,15 +98,30 @@ fn expect_true_figures(study: Study, design: Design) {
   for at, precision in design.precisions {
     expect is_close(precision.standard_error, inverse[at][at].sqrt())
   }
+}
 
+fn expect_true_weak_spots(study: Study, design: Design) {
+  runs = design.runs.map(run => run.settings)
+  inverse = plain.inverse(textbook.information_of(study, textbook.weights_of(study), runs))
   allowed = textbook.allowed_runs(study)
-  for spot in design.weak_spots {
-    expect allowed.has(spot.settings)
-    expect is_close(spot.standard_error, textbook.variance_at(study, inverse, spot.settings).sqrt())
-  }
+  errors = allowed.map(run => textbook.variance_at(study, inverse, run).sqrt())
+  spots = design.weak_spots
+  expect spots.is_empty() == allowed.is_empty()
+  for rank, spot in spots {
+    expect allowed.find(spot.settings) is some(at) and is_close(spot.standard_error, errors[at])
+    expect spots[..rank].all(earlier => {
+      earlier.standard_error >= spot.standard_error and earlier.settings != spot.settings
+    })
 
-  weakest = design.weak_spots[0].standard_error
-  expect allowed.all(run => textbook.variance_at(study, inverse, run).sqrt() <= weakest + 1e-8)
+    for at, run in allowed {
+      is_rival = changes_between(run, spot.settings) == 1 or (rank == 0 and design.is_weakest_exact)
+      if is_rival { expect errors[at] <= spot.standard_error + 1e-8 }
+    }
+  }
+}
+
+fn changes_between(run: Settings, other: Settings) -> Int {
+  List.filled_by(run.size, factor => Int(run[factor] != other[factor])).sum()
 }
 
 fn expect_no_exchange_helps(study: Study, design: Design) {
@@ -147,5 +162,28 @@ test "a design keeps the rules, tells the truth and can't be bettered by one exc
 
   expect_rules_kept(study, design)
   expect_true_figures(study, design)
+  expect design.is_weakest_exact
+  expect_true_weak_spots(study, design)
   expect_no_exchange_helps(study, design)
+}
+
+// With one start there are too few climbs to stumble on the weakest spot, so the scan has to find
+// it. The seeds are fixed, so that a quick run tries as many studies as a thorough one.
+test "each weak spot is a local peak, and the first is the weakest if that's promised" {
+  set_time_limit(120s)
+  max_scan = each(0, 1000)
+  var planned = 0
+  for seed in 0..150 {
+    var rng = random.new(seed)
+    study = random_study(edit rng)
+    design = plan(study, Options { starts: 1, seed, weak_spots: 100, max_scan }) catch _ {
+      continue
+    }
+
+    expect design.is_weakest_exact == (max_scan > 0)
+    expect_true_weak_spots(study, design)
+    planned += 1
+  }
+
+  expect planned >= 75
 }
