@@ -1,4 +1,4 @@
-import doptimal { Factor, Options, Rule, Study, plan }
+import doptimal { Factor, Options, Rule, Setting, Study, plan }
 import ./samples { column, knobs, numbers }
 
 const quick = Options { starts: 10 }
@@ -92,4 +92,30 @@ test "a mixture whose parts add up to one is explored from its pure ingredients"
   for part in 0..4 {
     expect column(design, part).count(share => share == 1.0) == 2
   }
+}
+
+test "hard factors that are tied together are changed in all of a block's runs" {
+  study = Study {
+    ..machines_and_tools(),
+    runs: 24,
+    blocks: :of_size(2),
+    hard_to_change: ["machine", "tool"],
+  }
+
+  runs = plan(study, Options { starts: 1 }).runs.map(run => run.settings)
+  expect runs.chunks(2).all(pair => pair[0] == pair[1] and pair[0][0] == pair[0][1])
+  expect Set.of(runs.map(run => "{run[0]}")).size == 12
+}
+
+test "a started block keeps its hard settings, though tied ones would be more informative" {
+  first: List<Setting> = [:label("no. 0"), :label("no. 0")]
+  study = Study {
+    ..machines_and_tools(),
+    runs: 15,
+    completed: [first, first, first],
+    blocks: :sizes([2, 2] + List.filled(11, Size(1))),
+    hard_to_change: ["machine", "tool"],
+  }
+
+  expect plan(study, quick).runs[3].settings == first
 }

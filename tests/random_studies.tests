@@ -1,90 +1,20 @@
 // Plans small studies that mix every feature, and checks each answer against the textbook.
-import doptimal { Condition, Design, Effect, Factor, Options, Study, plan }
-import random { Rng }
+import doptimal { Design, Options, Study, plan }
+import random
+import ./drawn { random_sheet, random_study }
 import ./plain { is_close }
 import ./textbook { Settings }
 
-fn pick<T: Copy>(edit rng: Rng, items: [T]) -> T { rng.choice(items) else panic("no items") }
-
-fn random_condition(edit rng: Rng) -> Condition {
-  name = pick<Text>(edit rng, ["a", "b"])
-  limit = F64(rng.between(0, 4))
-  weights: List<(Text, F64)> = [("a", 1.0), ("b", pick(edit rng, [1.0, -2.0]))]
-  pick<Condition>(edit rng, [
-    :equals("kind", :label(pick<Text>(edit rng, ["x", "y", "z"]))),
-    :equals("a", :number(1.0)),
-    :above(name, limit),
-    :below(name, limit),
-    :at_least(name, limit),
-    :at_most(name, limit),
-    :sum_above(weights, limit),
-    :sum_below(weights, limit),
-  ])
-}
-
-fn random_study(edit rng: Rng) -> Study {
-  terms: List<List<Text>> = [["a"], ["b"], ["kind"], ["a", "a"], ["a", "b"], ["b", "kind"]]
-  names: List<Text> = ["a", "b", "kind"]
-  var study = Study {
-    factors: [
-      Factor.numbers("a", [0.0, 1.0, 2.0, 4.0]),
-      Factor.range("b", 1.0, 3.0, 3),
-      Factor.labels("kind", ["x", "y", "z"]),
-    ],
-    effects: terms.filter(_ => rng.chance(0.7)).map(term => Effect.term(term)),
-    runs: rng.between(5, 13),
-  }
-
-  if rng.chance(0.6) {
-    study.blocks = :of_size(rng.between(1, 4))
-    study.block_variance = pick(edit rng, [0.0, 0.5, 1.0, 10.0])
-    study.hard_to_change = names.filter(_ => rng.chance(0.35))
-  }
-
-  // The completed runs come before the rules, so they may break them.
-  study.completed = random_sheet(study, edit rng)?.first_items(rng.below(5)) else []
-  for _ in 0..rng.below(3) {
-    study.forbidden.push(List.filled_by(rng.between(1, 3), _ => random_condition(edit rng)))
-  }
-
-  study
-}
-
-fn agree_on_hard(study: Study, run: Settings, other: Settings) -> Bool {
-  study.hard_to_change.all(name => {
-    factor = textbook.position(study, name)
-    run[factor] == other[factor]
-  })
-}
-
-// Returns none if the rules leave no way to fill the sheet.
-fn random_sheet(study: Study, edit rng: Rng) -> List<Settings>? {
-  (allowed, blocks) = (textbook.allowed_runs(study), textbook.blocks_of(study))
-  var runs = copy study.completed
-  for at in runs.size..study.runs {
-    is_first = at == 0 or blocks[at] != blocks[at - 1]
-    runs.push(
-      try rng.choice(allowed.filter(run => is_first or agree_on_hard(study, run, runs[at - 1])))
-    )
-  }
-
-  runs
-}
-
 fn expect_rules_kept(study: Study, design: Design) {
-  (allowed, blocks) = (textbook.allowed_runs(study), textbook.blocks_of(study))
+  runs = design.runs.map(run => run.settings)
   expect design.runs.size == study.runs
-  expect design.runs.map(run => run.block) == blocks
+  expect design.runs.map(run => run.block) == textbook.blocks_of(study)
   for at, run in design.runs {
     expect run.is_completed == (at < study.completed.size)
     if run.is_completed {
       expect run.settings == study.completed[at]
     } else {
-      expect allowed.has(run.settings)
-    }
-
-    if at > 0 and blocks[at] == blocks[at - 1] {
-      expect agree_on_hard(study, run.settings, design.runs[at - 1].settings)
+      expect textbook.next_runs(study, runs[..at]).has(run.settings)
     }
   }
 }
@@ -94,7 +24,7 @@ fn expect_true_figures(study: Study, design: Design) {
   information = textbook.information_of(study, textbook.weights_of(study), runs)
   inverse = plain.inverse(information)
   expect is_close(design.score, plain.determinant(information).ln())
-  expect design.precisions.size == inverse.size
+  expect design.precisions.map(precision => precision.effect) == textbook.names_of(study)
   for at, precision in design.precisions {
     expect is_close(precision.standard_error, inverse[at][at].sqrt())
   }
@@ -186,4 +116,19 @@ test "each weak spot is a local peak, and the first is the weakest if that's pro
   }
 
   expect planned >= 75
+}
+
+// Each start is a chance to break a rule, but only the best one's sheet is seen. So this uses one.
+test "a single start keeps the rules too" {
+  set_time_limit(120s)
+  var planned = 0
+  for seed in 0..600 {
+    var rng = random.new(seed)
+    study = random_study(edit rng)
+    design = plan(study, Options { starts: 1, seed, max_scan: 0 }) catch _ { continue }
+    expect_rules_kept(study, design)
+    planned += 1
+  }
+
+  expect planned >= 300
 }

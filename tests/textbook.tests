@@ -39,10 +39,17 @@ pub fn is_forbidden(study: Study, run: Settings) -> Bool {
   study.forbidden.any(rule => rule.all(condition => meets(study, run, condition)))
 }
 
-pub fn allowed_runs(study: Study) -> List<Settings> {
+pub fn allowed_runs(study: Study) -> List<Settings> { next_runs(study, []) }
+
+// Every run that may follow these on the sheet.
+pub fn next_runs(study: Study, earlier: [Settings]) -> List<Settings> {
+  (blocks, at) = (blocks_of(study), earlier.size)
+  continues_block = at > 0 and blocks[at] == blocks[at - 1]
   var runs: List<Settings> = [[]]
-  for factor in study.factors {
-    runs = runs.flat_map(run => levels_of(factor).map(setting => run + [setting]))
+  for column, factor in study.factors {
+    is_held = continues_block and study.hard_to_change.has(factor.name)
+    choices: Settings = if is_held { [earlier[at - 1][column]] } else { levels_of(factor) }
+    runs = runs.flat_map(run => choices.map(setting => run + [setting]))
   }
 
   runs.filter(run => not is_forbidden(study, run))
@@ -52,7 +59,8 @@ fn coded(factor: Factor, setting: Setting) -> List<F64> {
   levels = levels_of(factor)
   match factor.levels {
     :numbers(values) => {
-      (low, high) = (values[0], values[values.size - 1])
+      sorted = values.sorted_by(value => value)
+      (low, high) = (sorted[0], sorted[sorted.size - 1])
       [2.0 * (number_of(setting) - low) / (high - low) - 1.0]
     }
     :labels(_) => levels[..levels.size - 1].map(level => {
@@ -61,30 +69,68 @@ fn coded(factor: Factor, setting: Setting) -> List<F64> {
   }
 }
 
-// The study's effects have to be distinct terms.
-pub fn row_of(study: Study, run: Settings) -> List<F64> {
-  var row: List<F64> = [1.0]
+// The products that the effects stand for, each once, with their factors in the study's order.
+fn terms_of(study: Study) -> List<List<Factor>> {
+  var terms: List<List<Factor>> = [[]]
   for effect in study.effects {
-    :term(names) = effect else panic("expected a term")
+    match effect {
+      :main_effects => for factor in study.factors { _ = terms.push_unique([factor]) }
+      :interactions => for at, factor in study.factors {
+        for later in study.factors[at + 1..] { _ = terms.push_unique([factor, later]) }
+      }
+      :squares => for factor in study.factors {
+        if factor.levels is :numbers([_, _, _, ..]) { _ = terms.push_unique([factor, factor]) }
+      }
+      :term(names) => {
+        positions = names.map(name => position(study, name)).sorted()
+        _ = terms.push_unique(positions.map(at => study.factors[at]))
+      }
+    }
+  }
+
+  terms
+}
+
+pub fn row_of(study: Study, run: Settings) -> List<F64> {
+  terms_of(study).flat_map(term => {
     var values: List<F64> = [1.0]
-    for name in names {
-      codes = coded(study.factors[position(study, name)], run[position(study, name)])
+    for factor in term {
+      codes = coded(factor, run[position(study, factor.name)])
       values = values.flat_map(value => codes.map(code => value * code))
     }
 
-    row.append(values)
-  }
+    values
+  })
+}
 
-  row
+// What each entry of a row is called. No term may have a power above two.
+pub fn names_of(study: Study) -> List<Text> {
+  terms_of(study).flat_map(term => {
+    var names: List<Text> = [""]
+    for at, factor in term {
+      parts: List<Text> = match factor.levels {
+        :numbers(_) => [if term[..at].has(factor) { "^2" } else { "*{factor.name}" }]
+        :labels(labels) => labels[..labels.size - 1].map(label => "*{factor.name}[{label}]")
+      }
+
+      names = names.flat_map(name => parts.map(part => name + part))
+    }
+
+    names.map(name => "{name.strip_prefix("*") else "intercept"}")
+  })
 }
 
 // Each run's block, numbered from 1.
 pub fn blocks_of(study: Study) -> List<Int?> {
-  List.filled_by(study.runs, run => match study.blocks {
-    :unblocked => none
-    :of_size(size) => some(run / size + 1)
-    :sizes(_) => panic("expected even blocks")
-  })
+  match study.blocks {
+    :unblocked => List.filled(study.runs, none)
+    :of_size(size) => List.filled_by(study.runs, run => some(run / size + 1))
+    :sizes(sizes) => {
+      var blocks = List<Int?>()
+      for at, size in sizes { blocks.grow_by(size, at + 1) }
+      blocks
+    }
+  }
 }
 
 // The inverse of the runs' covariance.

@@ -1,0 +1,97 @@
+// Draws small studies that mix every feature.
+import doptimal { Blocks, Condition, Effect, Factor, Rule, Study }
+import random { Rng }
+import ./textbook { Settings }
+
+const names: List<Text> = ["a", "b", "kind"]
+
+fn pick<T: Copy>(edit rng: Rng, items: [T]) -> T { rng.choice(items) else panic("no items") }
+
+fn random_condition(edit rng: Rng) -> Condition {
+  name = pick<Text>(edit rng, ["a", "b"])
+  limit = F64(rng.between(0, 4))
+  weights: List<(Text, F64)> = [("a", 1.0), ("b", pick(edit rng, [1.0, -2.0]))]
+  pick<Condition>(edit rng, [
+    :equals("kind", :label(pick<Text>(edit rng, ["x", "y", "z"]))),
+    :equals("a", :number(1.0)),
+    :above(name, limit),
+    :below(name, limit),
+    :at_least(name, limit),
+    :at_most(name, limit),
+    :sum_above(weights, limit),
+    :sum_below(weights, limit),
+  ])
+}
+
+// Forbids some pairs of settings, so that many changes need a second factor to make room.
+fn random_ties(edit rng: Rng, factors: [Factor]) -> List<Rule> {
+  var rules = List<Rule>()
+  skipped = rng.below(factors.size)
+  (one, other) = (factors[(skipped + 1) % factors.size], factors[(skipped + 2) % factors.size])
+  for first in textbook.levels_of(one) {
+    for second in textbook.levels_of(other) {
+      if rng.chance(0.35) {
+        rules.push([:equals(one.name, first), :equals(other.name, second)])
+      }
+    }
+  }
+
+  rules
+}
+
+// Some of these overlap, and some name their factors out of order.
+fn random_effects(edit rng: Rng) -> List<Effect> {
+  terms: List<List<Text>> = [["a"], ["b"], ["kind"], ["a", "a"], ["b", "a"], ["kind", "b"]]
+  families: List<Effect> = [:main_effects, :interactions, :squares]
+  var effects = terms.filter(_ => rng.chance(0.6)).map(term => Effect.term(term))
+  effects.append(families.filter(_ => rng.chance(0.15)))
+  rng.shuffle(edit effects)
+  effects
+}
+
+fn random_blocks(edit rng: Rng, runs: Size) -> Blocks {
+  if rng.chance(0.5) { return :of_size(rng.between(1, 4)) }
+  var sizes = List<Size>()
+  while sizes.sum() < runs { sizes.push(min(rng.between(1, 5), runs - sizes.sum())) }
+  :sizes(sizes)
+}
+
+pub fn random_study(edit rng: Rng) -> Study {
+  var study = Study {
+    factors: [
+      Factor.numbers("a", [2.0, 0.0, 4.0, 1.0]),
+      Factor.range("b", 1.0, 3.0, 3),
+      Factor.labels("kind", ["x", "y", "z"]),
+    ],
+    effects: random_effects(edit rng),
+    runs: rng.between(5, 13),
+  }
+
+  if rng.chance(0.6) {
+    study.blocks = random_blocks(edit rng, study.runs)
+    study.block_variance = pick(edit rng, [0.0, 0.5, 1.0, 10.0])
+    study.hard_to_change = names.filter(_ => rng.chance(0.35))
+  }
+
+  // The completed runs come before the rules, so they may break them. They also had two settings
+  // that are no longer offered.
+  var earlier = copy study
+  earlier.factors[0] = Factor.numbers("a", [0.0, 1.0, 2.0, 3.0, 4.0, 5.0])
+  study.completed = random_sheet(earlier, edit rng)?.first_items(rng.below(5)) else []
+  for _ in 0..rng.below(3) {
+    study.forbidden.push(List.filled_by(rng.between(1, 3), _ => random_condition(edit rng)))
+  }
+
+  for _ in 0..2 {
+    if rng.chance(0.25) { study.forbidden.append(random_ties(edit rng, study.factors)) }
+  }
+
+  study
+}
+
+// Returns none if the rules leave no way to fill the sheet.
+pub fn random_sheet(study: Study, edit rng: Rng) -> List<Settings>? {
+  var runs = copy study.completed
+  while runs.size < study.runs { runs.push(try rng.choice(textbook.next_runs(study, runs))) }
+  runs
+}
