@@ -33,3 +33,16 @@ test "a seed repeats its design, and more starts never do worse" {
   scores = [1, 2, 5, 70].map(starts => plan(asked, Options { starts }).score)
   expect scores == scores.sorted_by(score => score)
 }
+
+test "a later start that only ties doesn't replace the sheet" {
+  asked = Study {
+    factors: knobs(2, 3),
+    effects: [:main_effects, :squares],
+    runs: 9,
+    blocks: :of_size(3),
+  }
+
+  // Seventy starts are enough to reach this study's best score.
+  options = Options { starts: 70, seed: each(1..6) }
+  expect plan(asked, Options { ..options, starts: 200 }).runs == plan(asked, options).runs
+}

@@ -1,5 +1,5 @@
 // Coordinate exchange: improves a sheet one setting at a time, until no change helps.
-part forced
+part forced, order
 
 import parallel
 import random
@@ -93,7 +93,7 @@ fn Sheet.improve_block(edit self, problem: Problem, block: Block, factor: Size) 
 
 type Moves = single | forced
 
-// Blocks and runs are visited in a random order, so that the sheet's order is random too.
+// Blocks and runs are visited in a random order, so that none always gets the first choice.
 fn Sheet.sweep(edit self, problem: Problem, moves: Moves, edit rng: random.Rng) {
   done = problem.completed.size
   for at in shuffled(problem.layout.block_of(done), problem.layout.blocks.size, edit rng) {
@@ -187,12 +187,11 @@ fn Outcome.score(self) -> F64 {
   if self is :found(sheet) { sheet.information.score } else { -F64.infinity() }
 }
 
-// A tie goes to the earlier start.
+// A tie goes to the earlier start, even if rounding favors the later one.
 fn keep_better(edit best: Outcome?, take other: Outcome?) {
-  if other is some(offered)
-      and (best is none or best is some(kept) and offered.score() > kept.score()) {
-    best = other
-  }
+  offered = other?.score() else return
+  if best is some(kept) and not (offered > kept.score() + least_ratio.ln()) { return }
+  best = other
 }
 
 // Returns the best sheet that any start reaches. Each start has its own stream of random numbers,
@@ -212,8 +211,15 @@ pub fn best_sheet(problem: Problem, starts: Size, seed: Int) -> Sheet {
     (edit best, take other) => keep_better(edit best, other),
   )
 
-  match outcome else panic("there's at least one start") {
+  best = match outcome else panic("there's at least one start") {
     :found(sheet) => sheet
     :singular(column) => fail Refusal.cannot_estimate(problem.model.columns[column].name())
   }
+
+  // The search for weak spots has stream -1.
+  var rng = random.stream(seed, -2)
+  points = in_random_order(problem, best.points, edit rng)
+
+  // A sheet that only just counts as estimable may not in another order.
+  Sheet { information: problem.information(points), points } catch _ { best }
 }
