@@ -8,6 +8,8 @@
 - SPEC.md says that one setting changes at a time, but rules can tie settings so that none can
   change alone. So once single changes stop helping, a forbidden one is also tried with the settings
   that are tied to it drawn again. Without that, some studies that have a sheet would be refused.
+- SPEC.md sets no limit on the variance between blocks. Here one above 1e9 is refused, since from
+  about 1e12 rounding gives a poor sheet without warning, and later wrong precisions.
 
 ## What must always hold
 1. My sheet has exactly as many runs as I asked for, counting those that I've done.

@@ -44,7 +44,7 @@ demo/main.stet plans eighteen loaves with six knobs. Build it with `stet build d
 | `completed` | Runs already done, with their settings in the factors' order. They head the sheet, even if they're now forbidden or their numbers aren't among the levels. |
 | `blocks` | `:unblocked` (the default), `:of_size(n)` or `:sizes([…])`. Blocks cover the whole sheet, in order. |
 | `hard_to_change` | The factors that stay constant within a block. |
-| `block_variance` | The variance of the shift between blocks, over that of a run's noise. It's 1 by default. |
+| `block_variance` | The variance of the shift between blocks, over that of a run's noise. It's 1 by default, and at most 1e9, where blocks are as good as fixed effects. |
 
 | In a Design | Says |
 |-|-|

@@ -11,6 +11,10 @@ pub type Blocks =
   | of_size(Size)  // The last block is smaller if the runs don't divide evenly.
   | sizes(List<Size>)
 
+// Blocks are as good as fixed effects by here. From about 1e12, rounding swamps what a comparison
+// between blocks is worth, so that the search stalls on a poor sheet.
+const max_block_variance = 1e9
+
 // The runs from..to. V^-1 is I - pooling * 11'.
 pub data Block { from: Size, to: Size, pooling: F64 } where from < to
 
@@ -18,7 +22,7 @@ pub type Layout { pub readonly blocks: List<Block>, variance: F64 }
 
 // Without blocks, each run is treated as a block of its own that adds no shift.
 pub fn Layout.new(asked: Blocks, runs: Size, block_variance: F64) -> Layout {
-  if not (block_variance.is_finite() and block_variance >= 0.0) { fail Refusal.bad_block_variance }
+  if not (0.0 <= block_variance <= max_block_variance) { fail Refusal.bad_block_variance }
   variance = if asked is :unblocked { 0.0 } else { block_variance }
   var blocks = List<Block>(), from = 0
   for size in sizes_of(asked, runs) {

@@ -18,8 +18,9 @@ test "blocks that don't fit the sheet are refused" {
   expect ends(blocks, 6) fails :bad_block_sizes
 }
 
-test "a variance has to be a finite number, and not negative" {
-  expect Layout.new(:of_size(2), 6, each(-1.0, F64.nan(), F64.infinity())) fails :bad_block_variance
+test "a variance can't be negative, or so large that rounding would spoil the sheet" {
+  variance = each(-1.0, F64.nan(), F64.infinity(), 1.1e9, 1e30)
+  expect Layout.new(:of_size(2), 6, variance) fails :bad_block_variance
 }
 
 test "weighting and whitening both stand for the inverse of the covariance" {

@@ -37,7 +37,7 @@ pub Refusal is Shown {
         "gave up looking for an allowed run: loosen the rules, or raise max_dead_ends"
       :everything_forbidden => "the rules forbid every run"
       :bad_block_sizes => "block sizes must be above zero, and add up to the number of runs"
-      :bad_block_variance => "block_variance must be finite, and not negative"
+      :bad_block_variance => "block_variance must be from 0 to 1e9"
       :too_few_blocks(needed) => "too few blocks: the hard-to-change factors need at least {needed}"
       :changed_in_block(name, run) =>
         "\"{name}\" is hard to change, but completed run {run} changes it inside a block"

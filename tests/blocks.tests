@@ -29,17 +29,36 @@ fn split_plot() -> Study {
 }
 
 test "the classical split-plot sheet is found, and its hard factor is the less precise" {
-  design = plan(split_plot(), quick)
+  block_variance = each(1.0, 1e9)
+  design = plan(Study { ..split_plot(), block_variance }, quick)
   for block in column(design, 0).chunks(4) { expect block.all(a => a == block[0]) }
   for precision in design.precisions {
     variance = if precision.effect is "intercept" | "a" {
-      1.0 / 4.0 + 1.0 / 16.0
+      block_variance / 4.0 + 1.0 / 16.0
     } else {
       1.0 / 16.0
     }
 
     expect is_close(precision.standard_error, variance.sqrt())
   }
+}
+
+test "the search does as well at the largest block variance as at a smaller one" {
+  set_time_limit(120s)
+  study = Study {
+    factors: knobs(4, 5),
+    effects: [:main_effects, :interactions, :squares],
+    runs: 21,
+    blocks: :of_size(3),
+    hard_to_change: ["a", "b"],
+  }
+
+  // Six coefficients are only seen between blocks, so each loses information in proportion.
+  [smaller, largest] = [1e6, 1e9].map(block_variance => {
+    plan(Study { ..study, block_variance }, quick).score + 6.0 * block_variance.ln()
+  }) else panic("there are two")
+
+  expect largest > smaller - 0.1
 }
 
 test "a block that's been started is finished at the setting that it really has" {
