@@ -40,9 +40,13 @@ test "a later start that only ties doesn't replace the sheet" {
     effects: [:main_effects, :squares],
     runs: 9,
     blocks: :of_size(3),
+    hard_to_change: ["a"],
   }
 
-  // Seventy starts are enough to reach this study's best score.
-  options = Options { starts: 70, seed: each(1..6) }
-  expect plan(asked, Options { ..options, starts: 200 }).runs == plan(asked, options).runs
+  seed = each(1..4)
+  designs = List.filled_by(20, at => plan(asked, Options { starts: at + 1, seed }))
+  for at in 1..designs.size {
+    (fewer, more) = (designs[at - 1], designs[at])
+    expect more.runs == fewer.runs or more.score > fewer.score + 1e-6
+  }
 }
