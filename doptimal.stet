@@ -48,6 +48,17 @@ pub fn plan(study: Study, options: Options = Options {}) -> Design fails Refusal
     }
   }
 
+  // Each run has the number of the block that the study puts it in.
+  claim if succeeds {
+    every at, run in result.runs {
+      if study.blocks is :unblocked {
+        run.block is none
+      } else {
+        run.block is some(number) and layout.is_in_block(study.blocks, number - 1, at)
+      }
+    }
+  }
+
   // No new run is forbidden, has a setting that wasn't offered or changes a hard factor in a block.
   claim if succeeds {
     every at in study.completed.size..result.runs.size { audit.may_add(study, result.runs, at) }

@@ -11,6 +11,16 @@ pub type Blocks =
   | of_size(Size)  // The last block is smaller if the runs don't divide evenly.
   | sizes(List<Size>)
 
+// Whether a run is in a block, by the study's own words. Both are counted from 0.
+pub spec fn is_in_block(blocks: Blocks, index: Int, run: Int) -> Bool {
+  match blocks {
+    :unblocked => run == index
+    :of_size(size) => index * size <= run < (index + 1) * size
+    :sizes(sizes) =>
+      0 <= index < sizes.size and sizes[..index].sum() <= run < sizes[..index + 1].sum()
+  }
+}
+
 // Blocks are as good as fixed effects by here. From about 1e12, rounding swamps what a comparison
 // between blocks is worth, so that the search stalls on a poor sheet.
 const max_block_variance = 1e9
@@ -19,13 +29,42 @@ const max_block_variance = 1e9
 pub data Block { from: Size, to: Size, pooling: F64 } where from < to
 
 pub type Layout { pub readonly blocks: List<Block>, variance: F64 }
+  claim are_consecutive(@blocks)
+
+pub spec fn are_consecutive(blocks: [Block]) -> Bool {
+  every at, block in blocks {
+    block.from == end_of(blocks[..at])
+      and every earlier in 0..at { blocks[earlier].to <= block.from }
+  }
+}
+
+pub spec fn end_of(blocks: [Block]) -> Int {
+  if blocks.size == 0 { 0 } else { blocks[blocks.size - 1].to }
+}
+
+pub spec fn Layout.is_split_as(self, asked: Blocks) -> Bool {
+  every index, block in @blocks {
+    every run in block.from..block.to { is_in_block(asked, index, run) }
+  }
+}
 
 // Without blocks, each run is treated as a block of its own that adds no shift.
 pub fn Layout.new(asked: Blocks, runs: Size, block_variance: F64) -> Layout {
+  claim if succeeds { end_of(result.blocks) == runs and result.is_split_as(asked) }
+
   if not (0.0 <= block_variance <= max_block_variance) { fail Refusal.bad_block_variance }
   variance = if asked is :unblocked { 0.0 } else { block_variance }
   var blocks = List<Block>(), from = 0
-  for size in sizes_of(asked, runs) {
+  sizes = sizes_of(asked, runs)
+  for at, size in sizes {
+    invariant blocks.size == at and are_consecutive(blocks)
+    invariant from == end_of(blocks) and from == sizes[..at].sum()
+    invariant if asked is :unblocked { from == at }
+    invariant if asked is :of_size(full) { from == min(at * full, runs) }
+    invariant every index, block in blocks {
+      every run in block.from..block.to { is_in_block(asked, index, run) }
+    }
+
     if size == 0 or size > runs - from { fail Refusal.bad_block_sizes }
     blocks.push(Block { from, to: from + size, pooling: variance / (1.0 + variance * F64(size)) })
     from += size
@@ -45,6 +84,10 @@ fn sizes_of(blocks: Blocks, runs: Size) -> List<Size> {
 }
 
 pub fn Layout.block_of(self, run: Size) -> Size {
+  claim if run < end_of(@blocks) {
+    result < @blocks.size and @blocks[result].from <= run < @blocks[result].to
+  }
+
   @blocks.partition_point(block => block.to <= run)
 }
 

@@ -56,6 +56,10 @@ pub fn Problem.new(study: Study, options: Options) -> Problem {
     max(result.model.columns.size, study.completed.size) <= study.runs
   }
 
+  claim if succeeds {
+    layout.end_of(result.layout.blocks) == study.runs and result.layout.is_split_as(study.blocks)
+  }
+
   var axes = axes_of(study.factors)
   terms = model.terms_of(axes, study.effects)
   completed = List.filled_by(study.completed.size, at => {
