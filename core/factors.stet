@@ -63,6 +63,7 @@ pub type Axis {
   // New runs choose among this many settings. Those after them come from completed runs.
   pub readonly offered: Size,
 }
+  claim @offered <= @settings.size
 
 fn Axis.new(factor: Factor) -> Axis {
   name = factor.name

@@ -31,9 +31,55 @@ data Share { factor: Size, values: List<F64> }
 data Threshold { shares: List<Share>, limit: F64 }
 
 inline fn Threshold.holds(self, point: [Level]) -> Bool {
+  claim result == @is_met(point)
+
   var total = 0.0
-  for share in @shares { total += share.values[point[share.factor]] }
+  for at, share in @shares {
+    invariant identical(total, sum_of(@shares[..at], point))
+
+    total += share.values[point[share.factor]]
+  }
+
   total > @limit
+}
+
+spec fn Threshold.is_met(self, point: [Level]) -> Bool { sum_of(@shares, point) > @limit }
+
+spec fn sum_of(shares: [Share], point: [Level]) -> F64 {
+  last = shares.last() else return 0.0
+  sum_of(shares[..shares.size - 1], point)
+    + (last.values.get(point.get(last.factor) else 0) else 0.0)
+}
+
+spec fn breaks(rule: [Threshold], point: [Level]) -> Bool {
+  every threshold in rule { threshold.is_met(point) }
+}
+
+spec fn mentions(rule: [Threshold], factor: Int) -> Bool {
+  any threshold in rule {
+    any share in threshold.shares { share.factor == factor }
+  }
+}
+
+// Whether two points have the same level of every factor, apart from one.
+pub spec fn agree_apart_from(one: [Level], other: [Level], factor: Int) -> Bool {
+  one.size == other.size and every at in 0..one.size { at == factor or one[at] == other[at] }
+}
+
+proof fn sum_ignores(shares: [Share], one: [Level], other: [Level], factor: Int) {
+  require agree_apart_from(one, other, factor), every share in shares { share.factor != factor }
+  claim identical(sum_of(shares, one), sum_of(shares, other))
+
+  if shares.size > 0 { sum_ignores(shares[..shares.size - 1], one, other, factor) }
+}
+
+proof fn rule_ignores(rule: [Threshold], one: [Level], other: [Level], factor: Int) {
+  require agree_apart_from(one, other, factor), not mentions(rule, factor)
+  claim breaks(rule, one) == breaks(rule, other)
+
+  prove every threshold in rule { threshold.is_met(one) == threshold.is_met(other) } by {
+    sum_ignores(threshold.shares, one, other, factor)
+  }
 }
 
 fn share_of(axes: [Axis], factor: Size, take values: List<F64>) -> Share {
@@ -90,23 +136,59 @@ pub type Region {
   rules_using: List<List<Size>>,
   // For each factor, the others that it's tied to, by a rule or a chain of rules.
   ties: List<List<Size>>,
-  offered: List<Size>,
+  pub readonly offered: List<Size>,
   // The point in which no factor is set yet.
   pub readonly blank: Point,
   max_dead_ends: Size,
 }
+  claim @rules_using.size == @blank.size and @offered.size == @blank.size
+  claim every factor in 0..@blank.size { @offered[factor] <= @blank[factor] }
+  claim is_index_of(@rules_using, @rules)
+  claim every factor, others in @ties { not others.has(factor) }
+
+// Whether each factor's list has every rule that mentions it.
+spec fn is_index_of(rules_using: [List<Size>], rules: [List<Threshold>]) -> Bool {
+  every factor, listed in rules_using {
+    every at, rule in rules {
+      if mentions(rule, factor) { listed.has(at) }
+    }
+  }
+}
+
+// Whether the point breaks no rule.
+pub spec fn Region.permits(self, point: [Level]) -> Bool {
+  opaque
+  every rule in @rules { not breaks(rule, point) }
+}
+
+// Whether the point breaks no rule that leaves this factor out.
+pub spec fn Region.permits_apart_from(self, point: [Level], factor: Int) -> Bool {
+  opaque
+  every rule in @rules { mentions(rule, factor) or not breaks(rule, point) }
+}
+
+// Changing one factor can only break the rules that mention it.
+pub proof fn one_change(region: Region, before: [Level], after: [Level], factor: Int) {
+  require region.permits(before), agree_apart_from(before, after, factor)
+  claim region.permits_apart_from(after, factor)
+
+  prove every rule in region.rules {
+    if not mentions(rule, factor) { not breaks(rule, after) }
+  } by {
+    rule_ignores(rule, before, after, factor)
+  }
+}
+
+// Whether the point keeps the levels that `fixed` has, and has an offered one for each blank.
+pub spec fn Region.completes(self, fixed: [Level], point: [Level]) -> Bool {
+  point.size == fixed.size and fixed.size == @blank.size and every factor, level in fixed {
+    if level == @blank[factor] { point[factor] < @offered[factor] } else { point[factor] == level }
+  }
+}
 
 pub fn Region.new(axes: [Axis], forbidden: [Rule], max_dead_ends: Size) -> Region {
   rules = forbidden.map(rule => rule.map(condition => threshold_of(axes, condition)))
-  var rules_using = List.filled(axes.size, List<Size>())
-  for at, rule in rules {
-    for threshold in rule {
-      for share in threshold.shares {
-        if rules_using[share.factor].last() != at { rules_using[share.factor].push(at) }
-      }
-    }
-  }
-
+  rules_using = List.filled_by(axes.size, factor => rules_mentioning(rules, factor))
   Region {
     ties: List.filled_by(axes.size, factor => ties_of(factor, rules, rules_using)),
     rules,
@@ -117,7 +199,19 @@ pub fn Region.new(axes: [Axis], forbidden: [Rule], max_dead_ends: Size) -> Regio
   }
 }
 
+fn rules_mentioning(rules: [List<Threshold>], factor: Size) -> List<Size> {
+  claim every at, rule in rules {
+    if mentions(rule, factor) { result.has(at) }
+  }
+
+  List.filled_by(rules.size, at => Size(at)).filter(at => {
+    rules[at].any(threshold => threshold.shares.any(share => share.factor == factor))
+  })
+}
+
 fn ties_of(factor: Size, rules: [List<Threshold>], rules_using: [List<Size>]) -> List<Size> {
+  claim not result.has(factor)
+
   var reached: List<Size> = [factor], next = 0
   var followed = Set<Size>()
   while next < reached.size {
@@ -138,17 +232,24 @@ pub fn Region.has_ties(self) -> Bool { @ties.any(others => not others.is_empty()
 
 // If some factors aren't set, false means that no way of setting them would do.
 pub fn Region.allows(self, point: [Level]) -> Bool {
+  claim result == @permits(point)
+
   not @rules.any(rule => rule.all(threshold => threshold.holds(point)))
 }
 
 // The same, for a point that was allowed before this factor changed.
 pub fn Region.still_allows(self, point: [Level], factor: Size) -> Bool {
+  claim if @permits_apart_from(point, factor) { result == @permits(point) }
+
   not @rules_using[factor].any(rule => @rules[rule].all(threshold => threshold.holds(point)))
 }
 
 // Returns a random allowed run that agrees with `fixed` wherever that's set, or none if there's no
 // such run. Drawing until one is allowed wouldn't do, since the allowed runs may be very rare.
 pub fn Region.draw(self, fixed: Point, edit rng: random.Rng) -> Point? fails Refusal {
+  require fixed.size == @blank.size
+  claim if succeeds and result is some(point) { @permits(point) and @completes(fixed, point) }
+
   @draw_within(fixed, @max_dead_ends, edit rng)
 }
 
@@ -161,8 +262,20 @@ pub fn Region.make_room(
   held: [Size],
   edit rng: random.Rng,
 ) -> Point? {
+  require point.size == @blank.size
+  claim if result is some(made) {
+    @permits(made) and made.size == point.size and every at, level in point {
+      is_kept = level < @blank[at] and (at == factor or held.has(at))
+      made[at] == level or (made[at] < @offered[at] and not is_kept)
+    }
+  }
+
   var fixed = copy point
   for other in @ties[factor] {
+    invariant fixed.size == point.size and every at, level in point {
+      fixed[at] == level or (fixed[at] == @blank[at] and at != factor and not held.has(at))
+    }
+
     if not held.has(other) { fixed[other] = @blank[other] }
   }
 
@@ -170,12 +283,28 @@ pub fn Region.make_room(
 }
 
 fn Region.draw_within(self, fixed: Point, max_dead_ends: Size, edit rng: random.Rng) -> Point? {
+  proved require fixed.size == @blank.size
+  claim if succeeds and result is some(point) { @permits(point) and @completes(fixed, point) }
+
   if not @allows(fixed) { return none }
   var point = copy fixed, open = List<Size>()
   for factor, level in fixed {
+    invariant @permits(point) and point.size == fixed.size
+    invariant every at in open { at < factor and fixed[at] == @blank[at] }
+    invariant open.all_distinct(at => at)
+    invariant every at in 0..fixed.size {
+      if at < factor and fixed[at] == @blank[at] and not open.has(at) {
+        point[at] < @offered[at]
+      } else {
+        point[at] == fixed[at]
+      }
+    }
+
     if level != @blank[factor] { continue }
     if @rules_using[factor].is_empty() {
+      spec before = point
       point[factor] = rng.below(@offered[factor])
+      proof one_change(self, before, point, factor)
     } else {
       open.push(factor)
     }
@@ -186,7 +315,11 @@ fn Region.draw_within(self, fixed: Point, max_dead_ends: Size, edit rng: random.
 
   // An unlucky first choice can take ages to undo, so this starts over, ever more patiently.
   var patience = min(first_patience, max_dead_ends)
+  spec start = point
+  spec opened = open
   loop {
+    invariant point == start and is_permutation(open, opened)
+
     var dead_ends_left: Int = patience
     rng.shuffle(edit open)
     if @fill(edit point, open, edit dead_ends_left, edit rng) { return point }
@@ -196,10 +329,23 @@ fn Region.draw_within(self, fixed: Point, max_dead_ends: Size, edit rng: random.
   }
 }
 
+// Whether the point is `start`, with an offered level for each of the open factors.
+spec fn Region.fills(self, start: [Level], open: [Size], point: [Level]) -> Bool {
+  point.size == start.size and start.size == @offered.size and every factor, level in start {
+    if open.has(factor) { point[factor] < @offered[factor] } else { point[factor] == level }
+  }
+}
+
 // Most rules have no dead ends, and this is then several times as fast as `fill`.
 fn Region.fill_in_order(self, start: Point, open: [Size], edit rng: random.Rng) -> Point? {
+  proved require @permits(start) and start.size == @blank.size
+  proved require every factor in open { factor < start.size }
+  claim if result is some(point) { @permits(point) and @fills(start, open, point) }
+
   var point = copy start
-  for factor in open {
+  for at, factor in open {
+    invariant @permits(point) and @fills(start, open[..at], point)
+
     levels = @possible_levels(edit point, factor)
     point[factor] = try rng.choice(levels)
   }
@@ -217,6 +363,10 @@ fn Region.fill(
   edit dead_ends_left: Int,
   edit rng: random.Rng,
 ) -> Bool {
+  proved require @permits(point) and point.size == @blank.size
+  proved require open.all_distinct(factor => factor)
+  proved require every factor in open { factor < point.size and point[factor] == @blank[factor] }
+  claim if result { @permits(point) and @fills(old point, open, point) } else { point == old point }
   decreases open.size
 
   var choices = open.map(factor => @possible_levels(edit point, factor))
@@ -226,6 +376,8 @@ fn Region.fill(
   var levels = choices.swap_remove(tightest)
   rng.shuffle(edit levels)
   for level in levels {
+    invariant agree_apart_from(old point, point, factor)
+
     point[factor] = level
     if @fill(edit point, rest, edit dead_ends_left, edit rng) { return true }
     dead_ends_left -= 1
@@ -237,9 +389,22 @@ fn Region.fill(
 }
 
 fn Region.possible_levels(self, edit point: Point, factor: Size) -> List<Level> {
+  proved require @permits(point) and factor < point.size and point.size == @blank.size
+  claim point == (old point).with_item_at(factor, @blank[factor])
+  claim every level in result {
+    level < @offered[factor] and @permits((old point).with_item_at(factor, level))
+  }
+
   var levels = List<Level>()
   for level in 0..@offered[factor] {
+    invariant agree_apart_from(old point, point, factor)
+    invariant every found in levels {
+      found < @offered[factor] and @permits((old point).with_item_at(factor, found))
+    }
+
     point[factor] = level
+    prove point == (old point).with_item_at(factor, level)
+    proof one_change(self, old point, point, factor)
     if @still_allows(point, factor) { levels.push(level) }
   }
 
