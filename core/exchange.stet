@@ -8,7 +8,9 @@ import ./information { Information, Leverage, Shift, Singular, Update }
 import ./layout { Block, total_of }
 import ./matrix
 import ./refusal { Refusal }
+import ./region { agree_apart_from, one_change }
 import ./study { Problem }
+import ./valid { is_new_block, is_new_run, is_valid_new_block, is_valid_run, is_valid_sheet }
 
 // A smaller gain than this could be rounding error, and chasing those would go round in circles.
 const least_ratio = 1.0 + 1e-9
@@ -21,85 +23,202 @@ type Exchange<T: Owned> { choice: T, ratio: F64 }
   claim @ratio > 1.0
 
 // Keeps the offered choice if it improves the score, and by more than the best so far.
-fn consider<T: Owned>(edit best: Exchange<T>?, take choice: T, ratio: F64) {
+fn consider<T: Owned + Copy>(edit best: Exchange<T>?, choice: T, ratio: F64) {
   if ratio > (best?.ratio else least_ratio) { best = Exchange { choice, ratio } }
 }
 
 // `information` is always that of `points`.
 pub type Sheet { pub readonly points: List<Point>, pub readonly information: Information }
 
+// What's needed to score a change to one run. It's kept up to date as the run changes.
+type Focus { run: Size, weight: F64, row: List<F64>, leverage: Leverage }
+
+// `total` is the sum of the block's rows.
+fn Sheet.focus_on(self, problem: Problem, block: Block, run: Size, total: [F64]) -> Focus {
+  row = problem.model.row_at(@points[run])
+  leverage = @information.leverage(block.weighted(row, total))
+  Focus { run, weight: 1.0 - block.pooling, row, leverage }
+}
+
 // Tries each easy factor of one run in turn. `total` is the sum of its block's rows, and is kept
 // so.
 fn Sheet.improve_run(edit self, problem: Problem, block: Block, run: Size, edit total: [F64]) {
-  weight = 1.0 - block.pooling
-  var row = problem.model.row_at(@points[run])
-  var leverage = @information.leverage(block.weighted(row, total))
-  var amounts = List<F64>()
+  proved require is_valid_sheet(problem, @points) and is_new_run(problem, block, run)
+  claim is_valid_sheet(problem, @points)
+
+  var focus = @focus_on(problem, block, run, total), amounts = List<F64>()
   for factor in problem.easy {
-    columns = problem.model.columns_using[factor]
-    current = @points[run][factor]
-    var best: Exchange<Level>? = none
-    for level in 0..problem.axes[factor].offered {
-      if level == current { continue }
-      @points[run][factor] = level
-      if not problem.region.still_allows(@points[run], factor) { continue }
-      problem.model.differences(@points[run], row, columns, edit amounts)
-      shift = Shift { columns, amounts }
-      consider(edit best, level, @information.ratio_for_shift(leverage, weight, shift))
+    invariant is_valid_sheet(problem, @points) and focus.run == run
+
+    spec before = @points
+    @improve_setting(problem, factor, edit focus, edit total, edit amounts)
+    proof valid.run_changed(problem, block, before, run, @points[run])
+  }
+}
+
+// Tries each level of one factor in one run. `amounts` is scratch space.
+fn Sheet.improve_setting(
+  edit self,
+  problem: Problem,
+  factor: Size,
+  edit focus: Focus,
+  edit total: [F64],
+  edit amounts: List<F64>,
+) {
+  proved require focus.run < @points.size and factor < @points[focus.run].size
+  proved require problem.region.permits(@points[focus.run])
+  claim focus.run == old focus.run
+    and @points == (old @points).with_item_at(focus.run, @points[focus.run])
+  claim is_allowed_change(problem, (old @points)[focus.run], @points[focus.run], factor)
+
+  edit point = @points[focus.run]
+  spec before = point
+  columns = problem.model.columns_using[factor]
+  current = point[factor]
+  var best: Exchange<Level>? = none
+  for level in 0..problem.axes[factor].offered {
+    invariant agree_apart_from(before, point, factor)
+    invariant if best is some(found) {
+      is_allowed_change(problem, before, before.with_item_at(factor, found.choice), factor)
     }
 
-    @points[run][factor] = best?.choice else current
-    if best is none { continue }
-    problem.model.differences(@points[run], row, columns, edit amounts)
-    @information.apply_shift(edit leverage, weight, Shift { columns, amounts })
-    for at, column in columns {
-      row[column] += amounts[at]
-      total[column] += amounts[at]
-    }
+    if level == current { continue }
+    point[factor] = level
+    prove point == before.with_item_at(factor, level)
+    proof one_change(problem.region, before, point, factor)
+    if not problem.region.still_allows(point, factor) { continue }
+    problem.model.differences(point, focus.row, columns, edit amounts)
+    shift = Shift { columns, amounts }
+    consider(edit best, level, @information.ratio_for_shift(focus.leverage, focus.weight, shift))
   }
+
+  point[factor] = best?.choice else current
+  prove point == before.with_item_at(factor, best?.choice else current)
+  if best is none { return }
+  problem.model.differences(point, focus.row, columns, edit amounts)
+  @information.apply_shift(edit focus.leverage, focus.weight, Shift { columns, amounts })
+  for at, column in columns {
+    focus.row[column] += amounts[at]
+    total[column] += amounts[at]
+  }
+}
+
+// Whether the point breaks no rule, and differs at most in having another offered level of a
+// factor.
+spec fn is_allowed_change(problem: Problem, before: [Level], after: [Level], factor: Size) -> Bool {
+  problem.region.permits(after)
+    and agree_apart_from(before, after, factor)
+    and factor < min(after.size, problem.axes.size)
+    and (after[factor] == before[factor] or after[factor] < problem.axes[factor].offered)
 }
 
 // Tries each level of a hard-to-change factor, in all of a block's runs at once.
 fn Sheet.improve_block(edit self, problem: Problem, block: Block, factor: Size) {
+  proved require is_valid_sheet(problem, @points) and is_new_block(problem, block)
+  claim is_valid_sheet(problem, @points)
+
   columns = problem.model.columns_using[factor]
   if columns.is_empty() { return }
-  var points = copy @points[block.from..block.to]
-  rows = problem.model.rows_at(points)
+  current = copy @points[block.from..block.to]
+  prove is_valid_new_block(problem, current)
+  rows = problem.model.rows_at(current)
   total = total_of(rows)
   weighted = rows.map(row => block.weighted(row, total))
-  var amounts = matrix.zeros(points.size, columns.size)
-  var best: Exchange<Level>? = none
+  var points = copy current, amounts = matrix.zeros(current.size, columns.size)
+  var best: Exchange<List<Point>>? = none
   for level in 0..problem.axes[factor].offered {
-    if level == @points[block.from][factor] { continue }
-    for edit point in points { point[factor] = level }
-    if not points.all(point => problem.region.still_allows(point, factor)) { continue }
+    invariant points.size == current.size
+    invariant every at, point in points { agree_apart_from(current[at], point, factor) }
+    invariant if best is some(found) { fits(problem, block, found.choice) }
+
+    if level == current[0][factor] { continue }
+    set_level(edit points, factor, level)
+    if not still_allows_all(problem, proof_only(current), points, factor) { continue }
     for at, point in points {
       problem.model.differences(point, rows[at], columns, edit amounts[at])
     }
 
     update = Update.for_block(block, weighted, columns, amounts)
-    consider(edit best, level, @information.ratio_for(update))
+    consider(edit best, points, @information.ratio_for(update))
   }
 
   chosen = best else return
-  for at, row in rows {
-    edit point = @points[block.from + at]
-    point[factor] = chosen.choice
-    problem.model.differences(point, row, columns, edit amounts[at])
+  for at, point in chosen.choice {
+    problem.model.differences(point, rows[at], columns, edit amounts[at])
   }
 
   @information.apply(Update.for_block(block, weighted, columns, amounts))
+  put_block(edit @points, problem, block, chosen.choice)
+}
+
+fn set_level(edit points: [Point], factor: Size, level: Level) {
+  claim every at, point in points {
+    agree_apart_from((old points)[at], point, factor) and point.get(factor) == level
+  }
+
+  for edit point in points { point[factor] = level }
+}
+
+fn still_allows_all(
+  problem: Problem,
+  before: ProofOnly<List<Point>>,
+  points: [Point],
+  factor: Size,
+) -> Bool {
+  proved require before.size == points.size and every at, point in points {
+    problem.region.permits(before[at]) and agree_apart_from(before[at], point, factor)
+  }
+
+  claim result == every point in points { problem.region.permits(point) }
+
+  prove every at, point in points { problem.region.permits_apart_from(point, factor) } by {
+    one_change(problem.region, before[at], point, factor)
+  }
+
+  points.all(point => problem.region.still_allows(point, factor))
+}
+
+// Whether these runs could take the block's place.
+spec fn fits(problem: Problem, block: Block, runs: [Point]) -> Bool {
+  runs.size == block.to - block.from and is_valid_new_block(problem, runs)
+}
+
+fn put_block(edit points: [Point], problem: Problem, block: Block, runs: [Point]) {
+  proved require is_valid_sheet(problem, points) and is_new_block(problem, block)
+  proved require fits(problem, block, runs)
+  claim is_valid_sheet(problem, points)
+  claim every run, point in points {
+    point == if block.from <= run < block.to { runs[run - block.from] } else { (old points)[run] }
+  }
+
+  for at, point in runs {
+    invariant every run in 0..points.size {
+      points[run]
+        == if 0 <= run - block.from < at { runs[run - block.from] } else { (old points)[run] }
+    }
+
+    points[block.from + at] = point
+  }
+
+  proof valid.block_changed(problem, block, old points, points)
 }
 
 type Moves = single | forced
 
 // Blocks and runs are visited in a random order, so that none always gets the first choice.
 fn Sheet.sweep(edit self, problem: Problem, moves: Moves, edit rng: random.Rng) {
+  proved require is_valid_sheet(problem, @points)
+  claim is_valid_sheet(problem, @points)
+
   done = problem.completed.size
   for at in shuffled(problem.layout.block_of(done), problem.layout.blocks.size, edit rng) {
+    invariant is_valid_sheet(problem, @points)
+
     block = problem.layout.blocks[at]
     if block.from >= done {
       for factor in problem.hard {
+        invariant is_valid_sheet(problem, @points)
+
         match moves {
           :single => @improve_block(problem, block, factor)
           :forced => @force_block(problem, block, factor, edit rng)
@@ -109,9 +228,13 @@ fn Sheet.sweep(edit self, problem: Problem, moves: Moves, edit rng: random.Rng) 
 
     var total = total_of(problem.model.rows_at(@points[block.from..block.to]))
     for run in shuffled(max(block.from, done), block.to, edit rng) {
+      invariant is_valid_sheet(problem, @points)
+
       match moves {
         :single => @improve_run(problem, block, run, edit total)
         :forced => for factor in problem.easy {
+          invariant is_valid_sheet(problem, @points)
+
           @force_run(problem, block, run, factor, edit total, edit rng)
         }
       }
@@ -120,6 +243,8 @@ fn Sheet.sweep(edit self, problem: Problem, moves: Moves, edit rng: random.Rng) 
 }
 
 fn shuffled(from: Size, to: Size, edit rng: random.Rng) -> List<Size> {
+  claim every item in result { from <= item < to }
+
   var order = List.filled_by(to - from, at => Size(from + at))
   rng.shuffle(edit order)
   order
@@ -128,10 +253,14 @@ fn shuffled(from: Size, to: Size, edit rng: random.Rng) -> List<Size> {
 // Sweeps until that stops helping. Each sweep is scored afresh, so that the updates' rounding
 // errors neither build up nor pass for progress.
 fn climb(problem: Problem, take start: Sheet, ridge: F64, edit rng: random.Rng) -> Sheet {
+  proved require is_valid_sheet(problem, start.points)
+  claim is_valid_sheet(problem, result.points)
   claim identical(result, old start) or result.information.score > (old start).information.score
 
   var best = start
   loop {
+    invariant is_valid_sheet(problem, best.points)
+
     var next = copy best
     next.sweep(problem, :single, edit rng)
     if next.points == best.points and problem.region.has_ties() {
@@ -145,28 +274,76 @@ fn climb(problem: Problem, take start: Sheet, ridge: F64, edit rng: random.Rng) 
   }
 }
 
-// A block's first run, whether it's completed or drawn, sets its hard-to-change factors.
 fn random_sheet(problem: Problem, edit rng: random.Rng) -> List<Point> {
+  claim if succeeds { is_valid_sheet(problem, result) }
+
   var points = copy problem.completed
   for at, block in problem.layout.blocks {
-    if points.size == block.from {
-      first = problem.region.draw(problem.region.blank, edit rng)
-      points.push(first else fail Refusal.everything_forbidden)
+    invariant points.size == max(problem.completed.size, layout.end_of(problem.layout.blocks[..at]))
+    invariant problem.completed.is_prefix_of(points)
+    invariant every earlier in 0..at {
+      valid.is_valid_block(problem, problem.layout.blocks[earlier], points)
     }
 
-    var fixed = copy problem.region.blank
-    for factor in problem.hard { fixed[factor] = points[block.from][factor] }
-    while points.size < block.to {
-      next = problem.region.draw(fixed, edit rng)
-      points.push(next else fail Refusal.block_forbidden(block: at + 1))
+    spec before = points
+    finish_block(edit points, problem, block, at + 1, edit rng)
+    prove every earlier in 0..at {
+      valid.is_valid_block(problem, problem.layout.blocks[earlier], points)
+    } by {
+      prove problem.layout.blocks[earlier].to <= before.size
+      prove every run in 0..before.size { points[run] == before[run] }
     }
   }
 
   points
 }
 
+// A block's first run, whether it's completed or drawn, sets its hard-to-change factors.
+fn finish_block(
+  edit points: List<Point>,
+  problem: Problem,
+  block: Block,
+  number: Int,
+  edit rng: random.Rng,
+) {
+  proved require points.size == max(problem.completed.size, block.from)
+  proved require problem.completed.is_prefix_of(points)
+  claim if succeeds {
+    (old points).is_prefix_of(points)
+      and points.size == max(problem.completed.size, block.to)
+      and valid.is_valid_block(problem, block, points)
+  }
+
+  spec done = problem.completed.size
+  if points.size == block.from {
+    first = problem.region.draw(problem.region.blank, edit rng)
+    points.push(first else fail Refusal.everything_forbidden)
+  }
+
+  fixed = List.filled_by(problem.axes.size, factor => {
+    if problem.hard.has(factor) { points[block.from][factor] } else { problem.region.blank[factor] }
+  })
+
+  spec leader = points[block.from]
+  prove factors.is_point_of(problem.axes, leader)
+  while points.size < block.to {
+    invariant (old points).is_prefix_of(points) and block.from < points.size <= max(done, block.to)
+    invariant points[block.from] == leader
+    invariant every run in max(block.from, done)..points.size {
+      is_valid_run(problem, points[run], leader, block.from < done)
+    }
+
+    next = problem.region.draw(fixed, edit rng) else fail Refusal.block_forbidden(block: number)
+    prove is_valid_run(problem, next, leader, block.from < done)
+    points.push(next)
+  }
+}
+
 // With few runs to spare, most random sheets are singular. This climbs until one isn't.
 fn repaired(problem: Problem, take points: List<Point>, edit rng: random.Rng) -> Sheet {
+  proved require is_valid_sheet(problem, points)
+  claim if succeeds { is_valid_sheet(problem, result.points) }
+
   start = Sheet { information: problem.information(points, repair_ridge), points }
   climbed = climb(problem, start, repair_ridge, edit rng)
   Sheet { information: problem.information(climbed.points), points: climbed.points }
@@ -174,7 +351,13 @@ fn repaired(problem: Problem, take points: List<Point>, edit rng: random.Rng) ->
 
 type Outcome = found(Sheet) | singular(column: Size)
 
+spec fn is_sound(problem: Problem, outcome: Outcome) -> Bool {
+  if outcome is :found(sheet) { is_valid_sheet(problem, sheet.points) } else { true }
+}
+
 fn run_start(problem: Problem, edit rng: random.Rng) -> Outcome {
+  claim if succeeds { is_sound(problem, result) }
+
   points = random_sheet(problem, edit rng)
   start = Sheet { information: problem.information(points), points } catch _ {
     repaired(problem, points, edit rng) catch e { return :singular(column: e.column) }
@@ -188,30 +371,46 @@ fn Outcome.score(self) -> F64 {
 }
 
 // A tie goes to the earlier start, even if rounding favors the later one.
-fn keep_better(edit best: Outcome?, take other: Outcome?) {
-  offered = other?.score() else return
-  if best is some(kept) and not (offered > kept.score() + least_ratio.ln()) { return }
-  best = other
+fn keep_better(edit best: Outcome, take other: Outcome) {
+  if other.score() > best.score() + least_ratio.ln() { best = other }
 }
 
-// Returns the best sheet that any start reaches. Each start has its own stream of random numbers,
-// so the answer doesn't depend on how many cores share them.
+// Each start has its own stream of random numbers, so the answer doesn't depend on how many cores
+// share them.
+fn best_of(problem: Problem, seed: Int, from: Int, to: Int) -> Outcome {
+  require from < to
+  claim if succeeds { is_sound(problem, result) }
+
+  var rng = random.stream(seed, from)
+  var best = run_start(problem, edit rng)
+  for start in from + 1..to {
+    invariant is_sound(problem, best)
+
+    rng = random.stream(seed, start)
+    keep_better(edit best, run_start(problem, edit rng))
+  }
+
+  best
+}
+
+// Returns the best sheet that any start reaches.
 pub fn best_sheet(problem: Problem, starts: Size, seed: Int) -> Sheet {
   require starts > 0
+  claim if succeeds { is_valid_sheet(problem, result.points) }
 
-  nothing: Outcome? = none
-  outcome = parallel.fold(
-    starts,
-    min(starts, 64),
-    nothing,
-    (edit best, start) => {
-      var rng = random.stream(seed, start)
-      keep_better(edit best, run_start(problem, edit rng))
-    },
-    (edit best, take other) => keep_better(edit best, other),
-  )
+  parts = min(starts, 64)
+  outcomes = parallel.filled_by(parts, part => {
+    best_of(problem, seed, starts * part / parts, starts * (part + 1) / parts)
+  })
 
-  best = match outcome else panic("there's at least one start") {
+  var outcome = copy outcomes[0]
+  for other in outcomes[1..] {
+    invariant is_sound(problem, outcome)
+
+    keep_better(edit outcome, other)
+  }
+
+  best = match outcome {
     :found(sheet) => sheet
     :singular(column) => fail Refusal.cannot_estimate(problem.model.columns[column].name())
   }

@@ -44,7 +44,8 @@ test "every accepted exchange improves the score" (seed: u32, variance: u8) {
       // One factor at a time, so that a loss can't hide behind a gain.
       for factor in problem.easy {
         before_run = copy sheet
-        sheet.improve_run(Problem { ..problem, easy: [factor] }, block, run, edit total)
+        var focus = sheet.focus_on(problem, block, run, total), amounts = List<F64>()
+        sheet.improve_setting(problem, factor, edit focus, edit total, edit amounts)
         expect_sound_step(problem, before_run, sheet)
       }
     }

@@ -65,6 +65,23 @@ pub type Axis {
 }
   claim @offered <= @settings.size
 
+// Whether this is the earlier axis, perhaps with more settings that aren't offered.
+pub spec fn Axis.extends(self, earlier: Axis) -> Bool {
+  @name == earlier.name
+    and identical(@scale, earlier.scale)
+    and @offered == earlier.offered
+    and earlier.settings.size <= @settings.size
+    and every level, setting in earlier.settings { identical(@settings[level], setting) }
+}
+
+pub spec fn is_point_of(axes: [Axis], point: [Level]) -> Bool {
+  point.size == axes.size and every factor, level in point { level < axes[factor].settings.size }
+}
+
+pub spec fn is_offered(axes: [Axis], point: [Level]) -> Bool {
+  point.size == axes.size and every factor, level in point { level < axes[factor].offered }
+}
+
 fn Axis.new(factor: Factor) -> Axis {
   name = factor.name
   match factor.levels {
@@ -99,6 +116,9 @@ fn Axis.new(factor: Factor) -> Axis {
 // Returns the level of a completed run's setting, or none if it doesn't suit the factor. Any number
 // will do, since real runs miss their targets, and ranges change between rounds.
 pub fn Axis.admit(edit self, setting: Setting) -> Level? {
+  claim @extends(old self)
+  claim if result is some(level) { level < @settings.size }
+
   if @settings[..@offered].find(setting) is some(level) { return level }
   :number(value) = setting else return none
   if @scale is :categorical or not value.is_finite() { return none }

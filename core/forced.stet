@@ -11,29 +11,47 @@ fn Sheet.force_run(
   edit total: [F64],
   edit rng: random.Rng,
 ) {
+  proved require is_valid_sheet(problem, @points) and is_new_run(problem, block, run)
+  proved require problem.easy.has(factor)
+  claim is_valid_sheet(problem, @points)
+
+  spec leader = @points[block.from]
+  spec is_started = block.from < problem.completed.size
+  prove is_valid_run(problem, @points[run], leader, is_started)
   var point = copy @points[run], candidates = List<Point>()
   for level in 0..problem.axes[factor].offered {
+    invariant agree_apart_from(@points[run], point, factor)
+    invariant every found in candidates { is_valid_run(problem, found, leader, is_started) }
+
     point[factor] = level
     if problem.region.still_allows(point, factor) { continue }
-    candidates.push(problem.region.make_room(point, factor, problem.hard, edit rng) else continue)
+    candidate = problem.region.make_room(point, factor, problem.hard, edit rng) else continue
+    prove is_valid_run(problem, candidate, leader, is_started)
+    candidates.push(candidate)
   }
 
   if candidates.is_empty() { return }
-  (weight, columns) = (1.0 - block.pooling, problem.model.all_columns())
-  row = problem.model.row_at(@points[run])
-  var leverage = @information.leverage(block.weighted(row, total))
+  columns = problem.model.all_columns()
+  var focus = @focus_on(problem, block, run, total)
   var amounts = List<F64>()
   var best: Exchange<Point>? = none
-  for candidate in take candidates {
-    problem.model.differences(candidate, row, columns, edit amounts)
+  for candidate in candidates {
+    invariant if best is some(found) { is_valid_run(problem, found.choice, leader, is_started) }
+
+    problem.model.differences(candidate, focus.row, columns, edit amounts)
     shift = Shift { columns, amounts }
-    consider(edit best, candidate, @information.ratio_for_shift(leverage, weight, shift))
+    consider(
+      edit best,
+      candidate,
+      @information.ratio_for_shift(focus.leverage, focus.weight, shift),
+    )
   }
 
   chosen = best else return
-  problem.model.differences(chosen.choice, row, columns, edit amounts)
-  @information.apply_shift(edit leverage, weight, Shift { columns, amounts })
+  problem.model.differences(chosen.choice, focus.row, columns, edit amounts)
+  @information.apply_shift(edit focus.leverage, focus.weight, Shift { columns, amounts })
   matrix.add_scaled(edit total, 1.0, amounts)
+  proof valid.run_changed(problem, block, @points, run, chosen.choice)
   @points[run] = chosen.choice
 }
 
@@ -44,9 +62,15 @@ fn Sheet.force_block(
   factor: Size,
   edit rng: random.Rng,
 ) {
+  proved require is_valid_sheet(problem, @points) and is_new_block(problem, block)
+  claim is_valid_sheet(problem, @points)
+
   current = copy @points[block.from..block.to]
+  prove is_valid_new_block(problem, current)
   var best: Exchange<List<Point>>? = none
   for level in 0..problem.axes[factor].offered {
+    invariant if best is some(found) { fits(problem, block, found.choice) }
+
     points = forced_block(problem, current, factor, level, edit rng) else continue
     consider(
       edit best,
@@ -57,7 +81,7 @@ fn Sheet.force_block(
 
   chosen = best else return
   @information.apply(replacement(problem, block, current, chosen.choice))
-  for at, point in chosen.choice { @points[block.from + at] = point }
+  put_block(edit @points, problem, block, chosen.choice)
 }
 
 // Returns none if the block could take the level as it stands, or if no room was found for it.
@@ -68,21 +92,43 @@ fn forced_block(
   level: Level,
   edit rng: random.Rng,
 ) -> List<Point>? {
+  proved require is_valid_new_block(problem, current)
+  proved require factor < problem.axes.size and level < problem.axes[factor].offered
+  claim if result is some(made) {
+    made.size == current.size and is_valid_new_block(problem, made)
+  }
+
   var points = copy current
-  for edit point in points { point[factor] = level }
+  set_level(edit points, factor, level)
   if points.all(point => problem.region.still_allows(point, factor)) { return none }
 
   // The first run may move other hard factors, and then the rest follow it.
   first = try problem.region.make_room(points[0], factor, [], edit rng)
-  for edit point in points[1..] {
-    for hard in problem.hard { point[hard] = first[hard] }
-    if not problem.region.allows(point) {
-      point = try problem.region.make_room(point, factor, problem.hard, edit rng)
-    }
+  var made: List<Point> = [first]
+  for at in 1..points.size {
+    invariant made.size == at and made[0] == first
+    invariant every point in made { is_valid_run(problem, point, first, false) }
+
+    made.push(try follow(problem, points[at], first, factor, edit rng))
   }
 
-  points[0] = first
-  points
+  made
+}
+
+// Gives the point the hard levels of its block's first run, and makes room for them if it has to.
+fn follow(
+  problem: Problem,
+  point: Point,
+  first: Point,
+  factor: Size,
+  edit rng: random.Rng,
+) -> Point? {
+  proved require factors.is_offered(problem.axes, point) and factors.is_offered(problem.axes, first)
+  claim if result is some(made) { is_valid_run(problem, made, first, false) }
+
+  moved = List.filled_by(point.size, at => if problem.hard.has(at) { first[at] } else { point[at] })
+  if problem.region.allows(moved) { return moved }
+  problem.region.make_room(moved, factor, problem.hard, edit rng)
 }
 
 fn replacement(problem: Problem, block: Block, current: [Point], points: [Point]) -> Update {

@@ -42,6 +42,10 @@ pub spec fn end_of(blocks: [Block]) -> Int {
   if blocks.size == 0 { 0 } else { blocks[blocks.size - 1].to }
 }
 
+pub spec fn Layout.has(self, block: Block) -> Bool {
+  any own in @blocks { own.from == block.from and own.to == block.to }
+}
+
 pub spec fn Layout.is_split_as(self, asked: Blocks) -> Bool {
   every index, block in @blocks {
     every run in block.from..block.to { is_in_block(asked, index, run) }

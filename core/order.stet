@@ -5,23 +5,51 @@ part of exchange
 // Shuffles the new runs inside each block, and the new blocks among those of the same size. That
 // leaves the information as it was, but for rounding.
 fn in_random_order(problem: Problem, points: [Point], edit rng: random.Rng) -> List<Point> {
-  done = problem.completed.size
+  proved require is_valid_sheet(problem, points)
+  claim is_valid_sheet(problem, result)
+
   var sheet = copy points
   var blocks_by_size = Map<Int, List<Block>>()
   for block in problem.layout.blocks {
-    if block.to <= done { continue }
-    rng.shuffle(edit sheet[max(block.from, done)..block.to])
-    if block.from < done { continue }
+    invariant is_valid_sheet(problem, sheet)
+    invariant every size, peers in blocks_by_size {
+      every peer in peers { is_new_block(problem, peer) and peer.to - peer.from == size }
+    }
+
+    if block.to <= problem.completed.size { continue }
+    shuffle_runs(edit sheet, problem, block, edit rng)
+    if block.from < problem.completed.size { continue }
 
     // Each block trades places with a random one of its size so far, which may be itself.
     edit peers = blocks_by_size.get_or_insert(block.to - block.from, [])
     peers.push(block)
-    swap_blocks(edit sheet, block, peers[rng.below(peers.size)])
+    swap_blocks(edit sheet, problem, block, peers[rng.below(peers.size)])
   }
 
   sheet
 }
 
-fn swap_blocks(edit points: [Point], one: Block, other: Block) {
-  for at in 0..one.to - one.from { points.swap(one.from + at, other.from + at) }
+fn shuffle_runs(edit points: [Point], problem: Problem, block: Block, edit rng: random.Rng) {
+  proved require is_valid_sheet(problem, points) and is_new_run(problem, block, block.to - 1)
+  claim is_valid_sheet(problem, points)
+
+  from = max(block.from, problem.completed.size)
+  spec leader = points[block.from]
+  spec is_started = block.from < problem.completed.size
+  prove every point in points[from..block.to] { is_valid_run(problem, point, leader, is_started) }
+  rng.shuffle(edit points[from..block.to])
+  prove every point in points[from..block.to] { is_valid_run(problem, point, leader, is_started) }
+  prove every run in from..block.to { is_valid_run(problem, points[run], leader, is_started) }
+  proof valid.block_changed(problem, block, old points, points)
+}
+
+fn swap_blocks(edit points: [Point], problem: Problem, one: Block, other: Block) {
+  proved require is_valid_sheet(problem, points) and one.to - one.from == other.to - other.from
+  proved require is_new_block(problem, one) and is_new_block(problem, other)
+  claim is_valid_sheet(problem, points)
+
+  (first, second) = (copy points[one.from..one.to], copy points[other.from..other.to])
+  prove fits(problem, one, second) and fits(problem, other, first)
+  put_block(edit points, problem, one, second)
+  put_block(edit points, problem, other, first)
 }

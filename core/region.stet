@@ -155,6 +155,12 @@ spec fn is_index_of(rules_using: [List<Size>], rules: [List<Threshold>]) -> Bool
   }
 }
 
+pub spec fn Region.is_over(self, axes: [Axis]) -> Bool {
+  @blank.size == axes.size and every factor, axis in axes {
+    @offered[factor] == axis.offered and @blank[factor] == axis.settings.size
+  }
+}
+
 // Whether the point breaks no rule.
 pub spec fn Region.permits(self, point: [Level]) -> Bool {
   opaque
@@ -187,6 +193,8 @@ pub spec fn Region.completes(self, fixed: [Level], point: [Level]) -> Bool {
 }
 
 pub fn Region.new(axes: [Axis], forbidden: [Rule], max_dead_ends: Size) -> Region {
+  claim if succeeds { result.is_over(axes) }
+
   rules = forbidden.map(rule => rule.map(condition => threshold_of(axes, condition)))
   rules_using = List.filled_by(axes.size, factor => rules_mentioning(rules, factor))
   Region {

@@ -1,6 +1,6 @@
 // What a user asks for, and the checked form of it that the search works on.
 import math
-import ./factors { Axis, Factor, Point, Setting, axes_of, find_factor }
+import ./factors { Axis, Factor, Point, Setting, axes_of, find_factor, is_point_of }
 import ./information { Information }
 import ./layout { Blocks, Layout }
 import ./matrix { Cholesky }
@@ -40,16 +40,21 @@ pub data Options {
   max_dead_ends: Size = 100_000,
 }
 
-pub data Problem {
-  axes: List<Axis>,
-  model: Model,
-  region: Region,
-  layout: Layout,
-  hard: List<Size>,
-  easy: List<Size>,
-  runs: Size,
-  completed: List<Point>,
+pub type Problem {
+  pub readonly axes: List<Axis>,
+  pub readonly model: Model,
+  pub readonly region: Region,
+  pub readonly layout: Layout,
+  pub readonly hard: List<Size>,
+  pub readonly easy: List<Size>,
+  pub readonly runs: Size,
+  pub readonly completed: List<Point>,
 }
+  claim @region.is_over(@axes)
+  claim layout.end_of(@layout.blocks) == @runs and @completed.size <= @runs
+  claim every factor in @hard { factor < @axes.size }
+  claim every factor in @easy { factor < @axes.size and not @hard.has(factor) }
+  claim every point in @completed { is_point_of(@axes, point) }
 
 pub fn Problem.new(study: Study, options: Options) -> Problem {
   claim if succeeds {
@@ -62,9 +67,12 @@ pub fn Problem.new(study: Study, options: Options) -> Problem {
 
   var axes = axes_of(study.factors)
   terms = model.terms_of(axes, study.effects)
-  completed = List.filled_by(study.completed.size, at => {
-    admit_run(edit axes, study.completed[at]) else fail Refusal.bad_completed_run(run: at + 1)
-  })
+  var completed = List<Point>()
+  for at, settings in study.completed {
+    invariant completed.size == at and every point in completed { is_point_of(axes, point) }
+
+    completed.push(admit_run(edit axes, settings) else fail Refusal.bad_completed_run(run: at + 1))
+  }
 
   hard = Set.of(study.hard_to_change).map(name => find_factor(axes, name)).sorted()
   easy = List.filled_by(axes.size, factor => Size(factor)).filter(factor => not hard.has(factor))
@@ -92,9 +100,18 @@ fn require_runs(study: Study, needed: Int) {
 }
 
 fn admit_run(edit axes: [Axis], settings: [Setting]) -> Point? {
+  claim every factor, axis in axes { axis.extends((old axes)[factor]) }
+  claim if result is some(point) { is_point_of(axes, point) }
+
   if settings.size != axes.size { return none }
   var point = Point()
-  for factor, setting in settings { point.push(try axes[factor].admit(setting)) }
+  for factor, setting in settings {
+    invariant every at, axis in axes { axis.extends((old axes)[at]) }
+    invariant point.size == factor and every at, level in point { level < axes[at].settings.size }
+
+    point.push(try axes[factor].admit(setting))
+  }
+
   point
 }
 
