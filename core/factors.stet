@@ -82,7 +82,32 @@ pub spec fn is_offered(axes: [Axis], point: [Level]) -> Bool {
   point.size == axes.size and every factor, level in point { level < axes[factor].offered }
 }
 
+// Whether the factor lists this setting for new runs.
+pub spec fn Factor.offers(self, setting: Setting) -> Bool {
+  match @levels {
+    :numbers(values) => setting is :number(value) and values.has(value)
+    :labels(labels) => setting is :label(label) and labels.has(label)
+  }
+}
+
+pub spec fn Axis.stands_for(self, factor: Factor) -> Bool {
+  @name == factor.name and every level in 0..@offered { factor.offers(@settings[level]) }
+}
+
+pub spec fn stand_for(axes: [Axis], factors: [Factor]) -> Bool {
+  axes.size == factors.size and every at, axis in axes { axis.stands_for(factors[at]) }
+}
+
+// Whether these are the point's settings. Zero and minus zero count as the same.
+pub spec fn has_settings(axes: [Axis], point: [Level], settings: [Setting]) -> Bool {
+  is_point_of(axes, point)
+    and settings.size == point.size
+    and every factor, level in point { axes[factor].settings[level] == settings[factor] }
+}
+
 fn Axis.new(factor: Factor) -> Axis {
+  claim if succeeds { result.stands_for(factor) }
+
   name = factor.name
   match factor.levels {
     :numbers(values) => {
@@ -117,7 +142,7 @@ fn Axis.new(factor: Factor) -> Axis {
 // will do, since real runs miss their targets, and ranges change between rounds.
 pub fn Axis.admit(edit self, setting: Setting) -> Level? {
   claim @extends(old self)
-  claim if result is some(level) { level < @settings.size }
+  claim if result is some(level) { level < @settings.size and @settings[level] == setting }
 
   if @settings[..@offered].find(setting) is some(level) { return level }
   :number(value) = setting else return none
@@ -127,6 +152,12 @@ pub fn Axis.admit(edit self, setting: Setting) -> Level? {
 }
 
 pub fn Axis.numbers(self) -> List<F64> {
+  claim if succeeds {
+    result.size == @settings.size and every level, setting in @settings {
+      setting is :number(value) and identical(result[level], value)
+    }
+  }
+
   @settings.map(setting => {
     :number(value) = setting else fail Refusal.not_numeric(@name)
     value
@@ -136,8 +167,14 @@ pub fn Axis.numbers(self) -> List<F64> {
 fn are_finite(values: [F64]) -> Bool { values.all(value => value.is_finite()) }
 
 pub fn axes_of(factors: [Factor]) -> List<Axis> {
+  claim if succeeds { stand_for(result, factors) }
+  claim if succeeds { factors.all_distinct(factor => factor.name) }
+
   var names = Set<Text>()
-  for factor in factors {
+  for at, factor in factors {
+    invariant every earlier in factors[..at] { names.has(earlier.name) }
+    invariant factors[..at].all_distinct(earlier => earlier.name)
+
     if names.has(factor.name) { fail Refusal.duplicate_factor(factor.name) }
     _ = names.add(factor.name)
   }
@@ -146,6 +183,8 @@ pub fn axes_of(factors: [Factor]) -> List<Axis> {
 }
 
 pub fn find_factor(axes: [Axis], name: Str) -> Size {
+  claim if succeeds { axes.map(axis => axis.name).find(name) == result }
+
   axes.find_where(axis => axis.name == name) else fail Refusal.unknown_factor(name)
 }
 

@@ -20,6 +20,86 @@ pub type Rule = List<Condition>
 // Each term of a sum is given this benefit of the doubt, so that 0.1 + 0.2 isn't above 0.3.
 const sum_slack = 1e-12
 
+// Whether a rule forbids the run, by the study's own words. `names` are those of its factors.
+pub spec fn forbids(rules: [Rule], names: [Text], run: [Setting]) -> Bool {
+  any rule in rules {
+    every condition in rule { meets(names, run, condition) }
+  }
+}
+
+spec fn meets(names: [Text], run: [Setting], condition: Condition) -> Bool {
+  match condition {
+    :equals(name, setting) => setting_of(names, run, name) == setting
+    :above(name, limit) => number_of(names, run, name) > limit
+    :below(name, limit) => number_of(names, run, name) < limit
+    :at_least(name, limit) => number_of(names, run, name) >= limit
+    :at_most(name, limit) => number_of(names, run, name) <= limit
+    :sum_above(weights, limit) => least_sum(names, run, weights, 1.0) > limit
+    :sum_below(weights, limit) => least_sum(names, run, weights, -1.0) > -limit
+  }
+}
+
+spec fn setting_of(names: [Text], run: [Setting], name: Text) -> Setting? {
+  run.get(try names.find(name))
+}
+
+spec fn number_of(names: [Text], run: [Setting], name: Text) -> F64 {
+  if setting_of(names, run, name) is some(:number(value)) { value } else { 0.0 }
+}
+
+// The weighted sum times the sign, with each term lowered by 1e-12 of its size.
+spec fn least_sum(names: [Text], run: [Setting], weights: [(Text, F64)], sign: F64) -> F64 {
+  (name, weight) = weights.last() else return 0.0
+  term = sign * weight * number_of(names, run, name)
+  least_sum(names, run, weights[..weights.size - 1], sign) + (term - 1e-12 * term.abs())
+}
+
+pub spec fn names_of(axes: [Axis]) -> [Text] { axes.map(axis => axis.name) }
+
+// Whether the run has exactly the point's settings.
+pub spec fn is_run_at(axes: [Axis], point: [Level], run: [Setting]) -> Bool {
+  factors.is_point_of(axes, point)
+    and run.size == point.size
+    and every factor, level in point { identical(run[factor], axes[factor].settings[level]) }
+}
+
+// Whether the threshold holds for just the runs that meet the condition.
+spec fn Threshold.means(self, axes: [Axis], condition: Condition) -> Bool {
+  every point: Point, run: List<Setting> {
+    if is_run_at(axes, point, run) { @is_met(point) == meets(names_of(axes), run, condition) }
+  }
+}
+
+// Whether the region has just the runs that the rules don't forbid.
+pub spec fn Region.means(self, axes: [Axis], forbidden: [Rule]) -> Bool {
+  @rules.size == forbidden.size and every at, rule in @rules {
+    rule.size == forbidden[at].size
+      and every inner, threshold in rule { threshold.means(axes, forbidden[at][inner]) }
+  }
+}
+
+pub proof fn permits_the_unforbidden(
+  region: Region,
+  axes: [Axis],
+  forbidden: [Rule],
+  point: Point,
+  run: List<Setting>,
+) {
+  require region.means(axes, forbidden), is_run_at(axes, point, run)
+  claim region.permits(point) == not forbids(forbidden, names_of(axes), run)
+
+  prove every at, rule in region.rules {
+    every inner, threshold in rule {
+      threshold.is_met(point) == meets(names_of(axes), run, forbidden[at][inner])
+    }
+  }
+
+  prove every at, rule in region.rules {
+    breaks(rule, point)
+      == every condition in forbidden[at] { meets(names_of(axes), run, condition) }
+  }
+}
+
 // How many dead ends a draw puts up with before it first starts over.
 const first_patience = 16
 
@@ -88,6 +168,8 @@ fn share_of(axes: [Axis], factor: Size, take values: List<F64>) -> Share {
 }
 
 fn threshold_of(axes: [Axis], condition: Condition) -> Threshold {
+  claim if succeeds { result.means(axes, condition) }
+
   match condition {
     :equals(name, setting) => {
       factor = find_factor(axes, name)
@@ -108,6 +190,12 @@ fn threshold_of(axes: [Axis], condition: Condition) -> Threshold {
 
 // A threshold that holds at just the marked levels of one factor.
 fn switch(axes: [Axis], factor: Size, marks: [Bool]) -> Threshold {
+  claim every point: Point {
+    if factor < point.size and point[factor] < marks.size {
+      result.is_met(point) == marks[point[factor]]
+    }
+  }
+
   Threshold { shares: [share_of(axes, factor, marks.map(mark => F64(Int(mark))))], limit: 0.0 }
 }
 
@@ -117,9 +205,22 @@ fn comparison(axes: [Axis], name: Str, limit: F64, holds: fn(F64) -> Bool) -> Th
   switch(axes, factor, axes[factor].numbers().map(value => holds(value)))
 }
 
+spec fn add_up_to(shares: [Share], axes: [Axis], weights: [(Text, F64)], sign: F64) -> Bool {
+  every point: Point, run: List<Setting> {
+    if is_run_at(axes, point, run) {
+      identical(sum_of(shares, point), least_sum(names_of(axes), run, weights, sign))
+    }
+  }
+}
+
 fn weighted_sum(axes: [Axis], weights: [(Text, F64)], limit: F64, sign: F64) -> Threshold {
+  claim if succeeds { identical(result.limit, sign * limit) }
+  claim if succeeds { add_up_to(result.shares, axes, weights, sign) }
+
   var shares = List<Share>(), magnitude = limit.abs()
-  for (name, weight) in weights {
+  for at, (name, weight) in weights {
+    invariant add_up_to(shares, axes, weights[..at], sign)
+
     factor = find_factor(axes, name)
     terms = axes[factor].numbers().map(value => sign * weight * value)
     for term in terms { magnitude += term.abs() }
@@ -193,7 +294,7 @@ pub spec fn Region.completes(self, fixed: [Level], point: [Level]) -> Bool {
 }
 
 pub fn Region.new(axes: [Axis], forbidden: [Rule], max_dead_ends: Size) -> Region {
-  claim if succeeds { result.is_over(axes) }
+  claim if succeeds { result.is_over(axes) and result.means(axes, forbidden) }
 
   rules = forbidden.map(rule => rule.map(condition => threshold_of(axes, condition)))
   rules_using = List.filled_by(axes.size, factor => rules_mentioning(rules, factor))
