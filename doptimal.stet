@@ -5,12 +5,13 @@ pub module
 import ./core/audit
 import ./core/design
 import ./core/exchange
-import ./core/factors { Point }
+import ./core/factors
 import ./core/layout
 import ./core/model
 import ./core/prediction
 import ./core/refusal
 import ./core/region
+import ./core/sheet { avoids_forbidden, holds_hard_factors, runs_of, uses_offered }
 import ./core/study { Problem }
 
 pub type Starts = study.Starts
@@ -59,26 +60,34 @@ pub fn plan(study: Study, options: Options = Options {}) -> Design fails Refusal
     }
   }
 
-  // No new run is forbidden, has a setting that wasn't offered or changes a hard factor in a block.
+  // No new run is forbidden, or has a setting that wasn't offered.
+  claim if succeeds {
+    avoids_forbidden(study, result.runs) and uses_offered(study, result.runs)
+  }
+
+  // No hard-to-change factor changes inside a block.
+  claim if succeeds { holds_hard_factors(study, result.runs) }
+
+  // The audit checks those rules again, and adds up each rule's sum in a way of its own.
   claim if succeeds {
     every at in study.completed.size..result.runs.size { audit.may_add(study, result.runs, at) }
   }
 
   problem = Problem.new(study, options)
-  sheet = exchange.best_sheet(problem, options.starts, options.seed)
-  runs = List.filled_by(study.runs, at => run_at(study, problem, sheet.points[at], at))
+  best = exchange.best_sheet(problem, options.starts, options.seed)
+  runs = runs_of(study, problem, best.points)
   for at in study.completed.size..runs.size {
     if not audit.may_add(study, runs, at) { panic("the search chose a run that breaks the rules") }
   }
 
-  peaks = prediction.find_peaks(problem, sheet.information, options)
+  peaks = prediction.find_peaks(problem, best.information, options)
   Design {
     factors: study.factors.map(factor => factor.name),
     runs,
-    score: sheet.information.score,
+    score: best.information.score,
     precisions: List.filled_by(problem.model.columns.size, at => Precision {
       effect: problem.model.columns[at].name(),
-      standard_error: sheet.information.inverse[at][at].sqrt(),
+      standard_error: best.information.inverse[at][at].sqrt(),
     }),
     weak_spots: peaks.highest_first.map(peak => WeakSpot {
       settings: factors.settings_at(problem.axes, peak.point),
@@ -86,13 +95,4 @@ pub fn plan(study: Study, options: Options = Options {}) -> Design fails Refusal
     }),
     is_weakest_exact: peaks.is_first_exact,
   }
-}
-
-fn run_at(study: Study, problem: Problem, point: Point, at: Size) -> Run {
-  block: Int? = if study.blocks is :unblocked { none } else { problem.layout.block_of(at) + 1 }
-  if study.completed.get(at) is some(settings) {
-    return Run { settings, block, is_completed: true }
-  }
-
-  Run { settings: factors.settings_at(problem.axes, point), block, is_completed: false }
 }

@@ -61,3 +61,25 @@ test "a draw tells having nothing to find from giving up" {
   expect drawn(region_of(3, impossible), 1) is none
   expect drawn(region_of(3, impossible, max_dead_ends: 40), 1) fails :too_many_dead_ends
 }
+
+type Tenths = Int where -30 <= it <= 30
+
+// The proof adds up a sum just as the code does, so it can't tell if the margin is the right size.
+test "a sum of decimals is judged as exact arithmetic would" (one: Tenths, other: Tenths) {
+  weights: List<(Text, F64)> = [("x0", F64(one) / 10.0), ("x1", F64(other) / 10.0)]
+  hundredths = 3 * one + 7 * other
+  limit = F64(hundredths) / 100.0
+  above = region_of(2, [[:sum_above(weights, limit)]])
+  below = region_of(2, [[:sum_below(weights, limit)]])
+  for x0 in 0..11 {
+    for x1 in 0..11 {
+      expect above.allows([x0, x1, 0]) == (x0 * one + x1 * other <= hundredths)
+      expect below.allows([x0, x1, 0]) == (x0 * one + x1 * other >= hundredths)
+    }
+  }
+}
+
+test "a sum that's only just past its limit is forbidden" {
+  expect forbidden_levels(:sum_above(all_of(2), 1.1 - 1e-11)) == [10]
+  expect forbidden_levels(:sum_below(all_of(2), 0.1 + 1e-12)) == [0]
+}

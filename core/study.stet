@@ -1,6 +1,6 @@
 // What a user asks for, and the checked form of it that the search works on.
 import math
-import ./factors { Axis, Factor, Point, Setting, axes_of, find_factor, is_point_of }
+import ./factors { Axis, Factor, Point, Setting, axes_of, find_factor, has_settings, is_point_of }
 import ./information { Information }
 import ./layout { Blocks, Layout }
 import ./matrix { Cholesky }
@@ -56,26 +56,52 @@ pub type Problem {
   claim every factor in @easy { factor < @axes.size and not @hard.has(factor) }
   claim every point in @completed { is_point_of(@axes, point) }
 
+// Whether the tables say just what the study does.
+pub spec fn Problem.stands_for(self, study: Study) -> Bool {
+  factors.stand_for(@axes, study.factors)
+    and @region.means(@axes, study.forbidden)
+    and @runs == study.runs
+    and @layout.is_split_as(study.blocks)
+    and @completed.size == study.completed.size
+    and (every at, point in @completed { has_settings(@axes, point, study.completed[at]) })
+    and (every at, factor in study.factors {
+      @hard.has(at) == study.hard_to_change.has(factor.name)
+    })
+    and @has_sound_blocks(study)
+}
+
+// Hard factors have blocks, and no completed run changes one inside its block.
+spec fn Problem.has_sound_blocks(self, study: Study) -> Bool {
+  (@hard.is_empty() or study.blocks is not :unblocked) and every block in @layout.blocks {
+    every run in block.from..min(block.to, study.completed.size) {
+      every factor in @hard {
+        study.completed[run].get(factor) == study.completed[block.from].get(factor)
+      }
+    }
+  }
+}
+
 pub fn Problem.new(study: Study, options: Options) -> Problem {
   claim if succeeds {
     max(result.model.columns.size, study.completed.size) <= study.runs
   }
 
-  claim if succeeds {
-    layout.end_of(result.layout.blocks) == study.runs and result.layout.is_split_as(study.blocks)
-  }
+  claim if succeeds { result.stands_for(study) }
 
   var axes = axes_of(study.factors)
   terms = model.terms_of(axes, study.effects)
   var completed = List<Point>()
   for at, settings in study.completed {
-    invariant completed.size == at and every point in completed { is_point_of(axes, point) }
+    invariant factors.stand_for(axes, study.factors) and completed.size == at
+    invariant every run, point in completed { has_settings(axes, point, study.completed[run]) }
 
     completed.push(admit_run(edit axes, settings) else fail Refusal.bad_completed_run(run: at + 1))
   }
 
-  hard = Set.of(study.hard_to_change).map(name => find_factor(axes, name)).sorted()
-  easy = List.filled_by(axes.size, factor => Size(factor)).filter(factor => not hard.has(factor))
+  for name in study.hard_to_change { _ = find_factor(axes, name) }
+  all = List.filled_by(axes.size, factor => Size(factor))
+  hard = all.filter(factor => study.hard_to_change.has(axes[factor].name))
+  easy = all.filter(factor => not hard.has(factor))
 
   // This rough count comes first, since a model that's far too large might not fit in memory.
   require_runs(study, max(model.column_count(axes, terms), completed.size))
@@ -101,13 +127,15 @@ fn require_runs(study: Study, needed: Int) {
 
 fn admit_run(edit axes: [Axis], settings: [Setting]) -> Point? {
   claim every factor, axis in axes { axis.extends((old axes)[factor]) }
-  claim if result is some(point) { is_point_of(axes, point) }
+  claim if result is some(point) { has_settings(axes, point, settings) }
 
   if settings.size != axes.size { return none }
   var point = Point()
   for factor, setting in settings {
     invariant every at, axis in axes { axis.extends((old axes)[at]) }
-    invariant point.size == factor and every at, level in point { level < axes[at].settings.size }
+    invariant point.size == factor and every at, level in point {
+      level < axes[at].settings.size and axes[at].settings[level] == settings[at]
+    }
 
     point.push(try axes[factor].admit(setting))
   }
@@ -116,6 +144,8 @@ fn admit_run(edit axes: [Axis], settings: [Setting]) -> Point? {
 }
 
 fn Problem.check_blocks(self, study: Study) {
+  claim if succeeds { @has_sound_blocks(study) }
+
   if @hard.is_empty() { return }
 
   // A column that's constant within each block can only be estimated by comparing blocks.

@@ -1,0 +1,96 @@
+// Turns the search's levels back into the study's settings, and says what a user may rely on.
+import ./design { Run }
+import ./factors { Point }
+import ./region
+import ./study { Problem, Study }
+import ./valid { is_valid_run, is_valid_sheet }
+
+// No new run is forbidden.
+pub spec fn avoids_forbidden(study: Study, runs: [Run]) -> Bool {
+  names = study.factors.map(factor => factor.name)
+  every at in study.completed.size..runs.size {
+    not region.forbids(study.forbidden, names, runs[at].settings)
+  }
+}
+
+// Each new run has an offered setting for each factor. The exception is a hard factor in a block
+// that has a completed run, whose setting has to be kept.
+pub spec fn uses_offered(study: Study, runs: [Run]) -> Bool {
+  done = study.completed.size
+  every at in done..runs.size {
+    run = runs[at]
+    is_started = done > 0 and run.block is not none and run.block == runs[done - 1].block
+    run.settings.size == study.factors.size and every column, factor in study.factors {
+      factor.offers(run.settings[column]) or (is_started and study.hard_to_change.has(factor.name))
+    }
+  }
+}
+
+// Any two runs of a block, completed or new, have the same setting of each hard factor.
+pub spec fn holds_hard_factors(study: Study, runs: [Run]) -> Bool {
+  every column, factor in study.factors {
+    if study.hard_to_change.has(factor.name) {
+      every one in runs, other in runs {
+        if one.block == other.block { one.settings.get(column) == other.settings.get(column) }
+      }
+    }
+  }
+}
+
+// These claims come from the search's, and owe nothing to the audit.
+pub fn runs_of(study: Study, problem: Problem, points: [Point]) -> List<Run> {
+  proved require problem.stands_for(study) and is_valid_sheet(problem, points)
+  claim result.size == study.runs
+  claim avoids_forbidden(study, result) and uses_offered(study, result)
+  claim holds_hard_factors(study, result)
+
+  runs = List.filled_by(study.runs, at => run_at(study, problem, points, at))
+  prove every at, run in runs { is_run_of(study, problem, points, at, run) }
+  prove every at in study.completed.size..runs.size {
+    not region.forbids(study.forbidden, study.factors.map(factor => factor.name), runs[at].settings)
+  } by {
+    prove region.names_of(problem.axes) == study.factors.map(factor => factor.name)
+    region.permits_the_unforbidden(
+      problem.region,
+      problem.axes,
+      study.forbidden,
+      points[at],
+      runs[at].settings,
+    )
+  }
+
+  runs
+}
+
+spec fn is_run_of(study: Study, problem: Problem, points: [Point], at: Int, run: Run) -> Bool {
+  done = study.completed.size
+  any index, block in problem.layout.blocks {
+    block.from <= at < block.to
+      and block.to <= points.size
+      and (if study.blocks is :unblocked {
+        run.block is none
+      } else {
+        run.block is some(number) and number == index + 1
+      })
+      and run.is_completed == (at < done)
+      and if at < done {
+        identical(run.settings, study.completed[at])
+      } else {
+        region.is_run_at(problem.axes, points[at], run.settings)
+          and is_valid_run(problem, points[at], points[block.from], block.from < done)
+      }
+  }
+}
+
+fn run_at(study: Study, problem: Problem, points: [Point], at: Size) -> Run {
+  claim if problem.stands_for(study) and is_valid_sheet(problem, points) {
+    is_run_of(study, problem, points, at, result)
+  }
+
+  block: Int? = if study.blocks is :unblocked { none } else { problem.layout.block_of(at) + 1 }
+  if study.completed.get(at) is some(settings) {
+    return Run { settings, block, is_completed: true }
+  }
+
+  Run { settings: factors.settings_at(problem.axes, points[at]), block, is_completed: false }
+}
