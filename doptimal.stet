@@ -41,6 +41,11 @@ pub fn plan(study: Study, options: Options = Options {}) -> Design fails Refusal
     result.runs.size == study.runs and result.precisions.size <= study.runs
   }
 
+  // Those are the coefficients of all the effects that were asked for, and of the intercept.
+  claim if succeeds {
+    model.have_coefficients(study.factors, study.effects, result.precisions.size)
+  }
+
   // It starts with all the completed runs, unchanged, and calls no other run completed.
   claim if succeeds {
     study.completed.size <= result.runs.size and every at, run in result.runs {

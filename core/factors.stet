@@ -71,6 +71,7 @@ pub spec fn Axis.extends(self, earlier: Axis) -> Bool {
     and identical(@scale, earlier.scale)
     and @offered == earlier.offered
     and earlier.settings.size <= @settings.size
+    and (@scale is :numeric(_, _) or earlier.settings.size == @settings.size)
     and every level, setting in earlier.settings { identical(@settings[level], setting) }
 }
 
@@ -91,7 +92,15 @@ pub spec fn Factor.offers(self, setting: Setting) -> Bool {
 }
 
 pub spec fn Axis.stands_for(self, factor: Factor) -> Bool {
-  @name == factor.name and every level in 0..@offered { factor.offers(@settings[level]) }
+  is_same_kind = match factor.levels {
+    :numbers(values) => @scale is :numeric(_, _) and @offered == values.size
+    :labels(labels) =>
+      @scale is :categorical and @offered == labels.size and @settings.size == labels.size
+  }
+
+  @name == factor.name
+    and is_same_kind
+    and every level in 0..@offered { factor.offers(@settings[level]) }
 }
 
 pub spec fn stand_for(axes: [Axis], factors: [Factor]) -> Bool {

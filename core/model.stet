@@ -1,5 +1,5 @@
 // Turns the effects that a user asks for into the columns of a linear model.
-import ./factors { Axis, Level, Point, find_factor }
+import ./factors { Axis, Factor, Level, Point, find_factor, stand_for }
 import ./matrix { Matrix }
 import ./refusal { Refusal }
 
@@ -12,28 +12,134 @@ pub type Effect =
 // The factors of a product, in rising order. The intercept has none.
 pub type Term = List<Size>
 
+// Whether the effects have this many coefficients. Each term that they ask for is counted once,
+// and so is the intercept.
+pub spec fn have_coefficients(factors: [Factor], effects: [Effect], count: Int) -> Bool {
+  any terms: List<Term> {
+    are_terms_of(factors, effects, terms) and count == terms.sum(term => width_of(factors, term))
+  }
+}
+
+pub spec fn are_terms_of(factors: [Factor], effects: [Effect], terms: [Term]) -> Bool {
+  terms.all_distinct(term => term) and every term: Term {
+    terms.has(term)
+      == (term.is_empty() or any effect in effects { asks_for(factors, effect, term) })
+  }
+}
+
+spec fn asks_for(factors: [Factor], effect: Effect, term: [Size]) -> Bool {
+  match effect {
+    :main_effects => term.size == 1 and term[0] < factors.size
+    :interactions => term.size == 2 and term[0] < term[1] < factors.size
+    :squares => term.size == 2
+      and term[0] == term[1]
+      and term[0] < factors.size
+      and factors[term[0]].levels is :numbers(values)
+      and values.size >= 3
+    :term(names) => term == names.map(name => position_of(factors, name)).sorted()
+  }
+}
+
+spec fn position_of(factors: [Factor], name: Text) -> Size {
+  factors.map(factor => factor.name).find(name) else 0
+}
+
+// A term's number of coefficients. Each factor with labels multiplies it by one fewer than it has.
+pub spec fn width_of(factors: [Factor], term: [Size]) -> Int {
+  last = term.last() else return 1
+  rest = term[..term.size - 1]
+  if factors.get(last) is some(factor) and factor.levels is :labels(labels) and not rest.has(last) {
+    width_of(factors, rest) * (labels.size - 1)
+  } else {
+    width_of(factors, rest)
+  }
+}
+
 // Returns the intercept, and then each term once, in the order of its first mention.
 pub fn terms_of(axes: [Axis], effects: [Effect]) -> List<Term> {
+  claim every factors: List<Factor> {
+    if succeeds and stand_for(axes, factors) { are_terms_of(factors, effects, result) }
+  }
+
   var terms = Set<Term>()
   _ = terms.add([])
-  for effect in effects {
-    match effect {
-      :main_effects => for factor in 0..axes.size { _ = terms.add([factor]) }
-      :interactions => for first in 0..axes.size {
-        for second in first + 1..axes.size { _ = terms.add([first, second]) }
+  for at, effect in effects {
+    invariant every factors: List<Factor>, term: Term {
+      if stand_for(axes, factors) {
+        terms.has(term)
+          == (term.is_empty() or any done in effects[..at] { asks_for(factors, done, term) })
       }
-      :squares => for factor, axis in axes {
-        if axis.scale is :numeric(_, _) and axis.offered >= 3 { _ = terms.add([factor, factor]) }
-      }
-      :term(names) => _ = terms.add(named_term(axes, names))
     }
+
+    terms.extend(expand(axes, effect))
   }
 
   terms.keys()
 }
 
+fn expand(axes: [Axis], effect: Effect) -> List<Term> {
+  claim every factors: List<Factor>, term: Term {
+    if succeeds and stand_for(axes, factors) { result.has(term) == asks_for(factors, effect, term) }
+  }
+
+  var terms = List<Term>()
+  match effect {
+    :main_effects => for factor in 0..axes.size {
+      invariant every term: Term { terms.has(term) == (term.size == 1 and term[0] < factor) }
+
+      terms.push([factor])
+    }
+    :interactions => for first in 0..axes.size {
+      invariant every term: Term { terms.has(term) == is_pair_before(term, axes.size, first, 0) }
+
+      for second in first + 1..axes.size {
+        invariant every term: Term {
+          terms.has(term) == is_pair_before(term, axes.size, first, second)
+        }
+
+        terms.push([first, second])
+      }
+    }
+    :squares => for factor, axis in axes {
+      invariant every term: Term {
+        terms.has(term)
+          == (term.size == 2
+            and term[0] == term[1]
+            and term[0] < factor
+            and can_curve(axes[term[0]]))
+      }
+
+      if can_curve(axis) { terms.push([factor, factor]) }
+    }
+    :term(names) => terms.push(named_term(axes, names))
+  }
+
+  terms
+}
+
+spec fn is_pair_before(term: [Size], count: Int, first: Int, second: Int) -> Bool {
+  term.size == 2
+    and term[0] < term[1] < count
+    and (term[0] < first or (term[0] == first and term[1] < second))
+}
+
+fn can_curve(axis: Axis) -> Bool { axis.scale is :numeric(_, _) and axis.offered >= 3 }
+
 fn named_term(axes: [Axis], names: [Text]) -> Term {
-  term = names.map(name => find_factor(axes, name)).sorted()
+  claim every factors: List<Factor> {
+    if succeeds and stand_for(axes, factors) {
+      result == names.map(name => position_of(factors, name)).sorted()
+    }
+  }
+
+  positions = names.map(name => find_factor(axes, name))
+  prove every factors: List<Factor> {
+    if stand_for(axes, factors) { positions == names.map(name => position_of(factors, name)) }
+  } by {
+    prove axes.map(axis => axis.name) == factors.map(factor => factor.name)
+  }
+
+  term = positions.sorted()
   for at in 1..term.size {
     axis = axes[term[at]]
     if term[at] == term[at - 1] and axis.scale is :categorical {
@@ -87,7 +193,23 @@ pub type Model {
 }
 
 pub fn Model.new(axes: [Axis], terms: [Term]) -> Model {
-  columns = terms.flat_map(term => columns_of(axes, term))
+  claim every factors: List<Factor> {
+    if succeeds and stand_for(axes, factors) {
+      result.columns.size == terms.sum(term => width_of(factors, term))
+    }
+  }
+
+  var columns = List<Column>()
+  for at, term in terms {
+    invariant every factors: List<Factor> {
+      if stand_for(axes, factors) {
+        columns.size == terms[..at].sum(done => width_of(factors, done))
+      }
+    }
+
+    columns.append(columns_of(axes, term))
+  }
+
   var columns_using = List.filled(axes.size, List<Size>())
   for at, column in columns {
     for part in column.parts { columns_using[part.factor].push(at) }
@@ -118,13 +240,33 @@ pub fn Model.differences(
 }
 
 fn columns_of(axes: [Axis], term: Term) -> List<Column> {
+  claim every factors: List<Factor> {
+    if succeeds and stand_for(axes, factors) { result.size == width_of(factors, term) }
+  }
+
   var columns: List<Column> = [Column { parts: [] }]
-  for repeats in term.chunks_by(factor => factor) {
-    parts = parts_of(axes[repeats[0]], repeats[0], power: repeats.size)
-    columns = columns.flat_map(column => parts.map(part => Column { parts: column.parts + [part] }))
+  for at, factor in term {
+    invariant every factors: List<Factor> {
+      if stand_for(axes, factors) { columns.size == width_of(factors, term[..at]) }
+    }
+
+    if term[..at].has(factor) { continue }
+    parts = parts_of(axes[factor], factor, power: term.count(other => other == factor))
+    columns = crossed(columns, parts)
   }
 
   columns
+}
+
+fn crossed(columns: [Column], parts: [Part]) -> List<Column> {
+  claim result.size == columns.size * parts.size
+
+  var products = List<Column>()
+  for column in columns {
+    products.append(parts.map(part => Column { parts: column.parts + [part] }))
+  }
+
+  products
 }
 
 // A number has one part. Labels have one for each but the last, coded so that the labels' effects

@@ -60,6 +60,7 @@ pub type Problem {
 pub spec fn Problem.stands_for(self, study: Study) -> Bool {
   factors.stand_for(@axes, study.factors)
     and @region.means(@axes, study.forbidden)
+    and model.have_coefficients(study.factors, study.effects, @model.columns.size)
     and @runs == study.runs
     and @layout.is_split_as(study.blocks)
     and @completed.size == study.completed.size
