@@ -1,12 +1,12 @@
 // Coordinate exchange: improves a sheet one setting at a time, until no change helps.
-part forced, order
+part forced, gains, order
 
 import parallel
 import random
 import ./factors { Level, Point }
 import ./information { Information, Leverage, Shift, Singular, Update }
 import ./layout { Block, total_of }
-import ./matrix
+import ./matrix { Matrix }
 import ./refusal { Refusal }
 import ./region { agree_apart_from, one_change }
 import ./study { Problem }
@@ -70,6 +70,7 @@ fn Sheet.improve_setting(
   claim focus.run == old focus.run
     and @points == (old @points).with_item_at(focus.run, @points[focus.run])
   claim is_allowed_change(problem, (old @points)[focus.run], @points[focus.run], factor)
+  claim is_run_gain(problem, old focus, problem.model.columns_using[factor], old self, self)
 
   edit point = @points[focus.run]
   spec before = point
@@ -80,6 +81,11 @@ fn Sheet.improve_setting(
     invariant agree_apart_from(before, point, factor)
     invariant if best is some(found) {
       is_allowed_change(problem, before, before.with_item_at(factor, found.choice), factor)
+    }
+
+    invariant if best is some(found) {
+      moved = before.with_item_at(factor, found.choice)
+      identical(run_ratio(problem, @information, focus, columns, moved), some(found.ratio))
     }
 
     if level == current { continue }
@@ -112,43 +118,59 @@ spec fn is_allowed_change(problem: Problem, before: [Level], after: [Level], fac
     and (after[factor] == before[factor] or after[factor] < problem.axes[factor].offered)
 }
 
+// What's needed to score a change to a block: its rows of X, and of WX.
+type BlockFocus { block: Block, rows: Matrix, weighted: Matrix }
+
+fn Sheet.focus_on_block(self, problem: Problem, block: Block) -> BlockFocus {
+  rows = problem.model.rows_at(@points[block.from..block.to])
+  total = total_of(rows)
+  BlockFocus { block, weighted: rows.map(row => block.weighted(row, total)), rows }
+}
+
+// Returns the update that gives the block these runs, which differ only in the given columns.
+fn BlockFocus.update_to(self, problem: Problem, runs: [Point], columns: [Size]) -> Update {
+  var amounts = matrix.zeros(runs.size, columns.size)
+  for at, point in runs {
+    problem.model.differences(point, @rows[at], columns, edit amounts[at])
+  }
+
+  Update.for_block(@block, @weighted, columns, amounts)
+}
+
 // Tries each level of a hard-to-change factor, in all of a block's runs at once.
 fn Sheet.improve_block(edit self, problem: Problem, block: Block, factor: Size) {
   proved require is_valid_sheet(problem, @points) and is_new_block(problem, block)
   claim is_valid_sheet(problem, @points)
+  claim is_block_gain(problem, block, problem.model.columns_using[factor], old self, self)
 
   columns = problem.model.columns_using[factor]
   if columns.is_empty() { return }
   current = copy @points[block.from..block.to]
   prove is_valid_new_block(problem, current)
-  rows = problem.model.rows_at(current)
-  total = total_of(rows)
-  weighted = rows.map(row => block.weighted(row, total))
-  var points = copy current, amounts = matrix.zeros(current.size, columns.size)
+  focus = @focus_on_block(problem, block)
+  var points = copy current
   var best: Exchange<List<Point>>? = none
   for level in 0..problem.axes[factor].offered {
     invariant points.size == current.size
     invariant every at, point in points { agree_apart_from(current[at], point, factor) }
     invariant if best is some(found) { fits(problem, block, found.choice) }
+    invariant if best is some(found) {
+      identical(
+        @information.ratio_for(focus.update_to(problem, found.choice, columns)),
+        found.ratio,
+      )
+    }
 
     if level == current[0][factor] { continue }
     set_level(edit points, factor, level)
     if not still_allows_all(problem, proof_only(current), points, factor) { continue }
-    for at, point in points {
-      problem.model.differences(point, rows[at], columns, edit amounts[at])
-    }
-
-    update = Update.for_block(block, weighted, columns, amounts)
-    consider(edit best, points, @information.ratio_for(update))
+    consider(edit best, points, @information.ratio_for(focus.update_to(problem, points, columns)))
   }
 
   chosen = best else return
-  for at, point in chosen.choice {
-    problem.model.differences(point, rows[at], columns, edit amounts[at])
-  }
-
-  @information.apply(Update.for_block(block, weighted, columns, amounts))
+  @information.apply(focus.update_to(problem, chosen.choice, columns))
   put_block(edit @points, problem, block, chosen.choice)
+  prove @points[block.from..block.to] == chosen.choice
 }
 
 fn set_level(edit points: [Point], factor: Size, level: Level) {

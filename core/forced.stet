@@ -14,6 +14,14 @@ fn Sheet.force_run(
   proved require is_valid_sheet(problem, @points) and is_new_run(problem, block, run)
   proved require problem.easy.has(factor)
   claim is_valid_sheet(problem, @points)
+  claim identical(self, old self)
+    or is_run_gain(
+      problem,
+      (old self).focus_on(problem, block, run, old total),
+      problem.model.all_columns(),
+      old self,
+      self,
+    )
 
   spec leader = @points[block.from]
   spec is_started = block.from < problem.completed.size
@@ -37,6 +45,9 @@ fn Sheet.force_run(
   var best: Exchange<Point>? = none
   for candidate in candidates {
     invariant if best is some(found) { is_valid_run(problem, found.choice, leader, is_started) }
+    invariant if best is some(found) {
+      identical(run_ratio(problem, @information, focus, columns, found.choice), some(found.ratio))
+    }
 
     problem.model.differences(candidate, focus.row, columns, edit amounts)
     shift = Shift { columns, amounts }
@@ -64,24 +75,29 @@ fn Sheet.force_block(
 ) {
   proved require is_valid_sheet(problem, @points) and is_new_block(problem, block)
   claim is_valid_sheet(problem, @points)
+  claim is_block_gain(problem, block, problem.model.all_columns(), old self, self)
 
   current = copy @points[block.from..block.to]
   prove is_valid_new_block(problem, current)
+  (focus, columns) = (@focus_on_block(problem, block), problem.model.all_columns())
   var best: Exchange<List<Point>>? = none
   for level in 0..problem.axes[factor].offered {
     invariant if best is some(found) { fits(problem, block, found.choice) }
+    invariant if best is some(found) {
+      identical(
+        @information.ratio_for(focus.update_to(problem, found.choice, columns)),
+        found.ratio,
+      )
+    }
 
     points = forced_block(problem, current, factor, level, edit rng) else continue
-    consider(
-      edit best,
-      points,
-      @information.ratio_for(replacement(problem, block, current, points)),
-    )
+    consider(edit best, points, @information.ratio_for(focus.update_to(problem, points, columns)))
   }
 
   chosen = best else return
-  @information.apply(replacement(problem, block, current, chosen.choice))
+  @information.apply(focus.update_to(problem, chosen.choice, columns))
   put_block(edit @points, problem, block, chosen.choice)
+  prove @points[block.from..block.to] == chosen.choice
 }
 
 // Returns none if the block could take the level as it stands, or if no room was found for it.
@@ -129,13 +145,4 @@ fn follow(
   moved = List.filled_by(point.size, at => if problem.hard.has(at) { first[at] } else { point[at] })
   if problem.region.allows(moved) { return moved }
   problem.region.make_room(moved, factor, problem.hard, edit rng)
-}
-
-fn replacement(problem: Problem, block: Block, current: [Point], points: [Point]) -> Update {
-  rows = problem.model.rows_at(current)
-  total = total_of(rows)
-  var amounts = problem.model.rows_at(points)
-  for at, edit amount in amounts { matrix.add_scaled(edit amount, -1.0, rows[at]) }
-  weighted = rows.map(row => block.weighted(row, total))
-  Update.for_block(block, weighted, problem.model.all_columns(), amounts)
 }
