@@ -5,13 +5,15 @@ pub module
 import ./core/audit
 import ./core/design
 import ./core/exchange
-import ./core/factors
+import ./core/factors { Point }
 import ./core/layout
 import ./core/model
 import ./core/prediction
 import ./core/refusal
 import ./core/region
-import ./core/sheet { avoids_forbidden, holds_hard_factors, runs_of, uses_offered }
+import ./core/sheet {
+  are_points_of, avoids_forbidden, holds_hard_factors, reports, runs_of, uses_offered,
+}
 import ./core/study { Problem }
 
 pub type Starts = study.Starts
@@ -72,6 +74,15 @@ pub fn plan(study: Study, options: Options = Options {}) -> Design fails Refusal
 
   // No hard-to-change factor changes inside a block.
   claim if succeeds { holds_hard_factors(study, result.runs) }
+
+  // The score and the precisions are worked out afresh, from the very runs that are on the sheet.
+  claim if succeeds {
+    Problem.new(study, options) returns problem and any points: List<Point> {
+      are_points_of(problem, result.runs, points)
+        and problem.information(points) returns information
+        and reports(result, information)
+    }
+  }
 
   // The audit checks those rules again, and adds up each rule's sum in a way of its own.
   claim if succeeds {

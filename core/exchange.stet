@@ -27,8 +27,13 @@ fn consider<T: Owned + Copy>(edit best: Exchange<T>?, choice: T, ratio: F64) {
   if ratio > (best?.ratio else least_ratio) { best = Exchange { choice, ratio } }
 }
 
-// `information` is always that of `points`.
+// `information` is always that of `points`, but during a sweep it's updated and not worked out.
 pub type Sheet { pub readonly points: List<Point>, pub readonly information: Information }
+
+// Whether the information is exactly what working it out from the points gives.
+pub spec fn Sheet.is_fresh(self, problem: Problem, ridge: F64) -> Bool {
+  problem.information(@points, ridge) returns fresh and identical(fresh, @information)
+}
 
 // What's needed to score a change to one run. It's kept up to date as the run changes.
 type Focus { run: Size, weight: F64, row: List<F64>, leverage: Leverage }
@@ -275,13 +280,13 @@ fn shuffled(from: Size, to: Size, edit rng: random.Rng) -> List<Size> {
 // Sweeps until that stops helping. Each sweep is scored afresh, so that the updates' rounding
 // errors neither build up nor pass for progress.
 fn climb(problem: Problem, take start: Sheet, ridge: F64, edit rng: random.Rng) -> Sheet {
-  proved require is_valid_sheet(problem, start.points)
-  claim is_valid_sheet(problem, result.points)
+  proved require is_valid_sheet(problem, start.points) and start.is_fresh(problem, ridge)
+  claim is_valid_sheet(problem, result.points) and result.is_fresh(problem, ridge)
   claim identical(result, old start) or result.information.score > (old start).information.score
 
   var best = start
   loop {
-    invariant is_valid_sheet(problem, best.points)
+    invariant is_valid_sheet(problem, best.points) and best.is_fresh(problem, ridge)
 
     var next = copy best
     next.sweep(problem, :single, edit rng)
@@ -364,7 +369,9 @@ fn finish_block(
 // With few runs to spare, most random sheets are singular. This climbs until one isn't.
 fn repaired(problem: Problem, take points: List<Point>, edit rng: random.Rng) -> Sheet {
   proved require is_valid_sheet(problem, points)
-  claim if succeeds { is_valid_sheet(problem, result.points) }
+  claim if succeeds {
+    is_valid_sheet(problem, result.points) and result.is_fresh(problem, 0.0)
+  }
 
   start = Sheet { information: problem.information(points, repair_ridge), points }
   climbed = climb(problem, start, repair_ridge, edit rng)
@@ -374,7 +381,11 @@ fn repaired(problem: Problem, take points: List<Point>, edit rng: random.Rng) ->
 type Outcome = found(Sheet) | singular(column: Size)
 
 spec fn is_sound(problem: Problem, outcome: Outcome) -> Bool {
-  if outcome is :found(sheet) { is_valid_sheet(problem, sheet.points) } else { true }
+  if outcome is :found(sheet) {
+    is_valid_sheet(problem, sheet.points) and sheet.is_fresh(problem, 0.0)
+  } else {
+    true
+  }
 }
 
 fn run_start(problem: Problem, edit rng: random.Rng) -> Outcome {
@@ -418,7 +429,9 @@ fn best_of(problem: Problem, seed: Int, from: Int, to: Int) -> Outcome {
 // Returns the best sheet that any start reaches.
 pub fn best_sheet(problem: Problem, starts: Size, seed: Int) -> Sheet {
   require starts > 0
-  claim if succeeds { is_valid_sheet(problem, result.points) }
+  claim if succeeds {
+    is_valid_sheet(problem, result.points) and result.is_fresh(problem, 0.0)
+  }
 
   parts = min(starts, 64)
   outcomes = parallel.filled_by(parts, part => {

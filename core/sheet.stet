@@ -1,6 +1,7 @@
 // Turns the search's levels back into the study's settings, and says what a user may rely on.
-import ./design { Run }
+import ./design { Design, Run }
 import ./factors { Point }
+import ./information { Information }
 import ./region
 import ./study { Problem, Study }
 import ./valid { is_valid_run, is_valid_sheet }
@@ -37,10 +38,25 @@ pub spec fn holds_hard_factors(study: Study, runs: [Run]) -> Bool {
   }
 }
 
+// Whether the points have the runs' settings.
+pub spec fn are_points_of(problem: Problem, runs: [Run], points: [Point]) -> Bool {
+  points.size == runs.size
+    and every at, run in runs { factors.has_settings(problem.axes, points[at], run.settings) }
+}
+
+// Whether the design's score and standard errors are those of this information.
+pub spec fn reports(design: Design, information: Information) -> Bool {
+  identical(design.score, information.score) and every at, precision in design.precisions {
+    information.inverse.get(at) is some(row)
+      and row.get(at) is some(variance)
+      and identical(precision.standard_error, variance.sqrt())
+  }
+}
+
 // These claims come from the search's, and owe nothing to the audit.
 pub fn runs_of(study: Study, problem: Problem, points: [Point]) -> List<Run> {
   proved require problem.stands_for(study) and is_valid_sheet(problem, points)
-  claim result.size == study.runs
+  claim result.size == study.runs and are_points_of(problem, result, points)
   claim avoids_forbidden(study, result) and uses_offered(study, result)
   claim holds_hard_factors(study, result)
 
