@@ -11,9 +11,7 @@ import ./core/model
 import ./core/prediction
 import ./core/refusal
 import ./core/region
-import ./core/sheet {
-  are_points_of, avoids_forbidden, holds_hard_factors, reports, runs_of, uses_offered,
-}
+import ./core/sheet
 import ./core/study { Problem }
 
 pub type Starts = study.Starts
@@ -69,29 +67,38 @@ pub fn plan(study: Study, options: Options = Options {}) -> Design fails Refusal
 
   // No new run is forbidden, or has a setting that wasn't offered.
   claim if succeeds {
-    avoids_forbidden(study, result.runs) and uses_offered(study, result.runs)
+    sheet.avoids_forbidden(study, result.runs) and sheet.uses_offered(study, result.runs)
   }
 
   // No hard-to-change factor changes inside a block.
-  claim if succeeds { holds_hard_factors(study, result.runs) }
+  claim if succeeds { sheet.holds_hard_factors(study, result.runs) }
 
-  // The score and the precisions are worked out afresh, from the very runs that are on the sheet.
+  // The score, the precisions and the weak spots are worked out from the very runs on the sheet.
   claim if succeeds {
     Problem.new(study, options) returns problem and any points: List<Point> {
-      are_points_of(problem, result.runs, points)
+      sheet.are_points_of(problem, result.runs, points)
         and problem.information(points) returns information
-        and reports(result, information)
+        and sheet.reports(result, information)
+        and prediction.find_peaks(problem, information, options) returns peaks
+        and sheet.lists(result, problem, peaks)
     }
   }
 
-  // The audit checks those rules again, and adds up each rule's sum in a way of its own.
+  // No weak spot is forbidden or has a setting that wasn't offered, and there are no more than
+  // asked.
+  claim if succeeds {
+    result.weak_spots.size <= options.weak_spots
+      and every spot in result.weak_spots { sheet.allows(study, spot.settings) }
+  }
+
+  // The audit checks the new runs again, and adds up each rule's sum in a way of its own.
   claim if succeeds {
     every at in study.completed.size..result.runs.size { audit.may_add(study, result.runs, at) }
   }
 
   problem = Problem.new(study, options)
   best = exchange.best_sheet(problem, options.starts, options.seed)
-  runs = runs_of(study, problem, best.points)
+  runs = sheet.runs_of(study, problem, best.points)
   for at in study.completed.size..runs.size {
     if not audit.may_add(study, runs, at) { panic("the search chose a run that breaks the rules") }
   }
@@ -105,10 +112,7 @@ pub fn plan(study: Study, options: Options = Options {}) -> Design fails Refusal
       effect: problem.model.columns[at].name(),
       standard_error: best.information.inverse[at][at].sqrt(),
     }),
-    weak_spots: peaks.highest_first.map(peak => WeakSpot {
-      settings: factors.settings_at(problem.axes, peak.point),
-      standard_error: peak.variance.sqrt(),
-    }),
+    weak_spots: sheet.weak_spots_at(proof_only(study), problem, peaks.highest_first),
     is_weakest_exact: peaks.is_first_exact,
   }
 }

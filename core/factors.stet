@@ -63,7 +63,7 @@ pub type Axis {
   // New runs choose among this many settings. Those after them come from completed runs.
   pub readonly offered: Size,
 }
-  claim @offered <= @settings.size
+  claim 0 < @offered <= @settings.size
 
 // Whether this is the earlier axis, perhaps with more settings that aren't offered.
 pub spec fn Axis.extends(self, earlier: Axis) -> Bool {

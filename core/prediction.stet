@@ -1,8 +1,9 @@
 // Finds the allowed settings at which the fitted model's predictions will be least certain.
 import parallel
 import random
-import ./factors { Point }
-import ./information { Information, Shift }
+import ./factors { Level, Point, is_offered }
+import ./information { Information, Leverage, Shift }
+import ./region { agree_apart_from, one_change }
 import ./study { Options, Problem }
 
 // A climb here costs about as much as one run's share of a sheet's, so more of them are cheap.
@@ -16,20 +17,132 @@ pub data Peak { point: Point, variance: F64 }
 
 pub data Peaks { highest_first: List<Peak>, is_first_exact: Bool }
 
+pub spec fn is_allowed(problem: Problem, point: [Level]) -> Bool {
+  is_offered(problem.axes, point) and problem.region.permits(point)
+}
+
+// Whether no allowed change to one setting raises the variance.
+pub spec fn is_peak(problem: Problem, information: Information, point: Point) -> Bool {
+  every factor in 0..problem.axes.size { is_peak_in(problem, information, point, factor) }
+}
+
+spec fn is_peak_in(problem: Problem, information: Information, point: Point, factor: Int) -> Bool {
+  0 <= factor < min(point.size, problem.axes.size)
+    and every level in 0..problem.axes[factor].offered {
+      is_no_rise(problem, information, point, factor, level)
+    }
+}
+
+spec fn is_no_rise(
+  problem: Problem,
+  information: Information,
+  point: Point,
+  factor: Size,
+  level: Level,
+) -> Bool {
+  factor < point.size
+    and (level == point[factor]
+      or not problem.region.permits(point.with_item_at(factor, level))
+      or rises(problem, information, point, point.with_item_at(factor, level), factor) != true)
+}
+
+// A rise has to show in the quick figure, by more than rounding, and in the one that's worked out
+// afresh. Only claims call this, and it's optional so that they needn't show that it returns.
+fn rises(
+  problem: Problem,
+  information: Information,
+  from: Point,
+  to: Point,
+  factor: Size,
+) -> Bool? {
+  (row, columns) = (problem.model.row_at(from), problem.model.columns_using[factor])
+  leverage = information.leverage(row)
+  var amounts = List<F64>()
+  problem.model.differences(to, row, columns, edit amounts)
+  information.variance_after(leverage, Shift { columns, amounts })
+      > leverage.variance * (1.0 + 1e-9)
+    and variance_at(problem, information, to) > leverage.variance
+}
+
+// Whether the point's variance is above the limit. It's optional for the same reason.
+fn exceeds(problem: Problem, information: Information, point: Point, limit: F64) -> Bool? {
+  variance_at(problem, information, point) > limit
+}
+
+// Whether no allowed point at all has a variance above the limit.
+spec fn is_upper_bound(problem: Problem, information: Information, limit: F64) -> Bool {
+  every point: Point {
+    if is_allowed(problem, point) { exceeds(problem, information, point, limit) != true }
+  }
+}
+
 pub fn find_peaks(problem: Problem, information: Information, options: Options) -> Peaks {
+  claim if succeeds { result.highest_first.size <= options.weak_spots }
+  claim if succeeds {
+    every peak in result.highest_first {
+      is_allowed(problem, peak.point)
+        and is_peak(problem, information, peak.point)
+        and identical(peak.variance, variance_at(problem, information, peak.point))
+    }
+  }
+
+  claim if succeeds and result.is_first_exact and options.weak_spots > 0 {
+    is_upper_bound(problem, information, 0.0)
+      or result.highest_first.first() is some(first)
+        and is_upper_bound(problem, information, first.variance)
+  }
+
   // A sheet's starts have the streams from 0 up.
   var rng = random.stream(options.seed, -1)
   var origins = List<Point>()
   is_first_exact = can_scan(problem, options.max_scan)
   if is_first_exact and scan(problem, information) is some(highest) { origins.push(highest) }
+  spec scanned = origins
   for _ in 0..climbs_per_start * options.starts {
+    invariant scanned.is_prefix_of(origins)
+    invariant every origin in origins { is_allowed(problem, origin) }
+
     origins.push(problem.region.draw(problem.region.blank, edit rng) else break)
   }
 
-  tops = Set.of(parallel.map(origins, origin => climb(problem, information, origin)))
-  peaks = tops.map(point => Peak { point, variance: variance_at(problem, information, point) })
-  sorted = peaks.sorted_by(peak => -peak.variance)
+  tops = parallel.map(origins, origin => climb(problem, information, origin))
+  sorted = ranked(problem, information, tops)
+  prove if scanned.size > 0 {
+    scanned[0] == origins[0]
+      and sorted.size > 0
+      and exceeds(problem, information, tops[0], sorted[0].variance) == false
+      and variance_at(problem, information, tops[0])
+        >= variance_at(problem, information, scanned[0])
+  }
+
   Peaks { highest_first: sorted.first_items(options.weak_spots), is_first_exact }
+}
+
+// Returns each of the points once, with the largest variance first.
+fn ranked(problem: Problem, information: Information, points: [Point]) -> List<Peak> {
+  claim every peak in result {
+    points.has(peak.point)
+      and identical(peak.variance, variance_at(problem, information, peak.point))
+  }
+
+  claim every point in points {
+    result.first() is some(first)
+      and not (variance_at(problem, information, point) > first.variance)
+  }
+
+  distinct = Set.of(points).keys()
+  peaks = distinct.map(point => Peak { point, variance: variance_at(problem, information, point) })
+  spec unsorted = peaks
+  sorted = peaks.sorted_by(peak => -peak.variance)
+  prove every peak in sorted { not (peak.variance > sorted[0].variance) }
+  prove every peak in unsorted { sorted.size > 0 and not (peak.variance > sorted[0].variance) }
+  prove every at, point in distinct {
+    not (variance_at(problem, information, point) > sorted[0].variance)
+  } by {
+    prove identical(unsorted[at].variance, variance_at(problem, information, point))
+  }
+
+  sorted
 }
 
 fn variance_at(problem: Problem, information: Information, point: Point) -> F64 {
@@ -47,8 +160,29 @@ fn can_scan(problem: Problem, max_scan: Size) -> Bool {
 
 // Tries every combination, and returns the allowed one with the largest variance.
 fn scan(problem: Problem, information: Information) -> Point? {
+  claim if result is some(found) { is_allowed(problem, found) }
+  claim if result is some(found) {
+    variance_at(problem, information, found) > 0.0
+      and is_upper_bound(problem, information, variance_at(problem, information, found))
+  } else {
+    is_upper_bound(problem, information, 0.0)
+  }
+
   var point: Point = List.filled(problem.axes.size, Size(0)), highest: Peak? = none
   loop {
+    invariant is_offered(problem.axes, point)
+    invariant if highest is some(peak) {
+      is_allowed(problem, peak.point)
+        and peak.variance > 0.0
+        and identical(peak.variance, variance_at(problem, information, peak.point))
+    }
+
+    invariant every other: Point {
+      if is_allowed(problem, other) and comes_before(other, point, point.size) {
+        exceeds(problem, information, other, highest?.variance else 0.0) != true
+      }
+    }
+
     if problem.region.allows(point) {
       variance = variance_at(problem, information, point)
       if variance > (highest?.variance else 0.0) { highest = Peak { point, variance } }
@@ -58,9 +192,34 @@ fn scan(problem: Problem, information: Information) -> Point? {
   }
 }
 
+// Whether an odometer shows one point before the other, going by the first `count` factors.
+spec fn comes_before(one: [Level], other: [Level], count: Int) -> Bool {
+  if not (0 < count <= min(one.size, other.size)) { return false }
+  one[count - 1] < other[count - 1]
+    or (one[count - 1] == other[count - 1] and comes_before(one, other, count - 1))
+}
+
 // Counts like an odometer, and returns false when it rolls over.
 fn advance(problem: Problem, edit point: Point) -> Bool {
+  proved require is_offered(problem.axes, point)
+  claim is_offered(problem.axes, point)
+
+  // It skips no point.
+  claim every other: Point {
+    if is_offered(problem.axes, other) and (not result or comes_before(other, point, point.size)) {
+      other == old point or comes_before(other, old point, point.size)
+    }
+  }
+
   for factor, axis in problem.axes {
+    invariant point.size == (old point).size and every at, level in old point {
+      if at < factor {
+        point[at] == 0 and level == problem.axes[at].offered - 1
+      } else {
+        point[at] == level
+      }
+    }
+
     point[factor] = (point[factor] + 1) % axis.offered
     if point[factor] != 0 { return true }
   }
@@ -70,29 +229,113 @@ fn advance(problem: Problem, edit point: Point) -> Bool {
 
 // Changes one setting at a time to raise the variance, until none does.
 fn climb(problem: Problem, information: Information, origin: Point) -> Point {
+  claim if is_allowed(problem, origin) {
+    is_allowed(problem, result) and is_peak(problem, information, result)
+  }
+
+  claim result == origin
+    or variance_at(problem, information, result) > variance_at(problem, information, origin)
+
   var point = copy origin, amounts = List<F64>()
   var row = problem.model.row_at(point)
   var leverage = information.leverage(row)
   loop {
-    before = leverage.variance
-    for factor, axis in problem.axes {
-      columns = problem.model.columns_using[factor]
-      current = point[factor]
-      var best = current, to_beat = leverage.variance * least_rise
-      for level in 0..axis.offered {
-        point[factor] = level
-        if level == current or not problem.region.still_allows(point, factor) { continue }
-        problem.model.differences(point, row, columns, edit amounts)
-        variance = information.variance_after(leverage, Shift { columns, amounts })
-        if variance > to_beat { (best, to_beat) = (level, variance) }
+    invariant is_at(problem, information, origin, point, row, leverage)
+
+    var has_moved = false
+    for factor in 0..problem.axes.size {
+      invariant is_at(problem, information, origin, point, row, leverage)
+      invariant if is_allowed(problem, origin) and not has_moved {
+        every done in 0..factor { is_peak_in(problem, information, point, done) }
       }
 
-      point[factor] = best
-      if best == current { continue }
+      if not raise(problem, information, edit point, factor, row, leverage, edit amounts) {
+        continue
+      }
+
+      has_moved = true
       row = problem.model.row_at(point)
       leverage = information.leverage(row)
     }
 
-    if not (leverage.variance > before) { return point }
+    if not has_moved { return point }
   }
+}
+
+// What stays true during a climb.
+spec fn is_at(
+  problem: Problem,
+  information: Information,
+  origin: Point,
+  point: Point,
+  row: [F64],
+  leverage: Leverage,
+) -> Bool {
+  identical(row, problem.model.row_at(point))
+    and identical(leverage, information.leverage(row))
+    and (is_allowed(problem, point) or not is_allowed(problem, origin))
+    and (point == origin or leverage.variance > variance_at(problem, information, origin))
+}
+
+// Gives one factor the level with the largest variance, and returns whether that's a change. `row`
+// and `leverage` are the point's, and `amounts` is scratch space.
+fn raise(
+  problem: Problem,
+  information: Information,
+  edit point: Point,
+  factor: Size,
+  row: [F64],
+  leverage: Leverage,
+  edit amounts: List<F64>,
+) -> Bool {
+  proved require identical(row, problem.model.row_at(point))
+    and identical(leverage, information.leverage(row))
+  claim if result {
+    variance_at(problem, information, point) > leverage.variance
+  } else {
+    point == old point
+  }
+
+  claim if is_allowed(problem, old point) {
+    is_allowed(problem, point) and (result or is_peak_in(problem, information, point, factor))
+  }
+
+  spec before = point
+  columns = problem.model.columns_using[factor]
+  current = point[factor]
+  var best = current, to_beat = leverage.variance * least_rise
+  for level in 0..problem.axes[factor].offered {
+    invariant agree_apart_from(before, point, factor)
+    invariant if best == current { identical(to_beat, leverage.variance * least_rise) }
+    invariant if best != current {
+      variance_at(problem, information, before.with_item_at(factor, best)) > leverage.variance
+    }
+
+    invariant if is_allowed(problem, before) {
+      is_allowed(problem, before.with_item_at(factor, best))
+        and (best != current
+          or every tried in 0..level { is_no_rise(problem, information, before, factor, tried) })
+    }
+
+    point[factor] = level
+    prove point == before.with_item_at(factor, level)
+    prove if problem.region.permits(before) {
+      problem.region.permits_apart_from(point, factor)
+    } by {
+      one_change(problem.region, before, point, factor)
+    }
+
+    if level == current or not problem.region.still_allows(point, factor) { continue }
+    problem.model.differences(point, row, columns, edit amounts)
+    variance = information.variance_after(leverage, Shift { columns, amounts })
+
+    // Working it out afresh keeps rounding in the quick figure from leading round in circles.
+    if variance > to_beat and variance_at(problem, information, point) > leverage.variance {
+      (best, to_beat) = (level, variance)
+    }
+  }
+
+  point[factor] = best
+  prove point == before.with_item_at(factor, best)
+  best != current
 }

@@ -1,7 +1,8 @@
 // Turns the search's levels back into the study's settings, and says what a user may rely on.
-import ./design { Design, Run }
-import ./factors { Point }
+import ./design { Design, Run, WeakSpot }
+import ./factors { Point, Setting }
 import ./information { Information }
+import ./prediction { Peak, Peaks }
 import ./region
 import ./study { Problem, Study }
 import ./valid { is_valid_run, is_valid_sheet }
@@ -109,4 +110,49 @@ fn run_at(study: Study, problem: Problem, points: [Point], at: Size) -> Run {
   }
 
   Run { settings: factors.settings_at(problem.axes, points[at]), block, is_completed: false }
+}
+
+// Whether each setting is offered, and no rule forbids them together.
+pub spec fn allows(study: Study, settings: [Setting]) -> Bool {
+  settings.size == study.factors.size
+    and (every column, factor in study.factors { factor.offers(settings[column]) })
+    and not region.forbids(study.forbidden, study.factors.map(factor => factor.name), settings)
+}
+
+// Whether the design's weak spots are these peaks.
+pub spec fn lists(design: Design, problem: Problem, peaks: Peaks) -> Bool {
+  design.is_weakest_exact == peaks.is_first_exact
+    and are_spots_of(problem, design.weak_spots, peaks.highest_first)
+}
+
+spec fn are_spots_of(problem: Problem, spots: [WeakSpot], peaks: [Peak]) -> Bool {
+  spots.size == peaks.size and every at, peak in peaks {
+    region.is_run_at(problem.axes, peak.point, spots[at].settings)
+      and identical(spots[at].standard_error, peak.variance.sqrt())
+  }
+}
+
+pub fn weak_spots_at(study: ProofOnly<Study>, problem: Problem, peaks: [Peak]) -> List<WeakSpot> {
+  proved require problem.stands_for(study)
+  proved require every peak in peaks { prediction.is_allowed(problem, peak.point) }
+  claim are_spots_of(problem, result, peaks)
+    and every spot in result { allows(study, spot.settings) }
+
+  spots = peaks.map(peak => WeakSpot {
+    settings: factors.settings_at(problem.axes, peak.point),
+    standard_error: peak.variance.sqrt(),
+  })
+
+  prove every at, spot in spots { allows(study, spot.settings) } by {
+    prove region.names_of(problem.axes) == study.factors.map(factor => factor.name)
+    region.permits_the_unforbidden(
+      problem.region,
+      problem.axes,
+      study.forbidden,
+      peaks[at].point,
+      spot.settings,
+    )
+  }
+
+  spots
 }
