@@ -381,6 +381,7 @@ fn repaired(problem: Problem, take points: List<Point>, edit rng: random.Rng) ->
 type Outcome = found(Sheet) | singular(column: Size)
 
 spec fn is_sound(problem: Problem, outcome: Outcome) -> Bool {
+  opaque
   if outcome is :found(sheet) {
     is_valid_sheet(problem, sheet.points) and sheet.is_fresh(problem, 0.0)
   } else {
@@ -405,6 +406,8 @@ fn Outcome.score(self) -> F64 {
 
 // A tie goes to the earlier start, even if rounding favors the later one.
 fn keep_better(edit best: Outcome, take other: Outcome) {
+  claim identical(best, old best) or identical(best, old other)
+
   if other.score() > best.score() + least_ratio.ln() { best = other }
 }
 
@@ -438,11 +441,13 @@ pub fn best_sheet(problem: Problem, starts: Size, seed: Int) -> Sheet {
     best_of(problem, seed, starts * part / parts, starts * (part + 1) / parts)
   })
 
+  // This step keeps the proof from having to look inside the parallel loop on each pass below.
+  prove every each in outcomes { is_sound(problem, each) }
   var outcome = copy outcomes[0]
-  for other in outcomes[1..] {
+  for at in 1..parts {
     invariant is_sound(problem, outcome)
 
-    keep_better(edit outcome, other)
+    keep_better(edit outcome, outcomes[at])
   }
 
   best = match outcome {
