@@ -53,11 +53,7 @@ fn Sheet.improve_run(edit self, problem: Problem, block: Block, run: Size, edit 
 
   var focus = @focus_on(problem, block, run, total), amounts = List<F64>()
   for factor in problem.easy {
-    invariant is_valid_sheet(problem, @points) and focus.run == run
-
-    spec before = @points
     @improve_setting(problem, factor, edit focus, edit total, edit amounts)
-    proof valid.run_changed(problem, block, before, run, @points[run])
   }
 }
 
@@ -156,8 +152,6 @@ fn Sheet.improve_block(edit self, problem: Problem, block: Block, factor: Size) 
   var points = copy current
   var best: Exchange<List<Point>>? = none
   for level in 0..problem.axes[factor].offered {
-    invariant points.size == current.size
-    invariant every at, point in points { agree_apart_from(current[at], point, factor) }
     invariant if best is some(found) { fits(problem, block, found.choice) }
     invariant if best is some(found) {
       identical(
@@ -218,16 +212,7 @@ fn put_block(edit points: [Point], problem: Problem, block: Block, runs: [Point]
     point == if block.from <= run < block.to { runs[run - block.from] } else { (old points)[run] }
   }
 
-  for at, point in runs {
-    invariant every run in 0..points.size {
-      points[run]
-        == if 0 <= run - block.from < at { runs[run - block.from] } else { (old points)[run] }
-    }
-
-    points[block.from + at] = point
-  }
-
-  proof valid.block_changed(problem, block, old points, points)
+  for at, point in runs { points[block.from + at] = point }
 }
 
 type Moves = single | forced
@@ -239,13 +224,9 @@ fn Sheet.sweep(edit self, problem: Problem, moves: Moves, edit rng: random.Rng) 
 
   done = problem.completed.size
   for at in shuffled(problem.layout.block_of(done), problem.layout.blocks.size, edit rng) {
-    invariant is_valid_sheet(problem, @points)
-
     block = problem.layout.blocks[at]
     if block.from >= done {
       for factor in problem.hard {
-        invariant is_valid_sheet(problem, @points)
-
         match moves {
           :single => @improve_block(problem, block, factor)
           :forced => @force_block(problem, block, factor, edit rng)
@@ -255,13 +236,9 @@ fn Sheet.sweep(edit self, problem: Problem, moves: Moves, edit rng: random.Rng) 
 
     var total = total_of(problem.model.rows_at(@points[block.from..block.to]))
     for run in shuffled(max(block.from, done), block.to, edit rng) {
-      invariant is_valid_sheet(problem, @points)
-
       match moves {
         :single => @improve_run(problem, block, run, edit total)
         :forced => for factor in problem.easy {
-          invariant is_valid_sheet(problem, @points)
-
           @force_run(problem, block, run, factor, edit total, edit rng)
         }
       }
@@ -286,8 +263,6 @@ fn climb(problem: Problem, take start: Sheet, ridge: F64, edit rng: random.Rng) 
 
   var best = start
   loop {
-    invariant is_valid_sheet(problem, best.points) and best.is_fresh(problem, ridge)
-
     var next = copy best
     next.sweep(problem, :single, edit rng)
     if next.points == best.points and problem.region.has_ties() {
@@ -306,20 +281,7 @@ fn random_sheet(problem: Problem, edit rng: random.Rng) -> List<Point> {
 
   var points = copy problem.completed
   for at, block in problem.layout.blocks {
-    invariant points.size == max(problem.completed.size, layout.end_of(problem.layout.blocks[..at]))
-    invariant problem.completed.is_prefix_of(points)
-    invariant every earlier in 0..at {
-      valid.is_valid_block(problem, problem.layout.blocks[earlier], points)
-    }
-
-    spec before = points
     finish_block(edit points, problem, block, at + 1, edit rng)
-    prove every earlier in 0..at {
-      valid.is_valid_block(problem, problem.layout.blocks[earlier], points)
-    } by {
-      prove problem.layout.blocks[earlier].to <= before.size
-      prove every run in 0..before.size { points[run] == before[run] }
-    }
   }
 
   points
@@ -352,16 +314,12 @@ fn finish_block(
   })
 
   spec leader = points[block.from]
-  prove factors.is_point_of(problem.axes, leader)
   while points.size < block.to {
-    invariant (old points).is_prefix_of(points) and block.from < points.size <= max(done, block.to)
-    invariant points[block.from] == leader
     invariant every run in max(block.from, done)..points.size {
       is_valid_run(problem, points[run], leader, block.from < done)
     }
 
     next = problem.region.draw(fixed, edit rng) else fail Refusal.block_forbidden(block: number)
-    prove is_valid_run(problem, next, leader, block.from < done)
     points.push(next)
   }
 }
@@ -420,8 +378,6 @@ fn best_of(problem: Problem, seed: Int, from: Int, to: Int) -> Outcome {
   var rng = random.stream(seed, from)
   var best = run_start(problem, edit rng)
   for start in from + 1..to {
-    invariant is_sound(problem, best)
-
     rng = random.stream(seed, start)
     keep_better(edit best, run_start(problem, edit rng))
   }

@@ -180,10 +180,7 @@ pub fn axes_of(factors: [Factor]) -> List<Axis> {
   claim if succeeds { factors.all_distinct(factor => factor.name) }
 
   var names = Set<Text>()
-  for at, factor in factors {
-    invariant every earlier in factors[..at] { names.has(earlier.name) }
-    invariant factors[..at].all_distinct(earlier => earlier.name)
-
+  for factor in factors {
     if names.has(factor.name) { fail Refusal.duplicate_factor(factor.name) }
     _ = names.add(factor.name)
   }

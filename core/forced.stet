@@ -78,11 +78,9 @@ fn Sheet.force_block(
   claim is_block_gain(problem, block, problem.model.all_columns(), old self, self)
 
   current = copy @points[block.from..block.to]
-  prove is_valid_new_block(problem, current)
   (focus, columns) = (@focus_on_block(problem, block), problem.model.all_columns())
   var best: Exchange<List<Point>>? = none
   for level in 0..problem.axes[factor].offered {
-    invariant if best is some(found) { fits(problem, block, found.choice) }
     invariant if best is some(found) {
       identical(
         @information.ratio_for(focus.update_to(problem, found.choice, columns)),
@@ -97,7 +95,6 @@ fn Sheet.force_block(
   chosen = best else return
   @information.apply(focus.update_to(problem, chosen.choice, columns))
   put_block(edit @points, problem, block, chosen.choice)
-  prove @points[block.from..block.to] == chosen.choice
 }
 
 // Returns none if the block could take the level as it stands, or if no room was found for it.
@@ -122,9 +119,6 @@ fn forced_block(
   first = try problem.region.make_room(points[0], factor, [], edit rng)
   var made: List<Point> = [first]
   for at in 1..points.size {
-    invariant made.size == at and made[0] == first
-    invariant every point in made { is_valid_run(problem, point, first, false) }
-
     made.push(try follow(problem, points[at], first, factor, edit rng))
   }
 

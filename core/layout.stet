@@ -61,13 +61,8 @@ pub fn Layout.new(asked: Blocks, runs: Size, block_variance: F64) -> Layout {
   var blocks = List<Block>(), from = 0
   sizes = sizes_of(asked, runs)
   for at, size in sizes {
-    invariant blocks.size == at and are_consecutive(blocks)
     invariant from == end_of(blocks) and from == sizes[..at].sum()
-    invariant if asked is :unblocked { from == at }
     invariant if asked is :of_size(full) { from == min(at * full, runs) }
-    invariant every index, block in blocks {
-      every run in block.from..block.to { is_in_block(asked, index, run) }
-    }
 
     if size == 0 or size > runs - from { fail Refusal.bad_block_sizes }
     blocks.push(Block { from, to: from + size, pooling: variance / (1.0 + variance * F64(size)) })

@@ -90,8 +90,6 @@ fn expand(axes: [Axis], effect: Effect) -> List<Term> {
       terms.push([factor])
     }
     :interactions => for first in 0..axes.size {
-      invariant every term: Term { terms.has(term) == is_pair_before(term, axes.size, first, 0) }
-
       for second in first + 1..axes.size {
         invariant every term: Term {
           terms.has(term) == is_pair_before(term, axes.size, first, second)
@@ -135,8 +133,6 @@ fn named_term(axes: [Axis], names: [Text]) -> Term {
   positions = names.map(name => find_factor(axes, name))
   prove every factors: List<Factor> {
     if stand_for(axes, factors) { positions == names.map(name => position_of(factors, name)) }
-  } by {
-    prove axes.map(axis => axis.name) == factors.map(factor => factor.name)
   }
 
   term = positions.sorted()
@@ -200,15 +196,7 @@ pub fn Model.new(axes: [Axis], terms: [Term]) -> Model {
   }
 
   var columns = List<Column>()
-  for at, term in terms {
-    invariant every factors: List<Factor> {
-      if stand_for(axes, factors) {
-        columns.size == terms[..at].sum(done => width_of(factors, done))
-      }
-    }
-
-    columns.append(columns_of(axes, term))
-  }
+  for term in terms { columns.append(columns_of(axes, term)) }
 
   var columns_using = List.filled(axes.size, List<Size>())
   for at, column in columns {
@@ -246,10 +234,6 @@ fn columns_of(axes: [Axis], term: Term) -> List<Column> {
 
   var columns: List<Column> = [Column { parts: [] }]
   for at, factor in term {
-    invariant every factors: List<Factor> {
-      if stand_for(axes, factors) { columns.size == width_of(factors, term[..at]) }
-    }
-
     if term[..at].has(factor) { continue }
     parts = parts_of(axes[factor], factor, power: term.count(other => other == factor))
     columns = crossed(columns, parts)

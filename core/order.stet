@@ -11,7 +11,6 @@ fn in_random_order(problem: Problem, points: [Point], edit rng: random.Rng) -> L
   var sheet = copy points
   var blocks_by_size = Map<Int, List<Block>>()
   for block in problem.layout.blocks {
-    invariant is_valid_sheet(problem, sheet)
     invariant every size, peers in blocks_by_size {
       every peer in peers { is_new_block(problem, peer) and peer.to - peer.from == size }
     }
@@ -34,13 +33,7 @@ fn shuffle_runs(edit points: [Point], problem: Problem, block: Block, edit rng: 
   claim is_valid_sheet(problem, points)
 
   from = max(block.from, problem.completed.size)
-  spec leader = points[block.from]
-  spec is_started = block.from < problem.completed.size
-  prove every point in points[from..block.to] { is_valid_run(problem, point, leader, is_started) }
   rng.shuffle(edit points[from..block.to])
-  prove every point in points[from..block.to] { is_valid_run(problem, point, leader, is_started) }
-  prove every run in from..block.to { is_valid_run(problem, points[run], leader, is_started) }
-  proof valid.block_changed(problem, block, old points, points)
 }
 
 fn swap_blocks(edit points: [Point], problem: Problem, one: Block, other: Block) {
@@ -49,7 +42,6 @@ fn swap_blocks(edit points: [Point], problem: Problem, one: Block, other: Block)
   claim is_valid_sheet(problem, points)
 
   (first, second) = (copy points[one.from..one.to], copy points[other.from..other.to])
-  prove fits(problem, one, second) and fits(problem, other, first)
   put_block(edit points, problem, one, second)
   put_block(edit points, problem, other, first)
 }

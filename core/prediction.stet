@@ -135,7 +135,6 @@ fn ranked(problem: Problem, information: Information, points: [Point]) -> List<P
   spec unsorted = peaks
   sorted = peaks.sorted_by(peak => -peak.variance)
   prove every peak in sorted { not (peak.variance > sorted[0].variance) }
-  prove every peak in unsorted { sorted.size > 0 and not (peak.variance > sorted[0].variance) }
   prove every at, point in distinct {
     not (variance_at(problem, information, point) > sorted[0].variance)
   } by {
@@ -170,7 +169,6 @@ fn scan(problem: Problem, information: Information) -> Point? {
 
   var point: Point = List.filled(problem.axes.size, Size(0)), highest: Peak? = none
   loop {
-    invariant is_offered(problem.axes, point)
     invariant if highest is some(peak) {
       is_allowed(problem, peak.point)
         and peak.variance > 0.0
@@ -244,7 +242,6 @@ fn climb(problem: Problem, information: Information, origin: Point) -> Point {
 
     var has_moved = false
     for factor in 0..problem.axes.size {
-      invariant is_at(problem, information, origin, point, row, leverage)
       invariant if is_allowed(problem, origin) and not has_moved {
         every done in 0..factor { is_peak_in(problem, information, point, done) }
       }

@@ -87,17 +87,6 @@ pub proof fn permits_the_unforbidden(
 ) {
   require region.means(axes, forbidden), is_run_at(axes, point, run)
   claim region.permits(point) == not forbids(forbidden, names_of(axes), run)
-
-  prove every at, rule in region.rules {
-    every inner, threshold in rule {
-      threshold.is_met(point) == meets(names_of(axes), run, forbidden[at][inner])
-    }
-  }
-
-  prove every at, rule in region.rules {
-    breaks(rule, point)
-      == every condition in forbidden[at] { meets(names_of(axes), run, condition) }
-  }
 }
 
 // How many dead ends a draw puts up with before it first starts over.
@@ -398,7 +387,6 @@ fn Region.draw_within(self, fixed: Point, max_dead_ends: Size, edit rng: random.
   if not @allows(fixed) { return none }
   var point = copy fixed, open = List<Size>()
   for factor, level in fixed {
-    invariant @permits(point) and point.size == fixed.size
     invariant every at in open { at < factor and fixed[at] == @blank[at] }
     invariant open.all_distinct(at => at)
     invariant every at in 0..fixed.size {
@@ -452,9 +440,7 @@ fn Region.fill_in_order(self, start: Point, open: [Size], edit rng: random.Rng) 
   claim if result is some(point) { @permits(point) and @fills(start, open, point) }
 
   var point = copy start
-  for at, factor in open {
-    invariant @permits(point) and @fills(start, open[..at], point)
-
+  for factor in open {
     levels = @possible_levels(edit point, factor)
     point[factor] = try rng.choice(levels)
   }
@@ -506,13 +492,7 @@ fn Region.possible_levels(self, edit point: Point, factor: Size) -> List<Level> 
 
   var levels = List<Level>()
   for level in 0..@offered[factor] {
-    invariant agree_apart_from(old point, point, factor)
-    invariant every found in levels {
-      found < @offered[factor] and @permits((old point).with_item_at(factor, found))
-    }
-
     point[factor] = level
-    prove point == (old point).with_item_at(factor, level)
     proof one_change(self, old point, point, factor)
     if @still_allows(point, factor) { levels.push(level) }
   }

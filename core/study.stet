@@ -132,14 +132,7 @@ fn admit_run(edit axes: [Axis], settings: [Setting]) -> Point? {
 
   if settings.size != axes.size { return none }
   var point = Point()
-  for factor, setting in settings {
-    invariant every at, axis in axes { axis.extends((old axes)[at]) }
-    invariant point.size == factor and every at, level in point {
-      level < axes[at].settings.size and axes[at].settings[level] == settings[at]
-    }
-
-    point.push(try axes[factor].admit(setting))
-  }
+  for factor, setting in settings { point.push(try axes[factor].admit(setting)) }
 
   point
 }

@@ -50,28 +50,9 @@ pub spec fn is_new_block(problem: Problem, block: Block) -> Bool {
   problem.layout.has(block) and problem.completed.size <= block.from
 }
 
-// A change to one block's new runs can't spoil another block.
-pub proof fn block_changed(problem: Problem, block: Block, before: [Point], after: [Point]) {
-  require is_valid_sheet(problem, before), problem.layout.has(block)
-  require after.size == before.size, is_valid_block(problem, block, after)
-  require every run in 0..after.size {
-    is_new_run(problem, block, run) or after[run] == before[run]
-  }
-
-  claim is_valid_sheet(problem, after)
-
-  prove every other in problem.layout.blocks {
-    (other.from == block.from and other.to == block.to)
-      or other.to <= block.from
-      or block.to <= other.from
-  }
-}
-
 // A new run may take any valid point that has its hard levels.
 pub proof fn run_changed(problem: Problem, block: Block, points: [Point], run: Size, point: Point) {
   require is_valid_sheet(problem, points), is_new_run(problem, block, run)
   require is_valid_run(problem, point, points[block.from], block.from < problem.completed.size)
   claim is_valid_sheet(problem, points.with_item_at(run, point))
-
-  block_changed(problem, block, points, points.with_item_at(run, point))
 }
