@@ -37,3 +37,13 @@ test "the CSV reads back as the sheet, with no block column unless there are blo
     ["2", "200", "oat", "new"],
   ]
 }
+
+test "weak spots that are exact are printed without a caveat" {
+  expect "{Design { ..sample(1), is_weakest_exact: true }}".contains("\nWeakest predictions\n")
+}
+
+test "a label that a spreadsheet would run as a formula is marked as text" {
+  var design = sample(none)
+  design.runs[1].settings[1] = :label("=1+1")
+  expect csv.rows(design.csv(), ',')[2][2] == "'=1+1"
+}

@@ -5,6 +5,11 @@ test "a range has the numbers that a person would write" {
   expect Factor.range("x", 1e-20, 4e-20, 4).levels == :numbers([1e-20, 2e-20, 3e-20, 4e-20])
 }
 
+test "a range's ends are kept to the last digit" {
+  (low, high) = (1.0 / 3.0, 2.0 / 3.0)
+  expect Factor.range("x", low, high, 3).levels == :numbers([low, 0.5, high])
+}
+
 test "numbers are sorted, and labels keep their order" {
   axes = axes_of([Factor.numbers("t", [30.0, 10.0, 15.0]), Factor.labels("f", ["rye", "oat"])])
   expect axes[0].scale == :numeric(center: 20.0, half_range: 10.0)

@@ -83,3 +83,16 @@ test "a sum that's only just past its limit is forbidden" {
   expect forbidden_levels(:sum_above(all_of(2), 1.1 - 1e-11)) == [10]
   expect forbidden_levels(:sum_below(all_of(2), 0.1 + 1e-12)) == [0]
 }
+
+test "making room draws again the factors that a chain of rules reaches" (seed: u32) {
+  // Each factor has to be at least the one before it.
+  rules = List.filled_by(2, at => {
+    rule: Rule = [:sum_above([("x{at}", 1.0), ("x{at + 1}", -1.0)], 0.0)]
+    rule
+  })
+
+  var rng = random.new(seed)
+  region = region_of(4, rules)
+  expect region.make_room([10, 0, 0, 4, 1], 0, [], edit rng) == [10, 10, 10, 4, 1]
+  expect region.make_room([10, 0, 0, 4, 1], 0, [2], edit rng) is none
+}

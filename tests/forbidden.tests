@@ -119,3 +119,16 @@ test "a started block keeps its hard settings, though tied ones would be more in
 
   expect plan(study, quick).runs[3].settings == first
 }
+
+test "max_dead_ends limits how long an allowed run is looked for" {
+  parts = ["a", "b", "c"].map(name => Factor.range(name, 0.0, 1.0, 11))
+  total = parts.map(part => (part.name, 1.0))
+  study = Study {
+    factors: parts,
+    runs: 4,
+    forbidden: [[:sum_above(total, 1.55)], [:sum_below(total, 1.55)]],
+  }
+
+  expect plan(study, quick) fails :everything_forbidden
+  expect plan(study, Options { ..quick, max_dead_ends: 40 }) fails :too_many_dead_ends
+}

@@ -7,6 +7,7 @@ import ./textbook { Settings }
 
 fn expect_rules_kept(study: Study, design: Design) {
   runs = design.runs.map(run => run.settings)
+  expect design.factors == study.factors.map(factor => factor.name)
   expect design.runs.size == study.runs
   expect design.runs.map(run => run.block) == textbook.blocks_of(study)
   for at, run in design.runs {

@@ -30,7 +30,7 @@ test "a forbidden setting is no weak spot" {
 }
 
 test "no more weak spots are listed than were asked for" {
-  weak_spots = each(0, 1, 3)
+  weak_spots = each(0, 1, 3, 4)
   design = plan(Study { factors: knobs(3, 2), runs: 4 }, Options { ..quick, weak_spots })
   expect design.weak_spots.size == weak_spots
 }
@@ -39,4 +39,10 @@ test "more combinations than an Int can count are searched, and not scanned" {
   factors = List.filled_by(70, at => Factor.range("x{at}", 0.0, 1.0, 2))
   design = plan(Study { factors, effects: [:term(["x69"])], runs: 2 }, quick)
   expect not design.is_weakest_exact and is_close(design.weak_spots[0].standard_error, 1.0)
+}
+
+test "every peak that's found is listed, if there's room" {
+  // A full factorial predicts equally well at each of its corners.
+  design = plan(Study { factors: knobs(3, 2), runs: 8 }, Options { starts: 50, weak_spots: 20 })
+  expect design.weak_spots.size == 8
 }
