@@ -91,6 +91,7 @@ pub spec fn Factor.offers(self, setting: Setting) -> Bool {
   }
 }
 
+// Whether the axis offers all of the factor's settings, and no others.
 pub spec fn Axis.stands_for(self, factor: Factor) -> Bool {
   is_same_kind = match factor.levels {
     :numbers(values) => @scale is :numeric(_, _) and @offered == values.size
@@ -98,7 +99,14 @@ pub spec fn Axis.stands_for(self, factor: Factor) -> Bool {
       @scale is :categorical and @offered == labels.size and @settings.size == labels.size
   }
 
-  @name == factor.name
+  has_all = every setting: Setting {
+    if factor.offers(setting) {
+      any level in 0..@offered { @settings[level] == setting }
+    }
+  }
+
+  has_all
+    and @name == factor.name
     and is_same_kind
     and every level in 0..@offered { factor.offers(@settings[level]) }
 }
