@@ -46,7 +46,7 @@ pub fn plan(study: Study, options: Options = Options {}) -> Design fails Refusal
     model.have_coefficients(study.factors, study.effects, result.precisions.size)
   }
 
-  // It starts with all the completed runs, unchanged, and calls no other run completed.
+  // The sheet starts with all the completed runs, unchanged, and calls no other run completed.
   claim if succeeds {
     study.completed.size <= result.runs.size and every at, run in result.runs {
       run.is_completed == (at < study.completed.size)
@@ -84,8 +84,7 @@ pub fn plan(study: Study, options: Options = Options {}) -> Design fails Refusal
     }
   }
 
-  // No weak spot is forbidden or has a setting that wasn't offered, and there are no more than
-  // asked.
+  // Each weak spot is a run that the study allows, and there are no more than were asked for.
   claim if succeeds {
     result.weak_spots.size <= options.weak_spots
       and every spot in result.weak_spots { sheet.allows(study, spot.settings) }

@@ -1,4 +1,6 @@
 // Finds the allowed settings at which the fitted model's predictions will be least certain.
+part peaks
+
 import parallel
 import random
 import ./factors { Level, Point, is_offered }
@@ -17,65 +19,6 @@ pub data Peak { point: Point, variance: F64 }
 
 pub data Peaks { highest_first: List<Peak>, is_first_exact: Bool }
 
-pub spec fn is_allowed(problem: Problem, point: [Level]) -> Bool {
-  is_offered(problem.axes, point) and problem.region.permits(point)
-}
-
-// Whether no allowed change to one setting raises the variance.
-pub spec fn is_peak(problem: Problem, information: Information, point: Point) -> Bool {
-  every factor in 0..problem.axes.size { is_peak_in(problem, information, point, factor) }
-}
-
-spec fn is_peak_in(problem: Problem, information: Information, point: Point, factor: Int) -> Bool {
-  0 <= factor < min(point.size, problem.axes.size)
-    and every level in 0..problem.axes[factor].offered {
-      is_no_rise(problem, information, point, factor, level)
-    }
-}
-
-spec fn is_no_rise(
-  problem: Problem,
-  information: Information,
-  point: Point,
-  factor: Size,
-  level: Level,
-) -> Bool {
-  factor < point.size
-    and (level == point[factor]
-      or not problem.region.permits(point.with_item_at(factor, level))
-      or rises(problem, information, point, point.with_item_at(factor, level), factor) != true)
-}
-
-// A rise has to show in the quick figure, by more than rounding, and in the one that's worked out
-// afresh. Only claims call this, and it's optional so that they needn't show that it returns.
-fn rises(
-  problem: Problem,
-  information: Information,
-  from: Point,
-  to: Point,
-  factor: Size,
-) -> Bool? {
-  (row, columns) = (problem.model.row_at(from), problem.model.columns_using[factor])
-  leverage = information.leverage(row)
-  var amounts = List<F64>()
-  problem.model.differences(to, row, columns, edit amounts)
-  information.variance_after(leverage, Shift { columns, amounts })
-      > leverage.variance * (1.0 + 1e-9)
-    and variance_at(problem, information, to) > leverage.variance
-}
-
-// Whether the point's variance is above the limit. It's optional for the same reason.
-fn exceeds(problem: Problem, information: Information, point: Point, limit: F64) -> Bool? {
-  variance_at(problem, information, point) > limit
-}
-
-// Whether no allowed point at all has a variance above the limit.
-spec fn is_upper_bound(problem: Problem, information: Information, limit: F64) -> Bool {
-  every point: Point {
-    if is_allowed(problem, point) { exceeds(problem, information, point, limit) != true }
-  }
-}
-
 pub fn find_peaks(problem: Problem, information: Information, options: Options) -> Peaks {
   claim if succeeds { result.highest_first.size <= options.weak_spots }
   claim if succeeds {
@@ -86,6 +29,8 @@ pub fn find_peaks(problem: Problem, information: Information, options: Options) 
     }
   }
 
+  // If the first is said to be exact, no allowed point beats it. There may be no first if none is
+  // allowed, or none has a variance above zero.
   claim if succeeds and result.is_first_exact and options.weak_spots > 0 {
     is_upper_bound(problem, information, 0.0)
       or result.highest_first.first() is some(first)
