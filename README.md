@@ -48,7 +48,7 @@ demo/main.stet plans eighteen loaves with six knobs. Build it with `stet build d
 
 | In a Design | Says |
 |-|-|
-| `runs` | Each run's `settings`, `block` and `is_completed`. New runs come in a random order. |
+| `runs` | Each run's `settings`, `block` and `is_completed`. New runs come in a random order, within their blocks. |
 | `precisions` | Each coefficient's `standard_error`. Multiply it by the standard deviation of a run's noise. |
 | `weak_spots` | The allowed settings where the predicted mean has the largest `standard_error`, in the same unit. If `is_weakest_exact` is false, they come from a search that may have missed a worse one. |
 | `score` | The logarithm of the determinant. To score a sheet of your own, give all of it as `completed`. |
@@ -66,20 +66,41 @@ On four cores, eighteen runs of six factors take about 10 ms, 96 runs for 66 coe
 a sum about ten times. The time is proportional to `starts`. bench/main.stet measures it.
 
 ## What's proved, and what isn't
-Proved of every design that's returned:
+Proved of every design that's returned, in the study's own words:
 - The sheet has exactly the requested number of runs, and starts with all the completed ones,
   unchanged.
-- It has at least as many runs as there are coefficients in `precisions`.
+- No new run is forbidden. A sum is added up in floats, with a margin of 1e-12 of each term. That
+  this matches exact arithmetic is only tested.
+- Each new run uses offered settings, except that a block that's been started keeps its hard ones.
+- Each run has the block number that `blocks` gives it, and no two runs of a block differ in a
+  hard-to-change factor.
+- `precisions` has as many entries as the requested effects and the intercept have coefficients,
+  and the sheet has at least that many runs. Their names and order are only tested.
+- Each weak spot has offered settings and isn't forbidden.
 
-Proved of the search: an exchange is only picked as worth making if its computed gain is positive,
-and a climb never ends with a lower computed score than it began with. That the gains are right,
-and that the search makes just the exchanges that it picked, is only tested.
+Proved of the figures as the package computes them. That the formulas are right is only tested:
+- The score, the precisions and the weak spots are worked out afresh from the runs on the sheet.
+- Each of the four kinds of exchange either changes nothing, or makes a change whose computed gain
+  is positive and updates the information for just that change. A climb never ends with a lower
+  score than it began with.
+- No allowed change to one setting makes a weak spot weaker. A change counts if the quick update
+  shows a rise in the variance of more than 1e-9 of it, and working it out afresh shows one too.
+- If `is_weakest_exact` is true, no allowed combination at all is weaker than the first weak spot.
 
-Checked on every call, by code apart from the search, which panics if it finds a fault: no new run
-is forbidden, has a setting that wasn't offered, or changes a hard factor from the run before it in
-its block. It's proved that no design skips this check. The check itself is only tested.
+The proofs only cover calls that return a design, so they don't rule out a refusal, a panic or a
+long wait. They assume that the helpers which the claims call return too.
 
-Only tested: the model's columns, the numbering of blocks, the score, the precisions, the weak
-spots, and that a study isn't refused without cause. Random studies are compared with a slow
-textbook version, which also confirms that no single exchange would improve the sheet. Other tests
-expect known optima, such as Hadamard matrices and the classical split-plot design.
+Checked on every call as well, by code apart from the search, which panics if it finds a fault: no
+new run is forbidden, has a setting that wasn't offered, or changes a hard factor from the run
+before it in its block. The proofs above don't rely on this check, which is itself only tested.
+
+Only tested:
+- The model's columns and all the linear algebra. Random studies are compared with a slow textbook
+  version, which checks each figure and each weak spot.
+- That the sheet is good. The textbook confirms that no single exchange would improve it, and other
+  tests expect known optima, such as Hadamard matrices and the classical split-plot design.
+- That a study isn't refused without cause, and that one is refused if it has enough runs by count
+  but can't estimate an effect.
+- That the order of new runs is random, that a seed repeats its design, and that more starts never
+  do worse.
+- The printed tables and the CSV.
