@@ -35,7 +35,7 @@
 - The inner levels of a range are rounded to 14 digits, so that 0.3 is exactly 0.3.
 - An effect that the others explain to all but 1e-11 counts as impossible to estimate. A completed
   run that's about a thousand times outside its range can cause that in a quadratic model.
-- The random order keeps each block together, and moves a block only to the place of one of its size.
+- The random order keeps each block together, and only swaps blocks of the same size.
 - An effect that's asked for twice is estimated once. A factor in no effect is set at random.
 - Each weak spot is a local peak: no allowed change to one of its settings is weaker. So there may
   be fewer than were asked for.
