@@ -1,5 +1,7 @@
 // A study gets a sheet just when its effects can be told apart.
 import doptimal { Factor, Options, Study, plan }
+import random
+import ./samples { numbers }
 
 test "a trace ingredient can't be told from the rest of a mixture, whatever the blocks" {
   set_time_limit(120s)
@@ -19,4 +21,43 @@ test "a trace ingredient can't be told from the rest of a mixture, whatever the 
   }
 
   expect plan(study) fails :cannot_estimate(_)
+}
+
+// The parts are whole numbers that add up to the total, so any two determine the third exactly.
+test "of a mixture's three parts, two can be estimated and three can't" {
+  set_time_limit(120s)
+  block_variance = each(0.0, 1.0, 100.0, 1e4, 1e9)
+  for seed in 0..60 {
+    var rng = random.new(seed)
+    total = (10).pow(rng.between(1, 5))
+    runs = 8 * (5).pow(rng.below(4))
+    completed = List.filled_by(runs, at => {
+      (water, dye) = (if at < 2 { 0 } else { rng.between(1, total - 1) }, at % 2)
+      numbers([F64(water), F64(total - water - dye), F64(dye)])
+    })
+
+    study = Study {
+      factors: [
+        Factor.numbers("water", [0.0, F64(total)]),
+        Factor.numbers("oil", [0.0, F64(total)]),
+        Factor.numbers("dye", [0.0, 1.0]),
+      ],
+      runs,
+      completed,
+      blocks: :of_size(runs / 2),
+      block_variance,
+    }
+
+    expect is_estimable(Study { ..study, effects: [:term(["oil"]), :term(["dye"])] })
+    expect not is_estimable(study)
+  }
+}
+
+fn is_estimable(study: Study) -> Bool {
+  _ = plan(study, Options { starts: 1 }) catch e {
+    expect e is :cannot_estimate(_) | :too_few_runs(_)
+    return false
+  }
+
+  true
 }
