@@ -1,7 +1,7 @@
 // A study gets a sheet just when its effects can be told apart.
 import doptimal { Factor, Options, Study, plan }
 import random
-import ./samples { numbers }
+import ./samples { knobs, numbers, varieties }
 
 test "a trace ingredient can't be told from the rest of a mixture, whatever the blocks" {
   set_time_limit(120s)
@@ -60,4 +60,27 @@ fn is_estimable(study: Study) -> Bool {
   }
 
   true
+}
+
+test "a curve is estimated from the narrow strip that a rule leaves" {
+  set_time_limit(120s)
+  study = Study {
+    factors: [Factor.range("heat", 0.0, 1000.0, 101), varieties(15)],
+    effects: [:main_effects, :squares],
+    runs: 18,
+    forbidden: [[:above("heat", 30.0)]],
+  }
+
+  expect plan(study).runs.size == 18
+}
+
+test "a completed run far outside its range doesn't stop a singular start from being repaired" {
+  study = Study {
+    factors: knobs(1, 3) + [varieties(8)],
+    effects: [:main_effects, :interactions, :squares, :term(["a", "a", "seed"])],
+    runs: 24,
+    completed: [[:number(100.0), :label("no. 7")]],
+  }
+
+  expect plan(study).runs.size == 24
 }

@@ -6,6 +6,10 @@ pub fn knobs(count: Size, levels: Size) -> List<Factor> {
   List.filled_by(count, at => Factor.range("{Char(u8('a' + at))}", -1.0, 1.0, levels))
 }
 
+pub fn varieties(count: Size) -> Factor {
+  Factor.labels("seed", List.filled_by(count, at => "no. {at}"))
+}
+
 pub fn numbers(values: [F64]) -> List<Setting> { values.map(value => Setting.number(value)) }
 
 pub fn number_of(setting: Setting) -> F64 {
