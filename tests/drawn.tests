@@ -1,6 +1,7 @@
 // Draws small studies that mix every feature.
 import doptimal { Blocks, Condition, Effect, Factor, Rule, Study }
 import random { Rng }
+import ./samples { varieties }
 import ./textbook { Settings }
 
 const names: List<Text> = ["a", "b", "kind"]
@@ -94,4 +95,14 @@ pub fn random_sheet(study: Study, edit rng: Rng) -> List<Settings>? {
   var runs = copy study.completed
   while runs.size < study.runs { runs.push(try rng.choice(textbook.next_runs(study, runs))) }
   runs
+}
+
+// Has so few runs to spare that most random sheets are singular. Its numbers are 0, 0.5 and 1.
+pub fn tight_study(edit rng: Rng) -> Study {
+  doses = List.filled_by(rng.between(1, 3), at => Factor.range("x{at}", 0.0, 1.0, 3))
+  extras: List<Effect> = [:squares, :interactions, :term(["x0", "x0", "seed"])]
+  var study = Study { factors: doses + [varieties(rng.between(2, 8))], runs: 0 }
+  study.effects.append(extras.filter(_ => rng.chance(0.6)))
+  study.runs = textbook.names_of(study).size + pick(edit rng, [0, 0, 1, 3])
+  study
 }

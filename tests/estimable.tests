@@ -1,6 +1,7 @@
 // A study gets a sheet just when its effects can be told apart.
-import doptimal { Factor, Options, Study, plan }
+import doptimal { Factor, Options, Setting, Study, plan }
 import random
+import ./drawn { tight_study }
 import ./samples { knobs, numbers, varieties }
 
 test "a trace ingredient can't be told from the rest of a mixture, whatever the blocks" {
@@ -83,4 +84,31 @@ test "a completed run far outside its range doesn't stop a singular start from b
   }
 
   expect plan(study).runs.size == 24
+}
+
+const brief = Options { starts: 3, weak_spots: 0, max_scan: 0 }
+
+// A sheet for even levels serves for any, once its middle settings are moved. So there is one.
+test "a sheet is found if there is one, however uneven the levels and the completed runs" {
+  set_time_limit(120s)
+  (middle, far) = each((0.01, none), (1e-4, none), (0.5, some(50.0)), (0.1, some(-20.0)))
+  for seed in 0..40 {
+    var rng = random.new(seed)
+    var study = tight_study(edit rng)
+    known = plan(study, brief).runs.map(run => run.settings.map(setting => {
+      if setting == :number(0.5) { Setting.number(middle) } else { setting }
+    }))
+
+    for edit factor in study.factors {
+      if factor.levels is :numbers(_) { factor.levels = :numbers([0.0, middle, 1.0]) }
+    }
+
+    if far is some(value) {
+      study.completed.push([:number(value)] + known[0][1..])
+      study.runs += 1
+    }
+
+    expect is_estimable(Study { ..study, completed: study.completed + known })
+    expect plan(study, brief).runs.size == study.runs
+  }
 }
