@@ -15,8 +15,9 @@ import ./valid { is_new_block, is_new_run, is_valid_new_block, is_valid_run, is_
 // A smaller gain than this could be rounding error, and chasing those would go round in circles.
 const least_ratio = 1.0 + 1e-9
 
-// Small enough that making one more column estimable outweighs any other gain.
-const repair_ridge = 1e-6
+// Making a column estimable only outweighs other gains if it tells more than the ridge does, so
+// these go down past matrix.least_share. The large ones come first, since they round less.
+const repair_ridges = [1e-6, 1e-8, 1e-10, 1e-12]
 
 // A change that's worth making, and what it multiplies the determinant by.
 type Exchange<T: Owned> { choice: T, ratio: F64 }
@@ -29,6 +30,10 @@ fn consider<T: Owned + Copy>(edit best: Exchange<T>?, choice: T, ratio: F64) {
 
 // `information` is always that of `points`, but during a sweep it's updated and not worked out.
 pub type Sheet { pub readonly points: List<Point>, pub readonly information: Information }
+
+fn Sheet.new(problem: Problem, points: [Point], ridge: F64 = 0.0) -> Sheet {
+  Sheet { information: problem.information(points, ridge), points }
+}
 
 // Whether the information is exactly what working it out from the points gives.
 pub spec fn Sheet.is_fresh(self, problem: Problem, ridge: F64) -> Bool {
@@ -331,9 +336,17 @@ fn repaired(problem: Problem, take points: List<Point>, edit rng: random.Rng) ->
     is_valid_sheet(problem, result.points) and result.is_fresh(problem, 0.0)
   }
 
-  start = Sheet { information: problem.information(points, repair_ridge), points }
-  climbed = climb(problem, start, repair_ridge, edit rng)
-  Sheet { information: problem.information(climbed.points), points: climbed.points }
+  var current = points
+  for ridge in repair_ridges {
+    invariant is_valid_sheet(problem, current)
+
+    // A ridge is of no use once it's lost in rounding.
+    start = Sheet.new(problem, current, ridge) catch _ { break }
+    current = climb(problem, start, ridge, edit rng).points
+    return Sheet.new(problem, current) catch _ { continue }
+  }
+
+  Sheet.new(problem, current)
 }
 
 type Outcome = found(Sheet) | singular(column: Size)
@@ -351,7 +364,7 @@ fn run_start(problem: Problem, edit rng: random.Rng) -> Outcome {
   claim if succeeds { is_sound(problem, result) }
 
   points = random_sheet(problem, edit rng)
-  start = Sheet { information: problem.information(points), points } catch _ {
+  start = Sheet.new(problem, points) catch _ {
     repaired(problem, points, edit rng) catch e { return :singular(column: e.column) }
   }
 
@@ -416,5 +429,5 @@ pub fn best_sheet(problem: Problem, starts: Size, seed: Int) -> Sheet {
   points = in_random_order(problem, best.points, edit rng)
 
   // A sheet that only just counts as estimable may not in another order.
-  Sheet { information: problem.information(points), points } catch _ { best }
+  Sheet.new(problem, points) catch _ { best }
 }

@@ -23,14 +23,17 @@ pub fn Information.of(rows: Matrix, width: Size, ridge: F64 = 0.0) -> Informatio
   unit = products[0][0]
   sizes = List.filled_by(width, at => max(products[at][at], unit))
   for at, edit row in products { row[at] += ridge * unit }
-  factors = Cholesky.new(products)
+
+  // With a ridge, no column is too well explained, however small the ridge is beside it.
+  least_share = if ridge > 0.0 { 0.0 } else { matrix.least_share }
+  factors = Cholesky.new(products, least_share)
   if factors.dependent.first() is some(column) { fail Singular { column } }
 
   // Rounding can hide a dependence from the factors, but it then shows as an absurd variance.
   // That goes by the column's own size, since blocks can leave the intercept's close to nothing.
   inverse = factors.inverse()
   for column, row in inverse {
-    if not (row[column] * sizes[column] * matrix.least_share < 1.0) { fail Singular { column } }
+    if not (row[column] * sizes[column] * least_share < 1.0) { fail Singular { column } }
   }
 
   Information { score: factors.log_determinant(), inverse }

@@ -51,8 +51,8 @@ pub const least_share = 1e-11
 // X'X as L times its transpose. `dependent` lists the columns of X that earlier ones explain.
 pub type Cholesky { lower: Matrix, pub readonly dependent: List<Size> }
 
-// Reads only the lower triangle of `products`.
-pub fn Cholesky.new(take products: Matrix) -> Cholesky {
+// Reads only the lower triangle of `products`. A column needs more than `least` of itself left.
+pub fn Cholesky.new(take products: Matrix, least: F64 = least_share) -> Cholesky {
   var lower = products, dependent = List<Size>()
   for i in 0..lower.size {
     // The first column is a yardstick too, or a column of pure rounding error would count.
@@ -63,7 +63,7 @@ pub fn Cholesky.new(take products: Matrix) -> Cholesky {
     }
 
     unexplained = lower[i][i] - math.dot(lower[i][..i], lower[i][..i])
-    is_independent = unexplained > least_share * yardstick
+    is_independent = unexplained > least * yardstick
     lower[i][i] = if is_independent { unexplained.sqrt() } else { 0.0 }
     if not is_independent { dependent.push(i) }
   }
