@@ -1,6 +1,6 @@
 import doptimal { Options, Study, plan }
 import ./plain { is_close }
-import ./samples { column, knobs, numbers }
+import ./samples { column, knobs, numbers, varieties }
 
 const quick = Options { starts: 10 }
 
@@ -97,4 +97,16 @@ test "hard factors need enough blocks" {
 
 test "a misspelled hard factor is refused" {
   expect plan(Study { ..split_plot(), hard_to_change: ["A"] }) fails :unknown_factor("A")
+}
+
+test "twenty varieties are compared in four blocks that are as good as fixed" {
+  study = Study { factors: [varieties(20)], runs: 24, blocks: :of_size(6), block_variance: 1e9 }
+  expect plan(study, quick).runs.size == 24
+}
+
+test "an effect that's only seen between such blocks doesn't spoil the sheet" {
+  study = Study { factors: knobs(11, 2), runs: 12, blocks: :of_size(6), block_variance: 1e9 }
+
+  // With no run to spare, the best is a Hadamard matrix, less what the two blocks' shifts take.
+  expect (plan(study).score - (12.0 * (12.0).ln() - 2.0 * (1.0 + 6e9).ln())).abs() < 1e-4
 }
