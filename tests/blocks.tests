@@ -1,4 +1,6 @@
 import doptimal { Options, Study, plan }
+import random
+import ./drawn { tight_study }
 import ./plain { is_close }
 import ./samples { column, knobs, numbers, varieties }
 
@@ -109,4 +111,27 @@ test "an effect that's only seen between such blocks doesn't spoil the sheet" {
 
   // With no run to spare, the best is a Hadamard matrix, less what the two blocks' shifts take.
   expect (plan(study).score - (12.0 * (12.0).ln() - 2.0 * (1.0 + 6e9).ln())).abs() < 1e-4
+}
+
+// Whether a sheet can estimate the effects doesn't depend on the variance, and its worth hardly
+// does once that's large. So one that's planned for a mild variance is a fair rival.
+test "however large the block variance, a sheet is found, and it's about as good as a rival's" {
+  set_time_limit(120s)
+  block_variance = each(1e4, 1e6, 1e9)
+  for seed in 0..40 {
+    var rng = random.new(seed)
+    var study = tight_study(edit rng)
+    study.blocks = :of_size(rng.between(2, study.runs / 3 + 2))
+
+    // If x0 met the seed in an effect, holding it might leave a seed too few of its settings.
+    is_free = study.effects.all(effect => effect is :main_effects | :squares)
+    if is_free and study.runs > 8 { study.hard_to_change = ["x0"] }
+    options = Options { ..quick, seed, weak_spots: 0, max_scan: 0 }
+    completed = plan(Study { ..study, block_variance: 10.0 }, options).runs.map(run => run.settings)
+    rival = plan(Study { ..study, block_variance, completed }, options)
+
+    // The search is luck, so it may fall short by a tenth in each coefficient's information.
+    design = plan(Study { ..study, block_variance }, options)
+    expect design.score > rival.score - 0.1 * F64(design.precisions.size)
+  }
 }
