@@ -19,6 +19,11 @@ const least_ratio = 1.0 + 1e-9
 // these go down past matrix.least_share. The large ones come first, since they round less.
 const repair_ridges = [1e-6, 1e-8, 1e-10, 1e-12]
 
+// If an effect is only seen between blocks, the rounding in a quick update grows with the square of
+// their variance, until it hides the way up. At this one it's harmless, and the sheets that are
+// good are nearly the same as at any larger one.
+const mild_variance = 100.0
+
 // A change that's worth making, and what it multiplies the determinant by.
 type Exchange<T: Owned> { choice: T, ratio: F64 }
   claim @ratio > 1.0
@@ -349,6 +354,29 @@ fn repaired(problem: Problem, take points: List<Point>, edit rng: random.Rng) ->
   Sheet.new(problem, current)
 }
 
+// Climbs as far as it can, after a repair if the sheet needs one.
+fn improved(problem: Problem, points: [Point], edit rng: random.Rng) -> Sheet {
+  proved require is_valid_sheet(problem, points)
+  claim if succeeds {
+    is_valid_sheet(problem, result.points) and result.is_fresh(problem, 0.0)
+  }
+
+  start = Sheet.new(problem, points) catch _ { repaired(problem, points, edit rng) }
+  climb(problem, start, 0.0, edit rng)
+}
+
+// The same, but by way of a mild block variance if the study's is larger.
+fn eased_in(problem: Problem, points: [Point], edit rng: random.Rng) -> Sheet {
+  proved require is_valid_sheet(problem, points)
+  claim if succeeds {
+    is_valid_sheet(problem, result.points) and result.is_fresh(problem, 0.0)
+  }
+
+  if problem.layout.variance <= mild_variance { return improved(problem, points, edit rng) }
+  mild = improved(problem.with_block_variance(mild_variance), points, edit rng)
+  improved(problem, mild.points, edit rng)
+}
+
 type Outcome = found(Sheet) | singular(column: Size)
 
 spec fn is_sound(problem: Problem, outcome: Outcome) -> Bool {
@@ -364,11 +392,7 @@ fn run_start(problem: Problem, edit rng: random.Rng) -> Outcome {
   claim if succeeds { is_sound(problem, result) }
 
   points = random_sheet(problem, edit rng)
-  start = Sheet.new(problem, points) catch _ {
-    repaired(problem, points, edit rng) catch e { return :singular(column: e.column) }
-  }
-
-  :found(climb(problem, start, 0.0, edit rng))
+  :found(eased_in(problem, points, edit rng) catch e { return :singular(column: e.column) })
 }
 
 fn Outcome.score(self) -> F64 {

@@ -28,7 +28,7 @@ const max_block_variance = 1e9
 // The runs from..to. V^-1 is I - pooling * 11'.
 pub data Block { from: Size, to: Size, pooling: F64 } where from < to
 
-pub type Layout { pub readonly blocks: List<Block>, variance: F64 }
+pub type Layout { pub readonly blocks: List<Block>, pub readonly variance: F64 }
   claim are_consecutive(@blocks)
 
 pub spec fn are_consecutive(blocks: [Block]) -> Bool {
@@ -65,13 +65,30 @@ pub fn Layout.new(asked: Blocks, runs: Size, block_variance: F64) -> Layout {
     invariant if asked is :of_size(full) { from == min(at * full, runs) }
 
     if size == 0 or size > runs - from { fail Refusal.bad_block_sizes }
-    blocks.push(Block { from, to: from + size, pooling: variance / (1.0 + variance * F64(size)) })
+    blocks.push(Block { from, to: from + size, pooling: pooling_of(size, variance) })
     from += size
   }
 
   if from != runs { fail Refusal.bad_block_sizes }
   Layout { blocks, variance }
 }
+
+// The same blocks, with another variance between them.
+pub fn Layout.with_variance(self, variance: F64) -> Layout {
+  claim result.blocks.size == @blocks.size and every at, block in @blocks {
+    result.blocks[at].from == block.from and result.blocks[at].to == block.to
+  }
+
+  Layout {
+    blocks: @blocks.map(block => Block {
+      ..block,
+      pooling: pooling_of(block.to - block.from, variance),
+    }),
+    variance,
+  }
+}
+
+fn pooling_of(size: Int, variance: F64) -> F64 { variance / (1.0 + variance * F64(size)) }
 
 fn sizes_of(blocks: Blocks, runs: Size) -> List<Size> {
   match blocks {

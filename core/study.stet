@@ -7,6 +7,7 @@ import ./matrix { Cholesky }
 import ./model { Effect, Model }
 import ./refusal { Refusal }
 import ./region { Region, Rule }
+import ./valid
 
 pub data Study {
   factors: List<Factor>,
@@ -120,6 +121,15 @@ pub fn Problem.new(study: Study, options: Options) -> Problem {
   require_runs(study, max(problem.model.columns.size, completed.size + problem.open_columns()))
   problem.check_blocks(study)
   problem
+}
+
+// The same sheets are valid as before, and only their scores differ.
+pub fn Problem.with_block_variance(self, variance: F64) -> Problem {
+  claim every points: List<Point> {
+    valid.is_valid_sheet(result, points) == valid.is_valid_sheet(self, points)
+  }
+
+  Problem { ..self, layout: @layout.with_variance(variance) }
 }
 
 fn require_runs(study: Study, needed: Int) {
