@@ -1,4 +1,5 @@
 import doptimal { Factor, Options, Rule, Setting, Study, plan }
+import random
 import ./samples { column, knobs, numbers }
 
 const quick = Options { starts: 10 }
@@ -131,4 +132,23 @@ test "max_dead_ends limits how long an allowed run is looked for" {
 
   expect plan(study, quick) fails :everything_forbidden
   expect plan(study, Options { ..quick, max_dead_ends: 40 }) fails :too_many_dead_ends
+}
+
+// Fourteen extras whose prices have to add up to just the budget.
+fn exact_budget(edit rng: random.Rng) -> Study {
+  extras = List.filled_by(14, at => Factor.range("x{at}", 0.0, 1.0, 2))
+  prices = extras.map(extra => (extra.name, F64(rng.between(10, 99))))
+  Study {
+    factors: extras,
+    effects: [:term(["x0"])],
+    runs: 2,
+    forbidden: [[:sum_above(prices, 300.0)], [:sum_below(prices, 300.0)]],
+  }
+}
+
+test "one unlucky draw doesn't cost the sheet that other starts have found" {
+  set_time_limit(120s)
+  var rng = random.new(5)
+  study = exact_budget(edit rng)
+  expect plan(study, Options { starts: each(1, 200), max_dead_ends: 200 }).runs.size == 2
 }
