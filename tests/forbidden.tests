@@ -152,3 +152,36 @@ test "one unlucky draw doesn't cost the sheet that other starts have found" {
   study = exact_budget(edit rng)
   expect plan(study, Options { starts: each(1, 200), max_dead_ends: 200 }).runs.size == 2
 }
+
+test "however soon draws give up, more starts never do worse, and there's a weakest spot" {
+  set_time_limit(120s)
+  (max_dead_ends, max_scan) = each((60, 20_000), (100, 20_000), (100, 0))
+  var planned = 0
+  for seed in 0..12 {
+    var rng = random.new(seed)
+    study = exact_budget(edit rng)
+    var best: F64? = none
+    for starts in [1, 3, 10] {
+      design = plan(study, Options { starts, seed, max_dead_ends, max_scan }) catch _ {
+        expect best is none
+        continue
+      }
+
+      expect design.score >= (best else design.score) - 1e-9 and design.weak_spots.size > 0
+      best = design.score
+    }
+
+    planned += Int(best is not none)
+  }
+
+  expect planned >= 3
+}
+
+test "a sheet is scored without a draw, if no weak spot is asked for" {
+  var rng = random.new(5)
+  completed = [0.0, 1.0].map(value => numbers(List.filled(14, value)))
+  study = Study { ..exact_budget(edit rng), completed }
+  options = Options { max_dead_ends: 0, max_scan: 0 }
+  expect plan(study, options) fails :too_many_dead_ends
+  expect plan(study, Options { ..options, weak_spots: 0 }).runs.size == 2
+}
