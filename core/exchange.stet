@@ -377,7 +377,7 @@ fn eased_in(problem: Problem, points: [Point], edit rng: random.Rng) -> Sheet {
   improved(problem, mild.points, edit rng)
 }
 
-type Outcome = found(Sheet) | singular(column: Size)
+type Outcome = found(Sheet) | singular(column: Size) | gave_up
 
 spec fn is_sound(problem: Problem, outcome: Outcome) -> Bool {
   opaque
@@ -391,7 +391,8 @@ spec fn is_sound(problem: Problem, outcome: Outcome) -> Bool {
 fn run_start(problem: Problem, edit rng: random.Rng) -> Outcome {
   claim if succeeds { is_sound(problem, result) }
 
-  points = random_sheet(problem, edit rng)
+  // Another start may have more luck. Any other refusal would be the same for all of them.
+  points = random_sheet(problem, edit rng) catch :too_many_dead_ends { return :gave_up }
   :found(eased_in(problem, points, edit rng) catch e { return :singular(column: e.column) })
 }
 
@@ -446,6 +447,7 @@ pub fn best_sheet(problem: Problem, starts: Size, seed: Int) -> Sheet {
   best = match outcome {
     :found(sheet) => sheet
     :singular(column) => fail Refusal.cannot_estimate(problem.model.columns[column].name())
+    :gave_up => fail Refusal.too_many_dead_ends
   }
 
   // The search for weak spots has stream -1.

@@ -5,6 +5,7 @@ import parallel
 import random
 import ./factors { Level, Point, is_offered }
 import ./information { Information, Leverage, Shift }
+import ./refusal { Refusal }
 import ./region { agree_apart_from, one_change }
 import ./study { Options, Problem }
 
@@ -37,19 +38,30 @@ pub fn find_peaks(problem: Problem, information: Information, options: Options) 
         and is_upper_bound(problem, information, first.variance)
   }
 
+  is_first_exact = can_scan(problem, options.max_scan)
+  if options.weak_spots == 0 { return no_peaks(is_first_exact) }
+
   // A sheet's starts have the streams from 0 up.
   var rng = random.stream(options.seed, -1)
   var origins = List<Point>()
-  is_first_exact = can_scan(problem, options.max_scan)
-  if is_first_exact and scan(problem, information) is some(highest) { origins.push(highest) }
+  if is_first_exact {
+    origins.push(scan(problem, information) else return no_peaks(true))
+  }
+
   spec scanned = origins
   for _ in 0..climbs_per_start * options.starts {
     invariant scanned.is_prefix_of(origins)
     invariant every origin in origins { is_allowed(problem, origin) }
 
-    origins.push(problem.region.draw(problem.region.blank, edit rng) else break)
+    // If no run is allowed, there was no scan, or it would have said so.
+    drawn = problem.region.draw(problem.region.blank, edit rng) catch :too_many_dead_ends {
+      continue
+    }
+
+    origins.push(drawn else return no_peaks(false))
   }
 
+  if origins.is_empty() { fail Refusal.too_many_dead_ends }
   tops = parallel.map(origins, origin => climb(problem, information, origin))
   sorted = ranked(problem, information, tops)
   prove if scanned.size > 0 {
@@ -62,6 +74,8 @@ pub fn find_peaks(problem: Problem, information: Information, options: Options) 
 
   Peaks { highest_first: sorted.first_items(options.weak_spots), is_first_exact }
 }
+
+fn no_peaks(is_first_exact: Bool) -> Peaks { Peaks { highest_first: [], is_first_exact } }
 
 // Returns each of the points once, with the largest variance first.
 fn ranked(problem: Problem, information: Information, points: [Point]) -> List<Peak> {

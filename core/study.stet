@@ -37,7 +37,8 @@ pub data Options {
   weak_spots: Size = 5,
   // With at most this many combinations of settings, each is tried in looking for the weakest.
   max_scan: Size = 100_000,
-  // How long to look for one allowed run, if the rules interlock like a puzzle.
+  // How long to look for one allowed run, if the rules interlock like a puzzle. A start that
+  // gives up is left out.
   max_dead_ends: Size = 100_000,
 }
 

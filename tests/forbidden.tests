@@ -135,14 +135,14 @@ test "max_dead_ends limits how long an allowed run is looked for" {
 }
 
 // Fourteen extras whose prices have to add up to just the budget.
-fn exact_budget(edit rng: random.Rng) -> Study {
+fn exact_budget(edit rng: random.Rng, budget: F64 = 300.0) -> Study {
   extras = List.filled_by(14, at => Factor.range("x{at}", 0.0, 1.0, 2))
   prices = extras.map(extra => (extra.name, F64(rng.between(10, 99))))
   Study {
     factors: extras,
     effects: [:term(["x0"])],
     runs: 2,
-    forbidden: [[:sum_above(prices, 300.0)], [:sum_below(prices, 300.0)]],
+    forbidden: [[:sum_above(prices, budget)], [:sum_below(prices, budget)]],
   }
 }
 
@@ -180,8 +180,11 @@ test "however soon draws give up, more starts never do worse, and there's a weak
 test "a sheet is scored without a draw, if no weak spot is asked for" {
   var rng = random.new(5)
   completed = [0.0, 1.0].map(value => numbers(List.filled(14, value)))
-  study = Study { ..exact_budget(edit rng), completed }
+
+  // No whole prices add up to this, so every draw gives up, unless it may look long enough to know.
+  study = Study { ..exact_budget(edit rng, budget: 300.5), completed }
   options = Options { max_dead_ends: 0, max_scan: 0 }
   expect plan(study, options) fails :too_many_dead_ends
   expect plan(study, Options { ..options, weak_spots: 0 }).runs.size == 2
+  expect plan(study, Options { max_scan: 0 }).weak_spots.is_empty()
 }
