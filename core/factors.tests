@@ -10,6 +10,11 @@ test "a range's ends are kept to the last digit" {
   expect Factor.range("x", low, high, 3).levels == :numbers([low, 0.5, high])
 }
 
+test "a range that's narrow beside its ends stays between them" {
+  expect Factor.range("x", 1e15 + 1.0, 1e15 + 9.0, 3).levels
+    == :numbers([1e15 + 1.0, 1e15 + 5.0, 1e15 + 9.0])
+}
+
 test "numbers are sorted, and labels keep their order" {
   axes = axes_of([Factor.numbers("t", [30.0, 10.0, 15.0]), Factor.labels("f", ["rye", "oat"])])
   expect axes[0].scale == :numeric(center: 20.0, half_range: 10.0)

@@ -188,3 +188,13 @@ test "a sheet is scored without a draw, if no weak spot is asked for" {
   expect plan(study, Options { ..options, weak_spots: 0 }).runs.size == 2
   expect plan(study, Options { max_scan: 0 }).weak_spots.is_empty()
 }
+
+test "a rule about a third holds at a range's third" {
+  study = Study {
+    factors: [Factor.range("share", 0.0, 1.0, 7)],
+    runs: 2,
+    forbidden: [[:at_least("share", 1.0 / 3.0)]],
+  }
+
+  expect column(plan(study, quick), 0).sorted_by(share => share) == [0.0, 1.0 / 6.0]
+}
