@@ -15,6 +15,34 @@ test "a range that's narrow beside its ends stays between them" {
     == :numbers([1e15 + 1.0, 1e15 + 5.0, 1e15 + 9.0])
 }
 
+type End = Int where -1000 <= it <= 1000
+type Steps = Int where 1 <= it <= 100
+type Places = Int where 0 <= it <= 9
+
+// Whole numbers are exact, so one division gives the nearest float to the true level.
+test "between whole numbers, each level is the fraction that it should be" (
+  low: End,
+  high: End,
+  steps: Steps,
+  is_far_out: Bool,
+) {
+  offset = if is_far_out { 10_000_000_000_000 } else { 0 }
+  expect Factor.range("x", F64(offset + low), F64(offset + high), steps + 1).levels
+    == :numbers(List.filled_by(steps + 1, step => {
+      F64((offset + low) * steps + (high - low) * step) / F64(steps)
+    }))
+}
+
+test "decimal steps give each level as it's written" (
+  low: End,
+  gap: End,
+  steps: Steps,
+  places: Places,
+) {
+  written = List.filled_by(steps + 1, step => F64.from_decimal(low + gap * step, -places))
+  expect Factor.range("x", written[0], written[steps], steps + 1).levels == :numbers(written)
+}
+
 test "numbers are sorted, and labels keep their order" {
   axes = axes_of([Factor.numbers("t", [30.0, 10.0, 15.0]), Factor.labels("f", ["rye", "oat"])])
   expect axes[0].scale == :numeric(center: 20.0, half_range: 10.0)
