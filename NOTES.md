@@ -32,7 +32,8 @@
 - `:equals` with a setting that its factor doesn't have is refused, since it would forbid nothing.
 - A rule with no conditions forbids every run.
 - A sum counts as on its limit, and so is allowed, if it's off by under 1e-12 of its terms' sizes.
-- The inner levels of a range are rounded to 14 digits, so that 0.3 is exactly 0.3.
+- A range's inner level that's only rounding error away from a 14-digit decimal is that decimal, so
+  0.3 is exactly 0.3. Others keep all their digits, so a third of 1 is `1.0 / 3.0`.
 - An effect that the others explain to all but 1e-11 counts as impossible to estimate. A completed
   run that's about a thousand times outside its range can cause that in a quadratic model.
 - The random order keeps each block together, and only swaps blocks of the same size.

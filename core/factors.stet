@@ -24,11 +24,15 @@ pub fn Factor.numbers(take name: Text, take values: List<F64>) -> Factor {
 
 // A factor that can be set to `count` evenly spaced numbers, from `low` to `high`.
 pub fn Factor.range(take name: Text, low: F64, high: F64, count: Size) -> Factor {
+  (steps, scale) = (F64(count - 1), max(low.abs(), high.abs()))
+
+  // Floats hold whole numbers of this size exactly, so then only the division rounds.
+  is_exact = low == low.round() and high == high.round() and scale * steps < 9e15
   Factor.numbers(name, List.filled_by(count, step => {
     if step == 0 { return low }
     if step == count - 1 { return high }
-    share = F64(step) / F64(count - 1)
-    without_noise(low * (1.0 - share) + high * share, max(low.abs(), high.abs()))
+    value = (low * (steps - F64(step)) + high * F64(step)) / steps
+    if is_exact { value } else { without_noise(value, scale) }
   }))
 }
 
@@ -37,13 +41,14 @@ pub fn Factor.labels(take name: Text, take labels: List<Text>) -> Factor {
   Factor { name, levels: :labels(labels) }
 }
 
-// Rounds to the 14th digit of `scale`. Otherwise a range would offer 0.30000000000000004, which a
-// rule about 0.3 would miss.
+// Rounds to the 14th digit of `scale`, if that only takes off rounding error. Otherwise a range
+// would offer 0.30000000000000004 or 0.3333333333333, which a rule about 0.3 or a third would miss.
 fn without_noise(value: F64, scale: F64) -> F64 {
   // If either step fails, the range is empty or isn't finite, and is refused when it's used.
   magnitude = scale.log10().floor().to_int() else return value
   digits = (value / F64.from_decimal(1, magnitude - 13)).round().to_int() else return value
-  F64.from_decimal(digits, magnitude - 13)
+  rounded = F64.from_decimal(digits, magnitude - 13)
+  if (rounded - value).abs() <= 3.0 * F64.epsilon() * scale { rounded } else { value }
 }
 
 // A position in an Axis's settings.
