@@ -70,7 +70,7 @@ pub fn random_study(edit rng: Rng) -> Study {
 
   if rng.chance(0.6) {
     study.blocks = random_blocks(edit rng, study.runs)
-    study.block_variance = pick(edit rng, [0.0, 0.5, 1.0, 10.0])
+    study.block_variance = pick(edit rng, [0.0, 0.5, 1.0, 10.0, 1000.0])
     study.hard_to_change = names.filter(_ => rng.chance(0.35))
   }
 

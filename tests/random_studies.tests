@@ -3,6 +3,7 @@ import doptimal { Design, Options, Study, plan }
 import random
 import ./drawn { random_sheet, random_study }
 import ./plain { is_close }
+import ./samples { knobs }
 import ./textbook { Settings }
 
 fn expect_rules_kept(study: Study, design: Design) {
@@ -132,4 +133,18 @@ test "a single start keeps the rules too" {
   }
 
   expect planned >= 300
+}
+
+// With levels this fine, the best sheet for a mild variance isn't quite the best for a large one.
+test "at a large block variance, the last word on each exchange is the study's own score" {
+  set_time_limit(120s)
+  study = Study {
+    factors: knobs(1, 1001),
+    effects: [:main_effects, :squares, :term(["a", "a", "a"])],
+    runs: 5,
+    blocks: :of_size(2),
+    block_variance: 1e4,
+  }
+
+  expect_no_exchange_helps(study, plan(study, Options { starts: 1, seed: each(0..4) }))
 }
