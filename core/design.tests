@@ -47,3 +47,25 @@ test "a label that a spreadsheet would run as a formula is marked as text" {
   design.runs[1].settings[1] = :label("=1+1")
   expect csv.rows(design.csv(), ',')[2][2] == "'=1+1"
 }
+
+// No claim reaches the text, and it's what goes to the lab.
+test "the printed sheet and the CSV have each run's own block, status and exact number" (
+  entries: List<(F64, u8, Bool)>,
+) {
+  runs = entries
+    .filter(((value, _, _)) => value.is_finite())
+    .map(((value, block, is_completed)) => {
+      Run { settings: [:number(value), :label("oat")], block: Int(block) + 1, is_completed }
+    })
+
+  design = Design { ..sample(1), runs }
+  (rows, lines) = (csv.rows(design.csv(), ','), "{design}".lines().map(line => "{line}"))
+  expect rows.size == runs.size + 1
+  for at, run in runs {
+    row = rows[at + 1]
+    expect row[0].to_int() == at + 1 and row[1].to_int() == run.block
+    expect row[2].to_float() is some(value) and run.settings[0] == :number(value)
+    expect row[3..] == ["oat", if run.is_completed { "done" } else { "new" }]
+    expect lines[at + 2].words().map(word => "{word}") == row
+  }
+}
