@@ -8,8 +8,23 @@
 - SPEC.md says that one setting changes at a time, but rules can tie settings so that none can
   change alone. So once single changes stop helping, a forbidden one is also tried with the settings
   that are tied to it drawn again. Without that, some studies that have a sheet would be refused.
-- SPEC.md sets no limit on the variance between blocks. Here one above 1e9 is refused, since from
-  about 1e12 rounding gives a poor sheet without warning, and later wrong precisions.
+- SPEC.md sets no limit on the variance between blocks. Here one above 1e9 is refused, since
+  rounding would soon swamp what a comparison between blocks is worth.
+- SPEC.md says that an exchange has to improve the score. Here two kinds of start are first prepared
+  by a stand-in score: one that's singular, and so has none, and one whose `block_variance` is above
+  100, which is taken as 100. Without that, tight studies would be refused or get a poor sheet.
+- SPEC.md doesn't say how near its limit a sum may be. Here it counts as on the limit, and so is
+  allowed, if it's off by under 1e-12 of its terms' sizes. So with settings of 13 digits, such as
+  times in milliseconds since 1970, a difference of 2 can get past a rule. No margin at all would
+  forbid 0.1 + 0.2 under a limit of 0.3.
+- SPEC.md doesn't say when an effect is too faint to estimate. Here it's when the others explain it
+  to all but 1e-11, with the blocks' shifts counted. That can refuse a study that has a sheet in
+  exact arithmetic: a quadratic with a completed run about a thousand times outside its range, a
+  quintic over doses from 1 to 100,000, or an effect that's only seen faintly between blocks of a
+  huge variance. Accepting those would take a QR factoring and columns that are recoded to suit.
+- SPEC.md doesn't say how many weak spots have to be right. Here a scan vouches for the first, and
+  the rest come from a search. Climbing from every combination would vouch for all, but would make
+  that part up to twenty times as slow.
 
 ## What must always hold
 1. My sheet has exactly as many runs as I asked for, counting those that I've done.
@@ -31,11 +46,10 @@
 - A completed run's label has to be one of its factor's labels.
 - `:equals` with a setting that its factor doesn't have is refused, since it would forbid nothing.
 - A rule with no conditions forbids every run.
-- A sum counts as on its limit, and so is allowed, if it's off by under 1e-12 of its terms' sizes.
+- A start that reaches `max_dead_ends` is left out, and so is a draw in the search for weak spots.
+  A study is only refused for it if that leaves no sheet, or no weak spot when some are wanted.
 - A range's inner level that's only rounding error away from a 14-digit decimal is that decimal, so
   0.3 is exactly 0.3. Others keep all their digits, so a third of 1 is `1.0 / 3.0`.
-- An effect that the others explain to all but 1e-11 counts as impossible to estimate. A completed
-  run that's about a thousand times outside its range can cause that in a quadratic model.
 - The random order keeps each block together, and only swaps blocks of the same size.
 - An effect that's asked for twice is estimated once. A factor in no effect is set at random.
 - Each weak spot is a local peak: no allowed change to one of its settings is weaker. So there may

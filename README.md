@@ -50,7 +50,7 @@ demo/main.stet plans eighteen loaves with six knobs. Build it with `stet build d
 |-|-|
 | `runs` | Each run's `settings`, `block` and `is_completed`. New runs come in a random order, within their blocks. |
 | `precisions` | Each coefficient's `standard_error`. Multiply it by the standard deviation of a run's noise. |
-| `weak_spots` | The allowed settings where the predicted mean has the largest `standard_error`, in the same unit. If `is_weakest_exact` is false, they come from a search that may have missed a worse one. |
+| `weak_spots` | The allowed settings where the predicted mean has the largest `standard_error`, in the same unit. If `is_weakest_exact` is true, the first is the weakest of all. The rest always come from a search that may have missed a worse one. |
 | `score` | The logarithm of the determinant. To score a sheet of your own, give all of it as `completed`. |
 
 A number's coefficient is the change over half of its range. A label's is its difference from the
@@ -64,6 +64,10 @@ optional second argument is an `Options`, with `starts` (200), `seed` (1), `weak
 On four cores, eighteen runs of six factors take about 10 ms, 96 runs for 66 coefficients 1 s, and
 240 runs for 211 coefficients 15 s. Hard factors make it about three times as slow, and a limit on
 a sum about ten times. The time is proportional to `starts`. bench/main.stet measures it.
+
+Where rules tie factors, the time grows with the square of their levels, or faster: a mixture of
+three parts takes 35 ms with 11 levels, and 8 s with 201. The search is weaker there too. For six to
+ten parts, it falls about 1% short of the best sheet in each coefficient's information.
 
 ## What's proved, and what isn't
 Proved of every design that's returned, in the study's own words:
@@ -82,7 +86,8 @@ Proved of the figures as the package computes them. That the formulas are right 
 - The score, the precisions and the weak spots are worked out afresh from the runs on the sheet.
 - Each of the four kinds of exchange either changes nothing, or makes a change whose computed gain
   is positive and updates the information for just that change. A climb never ends with a lower
-  score than it began with.
+  score than it began with. While a start is being prepared, these go by a stand-in score, which
+  NOTES.md describes.
 - No allowed change to one setting makes a weak spot weaker. A change counts if the quick update
   shows a rise in the variance of more than 1e-9 of it, and working it out afresh shows one too.
 - If `is_weakest_exact` is true, no allowed combination at all is weaker than the first weak spot.
@@ -95,6 +100,7 @@ new run is forbidden, has a setting that wasn't offered, or changes a hard facto
 before it in its block. The proofs above don't rely on this check, which is itself only tested.
 
 Only tested:
+- The levels that `Factor.range` makes. The proofs start from those that a Factor lists.
 - The model's columns and all the linear algebra. Random studies are compared with a slow textbook
   version, which checks each figure and each weak spot.
 - That the sheet is good. The textbook confirms that no single exchange would improve it, and other

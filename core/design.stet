@@ -26,7 +26,7 @@ pub data Design {
   precisions: List<Precision>,
   // The weakest comes first.
   weak_spots: List<WeakSpot>,
-  // Whether every allowed combination was tried. If not, a weaker spot may have been missed.
+  // Whether the first is the weakest of all. The rest come from a search, which may miss some.
   is_weakest_exact: Bool,
 }
 

@@ -22,7 +22,7 @@ pub spec fn is_in_block(blocks: Blocks, index: Int, run: Int) -> Bool {
 }
 
 // Blocks are as good as fixed effects by here. From about 1e12, rounding swamps what a comparison
-// between blocks is worth, so that the search stalls on a poor sheet.
+// between blocks is worth.
 const max_block_variance = 1e9
 
 // The runs from..to. V^-1 is I - pooling * 11'.
