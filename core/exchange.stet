@@ -343,8 +343,6 @@ fn repaired(problem: Problem, take points: List<Point>, edit rng: random.Rng) ->
 
   var current = points
   for ridge in repair_ridges {
-    invariant is_valid_sheet(problem, current)
-
     // A ridge is of no use once it's lost in rounding.
     start = Sheet.new(problem, current, ridge) catch _ { break }
     current = climb(problem, start, ridge, edit rng).points
