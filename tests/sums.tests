@@ -1,0 +1,77 @@
+// A rule on a sum is kept however many digits the settings have, and a sum on its limit is allowed.
+import doptimal { Design, Effect, Factor, Refusal, Rule, Study, plan }
+import ./samples { number_of, numbers }
+
+// A time in milliseconds.
+const t = 1_800_000_000_000.0
+const duration: List<(Text, F64)> = [("stop", 1.0), ("start", -1.0)]
+const backward: Rule = [:sum_above([("start", 1.0), ("stop", -1.0)], 0.0)]
+
+fn timed(times: [F64], rule: Rule) -> Study {
+  Study {
+    factors: [Factor.numbers("start", times), Factor.numbers("stop", times)],
+    runs: 3,
+    forbidden: [rule],
+  }
+}
+
+fn new_runs(design: Design) -> List<List<F64>> {
+  runs = design.runs.filter(run => not run.is_completed)
+  runs.map(run => run.settings.map(number_of)).sorted_by(run => (run[0], run[1]))
+}
+
+test "no run or weak spot starts after it stops, though the times have 13 digits" {
+  design = plan(timed([t, t + 1.0, t + 2.0], backward))
+  expect new_runs(design) == [[t, t], [t, t + 2.0], [t + 2.0, t + 2.0]]
+  expect design.score.to_fixed(3) == "2.773"
+  expect not design.weak_spots.is_empty()
+  expect design.weak_spots.all(spot => number_of(spot.settings[0]) <= number_of(spot.settings[1]))
+}
+
+test "a completed run that started after it stopped heads the sheet, and isn't repeated" {
+  done = numbers([t + 2.0, t])
+  design = plan(Study { ..timed([t, t + 1.0, t + 2.0], backward), runs: 4, completed: [done] })
+  expect design.runs[0].settings == done
+  expect new_runs(design) == [[t, t], [t, t + 2.0], [t + 2.0, t + 2.0]]
+  expect design.score.to_fixed(3) == "4.159"
+}
+
+test "a least duration that every run misses by a millisecond or more is refused" {
+  study = timed([t, t + 1.0, t + 2.0], [:sum_below(duration, 3.0)])
+  expect plan(study) fails :everything_forbidden
+  expect "{Refusal.everything_forbidden}" == "the rules forbid every run"
+}
+
+test "a least duration is kept in seconds to three decimals, right up to its limit" {
+  (first, second, third) = (1_800_000_000.0, 1_800_000_000.001, 1_800_000_000.002)
+  design = plan(timed([first, second, third], [:sum_below(duration, 0.001)]))
+  expect new_runs(design) == [[first, second], [first, third], [second, third]]
+  expect design.score.abs() <= 0.001
+}
+
+test "0.1 and 0.2 aren't above 0.3" {
+  design = plan(Study {
+    factors: [Factor.numbers("a", [0.0, 0.1]), Factor.numbers("b", [0.0, 0.2])],
+    effects: [:main_effects, :interactions],
+    runs: 4,
+    forbidden: [[:sum_above([("a", 1.0), ("b", 1.0)], 0.3)]],
+  })
+
+  expect new_runs(design) == [[0.0, 0.0], [0.0, 0.2], [0.1, 0.0], [0.1, 0.2]]
+  expect design.score.to_fixed(3) == "5.545"
+}
+
+test "three thirds make 1" {
+  parts = ["x", "y", "z"].map(name => Factor.range(name, 0.0, 1.0, 4))
+  total = parts.map(part => (part.name, 1.0))
+  terms: List<List<Text>> = [["x"], ["y"], ["x", "y"], ["x", "z"], ["y", "z"], ["x", "y", "z"]]
+  design = plan(Study {
+    factors: parts,
+    effects: terms.map(term => Effect.term(term)),
+    runs: 7,
+    forbidden: [[:sum_above(total, 1.0)], [:sum_below(total, 1.0)]],
+  })
+
+  expect new_runs(design).has(List.filled(3, 1.0 / 3.0))
+  expect design.score.to_fixed(3) == "-0.367"
+}
