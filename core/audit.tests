@@ -1,3 +1,6 @@
+import random
+import /tests/paper
+
 fn passes(condition: Condition, heat: F64, flour: Str, block: Int) -> Bool {
   asked = Study {
     factors: [Factor.numbers("heat", [0.1, 0.2, 0.3]), Factor.labels("flour", ["rye", "oat"])],
@@ -40,4 +43,14 @@ test "a setting that wasn't offered is caught" {
 test "a hard factor that changes inside a block is caught" {
   expect passes(no_rule, 0.25, "rye", block: 1)
   expect not passes(no_rule, 0.2, "rye", block: 1)
+}
+
+test "a sum is caught just when it's forbidden on paper" {
+  terms = each(1, 2, 3, 10, 100, 3000)
+  for seed in 0..1000 {
+    var rng = random.new(seed)
+    case = paper.random_case(edit rng, terms)
+    run = Run { settings: case.run, block: none, is_completed: false }
+    if case.is_allowed() is some(is_allowed) { expect may_add(case.study, [run], 0) == is_allowed }
+  }
 }

@@ -1,5 +1,7 @@
 // A rule on a sum is kept however many digits the settings have, and a sum on its limit is allowed.
-import doptimal { Design, Effect, Factor, Refusal, Rule, Study, plan }
+import doptimal { Design, Effect, Factor, Options, Refusal, Rule, Study, plan }
+import random
+import ./paper { Verdict }
 import ./samples { number_of, numbers }
 
 // A time in milliseconds.
@@ -74,4 +76,26 @@ test "three thirds make 1" {
 
   expect new_runs(design).has(List.filled(3, 1.0 / 3.0))
   expect design.score.to_fixed(3) == "-0.367"
+}
+
+// The proofs add up a sum just as the search does, so they can't tell if that's near enough.
+test "a run is planned, and is a weak spot, just when its sum is allowed on paper" {
+  set_time_limit(120s)
+  terms = each(1, 2, 3, 10, 100, 3000)
+  var seen = Set<Verdict>()
+  for seed in 0..1000 {
+    var rng = random.new(seed)
+    case = paper.random_case(edit rng, terms)
+    _ = seen.add(case.verdict)
+    design = plan(case.study, Options { starts: 1 }) catch e {
+      expect e == :everything_forbidden and case.is_allowed() != true
+      continue
+    }
+
+    expect case.is_allowed() != false
+    expect design.runs.map(run => run.settings) == [case.run]
+    expect design.weak_spots.map(spot => spot.settings) == [case.run]
+  }
+
+  expect seen.size == Verdict.all.size
 }
