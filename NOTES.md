@@ -13,10 +13,6 @@
 - SPEC.md says that an exchange has to improve the score. Here two kinds of start are first prepared
   by a stand-in score: one that's singular, and so has none, and one whose `block_variance` is above
   100, which is taken as 100. Without that, tight studies would be refused or get a poor sheet.
-- SPEC.md doesn't say how near its limit a sum may be. Here it counts as on the limit, and so is
-  allowed, if it's off by under 1e-12 of its terms' sizes. So with settings of 13 digits, such as
-  times in milliseconds since 1970, a difference of 2 can get past a rule. No margin at all would
-  forbid 0.1 + 0.2 under a limit of 0.3.
 - SPEC.md doesn't say when an effect is too faint to estimate. Here it's when the others explain it
   to all but 1e-11, with the blocks' shifts counted. That can refuse a study that has a sheet in
   exact arithmetic: a quadratic with a completed run about a thousand times outside its range, a
@@ -29,11 +25,13 @@
 ## What must always hold
 1. My sheet has exactly as many runs as I asked for, counting those that I've done.
 2. Every run that I've done is on the sheet, just as I gave it.
-3. I'm never asked to run a forbidden combination, or a setting that I didn't offer.
+3. I'm never asked to run a setting that I didn't offer, or a combination that I forbade, unless
+   it's past a sum's limit by at most 1e-14 of the terms' sizes added together.
 4. I never have to change a hard-to-change factor inside a block.
 5. An exchange is accepted only if it improves the score.
 6. If my runs are too few to estimate my effects, I'm told so, and get no sheet.
 7. The precision that I'm told is that of the sheet that I'm given.
+8. A sum that's exactly on my limit, as I'd work it out on paper, doesn't count as past it.
 
 ## Other rules
 - Too few runs also means too few once the completed ones are counted for what they tell: three
@@ -45,6 +43,7 @@
   can only be finished with forbidden runs. Ending it early, with `:sizes`, gets past both.
 - A completed run's label has to be one of its factor's labels.
 - `:equals` with a setting that its factor doesn't have is refused, since it would forbid nothing.
+- The last tenth of a sum's margin is kept back for rounding, so a sum there may be forbidden.
 - A rule with no conditions forbids every run.
 - A start that reaches `max_dead_ends` is left out, and so is a draw in the search for weak spots.
   A study is only refused for it if that leaves no sheet, or no weak spot when some are wanted.

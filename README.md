@@ -56,6 +56,12 @@ demo/main.stet plans eighteen loaves with six knobs. Build it with `stet build d
 A number's coefficient is the change over half of its range. A label's is its difference from the
 mean of the labels, and the last label has none, since it's minus the sum of the others.
 
+A sum that's exactly on its limit is allowed, so 0.1 + 0.2 isn't above 0.3, and three thirds make 1.
+To cover rounding, a sum may count as on its limit when it's past it by at most 1e-14 of its terms'
+sizes added together, but never by more. For the difference of two times in milliseconds since 1970,
+that's under 0.04 ms. If your settings have more digits, such as times in microseconds, subtract an
+origin first.
+
 `plan` fails with a `Refusal`, which prints as a sentence, if there are too few runs or blocks, the
 rules leave no way to estimate an effect, or the study has a mistake such as a misspelled name. Its
 optional second argument is an `Options`, with `starts` (200), `seed` (1), `weak_spots` (5),
@@ -73,14 +79,15 @@ ten parts, it falls about 1% short of the best sheet in each coefficient's infor
 Proved of every design that's returned, in the study's own words:
 - The sheet has exactly the requested number of runs, and starts with all the completed ones,
   unchanged.
-- No new run is forbidden. A sum is added up in floats, with a margin of 1e-12 of each term. That
-  this matches exact arithmetic is only tested.
+- No new run is forbidden. For a sum, the proof goes by the package's own addition of floats. That
+  this keeps within the margin of 1e-14, and allows a sum that's on its limit, is only tested,
+  against whole numbers, with up to 3000 terms.
 - Each new run uses offered settings, except that a block that's been started keeps its hard ones.
 - Each run has the block number that `blocks` gives it, and no two runs of a block differ in a
   hard-to-change factor.
 - `precisions` has as many entries as the requested effects and the intercept have coefficients,
   and the sheet has at least that many runs. Their names and order are only tested.
-- Each weak spot has offered settings and isn't forbidden.
+- Each weak spot has offered settings and isn't forbidden, with sums added in the same way.
 
 Proved of the figures as the package computes them. That the formulas are right is only tested:
 - The score, the precisions and the weak spots are worked out afresh from the runs on the sheet.

@@ -1,5 +1,6 @@
 // Checks a finished sheet against the study's own words. It shares none of the search's tables, so
 // that a slip there can't send someone to the lab with a forbidden run.
+import math { ExactSum }
 import ./design { Run }
 import ./factors { Factor, Setting }
 import ./region { Condition }
@@ -15,16 +16,20 @@ fn number(study: Study, settings: [Setting], name: Str) -> F64 {
 }
 
 // Returns how far a weighted sum is above the limit, or zero if rounding could explain that. This
-// margin is wider than the search's, so the two can't disagree over a sum at the limit.
+// margin is between the search's and the promised 1e-14, so rounding can't take it past either.
 fn excess(study: Study, settings: [Setting], weights: [(Text, F64)], limit: F64) -> F64 {
-  var total = 0.0, magnitude = 0.0
+  var total = ExactSum(), magnitude = 0.0
   for (name, weight) in weights {
     term = weight * number(study, settings, name)
-    total += term
+    total.add(term)
     magnitude += term.abs()
   }
 
-  if (total - limit).abs() <= 1e-11 * magnitude { 0.0 } else { total - limit }
+  total.add(-limit)
+  above = total.value()
+
+  // The smallest floats have few digits, so their rounding is no longer in proportion.
+  if above.abs() <= 9.5e-15 * magnitude + F64.smallest_normal() { 0.0 } else { above }
 }
 
 fn meets(study: Study, settings: [Setting], condition: Condition) -> Bool {

@@ -15,8 +15,8 @@ spec fn meets(names: [Text], run: [Setting], condition: Condition) -> Bool {
     :below(name, limit) => number_of(names, run, name) < limit
     :at_least(name, limit) => number_of(names, run, name) >= limit
     :at_most(name, limit) => number_of(names, run, name) <= limit
-    :sum_above(weights, limit) => least_sum(names, run, weights, 1.0) > limit
-    :sum_below(weights, limit) => least_sum(names, run, weights, -1.0) > -limit
+    :sum_above(weights, limit) => least_sum(names, run, weights, 1.0).is_above(limit)
+    :sum_below(weights, limit) => least_sum(names, run, weights, -1.0).is_above(-limit)
   }
 }
 
@@ -28,11 +28,11 @@ spec fn number_of(names: [Text], run: [Setting], name: Text) -> F64 {
   if setting_of(names, run, name) is some(:number(value)) { value } else { 0.0 }
 }
 
-// The weighted sum times the sign, with each term lowered by 1e-12 of its size.
-spec fn least_sum(names: [Text], run: [Setting], weights: [(Text, F64)], sign: F64) -> F64 {
-  (name, weight) = weights.last() else return 0.0
+// The weighted sum times the sign, with each term lowered by 9.3e-15 of its size.
+spec fn least_sum(names: [Text], run: [Setting], weights: [(Text, F64)], sign: F64) -> Total {
+  (name, weight) = weights.last() else return Total {}
   term = sign * weight * number_of(names, run, name)
-  least_sum(names, run, weights[..weights.size - 1], sign) + (term - 1e-12 * term.abs())
+  least_sum(names, run, weights[..weights.size - 1], sign).plus(term - 9.3e-15 * term.abs())
 }
 
 pub spec fn names_of(axes: [Axis]) -> [Text] { axes.map(axis => axis.name) }

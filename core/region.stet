@@ -4,6 +4,7 @@ part meaning
 import random
 import ./factors { Axis, Level, Point, Setting, find_factor }
 import ./refusal { Refusal }
+import ./total { Total }
 
 // Something that's true or false of a run. Each names its factors.
 pub type Condition =
@@ -19,8 +20,9 @@ pub type Condition =
 // A run is forbidden if it meets every condition of some rule.
 pub type Rule = List<Condition>
 
-// Each term of a sum is given this benefit of the doubt, so that 0.1 + 0.2 isn't above 0.3.
-const sum_slack = 1e-12
+// Each term of a sum is given this benefit of the doubt, so that 0.1 + 0.2 isn't above 0.3. Users
+// are promised at most 1e-14 on paper, and rounding can add 6e-16 to it.
+const sum_slack = 9.3e-15
 
 // How many dead ends a draw puts up with before it first starts over.
 const first_patience = 16
@@ -29,28 +31,49 @@ const first_patience = 16
 // stands for a factor that isn't set yet.
 data Share { factor: Size, values: List<F64> }
 
-// Every condition is turned into this form. It holds if its shares add up to more than the limit.
-data Threshold { shares: List<Share>, limit: F64 }
+// Every condition is turned into one of these forms.
+type Threshold =
+  // It holds at the factor's marked levels. One more mark stands for a factor that isn't set yet.
+  | switch(factor: Size, marks: List<Bool>)
+  // It holds if its shares add up to more than the limit.
+  | sum(shares: List<Share>, limit: F64)
 
 inline fn Threshold.holds(self, point: [Level]) -> Bool {
   claim result == @is_met(point)
 
-  var total = 0.0
-  for at, share in @shares {
-    invariant identical(total, sum_of(@shares[..at], point))
+  match self {
+    :switch(factor, marks) => marks[point[factor]]
+    :sum(shares, limit) => {
+      var total = Total {}
+      for at, share in shares {
+        invariant identical(total, sum_of(shares[..at], point))
 
-    total += share.values[point[share.factor]]
+        total = total.plus(share.values[point[share.factor]])
+      }
+
+      total.is_above(limit)
+    }
   }
-
-  total > @limit
 }
 
-spec fn Threshold.is_met(self, point: [Level]) -> Bool { sum_of(@shares, point) > @limit }
+fn Threshold.factors(self) -> List<Size> {
+  match self {
+    :switch(factor, _) => [factor]
+    :sum(shares, _) => shares.map(share => share.factor)
+  }
+}
 
-spec fn sum_of(shares: [Share], point: [Level]) -> F64 {
-  last = shares.last() else return 0.0
-  sum_of(shares[..shares.size - 1], point)
-    + (last.values.get(point.get(last.factor) else 0) else 0.0)
+spec fn Threshold.is_met(self, point: [Level]) -> Bool {
+  match self {
+    :switch(factor, marks) => marks.get(point.get(factor) else 0) else false
+    :sum(shares, limit) => sum_of(shares, point).is_above(limit)
+  }
+}
+
+spec fn sum_of(shares: [Share], point: [Level]) -> Total {
+  last = shares.last() else return Total {}
+  value = last.values.get(point.get(last.factor) else 0) else 0.0
+  sum_of(shares[..shares.size - 1], point).plus(value)
 }
 
 spec fn breaks(rule: [Threshold], point: [Level]) -> Bool {
@@ -59,7 +82,7 @@ spec fn breaks(rule: [Threshold], point: [Level]) -> Bool {
 
 spec fn mentions(rule: [Threshold], factor: Int) -> Bool {
   any threshold in rule {
-    any share in threshold.shares { share.factor == factor }
+    any each in threshold.factors() { each == factor }
   }
 }
 
@@ -80,7 +103,7 @@ proof fn rule_ignores(rule: [Threshold], one: [Level], other: [Level], factor: I
   claim breaks(rule, one) == breaks(rule, other)
 
   prove every threshold in rule { threshold.is_met(one) == threshold.is_met(other) } by {
-    sum_ignores(threshold.shares, one, other, factor)
+    if threshold is :sum(shares, _) { sum_ignores(shares, one, other, factor) }
   }
 }
 
@@ -118,7 +141,7 @@ fn switch(axes: [Axis], factor: Size, marks: [Bool]) -> Threshold {
     }
   }
 
-  Threshold { shares: [share_of(axes, factor, marks.map(mark => F64(Int(mark))))], limit: 0.0 }
+  :switch(factor: factor, marks: marks + [marks[..axes[factor].offered].all(mark => mark)])
 }
 
 fn comparison(axes: [Axis], name: Str, limit: F64, holds: fn(F64) -> Bool) -> Threshold {
@@ -136,8 +159,13 @@ spec fn add_up_to(shares: [Share], axes: [Axis], weights: [(Text, F64)], sign: F
 }
 
 fn weighted_sum(axes: [Axis], weights: [(Text, F64)], limit: F64, sign: F64) -> Threshold {
-  claim if succeeds { identical(result.limit, sign * limit) }
-  claim if succeeds { add_up_to(result.shares, axes, weights, sign) }
+  claim if succeeds {
+    result is :sum(_, signed) and identical(signed, sign * limit)
+  }
+
+  claim if succeeds {
+    result is :sum(made, _) and add_up_to(made, axes, weights, sign)
+  }
 
   var shares = List<Share>(), magnitude = limit.abs()
   for at, (name, weight) in weights {
@@ -150,7 +178,7 @@ fn weighted_sum(axes: [Axis], weights: [(Text, F64)], limit: F64, sign: F64) -> 
   }
 
   if not magnitude.is_finite() { fail Refusal.rule_not_finite }
-  Threshold { shares, limit: sign * limit }
+  :sum(shares: shares, limit: sign * limit)
 }
 
 pub type Region {
@@ -235,9 +263,9 @@ fn rules_mentioning(rules: [List<Threshold>], factor: Size) -> List<Size> {
     if mentions(rule, factor) { result.has(at) }
   }
 
-  List.filled_by(rules.size, at => Size(at)).filter(at => {
-    rules[at].any(threshold => threshold.shares.any(share => share.factor == factor))
-  })
+  List
+    .filled_by(rules.size, at => Size(at))
+    .filter(at => rules[at].any(threshold => threshold.factors().has(factor)))
 }
 
 fn ties_of(factor: Size, rules: [List<Threshold>], rules_using: [List<Size>]) -> List<Size> {
@@ -249,7 +277,7 @@ fn ties_of(factor: Size, rules: [List<Threshold>], rules_using: [List<Size>]) ->
     for rule in rules_using[reached[next]] {
       if not followed.add(rule) { continue }
       for threshold in rules[rule] {
-        for share in threshold.shares { _ = reached.push_unique(share.factor) }
+        for other in threshold.factors() { _ = reached.push_unique(other) }
       }
     }
 

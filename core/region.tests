@@ -34,6 +34,11 @@ test "a rule forbids only the runs that meet all of its conditions" {
   expect region.allows([9, 0]) and region.allows([2, 1]) and not region.allows([9, 1])
 }
 
+test "a factor that isn't set meets a condition only if all of its levels do" {
+  expect region_of(1, [[:at_most("x0", 0.9)]]).allows([11, 0])
+  expect not region_of(1, [[:at_most("x0", 1.0)]]).allows([11, 0])
+}
+
 test "a rule that can't be what was meant is refused" {
   expect region_of(1, [[:above("y", 0.0)]]) fails :unknown_factor("y")
   expect region_of(1, [[:equals("kind", :label("Q"))]]) fails :unknown_setting("kind", "Q")

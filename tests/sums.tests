@@ -78,6 +78,18 @@ test "three thirds make 1" {
   expect design.score.to_fixed(3) == "-0.367"
 }
 
+// The search's margin is rounded up in each of these terms, and the audit mustn't panic over that.
+test "the smallest floats get a sheet" {
+  study = Study {
+    factors: [Factor.numbers("x", [3e-310, 1.0])],
+    effects: [],
+    runs: 1,
+    forbidden: [[:sum_above(List.filled(3, ("x", 1.0)), 3.0 * 3e-310 - 1.5e-323)]],
+  }
+
+  expect new_runs(plan(study)) == [[3e-310]]
+}
+
 // The proofs add up a sum just as the search does, so they can't tell if that's near enough.
 test "a run is planned, and is a weak spot, just when its sum is allowed on paper" {
   set_time_limit(120s)
