@@ -1,4 +1,4 @@
-import doptimal { Options, Study, plan }
+import doptimal { Factor, Options, Study, plan }
 import random
 import ./drawn { tight_study }
 import ./plain { is_close }
@@ -111,6 +111,19 @@ test "an effect that's only seen between such blocks doesn't spoil the sheet" {
 
   // With no run to spare, the best is a Hadamard matrix, less what the two blocks' shifts take.
   expect (plan(study).score - (12.0 * (12.0).ln() - 2.0 * (1.0 + 6e9).ln())).abs() < 1e-4
+}
+
+// A start that's prepared as if there were no blocks ends below -105.8 here.
+test "pairs that are as good as fixed are still well chosen" {
+  set_time_limit(120s)
+  study = Study {
+    factors: knobs(2, 2) + [varieties(8), Factor { ..varieties(8), name: "soil" }],
+    runs: 22,
+    blocks: :of_size(2),
+    block_variance: 1e9,
+  }
+
+  expect plan(study, Options { seed: each(1..=20) }).score > -105.0
 }
 
 // Whether a sheet can estimate the effects doesn't depend on the variance, and its worth hardly

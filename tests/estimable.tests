@@ -75,6 +75,19 @@ test "a curve is estimated from the narrow strip that a rule leaves" {
   expect plan(study).runs.size == 18
 }
 
+// Of all the ridges, only the smallest lets a start see so faint a curve.
+test "a curve is estimated from a hundredth of its range, with no run to spare" {
+  set_time_limit(120s)
+  study = Study {
+    factors: [Factor.numbers("heat", [0.0, 5.0, 10.0, 1000.0]), varieties(15)],
+    effects: [:main_effects, :squares],
+    runs: 17,
+    forbidden: [[:above("heat", 10.0)]],
+  }
+
+  expect plan(study).score.to_fixed(3) == "-20.829"
+}
+
 test "a completed run far outside its range doesn't stop a singular start from being repaired" {
   study = Study {
     factors: knobs(1, 3) + [varieties(8)],
