@@ -1,26 +1,7 @@
 # Notes
 
 ## Open questions
-- SPEC.md doesn't say how blocks enter the score. Here each block adds a random shift of its own, as
-  in the usual split-plot model, whose variance is by default that of one run's noise.
-- SPEC.md doesn't say whether a block that's partly done may be carried on. Here it is: completed
-  runs fill the sheet from the top, and the rest of their block keeps their hard-to-change settings.
-- SPEC.md says that one setting changes at a time, but rules can tie settings so that none can
-  change alone. So once single changes stop helping, a forbidden one is also tried with the settings
-  that are tied to it drawn again. Without that, some studies that have a sheet would be refused.
-- SPEC.md sets no limit on the variance between blocks. Here one above 1e9 is refused, since
-  rounding would soon swamp what a comparison between blocks is worth.
-- SPEC.md says that an exchange has to improve the score. Here two kinds of start are first prepared
-  by a stand-in score: one that's singular, and so has none, and one whose `block_variance` is above
-  100, which is taken as 100. Without that, tight studies would be refused or get a poor sheet.
-- SPEC.md doesn't say when an effect is too faint to estimate. Here it's when the others explain it
-  to all but 1e-11, with the blocks' shifts counted. That can refuse a study that has a sheet in
-  exact arithmetic: a quadratic with a completed run about a thousand times outside its range, a
-  quintic over doses from 1 to 100,000, or an effect that's only seen faintly between blocks of a
-  huge variance. Accepting those would take a QR factoring and columns that are recoded to suit.
-- SPEC.md doesn't say how many weak spots have to be right. Here a scan vouches for the first, and
-  the rest come from a search. Climbing from every combination would vouch for all, but would make
-  that part up to twenty times as slow.
+None.
 
 ## What must always hold
 1. My sheet has exactly as many runs as I asked for, counting those that I've done.
@@ -28,12 +9,27 @@
 3. I'm never asked to run a setting that I didn't offer, or a combination that I forbade, unless
    it's past a sum's limit by at most 1e-14 of the terms' sizes added together.
 4. I never have to change a hard-to-change factor inside a block.
-5. An exchange is accepted only if it improves the score.
+5. An exchange is accepted only if it improves the score. A start may first be prepared by a
+   stand-in score, but from then on, each exchange has to improve my study's own.
 6. If my runs are too few to estimate my effects, I'm told so, and get no sheet.
 7. The precision that I'm told is that of the sheet that I'm given.
 8. A sum that's exactly on my limit, as I'd work it out on paper, doesn't count as past it.
 
 ## Other rules
+- Each block adds a random shift of its own, as in the usual split-plot model. Its variance is 1 by
+  default, which is that of one run's noise.
+- A `block_variance` above 1e9 is refused, since rounding would swamp comparisons between blocks.
+- A block that's partly done is carried on: completed runs fill the sheet from the top, and the rest
+  of their block keeps their hard-to-change settings.
+- Settings that rules tie together may change together. Once single changes stop helping, a
+  forbidden one is also tried with the settings that are tied to it drawn again.
+- Two kinds of start are prepared by a stand-in score: one that's singular, and so has no score, and
+  one whose `block_variance` is above 100, which is taken as 100.
+- Only the first weak spot has to be exact. A scan vouches for it, and the rest come from a search.
+- An effect that the others explain to all but 1e-11, with the blocks' shifts counted, is refused,
+  even if the study has a sheet in exact arithmetic. Bunched levels can do that, and so can a
+  completed run far outside its range, or an effect seen only faintly between blocks of a huge
+  variance.
 - Too few runs also means too few once the completed ones are counted for what they tell: three
   copies of one run settle only one coefficient. The number in a refusal is a lower bound.
 - A sheet may have exactly as many runs as coefficients, which leaves none to estimate the noise.

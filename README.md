@@ -67,6 +67,12 @@ rules leave no way to estimate an effect, or the study has a mistake such as a m
 optional second argument is an `Options`, with `starts` (200), `seed` (1), `weak_spots` (5),
 `max_scan` and `max_dead_ends`. The same study and options always give the same design.
 
+An effect that the others explain to all but 1e-11 is refused too, with "found no sheet that can
+tell … from the other effects". That needn't mean that the study is impossible, since levels that are
+bunched at one end of their range can cause it. Give them on a scale that spreads them out: doses of
+0.001, 0.01, 0.1, 1 and 10 are refused for a curve up to the fourth power, but their logarithms
+aren't. The effects are then those of the logarithm.
+
 On four cores, eighteen runs of six factors take about 10 ms, 96 runs for 66 coefficients 1 s, and
 240 runs for 211 coefficients 15 s. Hard factors make it about three times as slow, and a limit on
 a sum about ten times. The time is proportional to `starts`. bench/main.stet measures it.

@@ -1,5 +1,5 @@
 // A study gets a sheet just when its effects can be told apart.
-import doptimal { Factor, Options, Setting, Study, plan }
+import doptimal { Effect, Factor, Options, Setting, Study, plan }
 import random
 import ./drawn { tight_study }
 import ./samples { knobs, numbers, varieties }
@@ -86,6 +86,19 @@ test "a curve is estimated from a hundredth of its range, with no run to spare" 
   }
 
   expect plan(study).score.to_fixed(3) == "-20.829"
+}
+
+test "doses that are too bunched for a fourth power are refused, but their logarithms aren't" {
+  doses: List<F64> = [0.001, 0.01, 0.1, 1.0, 10.0]
+  study = Study {
+    factors: [Factor.numbers("dose", doses)],
+    effects: List.filled_by(4, at => Effect.term(List.filled(at + 1, "dose"))),
+    runs: each(5, 20),
+  }
+
+  expect plan(study) fails :cannot_estimate(_)
+  logarithms = Factor.numbers("dose", doses.map(dose => dose.log10()))
+  expect plan(Study { ..study, factors: [logarithms] }).runs.size == study.runs
 }
 
 test "a completed run far outside its range doesn't stop a singular start from being repaired" {
