@@ -1,7 +1,11 @@
 # Notes
 
 ## Open questions
-None.
+- May `Factor.range` change the last digits of its levels? If an end isn't whole, a level that's
+  small beside the ends and isn't a short decimal can be off by more than a sum's margin. From -4.6
+  to 9.3 in 4 levels, 1/30 is listed as 0.033333333333333805, so 30 times it counts as above 1.
+  Mending that would change the designs of studies that have no rule on a sum, which have to stay as
+  they were. So for now, rules 3 and 8 go by the numbers that the factor lists.
 
 ## What must always hold
 1. My sheet has exactly as many runs as I asked for, counting those that I've done.

@@ -62,6 +62,10 @@ sizes added together, but never by more. For the difference of two times in mill
 that's under 0.04 ms. If your settings have more digits, such as times in microseconds, subtract an
 origin first.
 
+A sum goes by the numbers that a factor lists. If an end of a `Factor.range` isn't whole, a small
+fraction among its levels can be off by more than that margin, as 1/30 is in 4 levels from -4.6 to
+9.3. If a sum has to land on such a level, list it with `Factor.numbers`, as `1.0 / 30.0`.
+
 `plan` fails with a `Refusal`, which prints as a sentence, if there are too few runs or blocks, the
 rules leave no way to estimate an effect, or the study has a mistake such as a misspelled name. Its
 optional second argument is an `Options`, with `starts` (200), `seed` (1), `weak_spots` (5),

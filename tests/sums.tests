@@ -2,7 +2,7 @@
 import doptimal { Design, Effect, Factor, Options, Refusal, Rule, Study, plan }
 import random
 import ./paper { Verdict }
-import ./samples { number_of, numbers }
+import ./samples { column, number_of, numbers }
 
 // A time in milliseconds.
 const t = 1_800_000_000_000.0
@@ -76,6 +76,16 @@ test "three thirds make 1" {
 
   expect new_runs(design).has(List.filled(3, 1.0 / 3.0))
   expect design.score.to_fixed(3) == "-0.367"
+}
+
+test "a fraction that's listed lands on its limit, though it's small beside the other levels" {
+  design = plan(Study {
+    factors: [Factor.numbers("x", [-4.6, 1.0 / 30.0, 14.0 / 3.0, 9.3])],
+    runs: 2,
+    forbidden: [[:sum_above([("x", 30.0)], 1.0)]],
+  })
+
+  expect column(design, 0).sorted_by(x => x) == [-4.6, 1.0 / 30.0]
 }
 
 // The search's margin is rounded up in each of these terms, and the audit mustn't panic over that.
