@@ -432,6 +432,7 @@ fn Region.fill(
   var levels = choices.swap_remove(tightest)
   rng.shuffle(edit levels)
   for level in levels {
+    // A try that fails puts the other factors back. Without this, the proof takes a long search.
     invariant agree_apart_from(old point, point, factor)
 
     point[factor] = level
