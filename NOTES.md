@@ -1,11 +1,9 @@
 # Notes
 
 ## Open questions
-- May `Factor.range` change the last digits of its levels? If an end isn't whole, a level that's
-  small beside the ends and isn't a short decimal can be off by more than a sum's margin. From -4.6
-  to 9.3 in 4 levels, 1/30 is listed as 0.033333333333333805, so 30 times it counts as above 1.
-  Mending that would change the designs of studies that have no rule on a sum, which have to stay as
-  they were. So for now, rules 3 and 8 go by the numbers that the factor lists.
+- What should happen if the suspected effects are too many to hold? Runs don't limit them, and a
+  product of 70 factors with three labels each has 2^70 coefficients. For now, a study with over a
+  million is refused as having too many, since its information alone would take 8 TB.
 
 ## What must always hold
 1. My sheet has exactly as many runs as I asked for, counting those that I've done.
@@ -14,10 +12,17 @@
    it's past a sum's limit by at most 1e-14 of the terms' sizes added together.
 4. I never have to change a hard-to-change factor inside a block.
 5. An exchange is accepted only if it improves the score. A start may first be prepared by a
-   stand-in score, but from then on, each exchange has to improve my study's own.
+   stand-in score, but from then on, each exchange has to improve my study's own, which counts
+   the effects that I suspect.
 6. If my runs are too few to estimate my effects, I'm told so, and get no sheet.
 7. The precision that I'm told is that of the sheet that I'm given.
 8. A sum that's exactly on my limit, as I'd work it out on paper, doesn't count as past it.
+9. Guarding against suspected effects never takes my sheet below the least efficiency that I set,
+   allowing 1e-9 for rounding.
+10. Suspecting an effect never makes my runs or blocks too few.
+11. The efficiency, leaks and standard errors that I'm told are those of the sheet that I'm given.
+12. My sheet never scores less than the plain sheet would, which is the one that I'd get with nothing
+    suspected. More starts may lower my score only by changing the plain sheet.
 
 ## Other rules
 - Each block adds a random shift of its own, as in the usual split-plot model. Its variance is 1 by
@@ -27,8 +32,9 @@
   of their block keeps their hard-to-change settings.
 - Settings that rules tie together may change together. Once single changes stop helping, a
   forbidden one is also tried with the settings that are tied to it drawn again.
-- Two kinds of start are prepared by a stand-in score: one that's singular, and so has no score, and
-  one whose `block_variance` is above 100, which is taken as 100.
+- Three kinds of start are prepared by a stand-in score: one that's singular, and so has no score;
+  one whose `block_variance` is above 100, which is taken as 100; and one with suspected effects,
+  which may fall short of the least efficiency at a price. If it ends short, it's left out.
 - Only the first weak spot has to be exact. A scan vouches for it, and the rest come from a search.
 - An effect that the others explain to all but 1e-11, with the blocks' shifts counted, is refused,
   even if the study has a sheet in exact arithmetic. Bunched levels can do that, and so can a
@@ -49,7 +55,16 @@
   A study is only refused for it if that leaves no sheet, or no weak spot when some are wanted.
 - A range's inner level that's only rounding error away from a 14-digit decimal is that decimal, so
   0.3 is exactly 0.3. Others keep all their digits, so a third of 1 is `1.0 / 3.0`.
+- A range's levels stay as they are, and sums go by the listed numbers, in rules 3 and 8 too. From
+  -4.6 to 9.3 in 4 levels, 1/30 is listed as 0.033333333333333805, so 30 times it is above 1.
 - The random order keeps each block together, and only swaps blocks of the same size.
-- An effect that's asked for twice is estimated once. A factor in no effect is set at random.
+- An effect that's asked for twice is estimated once. A factor in no effect, required or
+  suspected, is set at random.
+- A size or a least efficiency that's out of bounds is refused even if it would have no effect, as
+  when the suspected effect is also required.
+- A suspected coefficient has no standard error if requiring its effect would leave any coefficient
+  explained to all but 1e-11. That limit never refuses a study for an effect that's only suspected.
+- A completed run is refused if it's so far out of range that a suspected effect overflows, as it is
+  for a required one.
 - Each weak spot is a local peak: no allowed change to one of its settings is weaker. So there may
   be fewer than were asked for.
