@@ -13,6 +13,7 @@ import ./core/refusal
 import ./core/region
 import ./core/sheet
 import ./core/study { Problem }
+import ./core/suspects
 
 pub type Starts = study.Starts
 
@@ -22,6 +23,7 @@ pub type Factor = factors.Factor
 pub type Levels = factors.Levels
 pub type Setting = factors.Setting
 pub type Effect = model.Effect
+pub type Suspicion = suspects.Suspicion
 pub type Rule = region.Rule
 pub type Condition = region.Condition
 pub type Blocks = layout.Blocks
@@ -102,11 +104,21 @@ pub fn plan(study: Study, options: Options = Options {}) -> Design fails Refusal
     if not audit.may_add(study, runs, at) { panic("the search chose a run that breaks the rules") }
   }
 
+  score = if problem.suspects.is_empty() {
+    best.information.score
+  } else {
+    whole = problem.whole_information(best.points) catch e {
+      fail Refusal.cannot_estimate(problem.suspects.model.columns[e.column].name())
+    }
+
+    whole.score
+  }
+
   peaks = prediction.find_peaks(problem, best.information, options)
   Design {
     factors: study.factors.map(factor => factor.name),
     runs,
-    score: best.information.score,
+    score,
     precisions: List.filled_by(problem.model.columns.size, at => Precision {
       effect: problem.model.columns[at].name(),
       standard_error: best.information.inverse[at][at].sqrt(),

@@ -21,7 +21,8 @@ pub data WeakSpot { settings: List<Setting>, standard_error: F64 }
 pub data Design {
   factors: List<Text>,
   runs: List<Run>,
-  // The natural logarithm of the information matrix's determinant. More is better.
+  // The natural logarithm of the information matrix's determinant, with any suspected effects
+  // counted. More is better.
   score: F64,
   precisions: List<Precision>,
   // The weakest comes first.

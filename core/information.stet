@@ -5,7 +5,7 @@
 // and applied without factoring M again.
 import math
 import ./layout { Block, total_of }
-import ./matrix { Cholesky, Matrix, add_scaled, combine }
+import ./matrix { Cholesky, Matrix, add_scaled, combine, spread }
 
 // The runs can't tell this column from the others.
 pub data Singular { column: Size }
@@ -37,6 +37,14 @@ pub fn Information.of(rows: Matrix, width: Size, ridge: F64 = 0.0) -> Informatio
   }
 
   Information { score: factors.log_determinant(), inverse }
+}
+
+// The same, with the rows of a prior counted too. That keeps its columns from being singular,
+// however well the others explain them, so it's up to the caller to check the rest by `of`.
+pub fn Information.with_prior(prior: Matrix, rows: Matrix) -> Information fails Singular {
+  factors = Cholesky.of_rows(prior + rows, rows[0].size)
+  if factors.dependent.first() is some(column) { fail Singular { column } }
+  Information { score: factors.log_determinant(), inverse: factors.inverse() }
 }
 
 // A change to some entries of a row.
@@ -132,12 +140,6 @@ pub fn Update.for_block(
     left: List.filled_by(columns.size, at => combine(amounts.map(row => row[at]), midpoints)),
     right: columns.map(column => spread([column], [1.0], width)),
   }
-}
-
-fn spread(columns: [Size], amounts: [F64], width: Size) -> List<F64> {
-  var row = List.filled(width, 0.0)
-  for at, column in columns { row[column] = amounts[at] }
-  row
 }
 
 // The two pieces of Woodbury's identity. With Y as the update's left rows above its right ones,

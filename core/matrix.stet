@@ -18,6 +18,18 @@ pub simd fn add_two_scaled(edit sums: [F64], a: F64, xs: [F64], b: F64, ys: [F64
   for at in 0..sums.size { sums[at] += a * xs[at] + b * ys[at] }
 }
 
+// Returns a row with these amounts in these columns, and zeros in the rest.
+pub fn spread(columns: [Size], amounts: [F64], width: Size) -> List<F64> {
+  var row = List.filled(width, 0.0)
+  for at, column in columns { row[column] = amounts[at] }
+  row
+}
+
+// Returns the matrix that has, in place of each entry of `outer`, that entry times all of `inner`.
+pub fn kronecker(outer: Matrix, inner: Matrix) -> Matrix {
+  outer.flat_map(scales => inner.map(row => scales.flat_map(scale => row.map(x => scale * x))))
+}
+
 // Returns the row vector `weights` times `rows`. Zero weights cost nothing.
 pub fn combine(weights: [F64], rows: Matrix) -> List<F64> {
   require weights.size == rows.size, rows.size > 0
@@ -69,6 +81,35 @@ pub fn Cholesky.new(take products: Matrix, least: F64 = least_share) -> Cholesky
   }
 
   Cholesky { lower, dependent }
+}
+
+// The same factors, found by rotating each row of X into them. X'X is never formed, so what a small
+// row tells isn't lost in the rounding of a huge one. Only a column with nothing left is dependent.
+pub fn Cholesky.of_rows(take rows: Matrix, width: Size) -> Cholesky {
+  var upper = zeros(width, width), left = rows
+  for edit row in left {
+    for at, edit pivots in upper {
+      if row[at] == 0.0 { continue }
+      length = pivots[at].hypot(row[at])
+      (cosine, sine) = (pivots[at] / length, row[at] / length)
+      rotate(edit pivots[at..], edit row[at..], cosine, sine)
+    }
+  }
+
+  Cholesky {
+    lower: List.filled_by(width, at => upper.map(row => row[at])),
+    dependent: List.filled_by(width, at => Size(at)).filter(at => not (upper[at][at] > 0.0)),
+  }
+}
+
+simd fn rotate(edit xs: [F64], edit ys: [F64], cosine: F64, sine: F64) {
+  require xs.size == ys.size
+
+  for at in 0..xs.size {
+    (x, y) = (xs[at], ys[at])
+    xs[at] = cosine * x + sine * y
+    ys[at] = cosine * y - sine * x
+  }
 }
 
 pub fn Cholesky.log_determinant(self) -> F64 {

@@ -16,6 +16,15 @@ test "Cholesky gives the textbook's determinant and inverse" (seed: u32, width: 
   expect plain.are_close(factors.inverse(), plain.inverse(products))
 }
 
+test "rotating the rows in gives them too" (seed: u32, width: Width) {
+  rows = random_rows(seed, width + 3, width)
+  products = plain.product(plain.transposed(rows), rows)
+  factors = Cholesky.of_rows(rows, width)
+  expect plain.is_close(factors.log_determinant(), plain.determinant(products).ln())
+  expect plain.are_close(factors.inverse(), plain.inverse(products))
+  expect Cholesky.of_rows(rows[..width - 1], width).dependent == [width - 1]
+}
+
 test "columns that earlier ones explain are listed" (seed: u32) {
   rows = random_rows(seed, 6, 2).map(row => {
     columns: List<F64> = [1.0, row[0], 0.3 * row[0] - 0.1, 1e-17 * row[1], row[1]]

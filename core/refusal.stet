@@ -17,6 +17,8 @@ pub type Refusal =
   | too_few_blocks(needed: Int)
   | changed_in_block(Text, run: Int)
   | block_forbidden(block: Int)
+  | bad_suspected_size
+  | too_many_suspected
 
 pub Refusal is Shown {
   fn text(self) -> Text {
@@ -42,6 +44,9 @@ pub Refusal is Shown {
       :changed_in_block(name, run) =>
         "\"{name}\" is hard to change, but completed run {run} changes it inside a block"
       :block_forbidden(block) => "the rules forbid every run that could finish block {block}"
+      :bad_suspected_size => "a suspected effect's size must be from 0.01 to 100"
+      :too_many_suspected =>
+        "the suspected effects have over a million coefficients, too many to hold"
     }
   }
 }

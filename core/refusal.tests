@@ -4,4 +4,5 @@ test "a refusal says what to change" {
     == `a rule mentions "Rye", which isn't a setting of "flour"`
   expect "{Refusal.changed_in_block("oven", run: 2)}"
     == `"oven" is hard to change, but completed run 2 changes it inside a block`
+  expect "{Refusal.bad_suspected_size}" == "a suspected effect's size must be from 0.01 to 100"
 }

@@ -3,10 +3,11 @@ import math
 import ./factors { Axis, Factor, Point, Setting, axes_of, find_factor, has_settings, is_point_of }
 import ./information { Information }
 import ./layout { Blocks, Layout }
-import ./matrix { Cholesky }
+import ./matrix { Cholesky, Matrix }
 import ./model { Effect, Model }
 import ./refusal { Refusal }
 import ./region { Region, Rule }
+import ./suspects { Suspects, Suspicion }
 import ./valid
 
 pub data Study {
@@ -24,6 +25,8 @@ pub data Study {
   hard_to_change: List<Text> = [],
   // The variance of the shift from block to block, over that of the noise from run to run.
   block_variance: F64 = 1.0,
+  // Effects to guard against. They needn't be estimable, so they never call for more runs.
+  suspected: List<Suspicion> = [],
 }
 
 pub type Starts = Size where it > 0
@@ -44,7 +47,9 @@ pub data Options {
 
 pub type Problem {
   pub readonly axes: List<Axis>,
+  // The required columns.
   pub readonly model: Model,
+  pub readonly suspects: Suspects,
   pub readonly region: Region,
   pub readonly layout: Layout,
   pub readonly hard: List<Size>,
@@ -93,6 +98,7 @@ pub fn Problem.new(study: Study, options: Options) -> Problem {
 
   var axes = axes_of(study.factors)
   terms = model.terms_of(axes, study.effects)
+  sizes = suspects.sizes_of(axes, terms, study.suspected)
   var completed = List<Point>()
   for at, settings in study.completed {
     invariant factors.stand_for(axes, study.factors) and completed.size == at
@@ -110,6 +116,7 @@ pub fn Problem.new(study: Study, options: Options) -> Problem {
   require_runs(study, max(model.column_count(axes, terms), completed.size))
   problem = Problem {
     model: Model.new(axes, terms),
+    suspects: Suspects.new(axes, terms, sizes),
     region: Region.new(axes, study.forbidden, options.max_dead_ends),
     layout: Layout.new(study.blocks, study.runs, study.block_variance),
     hard,
@@ -169,17 +176,27 @@ fn Problem.check_blocks(self, study: Study) {
 
 // Counts the columns that the completed runs leave open. A new run can settle at most one.
 fn Problem.open_columns(self) -> Size {
-  rows = @model.rows_at(@completed)
-  if rows.find_where(row => not math.dot(row, row).is_finite()) is some(at) {
-    fail Refusal.bad_completed_run(run: at + 1)
+  for at, point in @completed {
+    row = @suspects.model.row_at(point)
+    if not math.dot(row, row).is_finite() { fail Refusal.bad_completed_run(run: at + 1) }
   }
 
+  rows = @model.rows_at(@completed)
   Cholesky.new(matrix.cross_products(rows, @model.columns.size)).dependent.size
 }
 
-// Works out a sheet's information afresh.
+// Works out a sheet's information for the required effects afresh.
 pub fn Problem.information(self, points: [Point], ridge: F64 = 0.0) -> Information {
-  var rows = @model.rows_at(points)
+  Information.of(@whitened(@model, points), @model.columns.size, ridge)
+}
+
+// The same, for the required and suspected effects together.
+pub fn Problem.whole_information(self, points: [Point]) -> Information {
+  Information.with_prior(@suspects.prior, @whitened(@suspects.model, points))
+}
+
+fn Problem.whitened(self, columns: Model, points: [Point]) -> Matrix {
+  var rows = columns.rows_at(points)
   @layout.whiten(edit rows)
-  Information.of(rows, @model.columns.size, ridge)
+  rows
 }

@@ -1,5 +1,5 @@
 // Pieces of studies that several tests use.
-import doptimal { Design, Factor, Setting }
+import doptimal { Design, Effect, Factor, Setting, Study, Suspicion }
 
 // Factors named a, b, c and so on, which run from -1 to 1.
 pub fn knobs(count: Size, levels: Size) -> List<Factor> {
@@ -20,4 +20,16 @@ pub fn number_of(setting: Setting) -> F64 {
 // One numeric factor's settings, down the sheet.
 pub fn column(design: Design, factor: Size) -> List<F64> {
   design.runs.map(run => number_of(run.settings[factor]))
+}
+
+pub fn suspect(take effect: Effect, size: F64 = 1.0) -> Suspicion { Suspicion { effect, size } }
+
+// Switches whose main effects are required, and whose pairs are suspected.
+pub fn switches(count: Size, runs: Size, size: F64 = 1.0) -> Study {
+  Study { factors: knobs(count, 2), runs, suspected: [suspect(:interactions, size)] }
+}
+
+// The study, with the design's whole sheet as its completed runs.
+pub fn as_completed(study: Study, design: Design) -> Study {
+  Study { ..study, completed: design.runs.map(run => run.settings) }
 }
