@@ -7,6 +7,7 @@ import ./core/design
 import ./core/exchange
 import ./core/factors { Point }
 import ./core/layout
+import ./core/leaks
 import ./core/model
 import ./core/prediction
 import ./core/refusal
@@ -34,6 +35,8 @@ pub type Design = design.Design
 pub type Run = design.Run
 pub type Precision = design.Precision
 pub type WeakSpot = design.WeakSpot
+pub type Suspect = design.Suspect
+pub type Leak = design.Leak
 pub type Refusal = refusal.Refusal
 
 // Returns the most informative sheet that the search finds, and how good it is.
@@ -125,5 +128,6 @@ pub fn plan(study: Study, options: Options = Options {}) -> Design fails Refusal
     }),
     weak_spots: sheet.weak_spots_at(proof_only(study), problem, peaks.highest_first),
     is_weakest_exact: peaks.is_first_exact,
+    suspects: leaks.report(problem, best.points, best.information),
   }
 }

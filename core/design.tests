@@ -69,3 +69,25 @@ test "the printed sheet and the CSV have each run's own block, status and exact 
     expect lines[at + 2].words().map(word => "{word}") == row
   }
 }
+
+// The last line that's printed, given a suspect's leaks into the intercept, a and b.
+fn row_for(amounts: [F64]) -> Text {
+  names: List<Text> = ["intercept", "a", "b"]
+  leaks = List.filled_by(amounts.size, at => Leak { into: names[at], amount: amounts[at] })
+  design = Design {
+    ..sample(1),
+    suspects: [Suspect { effect: "a*b", standard_error: 0.25, leaks }],
+  }
+
+  text = "{design}"
+  (text.lines().last() else panic("it has lines")).words().list().join(" ")
+}
+
+test "a suspect's row has its largest leak outside the intercept, and the first of a tie" {
+  expect row_for([9.0, 0.2, -0.3]) == "a*b 0.250 b -0.300"
+  expect row_for([9.0, -0.3, 0.3 + 0.9e-9]) == "a*b 0.250 a -0.300"
+  expect row_for([9.0, -0.3, 0.3 + 1.1e-9]) == "a*b 0.250 b 0.300"
+  expect row_for([9.0, 0.0005, -0.0005]) == "a*b 0.250 - -"
+  expect row_for([9.0, 0.0005, -0.00051]) == "a*b 0.250 b -0.001"
+  expect row_for([9.0]) == "a*b 0.250 - -"
+}

@@ -195,7 +195,8 @@ pub fn Problem.whole_information(self, points: [Point]) -> Information {
   Information.with_prior(@suspects.prior, @whitened(@suspects.model, points))
 }
 
-fn Problem.whitened(self, columns: Model, points: [Point]) -> Matrix {
+// Returns the sheet's rows, scaled so that their cross products count the blocks' shifts.
+pub fn Problem.whitened(self, columns: Model, points: [Point]) -> Matrix {
   var rows = columns.rows_at(points)
   @layout.whiten(edit rows)
   rows

@@ -1,7 +1,7 @@
 // Draws small studies that mix every feature.
 import doptimal { Blocks, Condition, Effect, Factor, Rule, Study }
 import random { Rng }
-import ./samples { varieties }
+import ./samples { suspect, varieties }
 import ./textbook { Settings }
 
 const names: List<Text> = ["a", "b", "kind"]
@@ -85,6 +85,22 @@ pub fn random_study(edit rng: Rng) -> Study {
 
   for _ in 0..2 {
     if rng.chance(0.25) { study.forbidden.append(random_ties(edit rng, study.factors)) }
+  }
+
+  study
+}
+
+// The same, with some effects suspected. It may have a second factor with labels.
+pub fn suspicious_study(edit rng: Rng) -> Study {
+  var study = random_study(edit rng)
+  if rng.chance(0.3) {
+    study.factors.push(Factor.labels("lot", ["old", "new", "mixed"]))
+    for edit run in study.completed { run.push(:label(pick<Text>(edit rng, ["old", "mixed"]))) }
+    study.suspected.push(suspect(:term(["lot", "kind"]), 0.7))
+  }
+
+  for effect in random_effects(edit rng) + random_effects(edit rng) {
+    study.suspected.push(suspect(effect, pick(edit rng, [0.01, 0.3, 1.0, 1.0, 4.0, 100.0])))
   }
 
   study

@@ -1,7 +1,7 @@
 // Plans small studies that mix every feature, and checks each answer against the textbook.
 import doptimal { Design, Options, Study, plan }
 import random
-import ./drawn { random_sheet, random_study }
+import ./drawn { random_sheet, random_study, suspicious_study }
 import ./plain { is_close }
 import ./samples { knobs }
 import ./textbook { Settings }
@@ -23,13 +23,41 @@ fn expect_rules_kept(study: Study, design: Design) {
 
 fn expect_true_figures(study: Study, design: Design) {
   runs = design.runs.map(run => run.settings)
-  information = textbook.information_of(study, textbook.weights_of(study), runs)
-  inverse = plain.inverse(information)
-  expect is_close(design.score, plain.determinant(information).ln())
+  weights = textbook.weights_of(study)
+  inverse = plain.inverse(textbook.information_of(study, weights, runs))
+  expect is_close(design.score, textbook.determinant_of(study, weights, runs).ln())
   expect design.precisions.map(precision => precision.effect) == textbook.names_of(study)
   for at, precision in design.precisions {
     expect is_close(precision.standard_error, inverse[at][at].sqrt())
   }
+}
+
+fn expect_true_suspects(study: Study, design: Design) {
+  runs = design.runs.map(run => run.settings)
+  (weights, required) = (textbook.weights_of(study), textbook.names_of(study))
+  inverse = plain.inverse(textbook.information_of(study, weights, runs))
+  var next = 0
+  for (effect, _) in textbook.suspects_of(study) {
+    wider = textbook.requiring(study, [effect])
+    (names, information) = (textbook.names_of(wider), textbook.information_of(wider, weights, runs))
+
+    // Blocks don't change what can be estimated, and without them a zero is plain to see.
+    unblocked = textbook.information_of(wider, plain.identity(study.runs), runs)
+    is_estimable = plain.determinant(unblocked) > 1e-9
+    for at in required.size..names.size {
+      found = design.suspects[next]
+      next += 1
+      expect found.effect == names[at] and found.leaks.map(leak => leak.into) == required
+      leaks = plain.product([copy information[at][..required.size]], inverse)
+      expect plain.are_close([found.leaks.map(leak => leak.amount)], leaks)
+      expect (found.standard_error is not none) == is_estimable
+      if found.standard_error is some(error) {
+        expect is_close(error, plain.inverse(information)[at][at].sqrt())
+      }
+    }
+  }
+
+  expect design.suspects.size == next
 }
 
 fn expect_true_weak_spots(study: Study, design: Design) {
@@ -97,6 +125,27 @@ test "a design keeps the rules, tells the truth and can't be bettered by one exc
   expect design.is_weakest_exact
   expect_true_weak_spots(study, design)
   expect_no_exchange_helps(study, design)
+}
+
+test "a guarded design keeps the rules and tells the truth" (seed: u32) {
+  set_time_limit(120s)
+  var rng = random.new(seed)
+  study = suspicious_study(edit rng)
+  options = Options { starts: 3, seed }
+  _ = plan(Study { ..study, suspected: [] }, options) catch refusal {
+    same = plan(study, options) catch other {
+      expect other == refusal
+      return
+    }
+
+    panic("suspecting gave a sheet: {same}")
+  }
+
+  design = plan(study, options)
+  expect_rules_kept(study, design)
+  expect_true_figures(study, design)
+  expect_true_suspects(study, design)
+  expect_true_weak_spots(study, design)
 }
 
 // With one start there are too few climbs to stumble on the weakest spot, so the scan has to find

@@ -38,6 +38,30 @@ test "suspected effects count in the score, but not in the precisions" {
   expect design.precisions.map(each => each.standard_error) == [0.5, 0.5, 0.5, 0.5]
 }
 
+test "the printed design ends with the suspected effects, and the CSV keeps its form" {
+  design = plan(half_fraction(), quick)
+  expect "{design}".ends_with("""
+
+
+    Suspected effects (efficiency 1.000)
+    effect  std error  leaks into  leak
+    a*b     -          c           1.000
+    a*c     -          b           1.000
+    b*c     -          a           1.000
+
+    """)
+
+  expect design.csv() == plan(Study { ..half_fraction(), suspected: [] }, quick).csv()
+}
+
+test "an effect with labels has no standard errors unless all of it could be estimated" {
+  suspects = plan(resins(["p", "q", "r"]), quick).suspects
+  expect suspects.map(each => each.effect) == ["x*resin[p]", "x*resin[q]"]
+  expect suspects.all(each => each.standard_error is none)
+  expect suspects[0].leaks.map(leak => "{leak.into} {leak.amount.to_fixed(3)}")
+    == ["intercept -0.524", "x 0.429", "resin[p] 0.524", "resin[q] 0.381"]
+}
+
 test "the order of the labels doesn't change a sheet's score" {
   score = plan(resins(["p", "q", "r"]), quick).score
   expect score.to_fixed(3) == "8.202"

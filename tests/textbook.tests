@@ -1,5 +1,5 @@
 // What a sheet is worth, worked out the slow way from a study's own words.
-import doptimal { Condition, Factor, Setting, Study }
+import doptimal { Condition, Effect, Factor, Setting, Study }
 import ./plain { Grid }
 import ./samples { number_of }
 
@@ -154,4 +154,59 @@ pub fn information_of(study: Study, weights: Grid, runs: [Settings]) -> Grid {
 pub fn variance_at(study: Study, inverse: Grid, run: Settings) -> F64 {
   row: Grid = [row_of(study, run)]
   plain.product(plain.product(row, inverse), plain.transposed(row))[0][0]
+}
+
+// The products that are suspected and aren't required, each once, with its largest size.
+pub fn suspects_of(study: Study) -> List<(Effect, F64)> {
+  var terms = List<List<Factor>>()
+  for suspicion in study.suspected {
+    for term in terms_of(Study { ..study, effects: [suspicion.effect] }) {
+      if not terms_of(study).has(term) { _ = terms.push_unique(term) }
+    }
+  }
+
+  terms.map(term => {
+    var size = 0.0
+    for suspicion in study.suspected {
+      if terms_of(Study { ..study, effects: [suspicion.effect] }).has(term) {
+        size = max(size, suspicion.size)
+      }
+    }
+
+    (Effect.term(term.map(factor => factor.name)), size)
+  })
+}
+
+pub fn requiring(study: Study, effects: [Effect]) -> Study {
+  Study { ..study, effects: study.effects + effects }
+}
+
+// The mean, over all combinations of the effect's labels, of the products of its label codes.
+fn mean_products(study: Study, effect: Effect) -> Grid {
+  var rows: Grid = [[1.0]]
+  for factor in terms_of(Study { ..study, effects: [effect] })[1] {
+    if factor.levels is :numbers(_) { continue }
+    rows = rows.flat_map(row => levels_of(factor).map(label => {
+      row.flat_map(value => coded(factor, label).map(code => value * code))
+    }))
+  }
+
+  plain.product(plain.transposed(rows), rows).map(row => row.map(sum => sum / F64(rows.size)))
+}
+
+// The determinant whose logarithm is the score.
+pub fn determinant_of(study: Study, weights: Grid, runs: [Settings]) -> F64 {
+  suspects = suspects_of(study)
+  var information = information_of(requiring(study, suspects.map(each => each.0)), weights, runs)
+  var from = row_of(study, runs[0]).size
+  for (effect, size) in suspects {
+    means = mean_products(study, effect)
+    for i, row in means {
+      for j, mean in row { information[from + i][from + j] += mean / (size * size) }
+    }
+
+    from += means.size
+  }
+
+  plain.determinant(information)
 }
