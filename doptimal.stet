@@ -108,7 +108,7 @@ pub fn plan(study: Study, options: Options = Options {}) -> Design fails Refusal
   }
 
   score = if problem.suspects.is_empty() {
-    best.information.score
+    best.merit.information.score
   } else {
     whole = problem.whole_information(best.points) catch e {
       fail Refusal.cannot_estimate(problem.suspects.model.columns[e.column].name())
@@ -117,17 +117,17 @@ pub fn plan(study: Study, options: Options = Options {}) -> Design fails Refusal
     whole.score
   }
 
-  peaks = prediction.find_peaks(problem, best.information, options)
+  peaks = prediction.find_peaks(problem, best.merit.information, options)
   Design {
     factors: study.factors.map(factor => factor.name),
     runs,
     score,
     precisions: List.filled_by(problem.model.columns.size, at => Precision {
       effect: problem.model.columns[at].name(),
-      standard_error: best.information.inverse[at][at].sqrt(),
+      standard_error: best.merit.information.inverse[at][at].sqrt(),
     }),
     weak_spots: sheet.weak_spots_at(proof_only(study), problem, peaks.highest_first),
     is_weakest_exact: peaks.is_first_exact,
-    suspects: leaks.report(problem, best.points, best.information),
+    suspects: leaks.report(problem, best.points, best.merit.information),
   }
 }

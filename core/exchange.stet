@@ -4,9 +4,10 @@ part forced, gains, order
 import parallel
 import random
 import ./factors { Level, Point }
-import ./information { Information, Leverage, Shift, Singular, Update }
+import ./information { Shift, Singular, Update }
 import ./layout { Block, total_of }
 import ./matrix { Matrix }
+import ./merit { Leverages, Merit }
 import ./refusal { Refusal }
 import ./region { agree_apart_from, one_change }
 import ./study { Problem }
@@ -33,25 +34,25 @@ fn consider<T: Owned + Copy>(edit best: Exchange<T>?, choice: T, ratio: F64) {
   if ratio > (best?.ratio else least_ratio) { best = Exchange { choice, ratio } }
 }
 
-// `information` is always that of `points`, but during a sweep it's updated and not worked out.
-pub type Sheet { pub readonly points: List<Point>, pub readonly information: Information }
+// `merit` is always that of `points`, but during a sweep it's updated and not worked out.
+pub type Sheet { pub readonly points: List<Point>, pub readonly merit: Merit }
 
 fn Sheet.new(problem: Problem, points: [Point], ridge: F64 = 0.0) -> Sheet {
-  Sheet { information: problem.information(points, ridge), points }
+  Sheet { merit: problem.merit(points, ridge), points }
 }
 
-// Whether the information is exactly what working it out from the points gives.
+// Whether the merit is exactly what working it out from the points gives.
 pub spec fn Sheet.is_fresh(self, problem: Problem, ridge: F64) -> Bool {
-  problem.information(@points, ridge) returns fresh and identical(fresh, @information)
+  problem.merit(@points, ridge) returns fresh and identical(fresh, @merit)
 }
 
 // What's needed to score a change to one run. It's kept up to date as the run changes.
-type Focus { run: Size, weight: F64, row: List<F64>, leverage: Leverage }
+type Focus { run: Size, weight: F64, row: List<F64>, leverage: Leverages }
 
 // `total` is the sum of the block's rows.
 fn Sheet.focus_on(self, problem: Problem, block: Block, run: Size, total: [F64]) -> Focus {
-  row = problem.model.row_at(@points[run])
-  leverage = @information.leverage(block.weighted(row, total))
+  row = problem.scored().row_at(@points[run])
+  leverage = @merit.leverage(block.weighted(row, total))
   Focus { run, weight: 1.0 - block.pooling, row, leverage }
 }
 
@@ -81,11 +82,11 @@ fn Sheet.improve_setting(
   claim focus.run == old focus.run
     and @points == (old @points).with_item_at(focus.run, @points[focus.run])
   claim is_allowed_change(problem, (old @points)[focus.run], @points[focus.run], factor)
-  claim is_run_gain(problem, old focus, problem.model.columns_using[factor], old self, self)
+  claim is_run_gain(problem, old focus, problem.scored().columns_using[factor], old self, self)
 
   edit point = @points[focus.run]
   spec before = point
-  columns = problem.model.columns_using[factor]
+  columns = problem.scored().columns_using[factor]
   current = point[factor]
   var best: Exchange<Level>? = none
   for level in 0..problem.axes[factor].offered {
@@ -96,7 +97,7 @@ fn Sheet.improve_setting(
 
     invariant if best is some(found) {
       moved = before.with_item_at(factor, found.choice)
-      identical(run_ratio(problem, @information, focus, columns, moved), some(found.ratio))
+      identical(run_ratio(problem, @merit, focus, columns, moved), some(found.ratio))
     }
 
     if level == current { continue }
@@ -104,16 +105,16 @@ fn Sheet.improve_setting(
     prove point == before.with_item_at(factor, level)
     proof one_change(problem.region, before, point, factor)
     if not problem.region.still_allows(point, factor) { continue }
-    problem.model.differences(point, focus.row, columns, edit amounts)
+    problem.scored().differences(point, focus.row, columns, edit amounts)
     shift = Shift { columns, amounts }
-    consider(edit best, level, @information.ratio_for_shift(focus.leverage, focus.weight, shift))
+    consider(edit best, level, @merit.ratio_for_shift(focus.leverage, focus.weight, shift))
   }
 
   point[factor] = best?.choice else current
   prove point == before.with_item_at(factor, best?.choice else current)
   if best is none { return }
-  problem.model.differences(point, focus.row, columns, edit amounts)
-  @information.apply_shift(edit focus.leverage, focus.weight, Shift { columns, amounts })
+  problem.scored().differences(point, focus.row, columns, edit amounts)
+  @merit.apply_shift(edit focus.leverage, focus.weight, Shift { columns, amounts })
   for at, column in columns {
     focus.row[column] += amounts[at]
     total[column] += amounts[at]
@@ -133,7 +134,7 @@ spec fn is_allowed_change(problem: Problem, before: [Level], after: [Level], fac
 type BlockFocus { block: Block, rows: Matrix, weighted: Matrix }
 
 fn Sheet.focus_on_block(self, problem: Problem, block: Block) -> BlockFocus {
-  rows = problem.model.rows_at(@points[block.from..block.to])
+  rows = problem.scored().rows_at(@points[block.from..block.to])
   total = total_of(rows)
   BlockFocus { block, weighted: rows.map(row => block.weighted(row, total)), rows }
 }
@@ -142,7 +143,7 @@ fn Sheet.focus_on_block(self, problem: Problem, block: Block) -> BlockFocus {
 fn BlockFocus.update_to(self, problem: Problem, runs: [Point], columns: [Size]) -> Update {
   var amounts = matrix.zeros(runs.size, columns.size)
   for at, point in runs {
-    problem.model.differences(point, @rows[at], columns, edit amounts[at])
+    problem.scored().differences(point, @rows[at], columns, edit amounts[at])
   }
 
   Update.for_block(@block, @weighted, columns, amounts)
@@ -152,9 +153,9 @@ fn BlockFocus.update_to(self, problem: Problem, runs: [Point], columns: [Size]) 
 fn Sheet.improve_block(edit self, problem: Problem, block: Block, factor: Size) {
   proved require is_valid_sheet(problem, @points) and is_new_block(problem, block)
   claim is_valid_sheet(problem, @points)
-  claim is_block_gain(problem, block, problem.model.columns_using[factor], old self, self)
+  claim is_block_gain(problem, block, problem.scored().columns_using[factor], old self, self)
 
-  columns = problem.model.columns_using[factor]
+  columns = problem.scored().columns_using[factor]
   if columns.is_empty() { return }
   current = copy @points[block.from..block.to]
   prove is_valid_new_block(problem, current)
@@ -164,20 +165,17 @@ fn Sheet.improve_block(edit self, problem: Problem, block: Block, factor: Size) 
   for level in 0..problem.axes[factor].offered {
     invariant if best is some(found) { fits(problem, block, found.choice) }
     invariant if best is some(found) {
-      identical(
-        @information.ratio_for(focus.update_to(problem, found.choice, columns)),
-        found.ratio,
-      )
+      identical(@merit.ratio_for(focus.update_to(problem, found.choice, columns)), found.ratio)
     }
 
     if level == current[0][factor] { continue }
     set_level(edit points, factor, level)
     if not still_allows_all(problem, proof_only(current), points, factor) { continue }
-    consider(edit best, points, @information.ratio_for(focus.update_to(problem, points, columns)))
+    consider(edit best, points, @merit.ratio_for(focus.update_to(problem, points, columns)))
   }
 
   chosen = best else return
-  @information.apply(focus.update_to(problem, chosen.choice, columns))
+  @merit.apply(focus.update_to(problem, chosen.choice, columns))
   put_block(edit @points, problem, block, chosen.choice)
   prove @points[block.from..block.to] == chosen.choice
 }
@@ -244,7 +242,7 @@ fn Sheet.sweep(edit self, problem: Problem, moves: Moves, edit rng: random.Rng) 
       }
     }
 
-    var total = total_of(problem.model.rows_at(@points[block.from..block.to]))
+    var total = total_of(problem.scored().rows_at(@points[block.from..block.to]))
     for run in shuffled(max(block.from, done), block.to, edit rng) {
       match moves {
         :single => @improve_run(problem, block, run, edit total)
@@ -269,7 +267,7 @@ fn shuffled(from: Size, to: Size, edit rng: random.Rng) -> List<Size> {
 fn climb(problem: Problem, take start: Sheet, ridge: F64, edit rng: random.Rng) -> Sheet {
   proved require is_valid_sheet(problem, start.points) and start.is_fresh(problem, ridge)
   claim is_valid_sheet(problem, result.points) and result.is_fresh(problem, ridge)
-  claim identical(result, old start) or result.information.score > (old start).information.score
+  claim identical(result, old start) or result.merit.score() > (old start).merit.score()
 
   var best = start
   loop {
@@ -280,8 +278,8 @@ fn climb(problem: Problem, take start: Sheet, ridge: F64, edit rng: random.Rng) 
     }
 
     if next.points == best.points { return best }
-    next.information = problem.information(next.points, ridge) catch _ { return best }
-    if not (next.information.score > best.information.score) { return best }
+    next.merit = problem.merit(next.points, ridge) catch _ { return best }
+    if not (next.merit.score() > best.merit.score()) { return best }
     best = next
   }
 }
@@ -395,7 +393,7 @@ fn run_start(problem: Problem, edit rng: random.Rng) -> Outcome {
 }
 
 fn Outcome.score(self) -> F64 {
-  if self is :found(sheet) { sheet.information.score } else { -F64.infinity() }
+  if self is :found(sheet) { sheet.merit.score() } else { -F64.infinity() }
 }
 
 // A tie goes to the earlier start, even if rounding favors the later one.

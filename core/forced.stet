@@ -18,7 +18,7 @@ fn Sheet.force_run(
     or is_run_gain(
       problem,
       (old self).focus_on(problem, block, run, old total),
-      problem.model.all_columns(),
+      problem.scored().all_columns(),
       old self,
       self,
     )
@@ -39,28 +39,24 @@ fn Sheet.force_run(
   }
 
   if candidates.is_empty() { return }
-  columns = problem.model.all_columns()
+  columns = problem.scored().all_columns()
   var focus = @focus_on(problem, block, run, total)
   var amounts = List<F64>()
   var best: Exchange<Point>? = none
   for candidate in candidates {
     invariant if best is some(found) { is_valid_run(problem, found.choice, leader, is_started) }
     invariant if best is some(found) {
-      identical(run_ratio(problem, @information, focus, columns, found.choice), some(found.ratio))
+      identical(run_ratio(problem, @merit, focus, columns, found.choice), some(found.ratio))
     }
 
-    problem.model.differences(candidate, focus.row, columns, edit amounts)
+    problem.scored().differences(candidate, focus.row, columns, edit amounts)
     shift = Shift { columns, amounts }
-    consider(
-      edit best,
-      candidate,
-      @information.ratio_for_shift(focus.leverage, focus.weight, shift),
-    )
+    consider(edit best, candidate, @merit.ratio_for_shift(focus.leverage, focus.weight, shift))
   }
 
   chosen = best else return
-  problem.model.differences(chosen.choice, focus.row, columns, edit amounts)
-  @information.apply_shift(edit focus.leverage, focus.weight, Shift { columns, amounts })
+  problem.scored().differences(chosen.choice, focus.row, columns, edit amounts)
+  @merit.apply_shift(edit focus.leverage, focus.weight, Shift { columns, amounts })
   matrix.add_scaled(edit total, 1.0, amounts)
   proof valid.run_changed(problem, block, @points, run, chosen.choice)
   @points[run] = chosen.choice
@@ -75,25 +71,22 @@ fn Sheet.force_block(
 ) {
   proved require is_valid_sheet(problem, @points) and is_new_block(problem, block)
   claim is_valid_sheet(problem, @points)
-  claim is_block_gain(problem, block, problem.model.all_columns(), old self, self)
+  claim is_block_gain(problem, block, problem.scored().all_columns(), old self, self)
 
   current = copy @points[block.from..block.to]
-  (focus, columns) = (@focus_on_block(problem, block), problem.model.all_columns())
+  (focus, columns) = (@focus_on_block(problem, block), problem.scored().all_columns())
   var best: Exchange<List<Point>>? = none
   for level in 0..problem.axes[factor].offered {
     invariant if best is some(found) {
-      identical(
-        @information.ratio_for(focus.update_to(problem, found.choice, columns)),
-        found.ratio,
-      )
+      identical(@merit.ratio_for(focus.update_to(problem, found.choice, columns)), found.ratio)
     }
 
     points = forced_block(problem, current, factor, level, edit rng) else continue
-    consider(edit best, points, @information.ratio_for(focus.update_to(problem, points, columns)))
+    consider(edit best, points, @merit.ratio_for(focus.update_to(problem, points, columns)))
   }
 
   chosen = best else return
-  @information.apply(focus.update_to(problem, chosen.choice, columns))
+  @merit.apply(focus.update_to(problem, chosen.choice, columns))
   put_block(edit @points, problem, block, chosen.choice)
 }
 

@@ -2,7 +2,7 @@
 part of exchange
 
 // Whether nothing changed, or else the run moved to a point whose computed ratio is above one, and
-// the information was updated for just that move.
+// the merit was updated for just that move.
 spec fn is_run_gain(
   problem: Problem,
   focus: Focus,
@@ -12,11 +12,11 @@ spec fn is_run_gain(
 ) -> Bool {
   identical(after, before)
     or (after.points.get(focus.run) is some(point)
-      and run_ratio(problem, before.information, focus, columns, point) is some(ratio)
+      and run_ratio(problem, before.merit, focus, columns, point) is some(ratio)
       and ratio > 1.0
       and identical(
-        after_run_moves(problem, before.information, focus, columns, point),
-        some(after.information),
+        after_run_moves(problem, before.merit, focus, columns, point),
+        some(after.merit),
       ))
 }
 
@@ -31,33 +31,27 @@ spec fn is_block_gain(
   identical(after, before)
     or (block.to <= min(before.points.size, after.points.size)
       and block_outcome(problem, before, block, columns, after.points[block.from..block.to])
-        is some((ratio, information))
+        is some((ratio, merit))
       and ratio > 1.0
-      and identical(information, after.information))
+      and identical(merit, after.merit))
 }
 
 // These three are optional only so that a proof can call them without showing that they return.
-fn run_ratio(
-  problem: Problem,
-  information: Information,
-  focus: Focus,
-  columns: [Size],
-  point: Point,
-) -> F64? {
+fn run_ratio(problem: Problem, merit: Merit, focus: Focus, columns: [Size], point: Point) -> F64? {
   var amounts = List<F64>()
-  problem.model.differences(point, focus.row, columns, edit amounts)
-  information.ratio_for_shift(focus.leverage, focus.weight, Shift { columns, amounts })
+  problem.scored().differences(point, focus.row, columns, edit amounts)
+  merit.ratio_for_shift(focus.leverage, focus.weight, Shift { columns, amounts })
 }
 
 fn after_run_moves(
   problem: Problem,
-  information: Information,
+  merit: Merit,
   focus: Focus,
   columns: [Size],
   point: Point,
-) -> Information? {
-  var amounts = List<F64>(), leverage = copy focus.leverage, updated = copy information
-  problem.model.differences(point, focus.row, columns, edit amounts)
+) -> Merit? {
+  var amounts = List<F64>(), leverage = copy focus.leverage, updated = copy merit
+  problem.scored().differences(point, focus.row, columns, edit amounts)
   updated.apply_shift(edit leverage, focus.weight, Shift { columns, amounts })
   updated
 }
@@ -68,9 +62,9 @@ fn block_outcome(
   block: Block,
   columns: [Size],
   runs: [Point],
-) -> (F64, Information)? {
+) -> (F64, Merit)? {
   update = sheet.focus_on_block(problem, block).update_to(problem, runs, columns)
-  var updated = copy sheet.information
+  var updated = copy sheet.merit
   updated.apply(update)
-  (sheet.information.ratio_for(update), updated)
+  (sheet.merit.ratio_for(update), updated)
 }

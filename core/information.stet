@@ -41,14 +41,25 @@ pub fn Information.of(rows: Matrix, width: Size, ridge: F64 = 0.0) -> Informatio
 
 // The same, with the rows of a prior counted too. That keeps its columns from being singular,
 // however well the others explain them, so it's up to the caller to check the rest by `of`.
-pub fn Information.with_prior(prior: Matrix, rows: Matrix) -> Information fails Singular {
-  factors = Cholesky.of_rows(prior + rows, rows[0].size)
+pub fn Information.with_prior(prior: Matrix, rows: Matrix, ridge: F64) -> Information
+    fails Singular {
+  (width, unit) = (rows[0].size, rows.sum(row => row[0] * row[0]))
+
+  // The prior has a row for each of its columns, which come last and need no ridge.
+  ridges = List.filled_by(width - prior.size, at => spread([at], [(ridge * unit).sqrt()], width))
+  factors = Cholesky.of_rows(ridges + prior + rows, width)
   if factors.dependent.first() is some(column) { fail Singular { column } }
   Information { score: factors.log_determinant(), inverse: factors.inverse() }
 }
 
 // A change to some entries of a row.
 pub data Shift { columns: [Size], amounts: [F64] }
+
+// The part that's in the first `width` columns. They have to be listed in rising order.
+pub fn Shift.within(self, width: Size) -> Shift {
+  count = @columns.partition_point(column => column < width)
+  Shift { columns: @columns[..count], amounts: @amounts[..count] }
+}
 
 // A row's products with the inverse, which every shift of that row needs.
 pub type Leverage { image: List<F64>, pub readonly variance: F64 }
@@ -114,6 +125,11 @@ pub fn Information.apply_shift(edit self, edit leverage: Leverage, weight: F64, 
 
 // Adds L'R + R'L to M, where L and R have the same few rows.
 pub data Update { left: Matrix, right: Matrix }
+
+// The part that's in the first `width` columns.
+pub fn Update.within(self, width: Size) -> Update {
+  Update { left: @left.map(row => copy row[..width]), right: @right.map(row => copy row[..width]) }
+}
 
 // Returns the update that shifts every run of a block, given the block's rows of WX. Each row of
 // `amounts` is one run's shift in the given columns.

@@ -18,6 +18,7 @@ pub type Refusal =
   | changed_in_block(Text, run: Int)
   | block_forbidden(block: Int)
   | bad_suspected_size
+  | bad_least_efficiency
   | too_many_suspected
 
 pub Refusal is Shown {
@@ -45,6 +46,7 @@ pub Refusal is Shown {
         "\"{name}\" is hard to change, but completed run {run} changes it inside a block"
       :block_forbidden(block) => "the rules forbid every run that could finish block {block}"
       :bad_suspected_size => "a suspected effect's size must be from 0.01 to 100"
+      :bad_least_efficiency => "least_efficiency must be from 0 to 1"
       :too_many_suspected =>
         "the suspected effects have over a million coefficients, too many to hold"
     }

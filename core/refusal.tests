@@ -5,4 +5,5 @@ test "a refusal says what to change" {
   expect "{Refusal.changed_in_block("oven", run: 2)}"
     == `"oven" is hard to change, but completed run 2 changes it inside a block`
   expect "{Refusal.bad_suspected_size}" == "a suspected effect's size must be from 0.01 to 100"
+  expect "{Refusal.bad_least_efficiency}" == "least_efficiency must be from 0 to 1"
 }

@@ -4,6 +4,7 @@ import ./factors { Axis, Factor, Point, Setting, axes_of, find_factor, has_setti
 import ./information { Information }
 import ./layout { Blocks, Layout }
 import ./matrix { Cholesky, Matrix }
+import ./merit { Floor, Guard, Merit }
 import ./model { Effect, Model }
 import ./refusal { Refusal }
 import ./region { Region, Rule }
@@ -27,6 +28,8 @@ pub data Study {
   block_variance: F64 = 1.0,
   // Effects to guard against. They needn't be estimable, so they never call for more runs.
   suspected: List<Suspicion> = [],
+  // The least efficiency that guarding against them may leave the required effects, from 0 to 1.
+  least_efficiency: F64 = 0.8,
 }
 
 pub type Starts = Size where it > 0
@@ -50,6 +53,9 @@ pub type Problem {
   // The required columns.
   pub readonly model: Model,
   pub readonly suspects: Suspects,
+  pub readonly least_efficiency: F64,
+  // Until there's a plain sheet to measure efficiency against, the search ignores the suspects.
+  pub readonly floor: Floor? = none,
   pub readonly region: Region,
   pub readonly layout: Layout,
   pub readonly hard: List<Size>,
@@ -99,6 +105,7 @@ pub fn Problem.new(study: Study, options: Options) -> Problem {
   var axes = axes_of(study.factors)
   terms = model.terms_of(axes, study.effects)
   sizes = suspects.sizes_of(axes, terms, study.suspected)
+  if not (0.0 <= study.least_efficiency <= 1.0) { fail Refusal.bad_least_efficiency }
   var completed = List<Point>()
   for at, settings in study.completed {
     invariant factors.stand_for(axes, study.factors) and completed.size == at
@@ -117,6 +124,7 @@ pub fn Problem.new(study: Study, options: Options) -> Problem {
   problem = Problem {
     model: Model.new(axes, terms),
     suspects: Suspects.new(axes, terms, sizes),
+    least_efficiency: study.least_efficiency,
     region: Region.new(axes, study.forbidden, options.max_dead_ends),
     layout: Layout.new(study.blocks, study.runs, study.block_variance),
     hard,
@@ -138,6 +146,30 @@ pub fn Problem.with_block_variance(self, variance: F64) -> Problem {
   }
 
   Problem { ..self, layout: @layout.with_variance(variance) }
+}
+
+// The same sheets are valid here too, but they're scored with the suspected effects counted.
+pub fn Problem.guarded(self, plain: [Point], price: F64 = F64.infinity()) -> Problem {
+  claim if succeeds {
+    every points: List<Point> {
+      valid.is_valid_sheet(result, points) == valid.is_valid_sheet(self, points)
+    }
+  }
+
+  floor = Floor {
+    plain,
+    plain_score: @information(plain).score,
+    width: @model.columns.size,
+    least_efficiency: @least_efficiency,
+    price,
+  }
+
+  Problem { ..self, floor }
+}
+
+// The columns that the search scores.
+pub inline fn Problem.scored(self) -> read Model {
+  if @floor is none { @model } else { @suspects.model }
 }
 
 fn require_runs(study: Study, needed: Int) {
@@ -191,8 +223,15 @@ pub fn Problem.information(self, points: [Point], ridge: F64 = 0.0) -> Informati
 }
 
 // The same, for the required and suspected effects together.
-pub fn Problem.whole_information(self, points: [Point]) -> Information {
-  Information.with_prior(@suspects.prior, @whitened(@suspects.model, points))
+pub fn Problem.whole_information(self, points: [Point], ridge: F64 = 0.0) -> Information {
+  Information.with_prior(@suspects.prior, @whitened(@suspects.model, points), ridge)
+}
+
+// Works out afresh what the search makes of a sheet.
+pub fn Problem.merit(self, points: [Point], ridge: F64 = 0.0) -> Merit {
+  required = @information(points, ridge)
+  floor = @floor else return Merit { information: required }
+  Merit { information: @whole_information(points, ridge), guard: Guard { required, floor } }
 }
 
 // Returns the sheet's rows, scaled so that their cross products count the blocks' shifts.

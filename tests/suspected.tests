@@ -81,6 +81,13 @@ test "a size has to be from 0.01 to 100, even if its effect is required" {
   expect plan(Study { ..switches(6, 18), suspected }, quick) fails :bad_suspected_size
 }
 
+test "a least efficiency has to be from 0 to 1, even with nothing suspected" {
+  expect plan(Study { ..switches(6, 18), least_efficiency: each(0.0, 1.0) }, quick).runs.size == 18
+  asked = Study { ..switches(6, 18), least_efficiency: each(-0.01, 1.01, F64.nan()) }
+  expect plan(asked, quick) fails :bad_least_efficiency
+  expect plan(Study { ..asked, suspected: [] }, quick) fails :bad_least_efficiency
+}
+
 test "a misnamed suspected effect is refused like a required one" {
   asked = Study { ..switches(6, 18), suspected: [suspect(:term(["a", "zz"]))] }
   expect plan(asked, quick) fails :unknown_factor("zz")
