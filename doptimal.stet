@@ -3,8 +3,8 @@
 pub module
 
 import ./core/audit
+import ./core/choice
 import ./core/design
-import ./core/exchange
 import ./core/factors { Point }
 import ./core/layout
 import ./core/leaks
@@ -101,33 +101,24 @@ pub fn plan(study: Study, options: Options = Options {}) -> Design fails Refusal
   }
 
   problem = Problem.new(study, options)
-  best = exchange.best_sheet(problem, options.starts, options.seed)
+  best = choice.choose(problem, options)
   runs = sheet.runs_of(study, problem, best.points)
   for at in study.completed.size..runs.size {
     if not audit.may_add(study, runs, at) { panic("the search chose a run that breaks the rules") }
   }
 
-  score = if problem.suspects.is_empty() {
-    best.merit.information.score
-  } else {
-    whole = problem.whole_information(best.points) catch e {
-      fail Refusal.cannot_estimate(problem.suspects.model.columns[e.column].name())
-    }
-
-    whole.score
-  }
-
-  peaks = prediction.find_peaks(problem, best.merit.information, options)
+  peaks = prediction.find_peaks(problem, best.information, options)
   Design {
     factors: study.factors.map(factor => factor.name),
     runs,
-    score,
+    score: best.score,
     precisions: List.filled_by(problem.model.columns.size, at => Precision {
       effect: problem.model.columns[at].name(),
-      standard_error: best.merit.information.inverse[at][at].sqrt(),
+      standard_error: best.information.inverse[at][at].sqrt(),
     }),
     weak_spots: sheet.weak_spots_at(proof_only(study), problem, peaks.highest_first),
     is_weakest_exact: peaks.is_first_exact,
-    suspects: leaks.report(problem, best.points, best.merit.information),
+    efficiency: best.efficiency,
+    suspects: leaks.report(problem, best.points, best.information),
   }
 }

@@ -1,5 +1,5 @@
 // Coordinate exchange: improves a sheet one setting at a time, until no change helps.
-part forced, gains, order
+part forced, gains, guarded, order
 
 import parallel
 import random
@@ -446,10 +446,18 @@ pub fn best_sheet(problem: Problem, starts: Size, seed: Int) -> Sheet {
     :gave_up => fail Refusal.too_many_dead_ends
   }
 
+  reordered(problem, best, seed)
+}
+
+fn reordered(problem: Problem, take best: Sheet, seed: Int) -> Sheet {
+  proved require is_valid_sheet(problem, best.points) and best.is_fresh(problem, 0.0)
+  claim is_valid_sheet(problem, result.points) and result.is_fresh(problem, 0.0)
+
   // The search for weak spots has stream -1.
   var rng = random.stream(seed, -2)
   points = in_random_order(problem, best.points, edit rng)
 
-  // A sheet that only just counts as estimable may not in another order.
-  Sheet.new(problem, points) catch _ { best }
+  // A sheet that only just counts as estimable, or as efficient enough, may not in another order.
+  sheet = Sheet.new(problem, points) catch _ { return best }
+  if sheet.merit.falls_short() { best } else { sheet }
 }

@@ -103,6 +103,7 @@ pub fn suspicious_study(edit rng: Rng) -> Study {
     study.suspected.push(suspect(effect, pick(edit rng, [0.01, 0.3, 1.0, 1.0, 4.0, 100.0])))
   }
 
+  study.least_efficiency = pick(edit rng, [0.0, 0.8, 0.9, 0.95, 0.99, 1.0])
   study
 }
 

@@ -2,8 +2,8 @@
 import doptimal { Design, Options, Study, plan }
 import random
 import ./drawn { random_sheet, random_study, suspicious_study }
-import ./plain { is_close }
-import ./samples { knobs }
+import ./plain { Grid, is_close }
+import ./samples { as_completed, knobs }
 import ./textbook { Settings }
 
 fn expect_rules_kept(study: Study, design: Design) {
@@ -84,7 +84,21 @@ fn changes_between(run: Settings, other: Settings) -> Int {
   List.filled_by(run.size, factor => Int(run[factor] != other[factor])).sum()
 }
 
-fn expect_no_exchange_helps(study: Study, design: Design) {
+// `plain_sheet` is the design that the study gets with nothing suspected.
+fn expect_floor_kept(study: Study, design: Design, plain_sheet: Design) {
+  weights = textbook.weights_of(study)
+  efficiency = efficiency_of(study, weights, design.runs.map(run => run.settings), plain_sheet)
+  expect is_close(design.efficiency, efficiency) and efficiency >= study.least_efficiency - 1e-9
+  expect design.score >= plan(as_completed(study, plain_sheet), Options { starts: 1 }).score
+}
+
+fn efficiency_of(study: Study, weights: Grid, runs: [Settings], plain_sheet: Design) -> F64 {
+  determinant = plain.determinant(textbook.information_of(study, weights, runs))
+  (determinant / plain_sheet.score.exp()).pow(1.0 / F64(plain_sheet.precisions.size))
+}
+
+// Given a plain sheet, an exchange only counts if it keeps the least efficiency.
+fn expect_no_exchange_helps(study: Study, design: Design, plain_sheet: Design? = none) {
   weights = textbook.weights_of(study)
   for at, run in design.runs {
     for factor, knob in study.factors {
@@ -98,7 +112,12 @@ fn expect_no_exchange_helps(study: Study, design: Design) {
         var runs = design.runs.map(each => each.settings)
         for other in moved { runs[other][factor] = setting }
         if moved.any(other => textbook.is_forbidden(study, runs[other])) { continue }
-        determinant = plain.determinant(textbook.information_of(study, weights, runs))
+        if plain_sheet is some(yardstick) {
+          efficiency = efficiency_of(study, weights, runs, yardstick)
+          if efficiency < study.least_efficiency - 0.9e-9 { continue }
+        }
+
+        determinant = textbook.determinant_of(study, weights, runs)
         expect determinant <= design.score.exp() * (1.0 + 1e-7)
       }
     }
@@ -127,12 +146,12 @@ test "a design keeps the rules, tells the truth and can't be bettered by one exc
   expect_no_exchange_helps(study, design)
 }
 
-test "a guarded design keeps the rules and tells the truth" (seed: u32) {
+test "a guarded design keeps the rules and its floor, tells the truth and is a peak" (seed: u32) {
   set_time_limit(120s)
   var rng = random.new(seed)
   study = suspicious_study(edit rng)
   options = Options { starts: 3, seed }
-  _ = plan(Study { ..study, suspected: [] }, options) catch refusal {
+  plain_sheet = plan(Study { ..study, suspected: [] }, options) catch refusal {
     same = plan(study, options) catch other {
       expect other == refusal
       return
@@ -146,6 +165,8 @@ test "a guarded design keeps the rules and tells the truth" (seed: u32) {
   expect_true_figures(study, design)
   expect_true_suspects(study, design)
   expect_true_weak_spots(study, design)
+  expect_floor_kept(study, design, plain_sheet)
+  expect_no_exchange_helps(study, design, plain_sheet)
 }
 
 // With one start there are too few climbs to stumble on the weakest spot, so the scan has to find
