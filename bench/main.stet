@@ -1,5 +1,5 @@
 // Times the package, with its default options, on studies from small to very large.
-import doptimal { Effect, Factor, Study }
+import doptimal { Effect, Factor, Study, Suspicion }
 
 const quadratic: List<Effect> = [:main_effects, :interactions, :squares]
 
@@ -34,4 +34,9 @@ fn main() {
   time("10 factors in large blocks", Study { ..split, blocks: :of_size(12) })
   amounts = surface.factors.map(factor => (factor.name, 1.0))
   time("10 factors on a budget", Study { ..surface, forbidden: [[:sum_above(amounts, 3.0)]] })
+
+  suspected = [Suspicion { effect: :interactions, size: 1.0 }]
+  time("6 switches, pairs suspected", Study { factors: knobs(6, 2), runs: 18, suspected })
+  wary = Study { factors: knobs(20, 2), runs: 40, suspected, least_efficiency: 0.95 }
+  time("20 switches, pairs suspected", wary)
 }

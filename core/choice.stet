@@ -27,7 +27,8 @@ fn guard(problem: Problem, plain: [Point], options: Options) -> Choice {
   guarded = problem.guarded(plain)
   floor = guarded.floor else panic("a guarded problem has a floor")
   fallback = rate(problem, floor, plain)
-  found = rate(problem, floor, exchange.guarded_sheet(guarded, plain, options.seed).points)
+  proposed = exchange.guarded_sheet(guarded, plain, options.starts, options.seed)
+  found = rate(problem, floor, proposed.points)
 
   // A tie goes to the plain sheet, even if rounding favors the other.
   is_better = floor.is_reached(found.information.score) and found.score > fallback.score + 1e-9

@@ -361,13 +361,15 @@ fn improved(problem: Problem, points: [Point], edit rng: random.Rng) -> Sheet {
   climb(problem, start, 0.0, edit rng)
 }
 
-// The same, but by way of a mild block variance if the study's is larger.
+// The same, but by way of a mild block variance if the study's is larger, and of prices if it has
+// a floor.
 fn eased_in(problem: Problem, points: [Point], edit rng: random.Rng) -> Sheet {
   proved require is_valid_sheet(problem, points)
   claim if succeeds {
     is_valid_sheet(problem, result.points) and result.is_fresh(problem, 0.0)
   }
 
+  if problem.floor is some(floor) { return priced_in(problem, floor.plain, points, edit rng) }
   if problem.layout.variance <= mild_variance { return improved(problem, points, edit rng) }
   mild = improved(problem.with_block_variance(mild_variance), points, edit rng)
   improved(problem, mild.points, edit rng)
@@ -397,10 +399,12 @@ fn Outcome.score(self) -> F64 {
 }
 
 // A tie goes to the earlier start, even if rounding favors the later one.
+fn is_better(later: F64, earlier: F64) -> Bool { later > earlier + least_ratio.ln() }
+
 fn keep_better(edit best: Outcome, take other: Outcome) {
   claim identical(best, old best) or identical(best, old other)
 
-  if other.score() > best.score() + least_ratio.ln() { best = other }
+  if is_better(other.score(), best.score()) { best = other }
 }
 
 // Each start has its own stream of random numbers, so the answer doesn't depend on how many cores
@@ -419,12 +423,9 @@ fn best_of(problem: Problem, seed: Int, from: Int, to: Int) -> Outcome {
   best
 }
 
-// Returns the best sheet that any start reaches.
-pub fn best_sheet(problem: Problem, starts: Size, seed: Int) -> Sheet {
+fn best_outcome(problem: Problem, starts: Size, seed: Int) -> Outcome {
   require starts > 0
-  claim if succeeds {
-    is_valid_sheet(problem, result.points) and result.is_fresh(problem, 0.0)
-  }
+  claim if succeeds { is_sound(problem, result) }
 
   parts = min(starts, 64)
   outcomes = parallel.filled_by(parts, part => {
@@ -440,7 +441,17 @@ pub fn best_sheet(problem: Problem, starts: Size, seed: Int) -> Sheet {
     keep_better(edit outcome, outcomes[at])
   }
 
-  best = match outcome {
+  outcome
+}
+
+// Returns the best sheet that any start reaches.
+pub fn best_sheet(problem: Problem, starts: Size, seed: Int) -> Sheet {
+  require starts > 0
+  claim if succeeds {
+    is_valid_sheet(problem, result.points) and result.is_fresh(problem, 0.0)
+  }
+
+  best = match best_outcome(problem, starts, seed) {
     :found(sheet) => sheet
     :singular(column) => fail Refusal.cannot_estimate(problem.model.columns[column].name())
     :gave_up => fail Refusal.too_many_dead_ends
