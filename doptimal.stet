@@ -3,9 +3,10 @@
 pub module
 
 import ./core/audit
-import ./core/choice
+import ./core/choice { Choice }
 import ./core/design
-import ./core/factors { Point }
+import ./core/exchange
+import ./core/factors
 import ./core/layout
 import ./core/leaks
 import ./core/model
@@ -78,16 +79,23 @@ pub fn plan(study: Study, options: Options = Options {}) -> Design fails Refusal
   // No hard-to-change factor changes inside a block.
   claim if succeeds { sheet.holds_hard_factors(study, result.runs) }
 
-  // The score, the precisions and the weak spots are worked out from the very runs on the sheet.
+  // Every figure is worked out from the very runs on the sheet. That's the plain sheet, or else it
+  // scores more, and its efficiency is measured against the plain one.
   claim if succeeds {
-    Problem.new(study, options) returns problem and any points: List<Point> {
-      sheet.are_points_of(problem, result.runs, points)
-        and problem.information(points) returns information
-        and sheet.reports(result, information)
-        and prediction.find_peaks(problem, information, options) returns peaks
+    Problem.new(study, options) returns problem and any chosen: Choice {
+      sheet.are_points_of(problem, result.runs, chosen.points)
+        and chosen.is_fresh(problem)
+        and sheet.reports(result, chosen)
+        and prediction.find_peaks(problem, chosen.information, options) returns peaks
         and sheet.lists(result, problem, peaks)
+        and identical(result.suspects, leaks.report(problem, chosen.points, chosen.information))
+        and exchange.best_sheet(problem, options.starts, options.seed) returns plain
+        and chosen.follows_from(problem, plain.points)
     }
   }
+
+  // Guarding against suspected effects never takes the sheet below the least efficiency.
+  claim if succeeds { result.efficiency >= study.least_efficiency - 1e-9 }
 
   // Each weak spot is a run that the study allows, and there are no more than were asked for.
   claim if succeeds {

@@ -43,7 +43,12 @@ fn Sheet.new(problem: Problem, points: [Point], ridge: F64 = 0.0) -> Sheet {
 
 // Whether the merit is exactly what working it out from the points gives.
 pub spec fn Sheet.is_fresh(self, problem: Problem, ridge: F64) -> Bool {
-  problem.merit(@points, ridge) returns fresh and identical(fresh, @merit)
+  problem.merit(@points, ridge) returns fresh
+    and identical(fresh, @merit)
+    and if problem.floor is none {
+      problem.information(@points, ridge) returns required
+        and identical(required, @merit.information)
+    }
 }
 
 // What's needed to score a change to one run. It's kept up to date as the run changes.

@@ -16,7 +16,9 @@ pub fn guarded_sheet(problem: Problem, plain: [Point], starts: Size, seed: Int) 
   var best = improved(problem, plain, edit rng)
   outcome = best_outcome(problem, starts, seed)
   if is_better(outcome.score(), best.merit.score()) and outcome is :found(sheet) { best = sheet }
-  reordered(problem, best, seed)
+
+  // The plain sheet is in a random order already.
+  if best.points == plain { best } else { reordered(problem, best, seed) }
 }
 
 // Climbs by way of finite prices, and a mild block variance. The sheet may still end up short.

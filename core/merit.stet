@@ -15,15 +15,20 @@ pub data Floor {
   price: F64 = F64.infinity(),
 }
 
-// Here and below, `score` is a sheet's for the required columns.
-pub fn Floor.efficiency(self, score: F64) -> F64 { ((score - @plain_score) / F64(@width)).exp() }
+// Here and below, scores are for the required columns.
+pub fn efficiency_of(score: F64, plain_score: F64, width: Size) -> F64 {
+  ((score - plain_score) / F64(width)).exp()
+}
 
-pub fn Floor.is_reached(self, score: F64) -> Bool { @efficiency(score) >= @lowest() }
+pub fn Floor.efficiency(self, score: F64) -> F64 { efficiency_of(score, @plain_score, @width) }
+
+pub fn Floor.allows(self, efficiency: F64) -> Bool { efficiency >= @lowest() }
 
 fn Floor.lowest(self) -> F64 { @least_efficiency - 1e-9 }
 
 fn Floor.charge(self, score: F64) -> F64 {
-  if @is_reached(score) { 0.0 } else { @price * F64(@width) * (@lowest() - @efficiency(score)) }
+  efficiency = @efficiency(score)
+  if @allows(efficiency) { 0.0 } else { @price * F64(@width) * (@lowest() - efficiency) }
 }
 
 // The required columns come first, so their information follows the start of each row.
@@ -43,7 +48,7 @@ pub fn Merit.score(self) -> F64 {
 }
 
 pub fn Merit.falls_short(self) -> Bool {
-  @guard is some(guard) and not guard.floor.is_reached(guard.required.score)
+  @guard is some(guard) and not guard.floor.allows(guard.floor.efficiency(guard.required.score))
 }
 
 // The rest does what Information's methods of the same names do, for both informations at once.

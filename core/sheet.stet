@@ -1,7 +1,7 @@
 // Turns the search's levels back into the study's settings, and says what a user may rely on.
+import ./choice { Choice }
 import ./design { Design, Run, WeakSpot }
 import ./factors { Point, Setting }
-import ./information { Information }
 import ./prediction { Peak, Peaks }
 import ./region
 import ./study { Problem, Study }
@@ -45,13 +45,15 @@ pub spec fn are_points_of(problem: Problem, runs: [Run], points: [Point]) -> Boo
     and every at, run in runs { factors.has_settings(problem.axes, points[at], run.settings) }
 }
 
-// Whether the design's score and standard errors are those of this information.
-pub spec fn reports(design: Design, information: Information) -> Bool {
-  identical(design.score, information.score) and every at, precision in design.precisions {
-    information.inverse.get(at) is some(row)
-      and row.get(at) is some(variance)
-      and identical(precision.standard_error, variance.sqrt())
-  }
+// Whether the design's score, efficiency and standard errors are those of this choice.
+pub spec fn reports(design: Design, choice: Choice) -> Bool {
+  identical(design.score, choice.score)
+    and identical(design.efficiency, choice.efficiency)
+    and every at, precision in design.precisions {
+      choice.information.inverse.get(at) is some(row)
+        and row.get(at) is some(variance)
+        and identical(precision.standard_error, variance.sqrt())
+    }
 }
 
 // These claims come from the search's, and owe nothing to the audit.

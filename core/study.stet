@@ -100,7 +100,10 @@ pub fn Problem.new(study: Study, options: Options) -> Problem {
     max(result.model.columns.size, study.completed.size) <= study.runs
   }
 
-  claim if succeeds { result.stands_for(study) }
+  claim if succeeds { result.stands_for(study) and result.floor is none }
+  claim if succeeds {
+    identical(result.least_efficiency, study.least_efficiency) and study.least_efficiency <= 1.0
+  }
 
   var axes = axes_of(study.factors)
   terms = model.terms_of(axes, study.effects)
@@ -154,6 +157,14 @@ pub fn Problem.guarded(self, plain: [Point], price: F64 = F64.infinity()) -> Pro
     every points: List<Point> {
       valid.is_valid_sheet(result, points) == valid.is_valid_sheet(self, points)
     }
+  }
+
+  claim if succeeds {
+    result.floor is some(floor)
+      and @information(plain) returns fresh
+      and identical(floor.plain_score, fresh.score)
+      and floor.width == @model.columns.size
+      and identical(floor.least_efficiency, @least_efficiency)
   }
 
   floor = Floor {
@@ -229,6 +240,10 @@ pub fn Problem.whole_information(self, points: [Point], ridge: F64 = 0.0) -> Inf
 
 // Works out afresh what the search makes of a sheet.
 pub fn Problem.merit(self, points: [Point], ridge: F64 = 0.0) -> Merit {
+  claim if succeeds and @floor is none {
+    @information(points, ridge) returns fresh and identical(result.information, fresh)
+  }
+
   required = @information(points, ridge)
   floor = @floor else return Merit { information: required }
   Merit { information: @whole_information(points, ridge), guard: Guard { required, floor } }
