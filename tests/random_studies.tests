@@ -169,6 +169,35 @@ test "a guarded design keeps the rules and its floor, tells the truth and is a p
   expect_no_exchange_helps(study, design, plain_sheet)
 }
 
+// The textbook's own rounding is too large here, so the sheet is given back as completed.
+test "at a huge block variance, a suspect's standard error is what requiring it would give" {
+  set_time_limit(120s)
+  var planned = 0
+  for seed in 0..100 {
+    var rng = random.new(seed)
+    study = Study { ..suspicious_study(edit rng), block_variance: 1e9 }
+    options = Options { starts: 2, seed, weak_spots: 0 }
+    if study.blocks is :unblocked { continue }
+    plain_sheet = plan(Study { ..study, suspected: [] }, options) catch _ { continue }
+    design = plan(study, options)
+    expect_rules_kept(study, design)
+    done = Study { ..as_completed(study, design), suspected: [] }
+    gain = (plan(done, options).score - plain_sheet.score) / F64(design.precisions.size)
+    expect is_close(design.efficiency, gain.exp()) and gain.exp() >= study.least_efficiency - 1e-9
+    errors = textbook.suspects_of(study).flat_map(((effect, _)) => {
+      wider = textbook.requiring(done, [effect])
+      count = textbook.names_of(wider).size - design.precisions.size
+      required = plan(wider, options) catch _ { return List<F64?>.filled(count, none) }
+      required.precisions.last_items(count).map(each => some(each.standard_error))
+    })
+
+    expect design.suspects.map(each => each.standard_error) == errors
+    planned += 1
+  }
+
+  expect planned >= 25
+}
+
 // With one start there are too few climbs to stumble on the weakest spot, so the scan has to find
 // it. The seeds are fixed, so that a quick run tries as many studies as a thorough one.
 test "each weak spot is a local peak, and the first is the weakest if that's promised" {
