@@ -41,7 +41,8 @@ fn Sheet.new(problem: Problem, points: [Point], ridge: F64 = 0.0) -> Sheet {
   Sheet { merit: problem.merit(points, ridge), points }
 }
 
-// Whether the merit is exactly what working it out from the points gives.
+// Whether the merit is exactly what working it out from the points gives. With no floor, its
+// information is that of the required effects.
 pub spec fn Sheet.is_fresh(self, problem: Problem, ridge: F64) -> Bool {
   problem.merit(@points, ridge) returns fresh
     and identical(fresh, @merit)

@@ -1,5 +1,6 @@
 // What the search raises. For the plain sheet, that's just the information's score. A guarded one
 // counts the suspected effects too, and pays for any shortfall from the least efficiency.
+import hint
 import ./factors { Point }
 import ./information { Information, Leverage, Shift, Update }
 
@@ -62,12 +63,18 @@ pub fn Merit.leverage(self, row: [F64]) -> Leverages {
   }
 }
 
-pub fn Merit.ratio_for_shift(self, leverages: Leverages, weight: F64, shift: Shift) -> F64 {
+// This is called for every level that's tried. Without `inline` and the hint, the guard would add
+// 8% to a plain search.
+pub inline fn Merit.ratio_for_shift(self, leverages: Leverages, weight: F64, shift: Shift) -> F64 {
   ratio = @information.ratio_for_shift(leverages.whole, weight, shift)
   guard = @guard else return ratio
+  hint.cold_path()
+  ratio * guard.discount_for_shift(leverages, weight, shift)
+}
+
+fn Guard.discount_for_shift(self, leverages: Leverages, weight: F64, shift: Shift) -> F64 {
   leverage = leverages.required else panic("a guarded row has both leverages")
-  part = shift.within(guard.floor.width)
-  ratio * guard.discount(guard.required.ratio_for_shift(leverage, weight, part))
+  @discount(@required.ratio_for_shift(leverage, weight, shift.within(@floor.width)))
 }
 
 pub fn Merit.apply_shift(edit self, edit leverages: Leverages, weight: F64, shift: Shift) {
