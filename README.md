@@ -45,13 +45,17 @@ demo/main.stet plans eighteen loaves with six knobs. Build it with `stet build d
 | `blocks` | `:unblocked` (the default), `:of_size(n)` or `:sizes([…])`. Blocks cover the whole sheet, in order. |
 | `hard_to_change` | The factors that stay constant within a block. |
 | `block_variance` | The variance of the shift between blocks, over that of a run's noise. It's 1 by default, and at most 1e9, where blocks are as good as fixed effects. |
+| `suspected` | Effects to guard against without requiring them, each as `Suspicion { effect, size }`. See below. |
+| `least_efficiency` | The least `efficiency` that guarding may leave, from 0 to 1. It's 0.8 by default. |
 
 | In a Design | Says |
 |-|-|
 | `runs` | Each run's `settings`, `block` and `is_completed`. New runs come in a random order, within their blocks. |
 | `precisions` | Each coefficient's `standard_error`. Multiply it by the standard deviation of a run's noise. |
 | `weak_spots` | The allowed settings where the predicted mean has the largest `standard_error`, in the same unit. If `is_weakest_exact` is true, the first is the weakest of all. The rest always come from a search that may have missed a worse one. |
-| `score` | The logarithm of the determinant. To score a sheet of your own, give all of it as `completed`. |
+| `score` | The logarithm of the determinant, with any suspected effects counted. To score a sheet of your own, give all of it as `completed`. |
+| `efficiency` | The determinant for the required effects over the plain sheet's, to the power of one over their number of coefficients. The plain sheet is the one that you'd get with nothing suspected. |
+| `suspects` | Each suspected coefficient's `standard_error` and `leaks`. See below. |
 
 A number's coefficient is the change over half of its range. A label's is its difference from the
 mean of the labels, and the last label has none, since it's minus the sum of the others.
@@ -85,6 +89,68 @@ Where rules tie factors, the time grows with the square of their levels, or fast
 three parts takes 35 ms with 11 levels, and 8 s with 201. The search is weaker there too. For six to
 ten parts, it falls about 1% short of the best sheet in each coefficient's information.
 
+## Effects that you only suspect
+Six two-level knobs need 22 runs to estimate all their pairs. With 18, require the main effects and
+suspect the pairs, so that the spare runs go to guarding against them:
+
+```stet
+import lab/doptimal { Factor, Study, Suspicion }
+
+fn main() {
+  names: List<Text> = ["heat", "time", "speed", "load", "flow", "gap"]
+  study = Study {
+    factors: names.map(name => Factor.numbers(name, [-1.0, 1.0])),
+    runs: 18,
+    suspected: [Suspicion { effect: :interactions, size: 1.0 }],
+  }
+
+  Console.print("{doptimal.plan(study)}")
+}
+```
+
+The printed design then ends with a table that begins like this:
+
+```
+Suspected effects (efficiency 0.971)
+effect      std error  leaks into  leak
+heat*time   0.253      speed       0.250
+heat*speed  0.271      time        0.250
+heat*load   0.253      speed       0.250
+```
+
+For 3% of efficiency, no pair biases a main effect by more than 0.28 of its own size. On a plain
+sheet, the worst is typically from 0.45 to 0.83.
+- The standard error is what you'd get by requiring that whole effect, and no other. It's none, and
+  prints as a dash, if this sheet couldn't then estimate the effect.
+- A leak is how far a required estimate would be off if the suspected coefficient were really 1.
+  `leaks` has one for each precision. The table shows the largest outside the intercept, or dashes
+  if none is above 0.0005.
+
+Both count the blocks' shifts, and neither uses the sizes. Precisions and weak spots are still those
+of the required effects alone, and only required effects count toward too few runs or blocks. An
+effect that's also required is only required, and one that's suspected twice takes the larger size.
+
+**Choosing a size.** It's how large you expect the effect's coefficients to be, over the standard
+deviation of one run's noise, from 0.01 to 100. If runs scatter by 2 and a pair might shift the
+result by 1 either way, it's 0.5. If you have no idea, start with 1.
+- A small size mostly chooses among sheets that are equally efficient. At 0.1, the six knobs keep an
+  efficiency of 1.000, and no pair leaks more than 0.091.
+- A large size works to make the suspected effects estimable, as if they were required. That can
+  cost efficiency, down to your `least_efficiency`, and needn't make the leaks smaller.
+
+So try a few sizes, and compare their tables. Their scores aren't comparable, since the score adds
+1/size² to each suspected coefficient's information. With labels, it adds that times the mean
+products of the label codes, so their order doesn't matter.
+
+The search looks for the best score among the sheets that reach `least_efficiency`, allowing 1e-9
+for rounding. More starts only lower the score if they change the plain sheet. The efficiency can be
+above 1, if this search happens on a better sheet for the required effects than the plain one did.
+
+The time grows with the square or the cube of the number of coefficients, suspected ones included.
+With all pairs suspected, six switches take about 25 ms, 20 take 2.5 s, 30 take 16 s, and 40 take
+over two minutes and 550 MB. Over a million suspected coefficients are refused, but memory runs out
+long before that.
+
 ## What's proved, and what isn't
 Proved of every design that's returned, in the study's own words:
 - The sheet has exactly the requested number of runs, and starts with all the completed ones,
@@ -98,9 +164,15 @@ Proved of every design that's returned, in the study's own words:
 - `precisions` has as many entries as the requested effects and the intercept have coefficients,
   and the sheet has at least that many runs. Their names and order are only tested.
 - Each weak spot has offered settings and isn't forbidden, with sums added in the same way.
+- `efficiency` is at least `least_efficiency`, less 1e-9. That's checked on every call: a sheet that
+  falls short gives way to the plain one.
 
 Proved of the figures as the package computes them. That the formulas are right is only tested:
-- The score, the precisions and the weak spots are worked out afresh from the runs on the sheet.
+- The score, the efficiency, the precisions, the weak spots and the suspects' standard errors and
+  leaks are worked out afresh from the runs on the sheet.
+- The sheet is the one that the search finds while it ignores the suspected effects, or else it
+  scores more than that one, and its efficiency is measured against it. That's checked on every call
+  too. That it's the same plain sheet as you'd get by suspecting nothing is only tested.
 - Each of the four kinds of exchange either changes nothing, or makes a change whose computed gain
   is positive and updates the information for just that change. A climb never ends with a lower
   score than it began with. While a start is being prepared, these go by a stand-in score, which
@@ -120,10 +192,13 @@ Only tested:
 - The levels that `Factor.range` makes. The proofs start from those that a Factor lists.
 - The model's columns and all the linear algebra. Random studies are compared with a slow textbook
   version, which checks each figure and each weak spot.
+- Which effects count as suspected and at what size, and that suspecting one never makes the runs
+  or blocks too few.
 - That the sheet is good. The textbook confirms that no single exchange would improve it, and other
-  tests expect known optima, such as Hadamard matrices and the classical split-plot design.
+  tests expect known optima, such as Hadamard matrices and the classical split-plot design. A
+  small guarded study is compared with every sheet that it could have.
 - That a study isn't refused without cause, and that one is refused if it has enough runs by count
   but can't estimate an effect.
 - That the order of new runs is random, that a seed repeats its design, and that more starts never
-  do worse.
+  do worse, unless they change the plain sheet of a study with suspected effects.
 - The printed tables and the CSV.
