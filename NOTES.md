@@ -21,8 +21,8 @@
    allowing 1e-9 for rounding.
 10. Suspecting an effect never makes my runs or blocks too few.
 11. The efficiency, leaks and standard errors that I'm told are those of the sheet that I'm given.
-12. My sheet never scores less than the plain sheet would, which is the one that I'd get with nothing
-    suspected. More starts may lower my score only by changing the plain sheet.
+12. My sheet never scores less than the plain sheet would, which is the one that I'd get with
+    nothing suspected. More starts may lower my score only by changing the plain sheet.
 
 ## Other rules
 - Each block adds a random shift of its own, as in the usual split-plot model. Its variance is 1 by

@@ -1,6 +1,5 @@
 // What the search raises. For the plain sheet, that's just the information's score. A guarded one
 // counts the suspected effects too, and pays for any shortfall from the least efficiency.
-import hint
 import ./factors { Point }
 import ./information { Information, Leverage, Shift, Update }
 
@@ -63,12 +62,10 @@ pub fn Merit.leverage(self, row: [F64]) -> Leverages {
   }
 }
 
-// This is called for every level that's tried. Without `inline` and the hint, the guard would add
-// 8% to a plain search.
+// This is called for every level that's tried, so it's inline to spare a plain search the call.
 pub inline fn Merit.ratio_for_shift(self, leverages: Leverages, weight: F64, shift: Shift) -> F64 {
   ratio = @information.ratio_for_shift(leverages.whole, weight, shift)
   guard = @guard else return ratio
-  hint.cold_path()
   ratio * guard.discount_for_shift(leverages, weight, shift)
 }
 
