@@ -1,9 +1,10 @@
 # Notes
 
 ## Open questions
-- What should happen if the suspected effects are too many to hold? Runs don't limit them, and a
-  product of 70 factors with three labels each has 2^70 coefficients. For now, a study with over a
-  million is refused as having too many, since its information alone would take 8 TB.
+- With hard-to-change factors, should an even share of center runs come before the score? A block
+  with a center run has its hard factors at their center throughout, so sharing costs precision. For
+  now it does come first: they go in as many blocks as still leaves every effect estimable. Four
+  center runs in four blocks then leave just one block to show what a hard factor does.
 
 ## What must always hold
 1. My sheet has exactly as many runs as I asked for, counting those that I've done.
@@ -23,6 +24,9 @@
 11. The efficiency, leaks and standard errors that I'm told are those of the sheet that I'm given.
 12. My sheet never scores less than the plain sheet would, which is the one that I'd get with
     nothing suspected. More starts may lower my score only by changing the plain sheet.
+13. My sheet has at least as many center runs as I asked for.
+14. If I ask for no center runs, a study with at most 2,000 suspected coefficients gets the same
+    design as it did before they could be asked for.
 
 ## Other rules
 - Each block adds a random shift of its own, as in the usual split-plot model. Its variance is 1 by
@@ -68,3 +72,11 @@
   for a required one.
 - Each weak spot is a local peak: no allowed change to one of its settings is weaker. So there may
   be fewer than were asked for.
+- A study with more than 2,000 suspected coefficients is refused at once, before its runs are
+  counted. An effect that's also required doesn't count toward that.
+- New center runs go first to the blocks that have the fewest, counting completed ones. One sharing
+  is more even than another if more blocks have a center run, or else more have two, and so on.
+  Among those that are equally even, the score decides, and then chance.
+- Only the center runs that were asked for are shared evenly. Any more go where they score best.
+- A started block takes no center run unless its hard-to-change factors are at their center.
+- A forbidden center run is only refused if a new one is needed. Completed ones count regardless.
