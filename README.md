@@ -148,8 +148,8 @@ above 1, if this search happens on a better sheet for the required effects than 
 
 The time grows with the square or the cube of the number of coefficients, suspected ones included.
 With all pairs suspected, six switches take about 25 ms, 20 take 2.5 s, 30 take 16 s, and 40 take
-over two minutes and 550 MB. Over a million suspected coefficients are refused, but memory runs out
-long before that.
+over two minutes and 550 MB. A study with more than 2,000 suspected coefficients is refused at once.
+All the pairs of 63 switches make 1,953, and take about 950 MB even with only four starts.
 
 ## What's proved, and what isn't
 Proved of every design that's returned, in the study's own words:

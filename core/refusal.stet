@@ -47,8 +47,7 @@ pub Refusal is Shown {
       :block_forbidden(block) => "the rules forbid every run that could finish block {block}"
       :bad_suspected_size => "a suspected effect's size must be from 0.01 to 100"
       :bad_least_efficiency => "least_efficiency must be from 0 to 1"
-      :too_many_suspected =>
-        "the suspected effects have over a million coefficients, too many to hold"
+      :too_many_suspected => "the suspected effects have more than the limit of 2,000 coefficients"
     }
   }
 }

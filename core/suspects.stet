@@ -7,8 +7,8 @@ import ./refusal { Refusal }
 // `size` is how large the effect's coefficients are expected to be, in units of one run's noise.
 pub data Suspicion { effect: Effect, size: F64 }
 
-// Runs don't limit the suspected coefficients, but memory does: this many would take 8 TB.
-const max_columns = 1_000_000
+// Runs don't limit the suspected coefficients, but memory does: this many take about 1 GB.
+const max_columns = 2_000
 
 pub type Suspects {
   // The required columns, and then the suspected ones.

@@ -1,7 +1,7 @@
 // What a given sheet is worth when some effects are suspected, and which suspicions are refused.
-import doptimal { Effect, Factor, Options, Setting, Study, plan }
+import doptimal { Effect, Factor, Options, Refusal, Setting, Study, plan }
 import ./plain { is_close }
-import ./samples { knobs, numbers, suspect, switches }
+import ./samples { knobs, numbers, suspect, switches, varieties }
 
 const quick = Options { starts: 5 }
 
@@ -113,6 +113,27 @@ test "suspected effects that no memory could hold are refused, but not for too f
   factors = names.map(name => Factor.labels(name, ["x", "y", "z"]))
   asked = Study { factors, runs: 200, suspected: [suspect(:term(names))] }
   expect plan(asked) fails :too_many_suspected
+}
+
+test "the 2,016 pairs of 64 switches are refused, with a sentence that gives the limit" {
+  factors = List.filled_by(64, at => Factor.numbers("x{at}", [-1.0, 1.0]))
+  asked = Study { factors, runs: 70, suspected: [suspect(:interactions)] }
+  expect plan(asked) fails :too_many_suspected
+  expect "{Refusal.too_many_suspected}"
+    == "the suspected effects have more than the limit of 2,000 coefficients"
+}
+
+// A study within the limit goes on to have its runs counted, which saves planning it.
+test "the limit is 2,000 coefficients, each counted once, and none of them required" {
+  at_limit = Study {
+    factors: knobs(1, 2) + [varieties(2001)],
+    effects: [:term(["a"])],
+    runs: 1,
+    suspected: [suspect(:main_effects), suspect(:term(["seed"]))],
+  }
+
+  expect plan(at_limit) fails :too_few_runs(needed: 2)
+  expect plan(Study { ..at_limit, effects: [] }) fails :too_many_suspected
 }
 
 // The two runs can't tell the square from the cube, so only the sizes do.
