@@ -1,5 +1,5 @@
 // Coordinate exchange: improves a sheet one setting at a time, until no change helps.
-part forced, gains, guarded, order
+part centers, forced, gains, guarded, order
 
 import parallel
 import random
@@ -237,9 +237,10 @@ fn Sheet.sweep(edit self, problem: Problem, moves: Moves, edit rng: random.Rng) 
   claim is_valid_sheet(problem, @points)
 
   done = problem.completed.size
+  held = held_centers(problem, @points, edit rng)
   for at in shuffled(problem.layout.block_of(done), problem.layout.blocks.size, edit rng) {
     block = problem.layout.blocks[at]
-    if block.from >= done {
+    if block.from >= done and not held[block.from..block.to].has(true) {
       for factor in problem.hard {
         match moves {
           :single => @improve_block(problem, block, factor)
@@ -250,6 +251,7 @@ fn Sheet.sweep(edit self, problem: Problem, moves: Moves, edit rng: random.Rng) 
 
     var total = total_of(problem.scored().rows_at(@points[block.from..block.to]))
     for run in shuffled(max(block.from, done), block.to, edit rng) {
+      if held[run] { continue }
       match moves {
         :single => @improve_run(problem, block, run, edit total)
         :forced => for factor in problem.easy {
@@ -293,20 +295,23 @@ fn climb(problem: Problem, take start: Sheet, ridge: F64, edit rng: random.Rng) 
 fn random_sheet(problem: Problem, edit rng: random.Rng) -> List<Point> {
   claim if succeeds { is_valid_sheet(problem, result) }
 
+  held = draw_centers(problem, edit rng)
   var points = copy problem.completed
   for at, block in problem.layout.blocks {
-    finish_block(edit points, problem, block, at + 1, edit rng)
+    finish_block(edit points, problem, block, at + 1, held, edit rng)
   }
 
   points
 }
 
-// A block's first run, whether it's completed or drawn, sets its hard-to-change factors.
+// A block's first run, whether it's completed or drawn, sets its hard-to-change factors. So a new
+// block that has a center run begins with one.
 fn finish_block(
   edit points: List<Point>,
   problem: Problem,
   block: Block,
   number: Int,
+  held: [Bool],
   edit rng: random.Rng,
 ) {
   proved require points.size == max(problem.completed.size, block.from)
@@ -318,7 +323,9 @@ fn finish_block(
   }
 
   spec done = problem.completed.size
-  if points.size == block.from {
+  if points.size == block.from and held[block.from..block.to].has(true) {
+    points.push(problem.center)
+  } else if points.size == block.from {
     first = problem.region.draw(problem.region.blank, edit rng)
     points.push(first else fail Refusal.everything_forbidden)
   }
@@ -333,8 +340,13 @@ fn finish_block(
       is_valid_run(problem, points[run], leader, block.from < done)
     }
 
-    next = problem.region.draw(fixed, edit rng) else fail Refusal.block_forbidden(block: number)
-    points.push(next)
+    next = if held[points.size] {
+      some(problem.center)
+    } else {
+      problem.region.draw(fixed, edit rng)
+    }
+
+    points.push(next else fail Refusal.block_forbidden(block: number))
   }
 }
 

@@ -173,6 +173,11 @@ pub fn Axis.admit(edit self, setting: Setting) -> Level? {
   @settings.size - 1
 }
 
+// The level that a center run has. The offered numbers are in rising order.
+pub fn Axis.middle(self) -> Level {
+  if @scale is :categorical { 0 } else { (@offered - 1) / 2 }
+}
+
 pub fn Axis.numbers(self) -> List<F64> {
   claim if succeeds {
     result.size == @settings.size and every level, setting in @settings {

@@ -20,6 +20,8 @@ pub type Refusal =
   | bad_suspected_size
   | bad_least_efficiency
   | too_many_suspected
+  | center_forbidden
+  | block_off_center(block: Int)
 
 pub Refusal is Shown {
   fn text(self) -> Text {
@@ -48,6 +50,8 @@ pub Refusal is Shown {
       :bad_suspected_size => "a suspected effect's size must be from 0.01 to 100"
       :bad_least_efficiency => "least_efficiency must be from 0 to 1"
       :too_many_suspected => "the suspected effects have more than the limit of 2,000 coefficients"
+      :center_forbidden => "the rules forbid a center run"
+      :block_off_center(block) => "too little room for the center runs: block {block} holds a hard-to-change factor off center"
     }
   }
 }

@@ -30,6 +30,9 @@ pub data Study {
   suspected: List<Suspicion> = [],
   // The least efficiency that guarding against them may leave the required effects, from 0 to 1.
   least_efficiency: F64 = 0.8,
+  // The least number of runs, completed or new, with each factor at its middle number, or the lower
+  // of the middle two, or else at its first label.
+  center_runs: Size = 0,
 }
 
 pub type Starts = Size where it > 0
@@ -63,6 +66,8 @@ pub type Problem {
   pub readonly easy: List<Size>,
   pub readonly runs: Size,
   pub readonly completed: List<Point>,
+  pub readonly center: Point,
+  pub readonly center_runs: Size,
 }
   claim @region.is_over(@axes)
   claim layout.end_of(@layout.blocks) == @runs and @completed.size <= @runs
@@ -124,7 +129,14 @@ pub fn Problem.new(study: Study, options: Options) -> Problem {
   easy = all.filter(factor => not hard.has(factor))
 
   // This rough count comes first, since a model that's far too large might not fit in memory.
-  require_runs(study, max(model.column_count(axes, terms), completed.size))
+  columns = model.column_count(axes, terms)
+  center = axes.map(axis => axis.middle())
+  if study.runs < max(columns, completed.size) {
+    repeats = max(study.center_runs - 1, 0)
+    fixed = completed.size + centers_missing(completed, center, study.center_runs)
+    fail Refusal.too_few_runs(needed: max(columns.saturating_add(repeats), fixed))
+  }
+
   problem = Problem {
     model: Model.new(axes, terms),
     suspects: Suspects.new(axes, terms, sizes),
@@ -136,9 +148,12 @@ pub fn Problem.new(study: Study, options: Options) -> Problem {
     axes,
     runs: study.runs,
     completed,
+    center,
+    center_runs: study.center_runs,
   }
 
-  require_runs(study, max(problem.model.columns.size, completed.size + problem.open_columns()))
+  fixed = completed.size + problem.missing_centers()
+  require_runs(study, max(problem.model.columns.size, fixed + problem.open_columns()))
   problem.check_blocks(study)
   problem
 }
@@ -184,6 +199,13 @@ pub inline fn Problem.scored(self) -> read Model {
   if @floor is none { @model } else { @suspects.model }
 }
 
+// How many center runs the new runs have to supply.
+pub fn Problem.missing_centers(self) -> Size { centers_missing(@completed, @center, @center_runs) }
+
+fn centers_missing(completed: [Point], center: Point, asked: Size) -> Size {
+  max(asked - completed.count(point => point == center), 0)
+}
+
 fn require_runs(study: Study, needed: Int) {
   if study.runs < needed { fail Refusal.too_few_runs(needed: needed) }
 }
@@ -218,14 +240,16 @@ fn Problem.check_blocks(self, study: Study) {
   }
 }
 
-// Counts the columns that the completed runs leave open. A new run can settle at most one.
+// Counts the columns that the completed and center runs leave open. Any other run can settle at
+// most one.
 fn Problem.open_columns(self) -> Size {
   for at, point in @completed {
     row = @suspects.model.row_at(point)
     if not math.dot(row, row).is_finite() { fail Refusal.bad_completed_run(run: at + 1) }
   }
 
-  rows = @model.rows_at(@completed)
+  var rows = @model.rows_at(@completed)
+  if @missing_centers() > 0 { rows.push(@model.row_at(@center)) }
   Cholesky.new(matrix.cross_products(rows, @model.columns.size)).dependent.size
 }
 
