@@ -34,10 +34,14 @@ fn can_be_center(problem: Problem, run: Size) -> Bool {
   problem.hard.all(factor => first[factor] == problem.center[factor])
 }
 
-// Unmarks new runs until just as many marks are left as the study asks for.
+// Unmarks new runs until just as many marks are left as the study asks for. Each comes off the
+// block that has the most, or off a random one of those, so the rest are as even as they can be.
 fn thinned(problem: Problem, marks: [Bool], edit rng: random.Rng) -> List<Bool> {
+  ranks = ranks_in_blocks(problem, marks)
+  var runs = shuffled(problem.completed.size, problem.runs, edit rng)
+  runs.sort_by(run => -ranks[run])
   var kept = copy marks, count = marks.count(mark => mark)
-  for run in shuffled(problem.completed.size, problem.runs, edit rng) {
+  for run in runs {
     if kept[run] and count > problem.center_runs {
       kept[run] = false
       count -= 1
@@ -45,4 +49,18 @@ fn thinned(problem: Problem, marks: [Bool], edit rng: random.Rng) -> List<Bool> 
   }
 
   kept
+}
+
+// For each run, how many marks come before it in its block.
+fn ranks_in_blocks(problem: Problem, marks: [Bool]) -> List<Int> {
+  var ranks = List<Int>()
+  for block in problem.layout.blocks {
+    var earlier = 0
+    for mark in marks[block.from..block.to] {
+      ranks.push(earlier)
+      earlier += Int(mark)
+    }
+  }
+
+  ranks
 }

@@ -1,0 +1,65 @@
+// How center runs are shared among blocks.
+import doptimal { Design, Options, Study, plan }
+import ./samples { column, knobs, numbers, suspect }
+
+const quick = Options { starts: 5 }
+
+// The number of runs in each block that have every knob at 0.
+fn shares(design: Design) -> List<Int> {
+  design.runs.chunks_by(run => run.block).map(runs => {
+    Int(runs.count(run => run.settings.all(setting => setting == :number(0.0))))
+  })
+}
+
+fn in_threes(center_runs: Size, done: [F64] = []) -> Study {
+  completed = done.map(x => numbers([x]))
+  Study { factors: knobs(1, 3), runs: 9, blocks: :of_size(3), center_runs, completed }
+}
+
+test "three blocks get one center run each" {
+  design = plan(in_threes(3))
+  expect design.score.to_fixed(3) == "2.603"
+  for block in column(design, 0).chunks(3) { expect block.sorted_by(x => x) == [-1.0, 0.0, 1.0] }
+}
+
+test "one of them gets a fourth" {
+  design = plan(in_threes(4))
+  expect shares(design).sorted() == [1, 1, 2] and design.score.to_fixed(3) == "2.363"
+}
+
+test "any block may get the extra one, even a started one" {
+  set_time_limit(120s)
+  asked = each(in_threes(4), in_threes(4, [0.0]), in_threes(4, [1.0]))
+  found = Set.of(List.filled_by(40, seed => shares(plan(asked, Options { ..quick, seed }))))
+  expect found.keys().sorted() == [[1, 1, 2], [1, 2, 1], [2, 1, 1]]
+}
+
+test "a block that's full or done leaves its share to the others" {
+  expect shares(plan(Study { ..in_threes(7), blocks: :sizes([1, 4, 4]) }, quick)) == [1, 3, 3]
+  expect shares(plan(in_threes(4, [1.0, -1.0, 1.0]), quick)) == [0, 2, 2]
+  expect shares(plan(in_threes(6, [1.0, -1.0]), quick)).sorted() == [1, 2, 3]
+}
+
+test "completed center runs count toward their block's share" {
+  expect shares(plan(in_threes(3, [0.0]), quick)) == [1, 1, 1]
+  expect shares(plan(in_threes(4, [0.0, 0.0]), quick)) == [2, 1, 1]
+  expect shares(plan(in_threes(3, [0.0, 0.0, 0.0]), quick)) == [3, 0, 0]
+}
+
+// An odd block can't balance its ends, so it has the most to spare.
+test "among blocks of different sizes, the score decides which gets a center run" {
+  asked = Study { ..in_threes(1), blocks: :sizes([2, 3, 4]) }
+  expect shares(plan(asked, Options { seed: each(1..=5) })) == [0, 1, 0]
+}
+
+test "a guarded sheet shares them evenly too" {
+  asked = Study {
+    factors: knobs(3, 3),
+    runs: 12,
+    blocks: :sizes([2, 4, 6]),
+    center_runs: 3,
+    suspected: [suspect(:interactions)],
+  }
+
+  expect shares(plan(asked, Options { ..quick, seed: each(1..=5) })) == [1, 1, 1]
+}
