@@ -419,10 +419,22 @@ fn Outcome.score(self) -> F64 {
 // A tie goes to the earlier start, even if rounding favors the later one.
 fn is_better(later: F64, earlier: F64) -> Bool { later > earlier + least_ratio.ln() }
 
-fn keep_better(edit best: Outcome, take other: Outcome) {
+// An even share of center runs comes before the score.
+fn Outcome.beats(self, problem: Problem, earlier: Outcome) -> Bool {
+  if problem.missing_centers() > 0 and self is :found(sheet) and earlier is :found(rival) {
+    (own, other) = (crowding(problem, sheet.points), crowding(problem, rival.points))
+    if own != other and not sheet.merit.falls_short() and not rival.merit.falls_short() {
+      return own < other
+    }
+  }
+
+  is_better(@score(), earlier.score())
+}
+
+fn keep_better(problem: Problem, edit best: Outcome, take other: Outcome) {
   claim identical(best, old best) or identical(best, old other)
 
-  if is_better(other.score(), best.score()) { best = other }
+  if other.beats(problem, best) { best = other }
 }
 
 // Each start has its own stream of random numbers, so the answer doesn't depend on how many cores
@@ -435,7 +447,7 @@ fn best_of(problem: Problem, seed: Int, from: Int, to: Int) -> Outcome {
   var best = run_start(problem, edit rng)
   for start in from + 1..to {
     rng = random.stream(seed, start)
-    keep_better(edit best, run_start(problem, edit rng))
+    keep_better(problem, edit best, run_start(problem, edit rng))
   }
 
   best
@@ -456,7 +468,7 @@ fn best_outcome(problem: Problem, starts: Size, seed: Int) -> Outcome {
   for at in 1..parts {
     invariant is_sound(problem, outcome)
 
-    keep_better(edit outcome, outcomes[at])
+    keep_better(problem, edit outcome, outcomes[at])
   }
 
   outcome
@@ -469,13 +481,20 @@ pub fn best_sheet(problem: Problem, starts: Size, seed: Int) -> Sheet {
     is_valid_sheet(problem, result.points) and result.is_fresh(problem, 0.0)
   }
 
-  best = match best_outcome(problem, starts, seed) {
+  outcome = best_outcome(problem, starts, seed)
+  if outcome is not :found(_) and problem.missing_centers() > 0 and not problem.hard.is_empty() {
+    return reordered(problem, gathered(problem, outcome, starts, seed), seed)
+  }
+
+  reordered(problem, sheet_of(problem, outcome), seed)
+}
+
+fn sheet_of(problem: Problem, take outcome: Outcome) -> Sheet {
+  match take outcome {
     :found(sheet) => sheet
     :singular(column) => fail Refusal.cannot_estimate(problem.model.columns[column].name())
     :gave_up => fail Refusal.too_many_dead_ends
   }
-
-  reordered(problem, best, seed)
 }
 
 fn reordered(problem: Problem, take best: Sheet, seed: Int) -> Sheet {

@@ -22,6 +22,7 @@ pub type Refusal =
   | too_many_suspected
   | center_forbidden
   | block_off_center(block: Int)
+  | centers_hide(Text)
 
 pub Refusal is Shown {
   fn text(self) -> Text {
@@ -52,6 +53,9 @@ pub Refusal is Shown {
       :too_many_suspected => "the suspected effects have more than the limit of 2,000 coefficients"
       :center_forbidden => "the rules forbid a center run"
       :block_off_center(block) => "too little room for the center runs: block {block} holds a hard-to-change factor off center"
+      :centers_hide(effect) =>
+        "center runs hold their blocks' hard-to-change factors at the center, "
+          + "and then no sheet was found that can tell {effect} from the other effects"
     }
   }
 }

@@ -68,6 +68,8 @@ pub type Problem {
   pub readonly completed: List<Point>,
   pub readonly center: Point,
   pub readonly center_runs: Size,
+  // The most blocks to share them among, not counting those that have a completed one.
+  pub readonly max_center_blocks: Size,
 }
   claim @region.is_over(@axes)
   claim layout.end_of(@layout.blocks) == @runs and @completed.size <= @runs
@@ -150,6 +152,7 @@ pub fn Problem.new(study: Study, options: Options) -> Problem {
     completed,
     center,
     center_runs: study.center_runs,
+    max_center_blocks: study.runs,
   }
 
   fixed = completed.size + problem.missing_centers()
@@ -166,6 +169,12 @@ pub fn Problem.with_block_variance(self, variance: F64) -> Problem {
 
   Problem { ..self, layout: @layout.with_variance(variance) }
 }
+
+pub fn Problem.with_max_center_blocks(self, limit: Size) -> Problem {
+  Problem { ..self, max_center_blocks: limit }
+}
+
+pub fn Problem.without_center_runs(self) -> Problem { Problem { ..self, center_runs: 0 } }
 
 // The same sheets are valid here too, but they're scored with the suspected effects counted.
 pub fn Problem.guarded(self, plain: [Point], price: F64 = F64.infinity()) -> Problem {
