@@ -107,11 +107,52 @@ pub fn suspicious_study(edit rng: Rng) -> Study {
   study
 }
 
-// Returns none if the rules leave no way to fill the sheet.
+// Either kind, with center runs asked for. A block that's been started may be at the center.
+pub fn centered_study(edit rng: Rng) -> Study {
+  var study = if rng.chance(0.3) { suspicious_study(edit rng) } else { random_study(edit rng) }
+  study.center_runs = rng.between(1, 5)
+  if rng.chance(0.3) {
+    study.completed = List.filled(rng.between(1, 3), textbook.center_of(study))
+  }
+
+  study
+}
+
+// Is small enough that every sheet can be tried.
+pub fn tiny_study(edit rng: Rng) -> Study {
+  runs = rng.between(4, 6)
+  var study = Study {
+    factors: [Factor.numbers("a", [3.0, 0.0, 1.0]), Factor.labels("kind", ["x", "y"])],
+    runs,
+    center_runs: rng.between(1, runs - 2),
+    blocks: random_blocks(edit rng, runs),
+    hard_to_change: names.filter(name => name != "b" and rng.chance(0.4)),
+  }
+
+  if rng.chance(0.4) {
+    study.effects.push(pick<Effect>(edit rng, [:interactions, :squares]))
+  }
+
+  study.completed = random_sheet(study, edit rng)?.first_items(rng.below(3)) else []
+  if rng.chance(0.3) {
+    study.forbidden = [[:above("a", 2.0), :equals("kind", :label("x"))]]
+  }
+
+  study
+}
+
+// Returns none if the rules leave no way to fill the sheet, or it ends up short of center runs.
 pub fn random_sheet(study: Study, edit rng: Rng) -> List<Settings>? {
   var runs = copy study.completed
-  while runs.size < study.runs { runs.push(try rng.choice(textbook.next_runs(study, runs))) }
-  runs
+  center = textbook.center_of(study)
+  while runs.size < study.runs {
+    next = textbook.next_runs(study, runs)
+    missing = study.center_runs - runs.count(run => run == center)
+    is_center = missing > 0 and next.has(center) and rng.below(study.runs - runs.size) < missing
+    runs.push(if is_center { center } else { try rng.choice(next) })
+  }
+
+  if runs.count(run => run == center) < study.center_runs { none } else { runs }
 }
 
 // Has so few runs to spare that most random sheets are singular. Its numbers are 0, 0.5 and 1.

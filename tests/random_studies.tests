@@ -1,7 +1,7 @@
 // Plans small studies that mix every feature, and checks each answer against the textbook.
 import doptimal { Design, Options, Study, plan }
 import random
-import ./drawn { random_sheet, random_study, suspicious_study }
+import ./drawn { centered_study, random_sheet, random_study, suspicious_study, tiny_study }
 import ./plain { Grid, is_close }
 import ./samples { as_completed, knobs }
 import ./textbook { Settings }
@@ -10,6 +10,7 @@ fn expect_rules_kept(study: Study, design: Design) {
   runs = design.runs.map(run => run.settings)
   expect design.factors == study.factors.map(factor => factor.name)
   expect design.runs.size == study.runs
+  expect runs.count(run => run == textbook.center_of(study)) >= study.center_runs
   expect design.runs.map(run => run.block) == textbook.blocks_of(study)
   for at, run in design.runs {
     expect run.is_completed == (at < study.completed.size)
@@ -97,9 +98,13 @@ fn efficiency_of(study: Study, weights: Grid, runs: [Settings], plain_sheet: Des
   (determinant / plain_sheet.score.exp()).pow(1.0 / F64(plain_sheet.precisions.size))
 }
 
-// Given a plain sheet, an exchange only counts if it keeps the least efficiency.
+// Given a plain sheet, an exchange only counts if it keeps the least efficiency. One that changes
+// a center run only counts if there's one to spare, and no block to share them among.
 fn expect_no_exchange_helps(study: Study, design: Design, plain_sheet: Design? = none) {
-  weights = textbook.weights_of(study)
+  (weights, center) = (textbook.weights_of(study), textbook.center_of(study))
+  has_spare = design.runs.count(run => run.settings == center) > study.center_runs
+  needs_new = study.completed.count(run => run == center) < study.center_runs
+  is_center_held = needs_new and not (has_spare and study.blocks is :unblocked)
   for at, run in design.runs {
     for factor, knob in study.factors {
       is_hard = study.hard_to_change.has(knob.name)
@@ -108,6 +113,7 @@ fn expect_no_exchange_helps(study: Study, design: Design, plain_sheet: Design? =
       })
 
       if moved[0] != at or run.is_completed { continue }
+      if is_center_held and moved.any(other => design.runs[other].settings == center) { continue }
       for setting in textbook.levels_of(knob) {
         var runs = design.runs.map(each => each.settings)
         for other in moved { runs[other][factor] = setting }
@@ -167,6 +173,69 @@ test "a guarded design keeps the rules and its floor, tells the truth and is a p
   expect_true_weak_spots(study, design)
   expect_floor_kept(study, design, plain_sheet)
   expect_no_exchange_helps(study, design, plain_sheet)
+}
+
+test "so does a design with center runs, and luck finds no sheet that's more even" (seed: u32) {
+  set_time_limit(120s)
+  var rng = random.new(seed)
+  study = centered_study(edit rng)
+  (options, weights) = (Options { starts: 30, seed }, textbook.weights_of(study))
+  rivals = List
+    .filled_by(8, _ => random_sheet(study, edit rng))
+    .filter_map(runs => runs)
+    .filter(runs => plain.determinant(textbook.information_of(study, weights, runs)) >= 1e-9)
+
+  plain_sheet = plan(Study { ..study, suspected: [] }, options) catch _ {
+    expect rivals.is_empty()
+    return
+  }
+
+  design = plan(study, options)
+  expect_rules_kept(study, design)
+  expect_true_figures(study, design)
+  expect_true_suspects(study, design)
+  expect_true_weak_spots(study, design)
+  expect_floor_kept(study, design, plain_sheet)
+  expect_no_exchange_helps(study, design, plain_sheet)
+  evenness = evenness_of(study, design.runs.map(run => run.settings))
+  expect rivals.all(runs => evenness_of(study, runs) <= evenness)
+}
+
+fn evenness_of(study: Study, runs: [Settings]) -> List<Int> {
+  textbook.evenness_of(study, runs) else panic("the sheet has too few center runs")
+}
+
+// The evenness and the determinant of the best sheet that begins with these runs, if there is one.
+fn best_from(study: Study, weights: Grid, runs: [Settings]) -> (List<Int>, F64)? {
+  centers = runs.count(run => run == textbook.center_of(study))
+  if centers + study.runs - runs.size < study.center_runs { return none }
+  if runs.size < study.runs {
+    next = textbook.next_runs(study, runs)
+    return next.filter_map(run => best_from(study, weights, runs + [run])).max_by(best => best)
+  }
+
+  determinant = textbook.determinant_of(study, weights, runs)
+  if determinant < 1e-9 { none } else { (evenness_of(study, runs), determinant) }
+}
+
+test "a tiny study gets the best of its most even sheets, and is only refused if it has none" {
+  set_time_limit(120s)
+  var planned = 0
+  for seed in 0..200 {
+    var rng = random.new(seed)
+    study = tiny_study(edit rng)
+    (evenness, determinant) = best_from(study, textbook.weights_of(study), study.completed) else {
+      expect plan(study) fails _
+      continue
+    }
+
+    design = plan(study)
+    expect evenness_of(study, design.runs.map(run => run.settings)) == evenness
+    expect is_close(design.score, determinant.ln())
+    planned += 1
+  }
+
+  expect planned >= 100
 }
 
 // The textbook's own rounding is too large here, so the sheet is given back as completed.

@@ -210,3 +210,35 @@ pub fn determinant_of(study: Study, weights: Grid, runs: [Settings]) -> F64 {
 
   plain.determinant(information)
 }
+
+// A middle number has as many below it as above it, or one fewer.
+pub fn center_of(study: Study) -> Settings {
+  study.factors.map(factor => match factor.levels {
+    :labels(labels) => Setting.label(labels[0])
+    :numbers(values) => Setting.number(
+      values.first_where(value => {
+        values.count(other => other > value) - values.count(other => other < value) is 0 | 1
+      }) else panic("one is in the middle")
+    )
+  })
+}
+
+// How many center runs each block has, from the fewest up, with no more new ones counted than were
+// asked for. The greater list is the more even. It's none if the sheet has too few.
+pub fn evenness_of(study: Study, runs: [Settings]) -> List<Int>? {
+  (center, blocks) = (center_of(study), blocks_of(study))
+  var counts = Map<Int, Int>(), new = List<Int>()
+  for at, run in runs {
+    block = blocks[at] else 0
+    counts.get_or_insert(block, 0) += Int(run == center)
+    if run == center and at >= study.completed.size { new.push(block) }
+  }
+
+  if counts.values().sum() < study.center_runs { return none }
+  while counts.values().sum() > study.center_runs {
+    fullest = new.find_max_by(block => counts.get(block) else 0) else break
+    counts.get_or_insert(new.remove(fullest), 0) -= 1
+  }
+
+  counts.values().sorted()
+}
