@@ -132,3 +132,24 @@ test "a block that was started off center takes no center run" {
   expect "{Refusal.block_off_center(block: 1)}"
     == "too little room for the center runs: block 1 holds a hard-to-change factor off center"
 }
+
+fn sheet_of(study: Study) -> Text {
+  plan(study, quick).runs.map(run => run.settings.map(each => each.text()).join(",")).join(" ")
+}
+
+// These were recorded before center runs could be asked for.
+test "a study that asks for none gets the sheet that it always did" {
+  curve = Study { factors: knobs(2, 3), effects: [:main_effects, :squares], runs: 8 }
+  expect sheet_of(curve) == "1,-1 0,1 -1,1 0,0 -1,0 -1,-1 1,1 1,0"
+  split = Study {
+    ..curve,
+    blocks: :of_size(2),
+    hard_to_change: ["a"],
+    completed: [numbers([0.0, 0.0])],
+    forbidden: [[:above("a", 0.0), :above("b", 0.0)]],
+  }
+
+  expect sheet_of(split) == "0,0 0,-1 -1,1 -1,0 1,-1 1,0 0,1 0,-1"
+  wary = Study { ..split, effects: [:main_effects], suspected: [suspect(:squares)] }
+  expect sheet_of(wary) == "0,0 0,1 -1,1 -1,-1 1,-1 1,0 -1,1 -1,-1"
+}
