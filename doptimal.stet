@@ -79,6 +79,9 @@ pub fn plan(study: Study, options: Options = Options {}) -> Design fails Refusal
   // No hard-to-change factor changes inside a block.
   claim if succeeds { sheet.holds_hard_factors(study, result.runs) }
 
+  // The sheet has at least as many center runs as were asked for.
+  claim if succeeds { sheet.has_center_runs(study, result.runs) }
+
   // Every figure is worked out from the very runs on the sheet. That's the plain sheet, or else it
   // scores more, and its efficiency is measured against the plain one.
   claim if succeeds {

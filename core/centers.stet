@@ -8,6 +8,11 @@ type Favor = roomy | cramped | neither
 // Marks the runs of a start that are to be held. Starts differ in which blocks they favor, so the
 // score gets to choose among the even sharings.
 fn draw_centers(problem: Problem, edit rng: random.Rng) -> List<Bool> {
+  claim if succeeds {
+    are_enough(problem, result)
+      and every block in problem.layout.blocks { valid.has_room_for(problem, block, result) }
+  }
+
   if problem.missing_centers() == 0 { return completed_centers(problem) }
   if not problem.region.allows(problem.center) { fail Refusal.center_forbidden }
 
@@ -23,8 +28,15 @@ fn draw_centers(problem: Problem, edit rng: random.Rng) -> List<Bool> {
 
 // Marks the center runs that a sweep has to leave alone.
 fn held_centers(problem: Problem, points: [Point], edit rng: random.Rng) -> List<Bool> {
+  proved require is_valid_sheet(problem, points)
+  claim are_enough(problem, result) and has_centers_at(problem, points, result)
+
   if problem.missing_centers() == 0 { return completed_centers(problem) }
   thinned(problem, centers_among(problem, points), :roomy, edit rng)
+}
+
+spec fn are_enough(problem: Problem, marks: [Bool]) -> Bool {
+  marks.size == problem.runs and marks.count(mark => mark) >= problem.center_runs
 }
 
 fn centers_among(problem: Problem, points: [Point]) -> List<Bool> {
@@ -33,7 +45,7 @@ fn centers_among(problem: Problem, points: [Point]) -> List<Bool> {
 
 fn completed_centers(problem: Problem) -> List<Bool> {
   done = problem.completed
-  List.filled_by(problem.runs, run => run < done.size and done[run] == problem.center)
+  centers_among(problem, done) + List.filled(problem.runs - done.size, false)
 }
 
 // Marks each run that is a center run already, or could be one.
@@ -50,6 +62,12 @@ fn can_be_center(problem: Problem, run: Size) -> Bool {
 
 // Unmarks new runs until just as many marks are left as the study asks for.
 fn thinned(problem: Problem, marks: [Bool], favor: Favor, edit rng: random.Rng) -> List<Bool> {
+  claim result.size == marks.size and every run, mark in result {
+    if mark { marks[run] }
+  }
+
+  claim if are_enough(problem, marks) { are_enough(problem, result) }
+
   turns = turns_of(problem, marks, favor, edit rng)
   var kept = copy marks, count = marks.count(mark => mark)
   for run in reverse new_runs(problem).sorted_by(run => turns[run]) {
@@ -146,6 +164,10 @@ fn dealt_rounds(problem: Problem, points: [Point]) -> List<Int> {
 // few blocks to vary them. This gives up one block at a time, until a start finds a sheet.
 fn gathered(problem: Problem, take even: Outcome, starts: Size, seed: Int) -> Sheet {
   require starts > 0
+  proved require even is not :found(_)
+  claim if succeeds {
+    is_valid_sheet(problem, result.points) and result.is_fresh(problem, 0.0)
+  }
 
   // The center runs aren't to blame if the study is refused without them too.
   _ = sheet_of(problem, best_outcome(problem.without_center_runs(), starts, seed))
@@ -155,7 +177,11 @@ fn gathered(problem: Problem, take even: Outcome, starts: Size, seed: Int) -> Sh
     narrower = problem.with_max_center_blocks(limit)
     if not is_within_limit(narrower, thinned(narrower, places, :roomy, edit rng)) { break }
     outcome = best_outcome(narrower, starts, seed)
-    if outcome is :found(_) { break }
+    if outcome is :found(sheet) {
+      return Sheet.new(problem, sheet.points) catch _ {
+        panic("the limit changes no sheet's score")
+      }
+    }
   }
 
   sheet_of(problem, outcome) catch :cannot_estimate(effect) { fail Refusal.centers_hide(effect) }

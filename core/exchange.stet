@@ -11,7 +11,10 @@ import ./merit { Leverages, Merit }
 import ./refusal { Refusal }
 import ./region { agree_apart_from, one_change }
 import ./study { Problem }
-import ./valid { is_new_block, is_new_run, is_valid_new_block, is_valid_run, is_valid_sheet }
+import ./valid {
+  agree_outside, has_centers_at, has_valid_runs, is_new_block, is_new_run, is_valid_new_block,
+  is_valid_run, is_valid_sheet,
+}
 
 // A smaller gain than this could be rounding error, and chasing those would go round in circles.
 const least_ratio = 1.0 + 1e-9
@@ -65,8 +68,9 @@ fn Sheet.focus_on(self, problem: Problem, block: Block, run: Size, total: [F64])
 // Tries each easy factor of one run in turn. `total` is the sum of its block's rows, and is kept
 // so.
 fn Sheet.improve_run(edit self, problem: Problem, block: Block, run: Size, edit total: [F64]) {
-  proved require is_valid_sheet(problem, @points) and is_new_run(problem, block, run)
-  claim is_valid_sheet(problem, @points)
+  proved require has_valid_runs(problem, @points) and is_new_run(problem, block, run)
+  claim has_valid_runs(problem, @points)
+  claim agree_outside(old @points, @points, run, run + 1)
 
   var focus = @focus_on(problem, block, run, total), amounts = List<F64>()
   for factor in problem.easy {
@@ -157,8 +161,9 @@ fn BlockFocus.update_to(self, problem: Problem, runs: [Point], columns: [Size]) 
 
 // Tries each level of a hard-to-change factor, in all of a block's runs at once.
 fn Sheet.improve_block(edit self, problem: Problem, block: Block, factor: Size) {
-  proved require is_valid_sheet(problem, @points) and is_new_block(problem, block)
-  claim is_valid_sheet(problem, @points)
+  proved require has_valid_runs(problem, @points) and is_new_block(problem, block)
+  claim has_valid_runs(problem, @points)
+  claim agree_outside(old @points, @points, block.from, block.to)
   claim is_block_gain(problem, block, problem.scored().columns_using[factor], old self, self)
 
   columns = problem.scored().columns_using[factor]
@@ -219,14 +224,21 @@ spec fn fits(problem: Problem, block: Block, runs: [Point]) -> Bool {
 }
 
 fn put_block(edit points: [Point], problem: Problem, block: Block, runs: [Point]) {
-  proved require is_valid_sheet(problem, points) and is_new_block(problem, block)
+  proved require has_valid_runs(problem, points) and is_new_block(problem, block)
   proved require fits(problem, block, runs)
-  claim is_valid_sheet(problem, points)
+  claim has_valid_runs(problem, points)
+  claim valid.center_count(problem, points)
+    == valid.center_count(problem, old points)
+      - valid.center_count(problem, (old points)[block.from..block.to])
+      + valid.center_count(problem, runs)
   claim every run, point in points {
     point == if block.from <= run < block.to { runs[run - block.from] } else { (old points)[run] }
   }
 
   for at, point in runs { points[block.from + at] = point }
+  prove points == (old points)[..block.from] + runs + (old points)[block.to..]
+  prove old points
+    == (old points)[..block.from] + (old points)[block.from..block.to] + (old points)[block.to..]
 }
 
 type Moves = single | forced
@@ -239,9 +251,13 @@ fn Sheet.sweep(edit self, problem: Problem, moves: Moves, edit rng: random.Rng) 
   done = problem.completed.size
   held = held_centers(problem, @points, edit rng)
   for at in shuffled(problem.layout.block_of(done), problem.layout.blocks.size, edit rng) {
+    invariant has_valid_runs(problem, @points) and has_centers_at(problem, @points, held)
+
     block = problem.layout.blocks[at]
     if block.from >= done and not held[block.from..block.to].has(true) {
       for factor in problem.hard {
+        invariant has_valid_runs(problem, @points) and has_centers_at(problem, @points, held)
+
         match moves {
           :single => @improve_block(problem, block, factor)
           :forced => @force_block(problem, block, factor, edit rng)
@@ -251,15 +267,21 @@ fn Sheet.sweep(edit self, problem: Problem, moves: Moves, edit rng: random.Rng) 
 
     var total = total_of(problem.scored().rows_at(@points[block.from..block.to]))
     for run in shuffled(max(block.from, done), block.to, edit rng) {
+      invariant has_valid_runs(problem, @points) and has_centers_at(problem, @points, held)
+
       if held[run] { continue }
       match moves {
         :single => @improve_run(problem, block, run, edit total)
         :forced => for factor in problem.easy {
+          invariant has_valid_runs(problem, @points) and has_centers_at(problem, @points, held)
+
           @force_run(problem, block, run, factor, edit total, edit rng)
         }
       }
     }
   }
+
+  proof valid.marks_are_counted(problem, @points, held)
 }
 
 fn shuffled(from: Size, to: Size, edit rng: random.Rng) -> List<Size> {
@@ -301,6 +323,7 @@ fn random_sheet(problem: Problem, edit rng: random.Rng) -> List<Point> {
     finish_block(edit points, problem, block, at + 1, held, edit rng)
   }
 
+  proof valid.marks_are_counted(problem, points, held)
   points
 }
 
@@ -316,10 +339,14 @@ fn finish_block(
 ) {
   proved require points.size == max(problem.completed.size, block.from)
   proved require problem.completed.is_prefix_of(points)
+  proved require valid.has_room_for(problem, block, held)
   claim if succeeds {
     (old points).is_prefix_of(points)
       and points.size == max(problem.completed.size, block.to)
       and valid.is_valid_block(problem, block, points)
+      and every run in block.from..block.to {
+        if held[run] { points[run] == problem.center }
+      }
   }
 
   spec done = problem.completed.size
@@ -340,13 +367,16 @@ fn finish_block(
       is_valid_run(problem, points[run], leader, block.from < done)
     }
 
-    next = if held[points.size] {
-      some(problem.center)
-    } else {
-      problem.region.draw(fixed, edit rng)
+    invariant every run in block.from..min(points.size, block.to) {
+      if held[run] { points[run] == problem.center }
     }
 
-    points.push(next else fail Refusal.block_forbidden(block: number))
+    if held[points.size] {
+      points.push(problem.center)
+    } else {
+      next = problem.region.draw(fixed, edit rng) else fail Refusal.block_forbidden(block: number)
+      points.push(next)
+    }
   }
 }
 
@@ -490,6 +520,8 @@ pub fn best_sheet(problem: Problem, starts: Size, seed: Int) -> Sheet {
 }
 
 fn sheet_of(problem: Problem, take outcome: Outcome) -> Sheet {
+  claim if succeeds { (old outcome) is :found(sheet) and identical(result, sheet) }
+
   match take outcome {
     :found(sheet) => sheet
     :singular(column) => fail Refusal.cannot_estimate(problem.model.columns[column].name())

@@ -96,6 +96,17 @@ pub spec fn Factor.offers(self, setting: Setting) -> Bool {
   }
 }
 
+// Whether this is the factor's setting in a center run. A middle number has as many below it as
+// above it, or one fewer.
+pub spec fn Factor.has_center(self, setting: Setting) -> Bool {
+  match @levels {
+    :numbers(values) => setting is :number(value)
+      and values.has(value)
+      and values.count(other => other < value) == (values.size - 1) / 2
+    :labels(labels) => setting is :label(label) and labels.first() == label
+  }
+}
+
 // Whether the axis offers all of the factor's settings, and no others.
 pub spec fn Axis.stands_for(self, factor: Factor) -> Bool {
   is_same_kind = match factor.levels {
@@ -113,6 +124,7 @@ pub spec fn Axis.stands_for(self, factor: Factor) -> Bool {
   has_all
     and @name == factor.name
     and is_same_kind
+    and factor.has_center(@settings[@middle()])
     and every level in 0..@offered { factor.offers(@settings[level]) }
 }
 
@@ -127,6 +139,18 @@ pub spec fn has_settings(axes: [Axis], point: [Level], settings: [Setting]) -> B
     and every factor, level in point { axes[factor].settings[level] == settings[factor] }
 }
 
+// In a rising list, just the earlier values are below a given one.
+proof fn place_is_rank(values: [F64], place: Int) {
+  require 0 <= place < values.size
+  require every at, value in values { (value < values[place]) == (at < place) }
+  claim values.count(other => other < values[place]) == place
+
+  prove values[..place].count(other => other < values[place]) == place
+  prove values[place..].count(other => other < values[place]) == 0
+
+  count_join(values[..place], values[place..], other => other < values[place])
+}
+
 fn Axis.new(factor: Factor) -> Axis {
   claim if succeeds { result.stands_for(factor) }
 
@@ -138,6 +162,8 @@ fn Axis.new(factor: Factor) -> Axis {
       for at in 1..sorted.size {
         if sorted[at - 1] == sorted[at] { fail Refusal.bad_levels(name) }
       }
+
+      proof place_is_rank(sorted, (sorted.size - 1) / 2)
 
       // Halving first keeps the largest floats from overflowing.
       (low, high) = (sorted[0] / 2.0, sorted[sorted.size - 1] / 2.0)

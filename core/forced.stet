@@ -11,9 +11,10 @@ fn Sheet.force_run(
   edit total: [F64],
   edit rng: random.Rng,
 ) {
-  proved require is_valid_sheet(problem, @points) and is_new_run(problem, block, run)
+  proved require has_valid_runs(problem, @points) and is_new_run(problem, block, run)
   proved require problem.easy.has(factor)
-  claim is_valid_sheet(problem, @points)
+  claim has_valid_runs(problem, @points)
+  claim agree_outside(old @points, @points, run, run + 1)
   claim identical(self, old self)
     or is_run_gain(
       problem,
@@ -69,8 +70,9 @@ fn Sheet.force_block(
   factor: Size,
   edit rng: random.Rng,
 ) {
-  proved require is_valid_sheet(problem, @points) and is_new_block(problem, block)
-  claim is_valid_sheet(problem, @points)
+  proved require has_valid_runs(problem, @points) and is_new_block(problem, block)
+  claim has_valid_runs(problem, @points)
+  claim agree_outside(old @points, @points, block.from, block.to)
   claim is_block_gain(problem, block, problem.scored().all_columns(), old self, self)
 
   current = copy @points[block.from..block.to]

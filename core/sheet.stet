@@ -39,6 +39,27 @@ pub spec fn holds_hard_factors(study: Study, runs: [Run]) -> Bool {
   }
 }
 
+// Whether each factor is at its center.
+pub spec fn is_center_run(study: Study, run: Run) -> Bool {
+  run.settings.size == study.factors.size
+    and every column, factor in study.factors { factor.has_center(run.settings[column]) }
+}
+
+pub spec fn has_center_runs(study: Study, runs: [Run]) -> Bool {
+  runs.count(run => is_center_run(study, run)) >= study.center_runs
+}
+
+proof fn centers_are_counted(study: Study, problem: Problem, runs: [Run], points: [Point]) {
+  require factors.stand_for(problem.axes, study.factors), are_points_of(problem, runs, points)
+  claim runs.count(run => is_center_run(study, run)) >= valid.center_count(problem, points)
+
+  if runs.size > 0 {
+    last = runs.size - 1
+    prove if points[last] == problem.center { is_center_run(study, runs[last]) }
+    centers_are_counted(study, problem, runs[..last], points[..last])
+  }
+}
+
 // Whether the points have the runs' settings.
 pub spec fn are_points_of(problem: Problem, runs: [Run], points: [Point]) -> Bool {
   points.size == runs.size
@@ -61,7 +82,7 @@ pub fn runs_of(study: Study, problem: Problem, points: [Point]) -> List<Run> {
   proved require problem.stands_for(study) and is_valid_sheet(problem, points)
   claim result.size == study.runs and are_points_of(problem, result, points)
   claim avoids_forbidden(study, result) and uses_offered(study, result)
-  claim holds_hard_factors(study, result)
+  claim holds_hard_factors(study, result) and has_center_runs(study, result)
 
   runs = List.filled_by(study.runs, at => run_at(study, problem, points, at))
   prove every at, run in runs { is_run_of(study, problem, points, at, run) }
@@ -78,6 +99,7 @@ pub fn runs_of(study: Study, problem: Problem, points: [Point]) -> List<Run> {
     )
   }
 
+  proof centers_are_counted(study, problem, runs, points)
   runs
 }
 

@@ -76,6 +76,7 @@ pub type Problem {
   claim every factor in @hard { factor < @axes.size }
   claim every factor in @easy { factor < @axes.size and not @hard.has(factor) }
   claim every point in @completed { is_point_of(@axes, point) }
+  claim @center == @axes.map(axis => axis.middle())
 
 // Whether the tables say just what the study does.
 pub spec fn Problem.stands_for(self, study: Study) -> Bool {
@@ -83,6 +84,7 @@ pub spec fn Problem.stands_for(self, study: Study) -> Bool {
     and @region.means(@axes, study.forbidden)
     and model.have_coefficients(study.factors, study.effects, @model.columns.size)
     and @runs == study.runs
+    and @center_runs == study.center_runs
     and @layout.is_split_as(study.blocks)
     and @completed.size == study.completed.size
     and (every at, point in @completed { has_settings(@axes, point, study.completed[at]) })
@@ -171,6 +173,10 @@ pub fn Problem.with_block_variance(self, variance: F64) -> Problem {
 }
 
 pub fn Problem.with_max_center_blocks(self, limit: Size) -> Problem {
+  claim every points: List<Point> {
+    valid.is_valid_sheet(result, points) == valid.is_valid_sheet(self, points)
+  }
+
   Problem { ..self, max_center_blocks: limit }
 }
 
