@@ -251,13 +251,12 @@ fn Sheet.sweep(edit self, problem: Problem, moves: Moves, edit rng: random.Rng) 
   done = problem.completed.size
   held = held_centers(problem, @points, edit rng)
   for at in shuffled(problem.layout.block_of(done), problem.layout.blocks.size, edit rng) {
+    // No exchange touches a held run, and there are enough of those.
     invariant has_valid_runs(problem, @points) and has_centers_at(problem, @points, held)
 
     block = problem.layout.blocks[at]
     if block.from >= done and not held[block.from..block.to].has(true) {
       for factor in problem.hard {
-        invariant has_valid_runs(problem, @points) and has_centers_at(problem, @points, held)
-
         match moves {
           :single => @improve_block(problem, block, factor)
           :forced => @force_block(problem, block, factor, edit rng)
@@ -267,21 +266,15 @@ fn Sheet.sweep(edit self, problem: Problem, moves: Moves, edit rng: random.Rng) 
 
     var total = total_of(problem.scored().rows_at(@points[block.from..block.to]))
     for run in shuffled(max(block.from, done), block.to, edit rng) {
-      invariant has_valid_runs(problem, @points) and has_centers_at(problem, @points, held)
-
       if held[run] { continue }
       match moves {
         :single => @improve_run(problem, block, run, edit total)
         :forced => for factor in problem.easy {
-          invariant has_valid_runs(problem, @points) and has_centers_at(problem, @points, held)
-
           @force_run(problem, block, run, factor, edit total, edit rng)
         }
       }
     }
   }
-
-  proof valid.marks_are_counted(problem, @points, held)
 }
 
 fn shuffled(from: Size, to: Size, edit rng: random.Rng) -> List<Size> {
@@ -495,11 +488,7 @@ fn best_outcome(problem: Problem, starts: Size, seed: Int) -> Outcome {
   // This step keeps the proof from having to look inside the parallel loop on each pass below.
   prove every each in outcomes { is_sound(problem, each) }
   var outcome = copy outcomes[0]
-  for at in 1..parts {
-    invariant is_sound(problem, outcome)
-
-    keep_better(problem, edit outcome, outcomes[at])
-  }
+  for at in 1..parts { keep_better(problem, edit outcome, outcomes[at]) }
 
   outcome
 }

@@ -145,9 +145,6 @@ proof fn place_is_rank(values: [F64], place: Int) {
   require every at, value in values { (value < values[place]) == (at < place) }
   claim values.count(other => other < values[place]) == place
 
-  prove values[..place].count(other => other < values[place]) == place
-  prove values[place..].count(other => other < values[place]) == 0
-
   count_join(values[..place], values[place..], other => other < values[place])
 }
 

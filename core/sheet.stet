@@ -124,7 +124,7 @@ spec fn is_run_of(study: Study, problem: Problem, points: [Point], at: Int, run:
 }
 
 fn run_at(study: Study, problem: Problem, points: [Point], at: Size) -> Run {
-  claim if problem.stands_for(study) and is_valid_sheet(problem, points) {
+  claim if problem.stands_for(study) and valid.has_valid_runs(problem, points) {
     is_run_of(study, problem, points, at, result)
   }
 
