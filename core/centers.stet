@@ -2,8 +2,11 @@
 // called held, since no exchange may change one. Any others are like the rest of the runs.
 part of exchange
 
-// Which blocks get center runs first, by how many they could hold.
-type Favor = roomy | cramped | neither
+// Which blocks get center runs first. A block's room is how many it could hold.
+type Favor =
+  | roomy  // Those with the most room.
+  | alike  // All those with one amount of room, and then another, in a random order.
+  | neither
 
 // Marks the runs of a start that are to be held. Starts differ in which blocks they favor, so the
 // score gets to choose among the even sharings.
@@ -95,11 +98,12 @@ Turn is Ordered
 fn turns_of(problem: Problem, marks: [Bool], favor: Favor, edit rng: random.Rng) -> List<Turn> {
   var blocks = copy problem.layout.blocks
   rng.shuffle(edit blocks)
+  seats_by_room = shuffled(0, problem.runs + 1, edit rng)
   blocks.sort_by(block => {
     room = marks[block.from..block.to].count(mark => mark)
     match favor {
       :roomy => -room
-      :cramped => room
+      :alike => seats_by_room[room]
       :neither => 0
     }
   })

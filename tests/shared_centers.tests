@@ -52,6 +52,14 @@ test "among blocks of different sizes, the score decides which gets a center run
   expect shares(plan(asked, Options { seed: each(1..=5) })) == [0, 1, 0]
 }
 
+// Of the 4,845 ways to choose four of these blocks, only one takes all the odd ones.
+test "it does so among many blocks too" {
+  set_time_limit(120s)
+  sizes = List.filled_by(20, at => Size([2, 4, 3, 2, 4][at % 5]))
+  design = plan(Study { ..in_threes(4), runs: 60, blocks: :sizes(sizes) })
+  expect shares(design) == sizes.map(size => Int(size == 3))
+}
+
 test "a guarded sheet shares them evenly too" {
   asked = Study {
     factors: knobs(3, 3),
