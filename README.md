@@ -47,6 +47,7 @@ demo/main.stet plans eighteen loaves with six knobs. Build it with `stet build d
 | `block_variance` | The variance of the shift between blocks, over that of a run's noise. It's 1 by default, and at most 1e9, where blocks are as good as fixed effects. |
 | `suspected` | Effects to guard against without requiring them, each as `Suspicion { effect, size }`. See below. |
 | `least_efficiency` | The least `efficiency` that guarding may leave, from 0 to 1. It's 0.8 by default. |
+| `center_runs` | The least number of runs with every factor at its center, counted among `runs`. It's 0 by default. See below. |
 
 | In a Design | Says |
 |-|-|
@@ -71,9 +72,10 @@ fraction among its levels can be off by more than that margin, as 1/30 is in 4 l
 9.3. If a sum has to land on such a level, list it with `Factor.numbers`, as `1.0 / 30.0`.
 
 `plan` fails with a `Refusal`, which prints as a sentence, if there are too few runs or blocks, the
-rules leave no way to estimate an effect, or the study has a mistake such as a misspelled name. Its
-optional second argument is an `Options`, with `starts` (200), `seed` (1), `weak_spots` (5),
-`max_scan` and `max_dead_ends`. The same study and options always give the same design.
+rules leave no way to estimate an effect, the center runs can't be had, or the study has a mistake
+such as a misspelled name. Its optional second argument is an `Options`, with `starts` (200), `seed`
+(1), `weak_spots` (5), `max_scan` and `max_dead_ends`. The same study and options always give the
+same design.
 
 An effect that the others explain to all but 1e-11 is refused too, with "found no sheet that can
 tell … from the other effects". That needn't mean that the study is impossible, since levels that are
@@ -151,6 +153,45 @@ With all pairs suspected, six switches take about 25 ms, 20 take 2.5 s, 30 take 
 over two minutes and 550 MB. A study with more than 2,000 suspected coefficients is refused at once.
 All the pairs of 63 switches make 1,953, and take about 950 MB even with only four starts.
 
+## Center runs
+The best sheet for straight-line effects keeps to the ends of each range. To see curvature, and to
+measure your noise from repeats, ask for some runs in the middle:
+
+```stet
+import lab/doptimal { Factor, Study }
+
+fn main() {
+  names: List<Text> = ["heat", "time", "speed", "load", "flow", "gap"]
+  study = Study {
+    factors: names.map(name => Factor.numbers(name, [-1.0, 0.0, 1.0])),
+    runs: 18,
+    center_runs: 2,
+  }
+
+  Console.print("{doptimal.plan(study)}")
+}
+```
+
+Two of the 18 runs are then all 0, in random places, and the other 16 are chosen around them.
+The score is 19.526, and each knob's standard error is 0.250.
+
+In a center run, a factor with numbers is at its middle level by size, or the lower of the middle
+two. A factor with labels takes its first. **A two-level knob needs a third level to have a true
+middle.** Without one, its center is just its low setting.
+- A completed run with exactly those settings counts as one. The sheet may have more than you asked
+  for, if that scores best.
+- Every figure counts them, and the plain sheet has them too, so they don't lower `efficiency`.
+- They settle only one coefficient between them, so six knobs with three center runs need nine runs.
+- With blocks, they're shared as evenly as the blocks' sizes and the completed runs allow. Any block
+  may get an extra one.
+- A block with a center run has its hard-to-change factors at their center throughout. So the center
+  runs go in as many blocks as they can while a sheet is still found that estimates every effect.
+  That can leave a hard factor poorly estimated, so ask for fewer center runs than you have blocks,
+  and check its precision. Each block that has to be given up costs another search.
+
+The study is refused if it needs a new center run and the rules forbid that, if a block that was
+started off center leaves too little room, or if too few blocks are left to vary the hard factors.
+
 ## What's proved, and what isn't
 Proved of every design that's returned, in the study's own words:
 - The sheet has exactly the requested number of runs, and starts with all the completed ones,
@@ -161,6 +202,7 @@ Proved of every design that's returned, in the study's own words:
 - Each new run uses offered settings, except that a block that's been started keeps its hard ones.
 - Each run has the block number that `blocks` gives it, and no two runs of a block differ in a
   hard-to-change factor.
+- The sheet has at least as many center runs as were asked for, counting completed ones.
 - `precisions` has as many entries as the requested effects and the intercept have coefficients,
   and the sheet has at least that many runs. Their names and order are only tested.
 - Each weak spot has offered settings and isn't forbidden, with sums added in the same way.
@@ -194,11 +236,16 @@ Only tested:
   version, which checks each figure and each weak spot.
 - Which effects count as suspected and at what size, and that suspecting one never makes the runs
   or blocks too few.
-- That the sheet is good. The textbook confirms that no single exchange would improve it, and other
-  tests expect known optima, such as Hadamard matrices and the classical split-plot design. A
-  small guarded study is compared with every sheet that it could have.
+- That the sheet is good. The textbook confirms that no single exchange would improve it, leaving
+  aside those that change a center run, and other tests expect known optima, such as Hadamard
+  matrices and the classical split-plot design. A small guarded study is compared with every sheet
+  that it could have.
+- That center runs are shared evenly among blocks, for which 200 tiny studies are compared with
+  every sheet that they could have. And that a study which asks for none gets the sheet that it did
+  before they could be asked for.
 - That a study isn't refused without cause, and that one is refused if it has enough runs by count
   but can't estimate an effect.
 - That the order of new runs is random, that a seed repeats its design, and that more starts never
-  do worse, unless they change the plain sheet of a study with suspected effects.
+  do worse, unless they change the plain sheet of a study with suspected effects, or find a more
+  even way to share center runs among blocks with hard-to-change factors.
 - The printed tables and the CSV.

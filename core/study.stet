@@ -39,7 +39,8 @@ pub type Starts = Size where it > 0
 
 pub data Options {
   // How many random sheets to climb from. More starts never give a worse sheet, except that a
-  // better plain sheet raises the floor for a guarded one.
+  // better plain sheet raises the floor for a guarded one, and that an even share of center runs
+  // comes before the score.
   starts: Starts = 200,
   // The same study and options always give the same design.
   seed: Int = 1,
