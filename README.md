@@ -203,24 +203,26 @@ Proved of every design that's returned, in the study's own words:
 - Each run has the block number that `blocks` gives it, and no two runs of a block differ in a
   hard-to-change factor.
 - The sheet has at least as many center runs as were asked for, counting completed ones.
-- `precisions` has as many entries as the requested effects and the intercept have coefficients,
-  and the sheet has at least that many runs. Their names and order are only tested.
+- `precisions` has an entry for each coefficient of the required effects and the intercept. Their
+  names and order are only tested.
+- The sheet has at least as many runs as those coefficients. That it has more where runs repeat, as
+  center runs do, is only tested.
 - Each weak spot has offered settings and isn't forbidden, with sums added in the same way.
 - `efficiency` is at least `least_efficiency`, less 1e-9. That's checked on every call: a sheet that
   falls short gives way to the plain one.
 
-Proved of the figures as the package computes them. That the formulas are right is only tested:
+The next rules are proved of the numbers as the package computes them. That those numbers are right
+is only tested. That includes the use of your `block_variance`, and the shortcuts that work out what
+one change would do to a score or a weak spot.
 - The score, the efficiency, the precisions, the weak spots and the suspects' standard errors and
   leaks are worked out afresh from the runs on the sheet.
-- The sheet is the one that the search finds while it ignores the suspected effects, or else it
-  scores more than that one, and its efficiency is measured against it. That's checked on every call
-  too. That it's the same plain sheet as you'd get by suspecting nothing is only tested.
-- Each of the four kinds of exchange either changes nothing, or makes a change whose computed gain
-  is positive and updates the information for just that change. A climb never ends with a lower
-  score than it began with. While a start is being prepared, these go by a stand-in score, which
-  NOTES.md describes.
-- No allowed change to one setting makes a weak spot weaker. A change counts if the quick update
-  shows a rise in the variance of more than 1e-9 of it, and working it out afresh shows one too.
+- With suspected effects, the search first finds a plain sheet by ignoring them. You get that sheet
+  or one that scores more, with its efficiency measured against it. That's checked on every call.
+  That you'd get the same plain sheet by suspecting nothing is only tested.
+- The search only makes an exchange that it computes to be a gain. After each pass over the sheet,
+  it checks the score afresh, and drops the pass unless that rose. While a start is being prepared,
+  both go by a stand-in score, which NOTES.md describes.
+- No allowed change to one setting makes a weak spot weaker by more than 1e-9 of its variance.
 - If `is_weakest_exact` is true, no allowed combination at all is weaker than the first weak spot.
 
 The proofs only cover calls that return a design, so they don't rule out a refusal, a panic or a
@@ -241,11 +243,12 @@ Only tested:
   matrices and the classical split-plot design. A small guarded study is compared with every sheet
   that it could have.
 - That center runs are shared evenly among blocks, for which 200 tiny studies are compared with
-  every sheet that they could have. And that a study which asks for none gets the sheet that it did
-  before they could be asked for.
+  every sheet that they could have.
+- That a study with no center runs gets the same sheet as it did before `center_runs` was added.
 - That a study isn't refused without cause, and that one is refused if it has enough runs by count
-  but can't estimate an effect.
-- That the order of new runs is random, that a seed repeats its design, and that more starts never
-  do worse, unless they change the plain sheet of a study with suspected effects, or find a more
-  even way to share center runs among blocks with hard-to-change factors.
+  but can't estimate an effect, or has more than 2,000 suspected coefficients.
+- The number in "too few runs". It's a lower bound, so a study of that size may be refused again.
+- That the order of new runs is random, and that a seed repeats its design.
+- That more starts never lower the score, with two exceptions. With suspected effects, they may
+  change the plain sheet. With hard-to-change factors, they may share the center runs more evenly.
 - The printed tables and the CSV.
