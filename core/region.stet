@@ -1,9 +1,11 @@
 // The combinations of settings that a new run may use.
-part meaning
+part limits, meaning, steering
 
 import random
 import ./factors { Axis, Level, Point, Setting, find_factor }
+import ./matrix { Matrix }
 import ./refusal { Refusal }
+import ./simplex { Simplex }
 import ./total { Total }
 
 // Something that's true or false of a run. Each names its factors.
@@ -187,6 +189,8 @@ pub type Region {
   rules_using: List<List<Size>>,
   // For each factor, the others that it's tied to, by a rule or a chain of rules.
   ties: List<List<Size>>,
+  limits: Limits,
+  rulers: List<Ruler>,
   pub readonly offered: List<Size>,
   // The point in which no factor is set yet.
   pub readonly blank: Point,
@@ -194,6 +198,8 @@ pub type Region {
 }
   claim @rules_using.size == @blank.size and @offered.size == @blank.size
   claim every factor in 0..@blank.size { @offered[factor] <= @blank[factor] }
+  claim @rulers.size == @blank.size
+    and every factor, ruler in @rulers { ruler.high < @offered[factor] }
   claim is_index_of(@rules_using, @rules)
   claim every factor, others in @ties { not others.has(factor) }
 
@@ -250,6 +256,8 @@ pub fn Region.new(axes: [Axis], forbidden: [Rule], max_dead_ends: Size) -> Regio
   rules_using = List.filled_by(axes.size, factor => rules_mentioning(rules, factor))
   Region {
     ties: List.filled_by(axes.size, factor => ties_of(factor, rules, rules_using)),
+    limits: Limits.new(axes, forbidden, rules),
+    rulers: List.filled_by(axes.size, factor => Ruler.new(axes[factor], factor, rules)),
     rules,
     rules_using,
     offered: axes.map(axis => axis.offered),
@@ -378,13 +386,39 @@ fn Region.draw_within(self, fixed: Point, max_dead_ends: Size, edit rng: random.
   loop {
     invariant point == start and is_permutation(open, opened)
 
-    var dead_ends_left: Int = patience
-    rng.shuffle(edit open)
-    if @fill(edit point, open, edit dead_ends_left, edit rng) { return point }
-    if dead_ends_left >= 0 { return none }
+    for search in @searches() {
+      invariant point == start and is_permutation(open, opened)
+
+      var dead_ends_left: Int = patience
+      rng.shuffle(edit open)
+      is_filled = match search {
+        :steered => @fill_anywhere(edit point, open, edit dead_ends_left, edit rng)
+        :tightest_first => @fill(edit point, open, edit dead_ends_left, edit rng)
+      }
+
+      if is_filled { return point }
+      if dead_ends_left >= 0 { return none }
+    }
+
     if patience == max_dead_ends { fail Refusal.too_many_dead_ends }
     patience = min(2 * patience, max_dead_ends)
   }
+}
+
+// Steering sees ahead under limits on sums, and taking the tightest factor first does under rules
+// that have several conditions.
+type Search = steered | tightest_first
+
+fn Region.searches(self) -> List<Search> {
+  if @limits.rules.is_empty() { return [:tightest_first] }
+  if @rules.all(rule => rule.size == 1) { [:steered] } else { [:steered, :tightest_first] }
+}
+
+// Whether these are factors that the point hasn't set, each listed once.
+spec fn Region.are_open(self, point: [Level], open: [Size]) -> Bool {
+  point.size == @blank.size
+    and open.all_distinct(factor => factor)
+    and every factor in open { factor < point.size and point[factor] == @blank[factor] }
 }
 
 // Whether the point is `start`, with an offered level for each of the open factors.
@@ -419,9 +453,7 @@ fn Region.fill(
   edit dead_ends_left: Int,
   edit rng: random.Rng,
 ) -> Bool {
-  proved require @permits(point) and point.size == @blank.size
-  proved require open.all_distinct(factor => factor)
-  proved require every factor in open { factor < point.size and point[factor] == @blank[factor] }
+  proved require @permits(point) and @are_open(point, open)
   claim if result { @permits(point) and @fills(old point, open, point) } else { point == old point }
   decreases open.size
 

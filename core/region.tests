@@ -101,3 +101,50 @@ test "making room draws again the factors that a chain of rules reaches" (seed: 
   expect region.make_room([10, 0, 0, 4, 1], 0, [], edit rng) == [10, 10, 10, 4, 1]
   expect region.make_room([10, 0, 0, 4, 1], 0, [2], edit rng) is none
 }
+
+// Sums of whole tenths, some of which only apply to one kind, and perhaps a cap on one factor.
+fn random_limits(edit rng: random.Rng) -> List<Rule> {
+  var rules = List<Rule>()
+  for _ in 0..rng.between(1, 3) {
+    weights = List.filled_by(3, at => ("x{at}", F64(rng.between(-3, 6))))
+    least = F64(rng.between(0, 80)) / 20.0
+    gate: Rule = if rng.chance(0.3) { [:equals("kind", :label("q"))] } else { [] }
+    rules.push(gate + [Condition.sum_below(weights, least)])
+    if rng.chance(0.6) {
+      rules.push(gate + [Condition.sum_above(weights, least + F64(rng.below(3)) / 10.0)])
+    }
+  }
+
+  if rng.chance(0.5) { rules.push([:above("x1", rng.float())]) }
+  rules
+}
+
+test "under several limits, a draw finds a run just when there is one" {
+  set_time_limit(120s)
+  var found = 0
+  for seed in 0..400 {
+    var rng = random.new(seed)
+    region = region_of(3, random_limits(edit rng), max_dead_ends: 100_000)
+    runs = List.filled_by(2662, at => [at % 11, at / 11 % 11, at / 121 % 11, at / 1331].map(Size))
+    point = region.draw(region.blank, edit rng)
+    expect (point is not none) == runs.any(run => region.allows(run))
+    found += Int(point is not none)
+  }
+
+  expect 100 <= found <= 300
+}
+
+test "a run is drawn at once where two limits and a total leave only a sliver" (seed: u32) {
+  rising = List.filled_by(8, at => ("x{at}", F64(at)))
+  steep = List.filled_by(8, at => ("x{at}", F64(at * at)))
+  rules: List<Rule> = [
+    [:sum_above(all_of(8), 1.0)],
+    [:sum_below(all_of(8), 1.0)],
+    [:sum_below(rising, 4.5)],
+    [:sum_above(steep, 20.5)],
+  ]
+
+  expect drawn(region_of(8, rules, max_dead_ends: 0), seed) is some(point)
+    and point[..8] == [0, 0, 0, 0, 5, 5, 0, 0]
+  expect drawn(region_of(8, rules + [[:above("x4", 0.4)]], max_dead_ends: 0), seed) is none
+}

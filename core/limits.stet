@@ -1,0 +1,137 @@
+// The rules that put a limit on a sum, in the form that a Simplex works on. Checked one at a time,
+// such rules leave many choices open that they rule out together.
+part of region
+
+// A Simplex mustn't rule out a run that the rules allow. So its limits are looser, by this share of
+// the terms' sizes, which is ten times what a sum may be past its limit by.
+const limit_slack = 1e-13
+
+// Where each of a factor's levels lies. Numbers run from -1 to 1, and labels are counted from 0.
+// Each offered level outside low..=high is forbidden, whatever the other settings are.
+data Ruler { places: List<F64>, low: Level, high: Level } where low <= high
+
+// A rule that has one sum. It applies to the runs that meet its other conditions, the gates.
+data Limit { most: F64, gates: List<Threshold> }
+
+type Limits {
+  rules: List<Limit> = [],
+  // A row for each of those, with a weight for each factor's place.
+  weights: Matrix = [],
+  // For each factor, whether it's in a gate.
+  is_gate: List<Bool>,
+}
+
+fn Ruler.new(axis: Axis, factor: Size, rules: [List<Threshold>]) -> Ruler {
+  claim result.high < axis.offered
+
+  places = List.filled_by(axis.settings.size, level => {
+    :numeric(center, half_range) = axis.scale else return F64(level)
+    :number(value) = axis.settings[level] else panic("a numeric axis has numbers")
+    (value - center) / half_range
+  })
+
+  var is_open = List.filled(axis.offered, true)
+  for rule in rules {
+    if rule is [:switch(own, marks)] and own == factor {
+      for level, edit flag in is_open { flag = flag and not marks[level] }
+    }
+  }
+
+  // If no level is open, the rules refuse every run before a Simplex sees it.
+  Ruler {
+    places,
+    low: is_open.find(true) else 0,
+    high: is_open.find_last_where(flag => flag) else 0,
+  }
+}
+
+// The first level from `low` to `high` that isn't below the place, or else `high`.
+fn Ruler.level_from(self, place: F64) -> Level {
+  claim result <= @high
+
+  @low + @places[@low..@high].partition_point(own => own < place - simplex.tolerance)
+}
+
+fn Ruler.level_at(self, place: F64) -> Level? {
+  claim if result is some(level) { level <= @high }
+
+  level = @level_from(place)
+  if (@places[level] - place).abs() <= simplex.tolerance { level } else { none }
+}
+
+// `rules` has the thresholds for each of `forbidden`.
+fn Limits.new(axes: [Axis], forbidden: [Rule], rules: [List<Threshold>]) -> Limits {
+  var limits = Limits { is_gate: List.filled(axes.size, false) }
+  for at, rule in rules {
+    gates = rule.filter(threshold => threshold is :switch(_, _))
+    if gates.size != rule.size - 1 { continue }
+    for condition in forbidden[at] {
+      match condition {
+        :sum_above(terms, limit) => limits.add(axes, terms, limit, 1.0, gates)
+        :sum_below(terms, limit) => limits.add(axes, terms, limit, -1.0, gates)
+        else => {}
+      }
+    }
+  }
+
+  limits
+}
+
+fn Limits.add(
+  edit self,
+  axes: [Axis],
+  terms: [(Text, F64)],
+  limit: F64,
+  sign: F64,
+  gates: [Threshold],
+) {
+  var weights = List.filled(axes.size, 0.0), most = Total { rounded: sign * limit }
+  for (name, weight) in terms {
+    factor = find_factor(axes, name)
+    :numeric(center, half_range) = axes[factor].scale else fail Refusal.not_numeric(name)
+    (middle, swing) = (sign * weight * center, sign * weight * half_range)
+    weights[factor] += swing
+    most = most.plus(limit_slack * (middle.abs() + swing.abs()) - middle)
+  }
+
+  scale = weights.sum(weight => weight.abs())
+  if scale == 0.0 { return }
+  @weights.push(weights.map(weight => weight / scale))
+  @rules.push(Limit { most: (most.rounded + most.lost) / scale, gates })
+  for factor in gates.flat_map(gate => gate.factors()) { @is_gate[factor] = true }
+}
+
+// Holds the factors that the point has set, and moves the rest to keep the limits that apply. If it
+// returns false, no way of setting them would do.
+fn Region.fit(self, edit guide: Simplex, point: [Level]) -> Bool {
+  @bound(edit guide, point)
+  guide.mend()
+}
+
+// The same, with one more factor kept between two of its levels.
+fn Region.fit_between(
+  self,
+  edit guide: Simplex,
+  point: [Level],
+  factor: Size,
+  one: Level,
+  other: Level,
+) -> Bool {
+  @bound(edit guide, point)
+  places = @rulers[factor].places
+  guide.bound_amount(factor, places[min(one, other)], places[max(one, other)])
+  guide.mend()
+}
+
+fn Region.bound(self, edit guide: Simplex, point: [Level]) {
+  for factor, ruler in @rulers {
+    level = point[factor]
+    (low, high) = if level == @blank[factor] { (ruler.low, ruler.high) } else { (level, level) }
+    guide.bound_amount(factor, ruler.places[low], ruler.places[high])
+  }
+
+  for at, limit in @limits.rules {
+    applies = limit.gates.all(gate => gate.holds(point))
+    guide.limit_sum(at, if applies { limit.most } else { F64.infinity() })
+  }
+}
