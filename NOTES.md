@@ -25,8 +25,10 @@
 12. My sheet never scores less than the plain sheet would, which is the one that I'd get with
     nothing suspected. More starts may lower my score only by changing the plain sheet.
 13. My sheet has at least as many center runs as I asked for.
-14. If I ask for no center runs, a study with at most 2,000 suspected coefficients gets the same
-    design as it did before they could be asked for.
+14. If I ask for no center runs and have no rule on a sum, a study with at most 2,000 suspected
+    coefficients gets the same design as it did before center runs could be asked for.
+15. If rules leave my blend plenty of allowed runs, I get a sheet, and none of its new runs is
+    forbidden.
 
 ## Other rules
 - Each block adds a random shift of its own, as in the usual split-plot model. Its variance is 1 by
@@ -35,7 +37,8 @@
 - A block that's partly done is carried on: completed runs fill the sheet from the top, and the rest
   of their block keeps their hard-to-change settings.
 - Settings that rules tie together may change together. Once single changes stop helping, a
-  forbidden one is also tried with the settings that are tied to it drawn again.
+  forbidden one is also tried with the settings that are tied to it drawn again. Under a limit on a
+  sum, a few of those are moved just far enough instead, and only a sample of the levels is tried.
 - Three kinds of start are prepared by a stand-in score: one that's singular, and so has no score;
   one whose `block_variance` is above 100, which is taken as 100; and one with suspected effects,
   which may fall short of the least efficiency at a price. If it ends short, it's left out.

@@ -1,6 +1,40 @@
 // Rules can tie factors so that none can change alone, as when a mixture has to add up to one. So
-// once single changes stop helping, each forbidden one is tried with its tied factors drawn again.
+// once single changes stop helping, forbidden ones are tried with their tied factors making room.
 part of exchange
+
+// A factor with at most this many levels has them all tried, as a sample would be nearly as long.
+const few_levels = 8
+
+// Under a limit on a sum, nearby levels lead to nearby runs. So it's enough to try the two ends,
+// and a step each way of each size: 1 to 3 levels, 4 to 15, and so on. Later sweeps go on from
+// there.
+fn levels_to_force(
+  problem: Problem,
+  factor: Size,
+  current: Level,
+  edit rng: random.Rng,
+) -> List<Level> {
+  claim every level in result { level < problem.axes[factor].offered }
+
+  axis = problem.axes[factor]
+  has_steps = axis.scale is not :categorical and axis.offered > few_levels
+  if not (has_steps and problem.region.is_tied_to_limit(factor)) {
+    return List.filled_by(axis.offered, level => Level(level))
+  }
+
+  (low, high) = problem.region.ends_of(factor)
+  var levels: List<Level> = [low, high], least = 1
+  while least < high - low {
+    step = rng.between(least, 4 * least - 1)
+    for level in [current - step, current + step] {
+      if low < level < high { levels.push(level) }
+    }
+
+    least *= 4
+  }
+
+  levels
+}
 
 fn Sheet.force_run(
   edit self,
@@ -28,7 +62,7 @@ fn Sheet.force_run(
   spec is_started = block.from < problem.completed.size
   prove is_valid_run(problem, @points[run], leader, is_started)
   var point = copy @points[run], candidates = List<Point>()
-  for level in 0..problem.axes[factor].offered {
+  for level in levels_to_force(problem, factor, point[factor], edit rng) {
     invariant agree_apart_from(@points[run], point, factor)
     invariant every found in candidates { is_valid_run(problem, found, leader, is_started) }
 
@@ -78,7 +112,7 @@ fn Sheet.force_block(
   current = copy @points[block.from..block.to]
   (focus, columns) = (@focus_on_block(problem, block), problem.scored().all_columns())
   var best: Exchange<List<Point>>? = none
-  for level in 0..problem.axes[factor].offered {
+  for level in levels_to_force(problem, factor, current[0][factor], edit rng) {
     invariant if best is some(found) {
       identical(@merit.ratio_for(focus.update_to(problem, found.choice, columns)), found.ratio)
     }

@@ -17,7 +17,8 @@ type Limits {
   rules: List<Limit> = [],
   // A row for each of those, with a weight for each factor's place.
   weights: Matrix = [],
-  // For each factor, whether it's in a gate.
+  // For each factor, whether it's in one of the sums, and whether it's in a gate.
+  is_summed: List<Bool>,
   is_gate: List<Bool>,
 }
 
@@ -61,7 +62,8 @@ fn Ruler.level_at(self, place: F64) -> Level? {
 
 // `rules` has the thresholds for each of `forbidden`.
 fn Limits.new(axes: [Axis], forbidden: [Rule], rules: [List<Threshold>]) -> Limits {
-  var limits = Limits { is_gate: List.filled(axes.size, false) }
+  unmarked = List.filled(axes.size, false)
+  var limits = Limits { is_summed: unmarked, is_gate: unmarked }
   for at, rule in rules {
     gates = rule.filter(threshold => threshold is :switch(_, _))
     if gates.size != rule.size - 1 { continue }
@@ -91,6 +93,7 @@ fn Limits.add(
     :numeric(center, half_range) = axes[factor].scale else fail Refusal.not_numeric(name)
     (middle, swing) = (sign * weight * center, sign * weight * half_range)
     weights[factor] += swing
+    @is_summed[factor] = true
     most = most.plus(limit_slack * (middle.abs() + swing.abs()) - middle)
   }
 
@@ -99,6 +102,17 @@ fn Limits.add(
   @weights.push(weights.map(weight => weight / scale))
   @rules.push(Limit { most: (most.rounded + most.lost) / scale, gates })
   for factor in gates.flat_map(gate => gate.factors()) { @is_gate[factor] = true }
+}
+
+pub fn Region.is_tied_to_limit(self, factor: Size) -> Bool {
+  @limits.is_summed[factor] or @ties[factor].any(other => @limits.is_summed[other])
+}
+
+// The first and last levels that no rule forbids outright.
+pub fn Region.ends_of(self, factor: Size) -> (Level, Level) {
+  claim result.0 <= result.1 < @offered[factor]
+
+  (@rulers[factor].low, @rulers[factor].high)
 }
 
 // Holds the factors that the point has set, and moves the rest to keep the limits that apply. If it

@@ -320,8 +320,9 @@ pub fn Region.draw(self, fixed: Point, edit rng: random.Rng) -> Point? fails Ref
   @draw_within(fixed, @max_dead_ends, edit rng)
 }
 
-// Draws the factors that are tied to this one again, apart from the held ones, to make the point
-// allowed. It only looks briefly, since the search can do without any one such move.
+// Changes the factors that are tied to this one, apart from the held ones, to make the point
+// allowed. Under a limit on a sum, a few of them are moved just far enough. Otherwise they're all
+// drawn again. It only looks briefly, since the search can do without any one such move.
 pub fn Region.make_room(
   self,
   point: Point,
@@ -346,6 +347,7 @@ pub fn Region.make_room(
     if not held.has(other) { fixed[other] = @blank[other] }
   }
 
+  if @is_tied_to_limit(factor) { return @draw_near(fixed, point, edit rng) }
   @draw_within(fixed, first_patience, edit rng) catch _ { none }
 }
 

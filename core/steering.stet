@@ -3,6 +3,23 @@
 // proposes and prunes. What's allowed is up to the rules themselves.
 part of region
 
+// How many dead ends a move puts up with. Trying more moves pays better than trying one for longer.
+const move_patience = 8
+
+// Returns an allowed run near the target that agrees with `fixed` wherever that's set, if a brief
+// search finds one.
+fn Region.draw_near(self, take fixed: Point, target: [Level], edit rng: random.Rng) -> Point? {
+  proved require fixed.size == @blank.size
+  claim if result is some(made) { @permits(made) and @completes(old fixed, made) }
+
+  if not @allows(fixed) { return none }
+  var point = fixed, dead_ends_left = move_patience
+  var open = List.filled_by(point.size, at => Size(at))
+  open.retain(factor => point[factor] == @blank[factor])
+  rng.shuffle(edit open)
+  if @fill_near(edit point, open, target, edit dead_ends_left) { point } else { none }
+}
+
 // Sets the open factors near the target's levels. The earlier ones in `open` are the likelier to
 // move. If it returns false, the point is as it was.
 fn Region.fill_near(
