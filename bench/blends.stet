@@ -48,5 +48,7 @@ fn main() -> u8 {
   passes.push(is_in_time("any cost", Study { ..study, forbidden: study.forbidden[..3] }, 12.802))
   passes.push(is_in_time("no limits", Study { ..study, forbidden: study.forbidden[..2] }, 15.249))
   passes.push(is_in_time("too much protein", feed(16, least_protein: 40.0), none))
+  odd_steps = names.map(name => Factor.range(name, 5.0, 60.0, 101))
+  passes.push(is_in_time("a total between levels", Study { ..study, factors: odd_steps }, none))
   if passes.has(false) { 1 } else { 0 }
 }

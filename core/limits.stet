@@ -139,13 +139,61 @@ fn Region.fit_between(
 
 fn Region.bound(self, edit guide: Simplex, point: [Level]) {
   for factor, ruler in @rulers {
-    level = point[factor]
-    (low, high) = if level == @blank[factor] { (ruler.low, ruler.high) } else { (level, level) }
+    (low, high) = @ends_within(point, factor)
     guide.bound_amount(factor, ruler.places[low], ruler.places[high])
   }
 
-  for at, limit in @limits.rules {
-    applies = limit.gates.all(gate => gate.holds(point))
-    guide.limit_sum(at, if applies { limit.most } else { F64.infinity() })
-  }
+  for at, limit in @limits.rules { guide.limit_sum(at, limit.most_at(point)) }
 }
+
+fn Limit.most_at(self, point: [Level]) -> F64 {
+  if @gates.all(gate => gate.holds(point)) { @most } else { F64.infinity() }
+}
+
+// The first and last levels that a factor could have, given those that the point has set.
+fn Region.ends_within(self, point: [Level], factor: Size) -> (Level, Level) {
+  if point[factor] == @blank[factor] { @ends_of(factor) } else { (point[factor], point[factor]) }
+}
+
+// Whether the limits only leave sums that fall between those of the levels, as a total of 100.5
+// does with whole parts. If so, no way of setting the point's other factors would do.
+fn Region.misses_levels(self, point: [Level]) -> Bool {
+  var guide = Simplex.new(@limits.weights, List.filled(point.size, 0.0), [])
+  @bound(edit guide, point)
+  for at, weights in @limits.weights {
+    terms = List.filled_by(point.size, factor => {
+      (low, high) = @ends_within(point, factor)
+      @rulers[factor].places[low..high + 1].map(place => weights[factor] * place)
+    })
+
+    guide.limit_sum(at, rounded_down(@limits.rules[at].most_at(point), terms))
+  }
+
+  not guide.mend()
+}
+
+// A sum takes one term from each row. This lowers its limit as far as the terms' common step lets
+// it, without ruling out any sum that kept the limit.
+fn rounded_down(most: F64, terms: Matrix) -> F64 {
+  rises = terms.map(row => row.map(term => (term - row[0]).abs()))
+  var step = 0.0
+  for rise in rises.flat_map(row => row) { step = common_step(rise, step) }
+  if step == 0.0 { return most }
+
+  // Rounding may have spoiled the step, so this measures how far a sum can be off it.
+  base = terms.sum(row => row[0])
+  drift = simplex.tolerance + rises.sum(row => {
+    row.map(rise => off_step(rise, step)).max_by(off => off) else panic("a row has a term")
+  })
+
+  base + step * ((most - base + drift) / step).floor() + drift
+}
+
+// Euclid's algorithm, with a remainder that's only rounding error taken as none.
+fn common_step(one: F64, other: F64) -> F64 {
+  var larger = one, smaller = other
+  while smaller > simplex.tolerance { (larger, smaller) = (smaller, off_step(larger, smaller)) }
+  if larger > simplex.tolerance { larger } else { 0.0 }
+}
+
+fn off_step(value: F64, step: F64) -> F64 { (value - step * (value / step).round()).abs() }

@@ -29,6 +29,10 @@ const sum_slack = 9.3e-15
 // How many dead ends a draw puts up with before it first starts over.
 const first_patience = 16
 
+// A draw that's still stuck at this patience checks whether the levels can reach its totals at all.
+// That costs more than most draws do.
+const stuck_patience = 4 * first_patience
+
 // What one factor adds to a sum, at each level. One more value, the least that a new run can add,
 // stands for a factor that isn't set yet.
 data Share { factor: Size, values: List<F64> }
@@ -402,6 +406,7 @@ fn Region.draw_within(self, fixed: Point, max_dead_ends: Size, edit rng: random.
       if dead_ends_left >= 0 { return none }
     }
 
+    if patience == stuck_patience and @misses_levels(point) { return none }
     if patience == max_dead_ends { fail Refusal.too_many_dead_ends }
     patience = min(2 * patience, max_dead_ends)
   }

@@ -128,6 +128,7 @@ test "under several limits, a draw finds a run just when there is one" {
     runs = List.filled_by(2662, at => [at % 11, at / 11 % 11, at / 121 % 11, at / 1331].map(Size))
     point = region.draw(region.blank, edit rng)
     expect (point is not none) == runs.any(run => region.allows(run))
+    expect point is none or not region.misses_levels(region.blank)
     found += Int(point is not none)
   }
 
@@ -147,4 +148,16 @@ test "a run is drawn at once where two limits and a total leave only a sliver" (
   expect drawn(region_of(8, rules, max_dead_ends: 0), seed) is some(point)
     and point[..8] == [0, 0, 0, 0, 5, 5, 0, 0]
   expect drawn(region_of(8, rules + [[:above("x4", 0.4)]], max_dead_ends: 0), seed) is none
+}
+
+test "a total is only said to miss the levels if no sum of them is on it" {
+  region = region_of(12, [[:sum_above(all_of(12), 5.55)], [:sum_below(all_of(12), 5.55)]])
+  expect region.misses_levels(region.blank) and drawn(region, 1) is none
+
+  // With steps of 0.2 and 0.3, any whole number of tenths will do, until the second part is set.
+  weights: List<(Text, F64)> = [("x0", 2.0), ("x1", 3.0)]
+  mixed = region_of(2, [[:sum_above(weights, 1.7)], [:sum_below(weights, 1.7)]])
+  expect not mixed.misses_levels(mixed.blank)
+  expect [0, 1, 2, 3].map(level => mixed.misses_levels([11, Size(level), 2]))
+    == [true, false, true, false]
 }

@@ -48,3 +48,9 @@ test "so does one with only a least protein, or only its total" {
 test "a feed whose limits can't both be met is told so" {
   expect plan(feed(16, least_protein: 4000.0), quick) fails :everything_forbidden
 }
+
+// Eight parts of 5 add up to 40, and the other 60 aren't a whole number of steps of 0.55.
+test "so is a feed whose levels can't add up to its total" {
+  study = Study { ..feed(16), factors: names.map(name => Factor.range(name, 5.0, 60.0, 101)) }
+  expect plan(study, quick) fails :everything_forbidden
+}
