@@ -292,12 +292,13 @@ fn climb(problem: Problem, take start: Sheet, ridge: F64, edit rng: random.Rng) 
   claim is_valid_sheet(problem, result.points) and result.is_fresh(problem, ridge)
   claim identical(result, old start) or result.merit.score() > (old start).merit.score()
 
-  var best = start
+  var best = start, should_force = problem.region.has_ties()
   loop {
     var next = copy best
     next.sweep(problem, :single, edit rng)
-    if next.points == best.points and problem.region.has_ties() {
+    if next.points == best.points and should_force {
       next.sweep(problem, :forced, edit rng)
+      should_force = not is_last_gain(problem, next.merit.score() - best.merit.score())
     }
 
     if next.points == best.points { return best }

@@ -36,6 +36,13 @@ fn levels_to_force(
   levels
 }
 
+// Under a limit on a sum, forced sweeps can go on for long, with each finding a slightly better
+// rounding for a run or two. One that adds under 0.1% to each coefficient's information is the
+// last.
+fn is_last_gain(problem: Problem, gain: F64) -> Bool {
+  problem.region.has_limits() and gain < 0.001 * F64(problem.scored().columns.size)
+}
+
 fn Sheet.force_run(
   edit self,
   problem: Problem,

@@ -104,6 +104,8 @@ fn Limits.add(
   for factor in gates.flat_map(gate => gate.factors()) { @is_gate[factor] = true }
 }
 
+pub fn Region.has_limits(self) -> Bool { not @limits.rules.is_empty() }
+
 pub fn Region.is_tied_to_limit(self, factor: Size) -> Bool {
   @limits.is_summed[factor] or @ties[factor].any(other => @limits.is_summed[other])
 }

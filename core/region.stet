@@ -417,7 +417,7 @@ fn Region.draw_within(self, fixed: Point, max_dead_ends: Size, edit rng: random.
 type Search = steered | tightest_first
 
 fn Region.searches(self) -> List<Search> {
-  if @limits.rules.is_empty() { return [:tightest_first] }
+  if not @has_limits() { return [:tightest_first] }
   if @rules.all(rule => rule.size == 1) { [:steered] } else { [:steered, :tightest_first] }
 }
 
