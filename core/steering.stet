@@ -80,6 +80,7 @@ fn Region.steer(
   var levels = Outward.new(@rulers[factor], guide.amount(factor))
   while dead_ends_left >= 0 {
     invariant point == old point
+    invariant levels.ruler.high < @offered[factor] and levels.below <= levels.ruler.high
 
     (level, last) = levels.next() else break
     point[factor] = level
