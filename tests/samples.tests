@@ -33,3 +33,10 @@ pub fn switches(count: Size, runs: Size, size: F64 = 1.0) -> Study {
 pub fn as_completed(study: Study, design: Design) -> Study {
   Study { ..study, completed: design.runs.map(run => run.settings) }
 }
+
+// The number of runs in each block that have every knob at 0.
+pub fn center_shares(design: Design) -> List<Int> {
+  design.runs.chunks_by(run => run.block).map(runs => {
+    Int(runs.count(run => run.settings.all(setting => setting == :number(0.0))))
+  })
+}

@@ -1,15 +1,8 @@
 // How center runs are shared among blocks.
-import doptimal { Blocks, Design, Effect, Options, Refusal, Study, plan }
-import ./samples { column, knobs, numbers, suspect }
+import doptimal { Blocks, Effect, Options, Refusal, Study, plan }
+import ./samples { center_shares, column, knobs, numbers, suspect }
 
 const quick = Options { starts: 5 }
-
-// The number of runs in each block that have every knob at 0.
-fn shares(design: Design) -> List<Int> {
-  design.runs.chunks_by(run => run.block).map(runs => {
-    Int(runs.count(run => run.settings.all(setting => setting == :number(0.0))))
-  })
-}
 
 fn in_threes(center_runs: Size, done: [F64] = []) -> Study {
   completed = done.map(x => numbers([x]))
@@ -24,32 +17,33 @@ test "three blocks get one center run each" {
 
 test "one of them gets a fourth" {
   design = plan(in_threes(4))
-  expect shares(design).sorted() == [1, 1, 2] and design.score.to_fixed(3) == "2.363"
+  expect center_shares(design).sorted() == [1, 1, 2] and design.score.to_fixed(3) == "2.363"
 }
 
 test "any block may get the extra one, even a started one" {
   set_time_limit(120s)
   asked = each(in_threes(4), in_threes(4, [0.0]), in_threes(4, [1.0]))
-  found = Set.of(List.filled_by(40, seed => shares(plan(asked, Options { ..quick, seed }))))
+  found = Set.of(List.filled_by(40, seed => center_shares(plan(asked, Options { ..quick, seed }))))
   expect found.keys().sorted() == [[1, 1, 2], [1, 2, 1], [2, 1, 1]]
 }
 
 test "a block that's full or done leaves its share to the others" {
-  expect shares(plan(Study { ..in_threes(7), blocks: :sizes([1, 4, 4]) }, quick)) == [1, 3, 3]
-  expect shares(plan(in_threes(4, [1.0, -1.0, 1.0]), quick)) == [0, 2, 2]
-  expect shares(plan(in_threes(6, [1.0, -1.0]), quick)).sorted() == [1, 2, 3]
+  expect center_shares(plan(Study { ..in_threes(7), blocks: :sizes([1, 4, 4]) }, quick))
+    == [1, 3, 3]
+  expect center_shares(plan(in_threes(4, [1.0, -1.0, 1.0]), quick)) == [0, 2, 2]
+  expect center_shares(plan(in_threes(6, [1.0, -1.0]), quick)).sorted() == [1, 2, 3]
 }
 
 test "completed center runs count toward their block's share" {
-  expect shares(plan(in_threes(3, [0.0]), quick)) == [1, 1, 1]
-  expect shares(plan(in_threes(4, [0.0, 0.0]), quick)) == [2, 1, 1]
-  expect shares(plan(in_threes(3, [0.0, 0.0, 0.0]), quick)) == [3, 0, 0]
+  expect center_shares(plan(in_threes(3, [0.0]), quick)) == [1, 1, 1]
+  expect center_shares(plan(in_threes(4, [0.0, 0.0]), quick)) == [2, 1, 1]
+  expect center_shares(plan(in_threes(3, [0.0, 0.0, 0.0]), quick)) == [3, 0, 0]
 }
 
 // An odd block can't balance its ends, so it has the most to spare.
 test "among blocks of different sizes, the score decides which gets a center run" {
   asked = Study { ..in_threes(1), blocks: :sizes([2, 3, 4]) }
-  expect shares(plan(asked, Options { seed: each(1..=5) })) == [0, 1, 0]
+  expect center_shares(plan(asked, Options { seed: each(1..=5) })) == [0, 1, 0]
 }
 
 // Of the 4,845 ways to choose four of these blocks, only one takes all the odd ones.
@@ -57,7 +51,7 @@ test "it does so among many blocks too" {
   set_time_limit(120s)
   sizes = List.filled_by(20, at => Size([2, 4, 3, 2, 4][at % 5]))
   design = plan(Study { ..in_threes(4), runs: 60, blocks: :sizes(sizes) })
-  expect shares(design) == sizes.map(size => Int(size == 3))
+  expect center_shares(design) == sizes.map(size => Int(size == 3))
 }
 
 test "a guarded sheet shares them evenly too" {
@@ -69,7 +63,7 @@ test "a guarded sheet shares them evenly too" {
     suspected: [suspect(:interactions)],
   }
 
-  expect shares(plan(asked, Options { ..quick, seed: each(1..=5) })) == [1, 1, 1]
+  expect center_shares(plan(asked, Options { ..quick, seed: each(1..=5) })) == [1, 1, 1]
 }
 
 // Knob a is hard to change, so a block with a center run has it at 0 throughout.
@@ -80,47 +74,47 @@ fn split_plot(sizes: [Size], center_runs: Size) -> Study {
 
 test "a block with a center run has its hard factor at the center" {
   design = plan(split_plot([4, 4, 4, 4], 2), quick)
-  expect shares(design).sorted() == [0, 0, 1, 1]
+  expect center_shares(design).sorted() == [0, 0, 1, 1]
   for at, block in column(design, 0).chunks(4).list() {
-    expect block.all(a => a.abs() == F64(1 - shares(design)[at]))
+    expect block.all(a => a.abs() == F64(1 - center_shares(design)[at]))
   }
 }
 
 test "center runs leave just as many blocks alone as the effects need" {
   asked = split_plot([4, 4, 4, 4], 4)
-  expect shares(plan(asked, quick)).sorted() == [0, 1, 1, 2]
+  expect center_shares(plan(asked, quick)).sorted() == [0, 1, 1, 2]
   curved = Study { ..asked, effects: [:main_effects, :squares] }
-  expect shares(plan(curved, quick)).sorted() == [0, 0, 2, 2]
+  expect center_shares(plan(curved, quick)).sorted() == [0, 0, 2, 2]
 
   // One block off center would do for a itself, but its pairs need a third run there.
   paired = Study { ..split_plot([2, 2, 2, 2, 2, 2], 6), effects: [:main_effects, :interactions] }
-  expect shares(plan(paired)).sorted() == [0, 0, 1, 1, 2, 2]
+  expect center_shares(plan(paired)).sorted() == [0, 0, 1, 1, 2, 2]
 }
 
 test "they leave the block that lets them be the most even, though another would score more" {
-  expect shares(plan(split_plot([4, 1, 4, 4], 6))) == [2, 0, 2, 2]
+  expect center_shares(plan(split_plot([4, 1, 4, 4], 6))) == [2, 0, 2, 2]
   suspected = [suspect(:interactions)]
-  expect shares(plan(Study { ..split_plot([4, 1, 4, 4], 6), suspected })) == [2, 0, 2, 2]
+  expect center_shares(plan(Study { ..split_plot([4, 1, 4, 4], 6), suspected })) == [2, 0, 2, 2]
 }
 
 test "they leave a large block if only that can show the effects" {
   effects: List<Effect> = [:main_effects, :term(["a", "b"]), :term(["a", "c"])]
-  expect shares(plan(Study { ..split_plot([2, 2, 3, 2, 2], 5), effects }))[2] == 0
+  expect center_shares(plan(Study { ..split_plot([2, 2, 3, 2, 2], 5), effects }))[2] == 0
 }
 
 test "any block may be left alone" {
   asked = split_plot([3, 3, 3], 3)
-  found = List.filled_by(20, seed => shares(plan(asked, Options { ..quick, seed })).find(0))
+  found = List.filled_by(20, seed => center_shares(plan(asked, Options { ..quick, seed })).find(0))
   expect Set.of(found).size == 3
 }
 
 test "a block that was started at the center takes what the others can't" {
   asked = Study { ..split_plot([5, 3], 3), completed: [numbers([0.0, 0.0, 0.0])] }
-  expect shares(plan(asked, quick)) == [3, 0]
+  expect center_shares(plan(asked, quick)) == [3, 0]
 }
 
 test "center runs that leave no block to vary a hard factor are refused" {
-  expect shares(plan(split_plot([4, 4], 4), quick)).sorted() == [0, 4]
+  expect center_shares(plan(split_plot([4, 4], 4), quick)).sorted() == [0, 4]
   expect plan(split_plot([4, 4], 5), quick) fails :centers_hide("a")
   expect "{Refusal.centers_hide("a")}"
     == "center runs hold their blocks' hard-to-change factors at the center, "
