@@ -1,6 +1,9 @@
 // With a hard-to-change factor, center runs go wherever the sheet scores best.
-import doptimal { Design, Study, plan }
-import ./samples { center_shares, column, knobs }
+import doptimal { Design, Effect, Study, plan }
+import random
+import ./plain { is_close }
+import ./samples { center_shares, column, knobs, numbers, suspect }
+import ./textbook
 
 // Knob a is hard to change, so a block with a center run has it at 0 throughout.
 fn split_plot(count: Size, runs: Size, block_size: Size, center_runs: Size) -> Study {
@@ -36,4 +39,54 @@ test "for a curved surface, they take one block or two, whichever scores more" {
   design = plan(Study { ..study, effects: [:main_effects, :interactions, :squares] })
   expect center_shares(design).sorted().map(share => "{share}").join(" ") == shares
   expect design.score.to_fixed(3) == score
+}
+
+// With just one knob, which is hard to change, a sheet is a level for each block.
+fn best_determinant(study: Study, sizes: [Size]) -> F64 {
+  weights = textbook.weights_of(study)
+  var best = 0.0
+  for code in 0..(3).pow(sizes.size) {
+    var runs = List<textbook.Settings>()
+    for at, size in sizes {
+      runs.grow_by(size, numbers([F64(code / (3).pow(at) % 3 - 1)]))
+    }
+
+    if runs.count(run => run == numbers([0.0])) < study.center_runs { continue }
+    if plain.determinant(textbook.information_of(study, weights, runs)) < 1e-9 { continue }
+    best = max(best, textbook.determinant_of(study, weights, runs))
+  }
+
+  best
+}
+
+test "among blocks of any sizes, no other sheet scores more, whether it's plain or guarded" {
+  set_time_limit(120s)
+  var planned = 0
+  for seed in 0..60 {
+    var rng = random.new(seed)
+    sizes = List.filled_by(rng.between(3, 6), _ => Size(rng.between(1, 5)))
+    effects: List<Effect> = if rng.chance(0.3) {
+      [:main_effects, :squares]
+    } else {
+      [:main_effects]
+    }
+
+    study = Study {
+      ..split_plot(1, sizes.sum(), 1, rng.between(1, sizes.sum() - 2)),
+      effects,
+      blocks: :sizes(sizes),
+      suspected: if rng.chance(0.4) { [suspect(:squares)] } else { [] },
+      least_efficiency: 0.0,
+    }
+
+    best = best_determinant(study, sizes)
+    if best == 0.0 {
+      expect plan(study) fails _
+    } else {
+      expect is_close(plan(study).score, best.ln())
+      planned += 1
+    }
+  }
+
+  expect planned >= 40
 }

@@ -201,8 +201,10 @@ test "so does a design with center runs, and luck finds no sheet that's more eve
   expect rivals.all(runs => evenness_of(study, runs) <= evenness)
 }
 
+// With a hard-to-change factor, evenness doesn't count.
 fn evenness_of(study: Study, runs: [Settings]) -> List<Int> {
-  textbook.evenness_of(study, runs) else panic("the sheet has too few center runs")
+  evenness = textbook.evenness_of(study, runs) else panic("the sheet has too few center runs")
+  if study.hard_to_change.is_empty() { evenness } else { [] }
 }
 
 // The evenness and the determinant of the best sheet that begins with these runs, if there is one.
@@ -218,7 +220,7 @@ fn best_from(study: Study, weights: Grid, runs: [Settings]) -> (List<Int>, F64)?
   if determinant < 1e-9 { none } else { (evenness_of(study, runs), determinant) }
 }
 
-test "a tiny study gets the best of its most even sheets, and is only refused if it has none" {
+test "a tiny study gets its best sheet, after any even share, and is only refused if it has none" {
   set_time_limit(120s)
   var planned = 0
   for seed in 0..200 {
