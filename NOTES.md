@@ -1,10 +1,7 @@
 # Notes
 
 ## Open questions
-- With hard-to-change factors, should an even share of center runs come before the score? A block
-  with a center run has its hard factors at their center throughout, so sharing costs precision. For
-  now it does come first: they go in as many blocks as still leaves every effect estimable. Four
-  center runs in four blocks then leave just one block to show what a hard factor does.
+None.
 
 ## What must always hold
 1. My sheet has exactly as many runs as I asked for, counting those that I've done.
@@ -25,8 +22,8 @@
 12. My sheet never scores less than the plain sheet would, which is the one that I'd get with
     nothing suspected. More starts may lower my score only by changing the plain sheet.
 13. My sheet has at least as many center runs as I asked for.
-14. If I ask for no center runs and have no rule on a sum, a study with at most 2,000 suspected
-    coefficients gets the same design as it did before center runs could be asked for.
+14. A study that gets a sheet gets the same one from release to release, unless it has a rule on a
+    sum, or both center runs and hard-to-change factors.
 15. If rules leave my blend plenty of allowed runs, I get a sheet, and none of its new runs is
     forbidden.
 
@@ -77,9 +74,10 @@
   be fewer than were asked for.
 - A study with more than 2,000 suspected coefficients is refused at once, before its runs are
   counted. An effect that's also required doesn't count toward that.
-- New center runs go first to the blocks that have the fewest, counting completed ones. One sharing
-  is more even than another if more blocks have a center run, or else more have two, and so on.
-  Among those that are equally even, the score decides, and then chance.
+- With any hard-to-change factor, center runs go wherever the sheet scores best, plain or guarded.
+- With none, new center runs go first to the blocks that have the fewest, counting completed ones.
+  One sharing is more even than another if more blocks have a center run, or else more have two, and
+  so on. Among those that are equally even, the score decides, and then chance.
 - Only the center runs that were asked for are shared evenly. Any more go where they score best.
 - A started block takes no center run unless its hard-to-change factors are at their center.
 - A forbidden center run is only refused if a new one is needed. Completed ones count regardless.

@@ -182,12 +182,10 @@ middle.** Without one, its center is just its low setting.
   for, if that scores best.
 - Every figure counts them, and the plain sheet has them too, so they don't lower `efficiency`.
 - They settle only one coefficient between them, so six knobs with three center runs need nine runs.
-- With blocks, they're shared as evenly as the blocks' sizes and the completed runs allow. Any block
-  may get an extra one.
-- A block with a center run has its hard-to-change factors at their center throughout. So the center
-  runs go in as many blocks as they can while a sheet is still found that estimates every effect.
-  That can leave a hard factor poorly estimated, so ask for fewer center runs than you have blocks,
-  and check its precision. Each block that has to be given up costs another search.
+- With blocks and no hard-to-change factor, they're shared as evenly as the blocks' sizes and the
+  completed runs allow. Any block may get an extra one.
+- A block with a center run has its hard-to-change factors at their center throughout. So with any
+  such factor, the center runs go wherever the sheet scores best, which is often in a few blocks.
 
 The study is refused if it needs a new center run and the rules forbid that, if a block that was
 started off center leaves too little room, or if too few blocks are left to vary the hard factors.
@@ -242,13 +240,13 @@ Only tested:
   aside those that change a center run, and other tests expect known optima, such as Hadamard
   matrices and the classical split-plot design. A small guarded study is compared with every sheet
   that it could have.
-- That center runs are shared evenly among blocks, for which 200 tiny studies are compared with
-  every sheet that they could have.
+- That center runs are shared evenly among blocks, or with hard-to-change factors go where they
+  score best. For that, 260 small studies are compared with every sheet that they could have.
 - That a study with no center runs gets the same sheet as it did before `center_runs` was added.
 - That a study isn't refused without cause, and that one is refused if it has enough runs by count
   but can't estimate an effect, or has more than 2,000 suspected coefficients.
 - The number in "too few runs". It's a lower bound, so a study of that size may be refused again.
 - That the order of new runs is random, and that a seed repeats its design.
-- That more starts never lower the score, with two exceptions. With suspected effects, they may
-  change the plain sheet. With hard-to-change factors, they may share the center runs more evenly.
+- That more starts never lower the score, unless they change the plain sheet of a study with
+  suspected effects.
 - The printed tables and the CSV.

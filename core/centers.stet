@@ -8,9 +8,25 @@ type Favor =
   | alike  // All those with one amount of room, and then another, in a random order.
   | neither
 
+// How many blocks share the center runs.
+type Spread =
+  | even   // All that have room.
+  | loose  // A random number, from the fewest up.
+  | tight  // The fewest.
+
+// A block with a center run has its hard factors at their center throughout.
+fn do_centers_take_blocks(problem: Problem) -> Bool {
+  problem.missing_centers() > 0 and not problem.hard.is_empty()
+}
+
+// Taking a block costs precision. So then starts differ in their spread, and the score chooses.
+fn spread_of(problem: Problem) -> Spread {
+  if do_centers_take_blocks(problem) { :loose } else { :even }
+}
+
 // Marks the runs of a start that are to be held. Starts differ in which blocks they favor, so the
-// score gets to choose among the even sharings.
-fn draw_centers(problem: Problem, edit rng: random.Rng) -> List<Bool> {
+// score gets to choose those too.
+fn draw_centers(problem: Problem, spread: Spread, edit rng: random.Rng) -> List<Bool> {
   claim if succeeds {
     are_enough(problem, result)
       and every block in problem.layout.blocks { valid.has_room_for(problem, block, result) }
@@ -25,8 +41,8 @@ fn draw_centers(problem: Problem, edit rng: random.Rng) -> List<Bool> {
     fail Refusal.block_off_center(block: problem.layout.block_of(problem.completed.size) + 1)
   }
 
-  held = thinned(problem, places, Favor.all[rng.below(Favor.all.size)], edit rng)
-  if is_within_limit(problem, held) { held } else { thinned(problem, places, :roomy, edit rng) }
+  favor: Favor = if spread is :tight { :roomy } else { Favor.all[rng.below(Favor.all.size)] }
+  thinned(problem, places, favor, spread, edit rng)
 }
 
 // Marks the center runs that a sweep has to leave alone.
@@ -35,7 +51,7 @@ fn held_centers(problem: Problem, points: [Point], edit rng: random.Rng) -> List
   claim are_enough(problem, result) and has_centers_at(problem, points, result)
 
   if problem.missing_centers() == 0 { return completed_centers(problem) }
-  thinned(problem, centers_among(problem, points), :roomy, edit rng)
+  thinned(problem, centers_among(problem, points), :roomy, spread_of(problem), edit rng)
 }
 
 spec fn are_enough(problem: Problem, marks: [Bool]) -> Bool {
@@ -64,14 +80,20 @@ fn can_be_center(problem: Problem, run: Size) -> Bool {
 }
 
 // Unmarks new runs until just as many marks are left as the study asks for.
-fn thinned(problem: Problem, marks: [Bool], favor: Favor, edit rng: random.Rng) -> List<Bool> {
+fn thinned(
+  problem: Problem,
+  marks: [Bool],
+  favor: Favor,
+  spread: Spread,
+  edit rng: random.Rng,
+) -> List<Bool> {
   claim result.size == marks.size and every run, mark in result {
     if mark { marks[run] }
   }
 
   claim if are_enough(problem, marks) { are_enough(problem, result) }
 
-  turns = turns_of(problem, marks, favor, edit rng)
+  turns = turns_of(problem, marks, favor, spread, edit rng)
   var kept = copy marks, count = marks.count(mark => mark)
   for run in reverse new_runs(problem).sorted_by(run => turns[run]) {
     if kept[run] and count > problem.center_runs {
@@ -88,14 +110,42 @@ fn new_runs(problem: Problem) -> List<Size> {
   List.filled_by(problem.runs - done, at => Size(done + at))
 }
 
-// Center runs are dealt like cards: one to each block in a round, in the same order each time. The
-// blocks that are past the problem's limit wait until the others are full.
-data Turn { is_past_limit: Bool = false, round: Int = 0, seat: Int = 0 }
+// Center runs are dealt like cards: a handful to each block in a round, in the same order each
+// time. The blocks that aren't to share in them are left out.
+data Turn { is_left_out: Bool = false, round: Int = 0, seat: Int = 0 }
 
 Turn is Ordered
 
 // Returns when each marked run would be dealt.
-fn turns_of(problem: Problem, marks: [Bool], favor: Favor, edit rng: random.Rng) -> List<Turn> {
+fn turns_of(
+  problem: Problem,
+  marks: [Bool],
+  favor: Favor,
+  spread: Spread,
+  edit rng: random.Rng,
+) -> List<Turn> {
+  var blocks = seated(problem, marks, favor, edit rng)
+  if spread is not :even {
+    blocks = hosts_among(problem, marks, blocks, spread, edit rng)
+  }
+
+  // Equal shares are often the best among the hosts, but not always.
+  is_lopsided = spread is :loose and rng.chance(0.5)
+  var turns = List.filled(problem.runs, Turn { is_left_out: true })
+  for seat, block in blocks {
+    handful = if is_lopsided { rng.between(1, block.to - block.from) } else { 1 }
+    var earlier = 0
+    for run in block.from..block.to {
+      turns[run] = Turn { round: earlier / handful, seat }
+      earlier += Int(marks[run])
+    }
+  }
+
+  turns
+}
+
+// The blocks, in the order that they're dealt to.
+fn seated(problem: Problem, marks: [Bool], favor: Favor, edit rng: random.Rng) -> List<Block> {
   var blocks = copy problem.layout.blocks
   rng.shuffle(edit blocks)
   seats_by_room = shuffled(0, problem.runs + 1, edit rng)
@@ -108,85 +158,34 @@ fn turns_of(problem: Problem, marks: [Bool], favor: Favor, edit rng: random.Rng)
     }
   })
 
-  rounds = rounds_of(problem, marks)
-  var turns = List.filled(problem.runs, Turn {}), taken = 0
-  for seat, block in blocks {
-    is_taken = is_taken_by(problem, marks, block)
-    taken += Int(is_taken)
-    is_past_limit = is_taken and taken > problem.max_center_blocks
-    for run in block.from..block.to {
-      turns[run] = Turn { is_past_limit, round: rounds[run], seat }
-    }
+  blocks
+}
+
+// The first few blocks that have room for a new center run. Between them, they have enough.
+fn hosts_among(
+  problem: Problem,
+  marks: [Bool],
+  blocks: [Block],
+  spread: Spread,
+  edit rng: random.Rng,
+) -> List<Block> {
+  var hosts = blocks.filter(block => new_marks_in(problem, marks, block) > 0)
+
+  // A started block has its hard factors set already, so it costs nothing to take.
+  if spread is :tight { hosts.sort_by(block => block.from >= problem.completed.size) }
+  var count = 0, room = 0
+  while room < problem.missing_centers() {
+    room += new_marks_in(problem, marks, hosts[count])
+    count += 1
   }
 
-  turns
+  // The hosts only count as one toward the blocks that the hard factors need. Few are usually best,
+  // so that's the likeliest.
+  most = min(min(hosts.size, problem.missing_centers()), blocks.size + 1 - problem.blocks_needed())
+  if spread is :loose and most > count { count = rng.between(count, rng.between(count, most)) }
+  hosts[..count]
 }
 
-// For each run, how many marks come before it in its block.
-fn rounds_of(problem: Problem, marks: [Bool]) -> List<Int> {
-  var rounds = List<Int>()
-  for block in problem.layout.blocks {
-    var earlier = 0
-    for mark in marks[block.from..block.to] {
-      rounds.push(earlier)
-      earlier += Int(mark)
-    }
-  }
-
-  rounds
-}
-
-// Whether the block has a marked run, and owes that to new runs alone.
-fn is_taken_by(problem: Problem, marks: [Bool], block: Block) -> Bool {
-  marks[block.from..block.to].find(true) is some(at) and block.from + at >= problem.completed.size
-}
-
-fn blocks_taken(problem: Problem, marks: [Bool]) -> Size {
-  problem.layout.blocks.count(block => is_taken_by(problem, marks, block))
-}
-
-fn is_within_limit(problem: Problem, marks: [Bool]) -> Bool {
-  blocks_taken(problem, marks) <= problem.max_center_blocks
-}
-
-// The rounds in which a sheet's new center runs were dealt. The lesser list is the more even. A
-// guarded sheet only has to be as even as the plain one.
-fn crowding(problem: Problem, points: [Point]) -> List<Int> {
-  own = dealt_rounds(problem, points)
-  floor = problem.floor else return own
-  max(own, dealt_rounds(problem, floor.plain))
-}
-
-fn dealt_rounds(problem: Problem, points: [Point]) -> List<Int> {
-  marks = centers_among(problem, points)
-  rounds = rounds_of(problem, marks)
-  new_centers = new_runs(problem).filter(run => marks[run])
-  new_centers.map(run => rounds[run]).sorted()[..problem.missing_centers()]
-}
-
-// A block with a center run has its hard factors at their center, so an even share can leave too
-// few blocks to vary them. This gives up one block at a time, until a start finds a sheet.
-fn gathered(problem: Problem, take even: Outcome, starts: Size, seed: Int) -> Sheet {
-  require starts > 0
-  proved require even is not :found(_)
-  claim if succeeds {
-    is_valid_sheet(problem, result.points) and result.is_fresh(problem, 0.0)
-  }
-
-  // The center runs aren't to blame if the study is refused without them too.
-  _ = sheet_of(problem, best_outcome(problem.without_center_runs(), starts, seed))
-  places = center_places(problem)
-  var outcome = even, rng = random.new(seed)
-  for limit in reverse 0..min(problem.missing_centers(), blocks_taken(problem, places)) {
-    narrower = problem.with_max_center_blocks(limit)
-    if not is_within_limit(narrower, thinned(narrower, places, :roomy, edit rng)) { break }
-    outcome = best_outcome(narrower, starts, seed)
-    if outcome is :found(sheet) {
-      return Sheet.new(problem, sheet.points) catch _ {
-        panic("the limit changes no sheet's score")
-      }
-    }
-  }
-
-  sheet_of(problem, outcome) catch :cannot_estimate(effect) { fail Refusal.centers_hide(effect) }
+fn new_marks_in(problem: Problem, marks: [Bool], block: Block) -> Size {
+  marks[problem.completed.size.clamp(block.from, block.to)..block.to].count(mark => mark)
 }

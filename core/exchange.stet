@@ -308,10 +308,10 @@ fn climb(problem: Problem, take start: Sheet, ridge: F64, edit rng: random.Rng) 
   }
 }
 
-fn random_sheet(problem: Problem, edit rng: random.Rng) -> List<Point> {
+fn random_sheet(problem: Problem, spread: Spread, edit rng: random.Rng) -> List<Point> {
   claim if succeeds { is_valid_sheet(problem, result) }
 
-  held = draw_centers(problem, edit rng)
+  held = draw_centers(problem, spread, edit rng)
   var points = copy problem.completed
   for at, block in problem.layout.blocks {
     finish_block(edit points, problem, block, at + 1, held, edit rng)
@@ -431,8 +431,20 @@ spec fn is_sound(problem: Problem, outcome: Outcome) -> Bool {
 fn run_start(problem: Problem, edit rng: random.Rng) -> Outcome {
   claim if succeeds { is_sound(problem, result) }
 
+  // Center runs may have taken blocks that the effects need, so they get a second try in fewer.
+  outcome = run_spread(problem, spread_of(problem), edit rng)
+  if outcome is :singular(_) and do_centers_take_blocks(problem) {
+    return run_spread(problem, :tight, edit rng)
+  }
+
+  outcome
+}
+
+fn run_spread(problem: Problem, spread: Spread, edit rng: random.Rng) -> Outcome {
+  claim if succeeds { is_sound(problem, result) }
+
   // Another start may have more luck. Any other refusal would be the same for all of them.
-  points = random_sheet(problem, edit rng) catch :too_many_dead_ends { return :gave_up }
+  points = random_sheet(problem, spread, edit rng) catch :too_many_dead_ends { return :gave_up }
   :found(eased_in(problem, points, edit rng) catch e { return :singular(column: e.column) })
 }
 
@@ -443,22 +455,10 @@ fn Outcome.score(self) -> F64 {
 // A tie goes to the earlier start, even if rounding favors the later one.
 fn is_better(later: F64, earlier: F64) -> Bool { later > earlier + least_ratio.ln() }
 
-// An even share of center runs comes before the score.
-fn Outcome.beats(self, problem: Problem, earlier: Outcome) -> Bool {
-  if problem.missing_centers() > 0 and self is :found(sheet) and earlier is :found(rival) {
-    (own, other) = (crowding(problem, sheet.points), crowding(problem, rival.points))
-    if own != other and not sheet.merit.falls_short() and not rival.merit.falls_short() {
-      return own < other
-    }
-  }
-
-  is_better(@score(), earlier.score())
-}
-
-fn keep_better(problem: Problem, edit best: Outcome, take other: Outcome) {
+fn keep_better(edit best: Outcome, take other: Outcome) {
   claim identical(best, old best) or identical(best, old other)
 
-  if other.beats(problem, best) { best = other }
+  if is_better(other.score(), best.score()) { best = other }
 }
 
 // Each start has its own stream of random numbers, so the answer doesn't depend on how many cores
@@ -471,7 +471,7 @@ fn best_of(problem: Problem, seed: Int, from: Int, to: Int) -> Outcome {
   var best = run_start(problem, edit rng)
   for start in from + 1..to {
     rng = random.stream(seed, start)
-    keep_better(problem, edit best, run_start(problem, edit rng))
+    keep_better(edit best, run_start(problem, edit rng))
   }
 
   best
@@ -489,7 +489,7 @@ fn best_outcome(problem: Problem, starts: Size, seed: Int) -> Outcome {
   // This step keeps the proof from having to look inside the parallel loop on each pass below.
   prove every each in outcomes { is_sound(problem, each) }
   var outcome = copy outcomes[0]
-  for at in 1..parts { keep_better(problem, edit outcome, outcomes[at]) }
+  for at in 1..parts { keep_better(edit outcome, outcomes[at]) }
 
   outcome
 }
@@ -502,8 +502,10 @@ pub fn best_sheet(problem: Problem, starts: Size, seed: Int) -> Sheet {
   }
 
   outcome = best_outcome(problem, starts, seed)
-  if outcome is not :found(_) and problem.missing_centers() > 0 and not problem.hard.is_empty() {
-    return reordered(problem, gathered(problem, outcome, starts, seed), seed)
+  if outcome is :singular(column) and do_centers_take_blocks(problem) {
+    // The center runs aren't to blame if the study is refused without them too.
+    _ = sheet_of(problem, best_outcome(problem.without_center_runs(), starts, seed))
+    fail Refusal.centers_hide(problem.model.columns[column].name())
   }
 
   reordered(problem, sheet_of(problem, outcome), seed)

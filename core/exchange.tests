@@ -23,7 +23,7 @@ fn uneven_blocks(seed: u32, block_variance: F64, forbidden: [Rule] = []) -> Prob
   wary = Study { ..asked, effects: [:main_effects], suspected, least_efficiency: 1.0 }
   problem = Problem.new(wary, Options {})
   var rng = random.new(seed)
-  problem.guarded(random_sheet(problem, edit rng), price) catch _ { problem }
+  problem.guarded(random_sheet(problem, :even, edit rng), price) catch _ { problem }
 }
 
 // Either nothing changed, or the score rose. And the updated information is the true one.
@@ -45,7 +45,7 @@ fn expect_same(updated: Information, fresh: Information) {
 test "every accepted exchange improves the score" (seed: u32, variance: u8) {
   problem = uneven_blocks(seed, F64(variance) / 16.0)
   var rng = random.new(seed)
-  points = random_sheet(problem, edit rng)
+  points = random_sheet(problem, :even, edit rng)
 
   // The ridge gives even a singular start a score.
   var sheet = Sheet.new(problem, points, ridge: 0.01)
@@ -72,7 +72,7 @@ test "every accepted exchange improves the score" (seed: u32, variance: u8) {
 test "the information stays true through several exchanges in one run" (seed: u32, variance: u8) {
   problem = uneven_blocks(seed, F64(variance) / 16.0)
   var rng = random.new(seed)
-  points = random_sheet(problem, edit rng)
+  points = random_sheet(problem, :even, edit rng)
   before = Sheet.new(problem, points, ridge: 0.01)
   var after = copy before
   after.sweep(problem, :single, edit rng)
@@ -83,7 +83,7 @@ test "every forced exchange improves the score too" (seed: u32, variance: u8) {
   total: List<(Text, F64)> = [("a", 1.0), ("b", 1.0), ("c", 1.0)]
   problem = uneven_blocks(seed, F64(variance) / 16.0, [[:sum_above(total, 0.5)]])
   var rng = random.new(seed)
-  points = random_sheet(problem, edit rng)
+  points = random_sheet(problem, :even, edit rng)
   var sheet = Sheet.new(problem, points, ridge: 0.01)
   for block in problem.layout.blocks {
     before_block = copy sheet

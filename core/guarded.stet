@@ -12,12 +12,10 @@ pub fn guarded_sheet(problem: Problem, plain: [Point], starts: Size, seed: Int) 
   proved require is_valid_sheet(problem, plain)
   claim if succeeds { is_valid_sheet(problem, result.points) }
 
-  // The plain sheet shows how many blocks the study lets its center runs take.
-  limited = problem.with_max_center_blocks(blocks_taken(problem, centers_among(problem, plain)))
   var rng = random.stream(seed, -3)
-  var best = improved(limited, plain, edit rng)
-  outcome = best_outcome(limited, starts, seed)
-  if outcome.beats(problem, :found(best)) and outcome is :found(sheet) { best = sheet }
+  var best = improved(problem, plain, edit rng)
+  outcome = best_outcome(problem, starts, seed)
+  if is_better(outcome.score(), best.merit.score()) and outcome is :found(sheet) { best = sheet }
 
   // The plain sheet is in a random order already.
   if best.points == plain { best } else { reordered(problem, best, seed) }

@@ -39,8 +39,7 @@ pub type Starts = Size where it > 0
 
 pub data Options {
   // How many random sheets to climb from. More starts never give a worse sheet, except that a
-  // better plain sheet raises the floor for a guarded one, and that an even share of center runs
-  // comes before the score.
+  // better plain sheet raises the floor for a guarded one.
   starts: Starts = 200,
   // The same study and options always give the same design.
   seed: Int = 1,
@@ -69,8 +68,6 @@ pub type Problem {
   pub readonly completed: List<Point>,
   pub readonly center: Point,
   pub readonly center_runs: Size,
-  // The most blocks to share them among, not counting those that have a completed one.
-  pub readonly max_center_blocks: Size,
 }
   claim @region.is_over(@axes)
   claim layout.end_of(@layout.blocks) == @runs and @completed.size <= @runs
@@ -155,7 +152,6 @@ pub fn Problem.new(study: Study, options: Options) -> Problem {
     completed,
     center,
     center_runs: study.center_runs,
-    max_center_blocks: study.runs,
   }
 
   fixed = completed.size + problem.missing_centers()
@@ -171,14 +167,6 @@ pub fn Problem.with_block_variance(self, variance: F64) -> Problem {
   }
 
   Problem { ..self, layout: @layout.with_variance(variance) }
-}
-
-pub fn Problem.with_max_center_blocks(self, limit: Size) -> Problem {
-  claim every points: List<Point> {
-    valid.is_valid_sheet(result, points) == valid.is_valid_sheet(self, points)
-  }
-
-  Problem { ..self, max_center_blocks: limit }
 }
 
 pub fn Problem.without_center_runs(self) -> Problem { Problem { ..self, center_runs: 0 } }
@@ -237,13 +225,16 @@ fn admit_run(edit axes: [Axis], settings: [Setting]) -> Point? {
   point
 }
 
+// A column that's constant within each block can only be estimated by comparing blocks.
+pub fn Problem.blocks_needed(self) -> Size {
+  @model.columns.count(column => column.uses_only(@hard))
+}
+
 fn Problem.check_blocks(self, study: Study) {
   claim if succeeds { @has_sound_blocks(study) }
 
   if @hard.is_empty() { return }
-
-  // A column that's constant within each block can only be estimated by comparing blocks.
-  needed = @model.columns.count(column => column.uses_only(@hard))
+  needed = @blocks_needed()
   if study.blocks is :unblocked or @layout.blocks.size < needed {
     fail Refusal.too_few_blocks(needed: needed)
   }

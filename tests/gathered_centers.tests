@@ -1,9 +1,11 @@
 // With a hard-to-change factor, center runs go wherever the sheet scores best.
-import doptimal { Design, Effect, Study, plan }
+import doptimal { Design, Effect, Options, Refusal, Study, plan }
 import random
 import ./plain { is_close }
 import ./samples { center_shares, column, knobs, numbers, suspect }
 import ./textbook
+
+const quick = Options { starts: 5 }
 
 // Knob a is hard to change, so a block with a center run has it at 0 throughout.
 fn split_plot(count: Size, runs: Size, block_size: Size, center_runs: Size) -> Study {
@@ -39,6 +41,52 @@ test "for a curved surface, they take one block or two, whichever scores more" {
   design = plan(Study { ..study, effects: [:main_effects, :interactions, :squares] })
   expect center_shares(design).sorted().map(share => "{share}").join(" ") == shares
   expect design.score.to_fixed(3) == score
+}
+
+fn in_blocks(sizes: [Size], center_runs: Size) -> Study {
+  Study { ..split_plot(3, sizes.sum(), 1, center_runs), blocks: :sizes(sizes) }
+}
+
+test "a block with a center run has its hard factor at the center" {
+  design = plan(in_blocks([4, 4, 4, 4], 2), quick)
+  expect center_shares(design).sorted() == [0, 0, 0, 2]
+  for at, block in column(design, 0).chunks(4).list() {
+    expect block.all(a => a.abs() == F64(Int(center_shares(design)[at] == 0)))
+  }
+}
+
+test "even a single start leaves as many blocks alone as the effects need" {
+  options = Options { starts: 1, seed: each(0..10) }
+  curved = Study { ..in_blocks([1, 1, 1, 4, 3], 4), effects: [:main_effects, :term(["a", "a"])] }
+  expect center_shares(plan(curved, options)).count(share => share == 0) >= 2
+
+  // One block off center would do for a itself, but its pairs need a third run there.
+  paired = Study { ..in_blocks([2, 2, 2, 2, 2, 2], 6), effects: [:main_effects, :interactions] }
+  expect center_shares(plan(paired, options)).count(share => share == 0) >= 2
+}
+
+test "any block may take the center runs" {
+  asked = in_blocks([3, 3, 3], 3)
+  found = List.filled_by(20, seed => center_shares(plan(asked, Options { ..quick, seed })))
+  expect Set.of(found).keys().sorted() == [[0, 0, 3], [0, 3, 0], [3, 0, 0]]
+}
+
+test "a block that was started at the center takes what the others can't" {
+  asked = Study { ..in_blocks([5, 3], 3), completed: [numbers([0.0, 0.0, 0.0])] }
+  expect center_shares(plan(asked, Options { starts: 1, seed: each(0..10) })) == [3, 0]
+}
+
+test "center runs that leave no block to vary a hard factor are refused" {
+  expect center_shares(plan(in_blocks([4, 4], 4), quick)).sorted() == [0, 4]
+  expect plan(in_blocks([4, 4], 5), quick) fails :centers_hide("a")
+  expect "{Refusal.centers_hide("a")}"
+    == "center runs hold their blocks' hard-to-change factors at the center, "
+      + "and then no sheet was found that can tell a from the other effects"
+}
+
+test "they aren't blamed for an effect that no sheet could show" {
+  asked = Study { ..in_blocks([4, 4, 4], 3), effects: [:main_effects, :term(["b", "b", "b"])] }
+  expect plan(asked, quick) fails :cannot_estimate("b^3")
 }
 
 // With just one knob, which is hard to change, a sheet is a level for each block.

@@ -1,5 +1,5 @@
-// How center runs are shared among blocks.
-import doptimal { Blocks, Effect, Options, Refusal, Study, plan }
+// How center runs are shared among blocks, when no factor is hard to change.
+import doptimal { Options, Study, plan }
 import ./samples { center_shares, column, knobs, numbers, suspect }
 
 const quick = Options { starts: 5 }
@@ -64,64 +64,4 @@ test "a guarded sheet shares them evenly too" {
   }
 
   expect center_shares(plan(asked, Options { ..quick, seed: each(1..=5) })) == [1, 1, 1]
-}
-
-// Knob a is hard to change, so a block with a center run has it at 0 throughout.
-fn split_plot(sizes: [Size], center_runs: Size) -> Study {
-  blocks = Blocks.sizes(sizes)
-  Study { factors: knobs(3, 3), runs: sizes.sum(), blocks, hard_to_change: ["a"], center_runs }
-}
-
-test "a block with a center run has its hard factor at the center" {
-  design = plan(split_plot([4, 4, 4, 4], 2), quick)
-  expect center_shares(design).sorted() == [0, 0, 1, 1]
-  for at, block in column(design, 0).chunks(4).list() {
-    expect block.all(a => a.abs() == F64(1 - center_shares(design)[at]))
-  }
-}
-
-test "center runs leave just as many blocks alone as the effects need" {
-  asked = split_plot([4, 4, 4, 4], 4)
-  expect center_shares(plan(asked, quick)).sorted() == [0, 1, 1, 2]
-  curved = Study { ..asked, effects: [:main_effects, :squares] }
-  expect center_shares(plan(curved, quick)).sorted() == [0, 0, 2, 2]
-
-  // One block off center would do for a itself, but its pairs need a third run there.
-  paired = Study { ..split_plot([2, 2, 2, 2, 2, 2], 6), effects: [:main_effects, :interactions] }
-  expect center_shares(plan(paired)).sorted() == [0, 0, 1, 1, 2, 2]
-}
-
-test "they leave the block that lets them be the most even, though another would score more" {
-  expect center_shares(plan(split_plot([4, 1, 4, 4], 6))) == [2, 0, 2, 2]
-  suspected = [suspect(:interactions)]
-  expect center_shares(plan(Study { ..split_plot([4, 1, 4, 4], 6), suspected })) == [2, 0, 2, 2]
-}
-
-test "they leave a large block if only that can show the effects" {
-  effects: List<Effect> = [:main_effects, :term(["a", "b"]), :term(["a", "c"])]
-  expect center_shares(plan(Study { ..split_plot([2, 2, 3, 2, 2], 5), effects }))[2] == 0
-}
-
-test "any block may be left alone" {
-  asked = split_plot([3, 3, 3], 3)
-  found = List.filled_by(20, seed => center_shares(plan(asked, Options { ..quick, seed })).find(0))
-  expect Set.of(found).size == 3
-}
-
-test "a block that was started at the center takes what the others can't" {
-  asked = Study { ..split_plot([5, 3], 3), completed: [numbers([0.0, 0.0, 0.0])] }
-  expect center_shares(plan(asked, quick)) == [3, 0]
-}
-
-test "center runs that leave no block to vary a hard factor are refused" {
-  expect center_shares(plan(split_plot([4, 4], 4), quick)).sorted() == [0, 4]
-  expect plan(split_plot([4, 4], 5), quick) fails :centers_hide("a")
-  expect "{Refusal.centers_hide("a")}"
-    == "center runs hold their blocks' hard-to-change factors at the center, "
-      + "and then no sheet was found that can tell a from the other effects"
-}
-
-test "they aren't blamed for an effect that no sheet could show" {
-  asked = Study { ..split_plot([4, 4, 4], 3), effects: [:main_effects, :term(["b", "b", "b"])] }
-  expect plan(asked, quick) fails :cannot_estimate("b^3")
 }
