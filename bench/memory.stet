@@ -26,6 +26,9 @@ fn main() -> u8 {
   [name] = Env.args() else panic("name one study")
   (study, starts): (Study, Int) = match "{name}" {
     "forty_switches" => (pairs_suspected(40, 48), 64)
+    "wide_model" => (pairs_suspected(25, 28), 64)
+    "long_sheet" => (Study { factors: switches(6), runs: 5000 }, 64)
+    "many_starts" => (Study { factors: switches(20), effects: [], runs: 1 }, 100_000)
     else => panic("no study is named {name}")
   }
 
