@@ -428,8 +428,12 @@ spec fn is_sound(problem: Problem, outcome: Outcome) -> Bool {
   }
 }
 
-fn run_start(problem: Problem, edit rng: random.Rng) -> Outcome {
+// Each start has its own stream of random numbers, so it can be run again, and the answer doesn't
+// depend on how many cores share the starts.
+fn run_start(problem: Problem, seed: Int, start: Int) -> Outcome {
   claim if succeeds { is_sound(problem, result) }
+
+  var rng = random.stream(seed, start)
 
   // Center runs may have taken blocks that the effects need, so they get a second try in fewer.
   outcome = run_spread(problem, spread_of(problem), edit rng)
@@ -455,23 +459,37 @@ fn Outcome.score(self) -> F64 {
 // A tie goes to the earlier start, even if rounding favors the later one.
 fn is_better(later: F64, earlier: F64) -> Bool { later > earlier + least_ratio.ln() }
 
-fn keep_better(edit best: Outcome, take other: Outcome) {
-  claim identical(best, old best) or identical(best, old other)
+// A sheet can take many MB. So with more starts than this, none keeps its own, and the winner is
+// run again, which adds little to the time of so many.
+const few_starts = 8
 
-  if is_better(other.score(), best.score()) { best = other }
+// What's remembered of a start.
+data Trial { start: Int, score: F64, outcome: Outcome? }
+
+spec fn is_sound_trial(problem: Problem, trial: Trial) -> Bool {
+  if trial.outcome is some(outcome) { is_sound(problem, outcome) } else { true }
 }
 
-// Each start has its own stream of random numbers, so the answer doesn't depend on how many cores
-// share them.
-fn best_of(problem: Problem, seed: Int, from: Int, to: Int) -> Outcome {
-  require from < to
-  claim if succeeds { is_sound(problem, result) }
+fn Trial.new(problem: Problem, seed: Int, start: Int, is_kept: Bool) -> Trial {
+  claim if succeeds { is_sound_trial(problem, result) }
 
-  var rng = random.stream(seed, from)
-  var best = run_start(problem, edit rng)
+  outcome = run_start(problem, seed, start)
+  Trial { start, score: outcome.score(), outcome: if is_kept { outcome } else { none } }
+}
+
+fn keep_better(edit best: Trial, take other: Trial) {
+  claim identical(best, old best) or identical(best, old other)
+
+  if is_better(other.score, best.score) { best = other }
+}
+
+fn best_of(problem: Problem, seed: Int, from: Int, to: Int, is_kept: Bool) -> Trial {
+  require from < to
+  claim if succeeds { is_sound_trial(problem, result) }
+
+  var best = Trial.new(problem, seed, from, is_kept)
   for start in from + 1..to {
-    rng = random.stream(seed, start)
-    keep_better(edit best, run_start(problem, edit rng))
+    keep_better(edit best, Trial.new(problem, seed, start, is_kept))
   }
 
   best
@@ -482,16 +500,16 @@ fn best_outcome(problem: Problem, starts: Size, seed: Int) -> Outcome {
   claim if succeeds { is_sound(problem, result) }
 
   parts = min(starts, 64)
-  outcomes = parallel.filled_by(parts, part => {
-    best_of(problem, seed, starts * part / parts, starts * (part + 1) / parts)
+  trials = parallel.filled_by(parts, part => {
+    best_of(problem, seed, starts * part / parts, starts * (part + 1) / parts, starts <= few_starts)
   })
 
   // This step keeps the proof from having to look inside the parallel loop on each pass below.
-  prove every each in outcomes { is_sound(problem, each) }
-  var outcome = copy outcomes[0]
-  for at in 1..parts { keep_better(edit outcome, outcomes[at]) }
+  prove every each in trials { is_sound_trial(problem, each) }
+  var best = copy trials[0]
+  for at in 1..parts { keep_better(edit best, trials[at]) }
 
-  outcome
+  best.outcome else run_start(problem, seed, best.start)
 }
 
 // Returns the best sheet that any start reaches.

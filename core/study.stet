@@ -56,7 +56,8 @@ pub type Problem {
   pub readonly axes: List<Axis>,
   // The required columns.
   pub readonly model: Model,
-  pub readonly suspects: Suspects,
+  // Each guarded start makes copies of the problem, and they share this, which can be large.
+  pub readonly suspects: Frozen<Suspects>,
   pub readonly least_efficiency: F64,
   // Until there's a plain sheet to measure efficiency against, the search ignores the suspects.
   pub readonly floor: Floor? = none,
@@ -141,7 +142,7 @@ pub fn Problem.new(study: Study, options: Options) -> Problem {
 
   problem = Problem {
     model: Model.new(axes, terms),
-    suspects: Suspects.new(axes, terms, sizes),
+    suspects: Frozen.of(Suspects.new(axes, terms, sizes)),
     least_efficiency: study.least_efficiency,
     region: Region.new(axes, study.forbidden, options.max_dead_ends),
     layout: Layout.new(study.blocks, study.runs, study.block_variance),
