@@ -39,6 +39,7 @@ None.
 - Three kinds of start are prepared by a stand-in score: one that's singular, and so has no score;
   one whose `block_variance` is above 100, which is taken as 100; and one with suspected effects,
   which may fall short of the least efficiency at a price. If it ends short, it's left out.
+- More starts than cores cost time, and little more memory.
 - Only the first weak spot has to be exact. A scan vouches for it, and the rest come from a search.
 - An effect that the others explain to all but 1e-11, with the blocks' shifts counted, is refused,
   even if the study has a sheet in exact arithmetic. Bunched levels can do that, and so can a

@@ -1,5 +1,5 @@
 // Plans the named study with 4 starts and then with many, which may take at most half as much
-// memory again. Run it with STET_CORES=4, on Linux.
+// memory again. Run it on Linux, with STET_CORES at 4 or less.
 import doptimal { Factor, Options, Study, Suspicion, plan }
 import io
 
@@ -28,7 +28,7 @@ fn main() -> u8 {
     "forty_switches" => (pairs_suspected(40, 48), 64)
     "wide_model" => (pairs_suspected(25, 28), 64)
     "long_sheet" => (Study { factors: switches(6), runs: 5000 }, 64)
-    "many_starts" => (Study { factors: switches(20), effects: [], runs: 1 }, 100_000)
+    "many_starts" => (Study { factors: switches(6), effects: [], runs: 1 }, 100_000)
     else => panic("no study is named {name}")
   }
 

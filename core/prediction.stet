@@ -12,6 +12,9 @@ import ./study { Options, Problem }
 // A climb here costs about as much as one run's share of a sheet's, so more of them are cheap.
 const climbs_per_start = 4
 
+// Origins are climbed from once this many have gathered, so that more starts take no more memory.
+const batch_size = 1000
+
 // A smaller rise than this could be rounding error.
 const least_rise = 1.0 + 1e-9
 
@@ -59,6 +62,9 @@ pub fn find_peaks(problem: Problem, information: Information, options: Options) 
     }
 
     origins.push(drawn else return no_peaks(false))
+    if origins.size > batch_size + options.weak_spots {
+      origins = winnowed(problem, information, origins, options.weak_spots)
+    }
   }
 
   if origins.is_empty() { fail Refusal.too_many_dead_ends }
@@ -73,6 +79,21 @@ pub fn find_peaks(problem: Problem, information: Information, options: Options) 
   }
 
   Peaks { highest_first: sorted.first_items(options.weak_spots), is_first_exact }
+}
+
+// Returns the first origin, and the highest peaks that any lead to. A climb from a peak stays
+// there, so these lead to the same highest peaks as all the origins do.
+fn winnowed(
+  problem: Problem,
+  information: Information,
+  origins: [Point],
+  count: Size,
+) -> List<Point> {
+  proved require origins.size > 0 and every origin in origins { is_allowed(problem, origin) }
+  claim result.first() == origins[0] and every point in result { is_allowed(problem, point) }
+
+  tops = parallel.map(origins, origin => climb(problem, information, origin))
+  origins[..1] + ranked(problem, information, tops).first_items(count).map(peak => peak.point)
 }
 
 fn no_peaks(is_first_exact: Bool) -> Peaks { Peaks { highest_first: [], is_first_exact } }

@@ -9,8 +9,9 @@ done
 tmp/twenty_switches
 tmp/blends
 
-# The peak is read from /proc, which only Linux has.
+# The peak is read from /proc, which only Linux has. On several cores, it would vary with how far the
+# starts happen to overlap.
 [ -r /proc/self/status ] || exit 0
 for study in wide_model long_sheet many_starts; do
-  STET_CORES=4 tmp/memory $study
+  STET_CORES=1 tmp/memory $study
 done

@@ -46,3 +46,11 @@ test "every peak that's found is listed, if there's room" {
   design = plan(Study { factors: knobs(3, 2), runs: 8 }, Options { starts: 50, weak_spots: 20 })
   expect design.weak_spots.size == 8
 }
+
+// With room for every climb's peak, none is dropped along the way.
+test "after thousands of climbs, the weak spots are the highest of all that they found" {
+  study = Study { factors: knobs(8, 2), runs: 10 }
+  options = Options { starts: 700, max_scan: each(0, 256) }
+  all = plan(study, Options { ..options, weak_spots: 3000 }).weak_spots
+  expect all.size > 5 and plan(study, options).weak_spots == all[..5]
+}
