@@ -26,6 +26,8 @@ None.
     sum, or both center runs and hard-to-change factors.
 15. If rules leave my blend plenty of allowed runs, I get a sheet, and none of its new runs is
     forbidden.
+16. If I ask for the number of runs that I was told I need, I'm not told again that they're too few,
+    up to 2,000 required coefficients.
 
 ## Other rules
 - Each block adds a random shift of its own, as in the usual split-plot model. Its variance is 1 by
@@ -46,7 +48,7 @@ None.
   completed run far outside its range, or an effect seen only faintly between blocks of a huge
   variance.
 - Too few runs also means too few once the completed ones are counted for what they tell: three
-  copies of one run settle only one coefficient. The number in a refusal is a lower bound.
+  copies of one run settle only one coefficient.
 - A sheet may have exactly as many runs as coefficients, which leaves none to estimate the noise.
 - Hard-to-change factors need blocks: at least one for the intercept, and one for each coefficient
   that involves only hard factors.

@@ -77,6 +77,10 @@ such as a misspelled name. Its optional second argument is an `Options`, with `s
 (1), `weak_spots` (5), `max_scan` and `max_dead_ends`. The same study and options always give the
 same design.
 
+"Too few runs" gives the full number that the study needs, whatever you asked for, with completed and
+center runs counted for what they tell. A model of more than 2,000 required coefficients, counting
+the intercept, may get a rough number at once instead, and so be refused again at that size.
+
 An effect that the others explain to all but 1e-11 is refused too, with "found no sheet that can
 tell … from the other effects". That needn't mean that the study is impossible, since levels that are
 bunched at one end of their range can cause it. Give them on a scale that spreads them out: doses of
@@ -245,7 +249,7 @@ Only tested:
 - That a study with no center runs gets the same sheet as it did before `center_runs` was added.
 - That a study isn't refused without cause, and that one is refused if it has enough runs by count
   but can't estimate an effect, or has more than 2,000 suspected coefficients.
-- The number in "too few runs". It's a lower bound, so a study of that size may be refused again.
+- That the number in "too few runs" is the same for any size that's too small, and is enough.
 - That the order of new runs is random, and that a seed repeats its design.
 - That more starts never lower the score, unless they change the plain sheet of a study with
   suspected effects.

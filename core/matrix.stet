@@ -70,8 +70,11 @@ pub fn Cholesky.new(take products: Matrix, least: F64 = least_share) -> Cholesky
     // The first column is a yardstick too, or a column of pure rounding error would count.
     yardstick = max(lower[i][i], lower[0][0] * lower[0][0])
     for j in 0..i {
-      left = lower[i][j] - math.dot(lower[i][..j], lower[j][..j])
-      lower[i][j] = if lower[j][j] == 0.0 { 0.0 } else { left / lower[j][j] }
+      lower[i][j] = if lower[j][j] == 0.0 {
+        0.0
+      } else {
+        (lower[i][j] - math.dot(lower[i][..j], lower[j][..j])) / lower[j][j]
+      }
     }
 
     unexplained = lower[i][i] - math.dot(lower[i][..i], lower[i][..i])

@@ -11,6 +11,9 @@ import ./region { Region, Rule }
 import ./suspects { Suspects, Suspicion }
 import ./valid
 
+// A larger model with too few runs gets a rough count of them, since it might not fit in memory.
+const max_counted_columns = 2_000
+
 pub data Study {
   factors: List<Factor>,
   // The intercept is always estimated too.
@@ -131,18 +134,24 @@ pub fn Problem.new(study: Study, options: Options) -> Problem {
   hard = all.filter(factor => study.hard_to_change.has(axes[factor].name))
   easy = all.filter(factor => not hard.has(factor))
 
-  // This rough count comes first, since a model that's far too large might not fit in memory.
   columns = model.column_count(axes, terms)
   center = axes.map(axis => axis.middle())
-  if study.runs < max(columns, completed.size) {
+  missing = centers_missing(completed, center, study.center_runs)
+  if columns > max_counted_columns and study.runs < max(columns, completed.size) {
     repeats = max(study.center_runs - 1, 0)
-    fixed = completed.size + centers_missing(completed, center, study.center_runs)
-    fail Refusal.too_few_runs(needed: max(columns.saturating_add(repeats), fixed))
+    fail Refusal.too_few_runs(
+      needed: max(columns.saturating_add(repeats), completed.size + missing)
+    )
   }
 
+  (required, suspected) = (Model.new(axes, terms), Suspects.new(axes, terms, sizes))
+  check_completed(suspected.model, completed)
+  needed = runs_needed(required, completed, center, missing)
+  if study.runs < needed { fail Refusal.too_few_runs(needed: needed) }
+
   problem = Problem {
-    model: Model.new(axes, terms),
-    suspects: Frozen.of(Suspects.new(axes, terms, sizes)),
+    model: required,
+    suspects: Frozen.of(suspected),
     least_efficiency: study.least_efficiency,
     region: Region.new(axes, study.forbidden, options.max_dead_ends),
     layout: Layout.new(study.blocks, study.runs, study.block_variance),
@@ -155,8 +164,6 @@ pub fn Problem.new(study: Study, options: Options) -> Problem {
     center_runs: study.center_runs,
   }
 
-  fixed = completed.size + problem.missing_centers()
-  require_runs(study, max(problem.model.columns.size, fixed + problem.open_columns()))
   problem.check_blocks(study)
   problem
 }
@@ -211,10 +218,6 @@ fn centers_missing(completed: [Point], center: Point, asked: Size) -> Size {
   max(asked - completed.count(point => point == center), 0)
 }
 
-fn require_runs(study: Study, needed: Int) {
-  if study.runs < needed { fail Refusal.too_few_runs(needed: needed) }
-}
-
 fn admit_run(edit axes: [Axis], settings: [Setting]) -> Point? {
   claim every factor, axis in axes { axis.extends((old axes)[factor]) }
   claim if result is some(point) { has_settings(axes, point, settings) }
@@ -248,17 +251,20 @@ fn Problem.check_blocks(self, study: Study) {
   }
 }
 
-// Counts the columns that the completed and center runs leave open. Any other run can settle at
-// most one.
-fn Problem.open_columns(self) -> Size {
-  for at, point in @completed {
-    row = @suspects.model.row_at(point)
+fn check_completed(whole: Model, completed: [Point]) {
+  for at, point in completed {
+    row = whole.row_at(point)
     if not math.dot(row, row).is_finite() { fail Refusal.bad_completed_run(run: at + 1) }
   }
+}
 
-  var rows = @model.rows_at(@completed)
-  if @missing_centers() > 0 { rows.push(@model.row_at(@center)) }
-  Cholesky.new(matrix.cross_products(rows, @model.columns.size)).dependent.size
+// Counts the completed runs, the missing center runs, and one more for each column that those leave
+// open. It isn't told how many runs were asked for, so asking again can't change its answer.
+fn runs_needed(required: Model, completed: [Point], center: Point, missing: Size) -> Int {
+  var rows = required.rows_at(completed)
+  if missing > 0 { rows.push(required.row_at(center)) }
+  open = Cholesky.new(matrix.cross_products(rows, required.columns.size)).dependent.size
+  max(required.columns.size, completed.size + missing + open)
 }
 
 // Works out a sheet's information for the required effects afresh.
