@@ -28,6 +28,7 @@ None.
     forbidden.
 16. If I ask for the number of runs that I was told I need, I'm not told again that they're too few,
     up to 2,000 required coefficients.
+17. No two columns of my sheet share a name, and no two coefficients do.
 
 ## Other rules
 - Each block adds a random shift of its own, as in the usual split-plot model. Its variance is 1 by

@@ -58,6 +58,18 @@ demo/main.stet plans eighteen loaves with six knobs. Build it with `stet build d
 | `efficiency` | The determinant for the required effects over the plain sheet's, to the power of one over their number of coefficients. The plain sheet is the one that you'd get with nothing suspected. |
 | `suspects` | Each suspected coefficient's `standard_error` and `leaks`. See below. |
 
+Factors keep their names. If one is named "run", "block" or "status", the sheet's own column takes
+"_" at its end until no factor has that name, in the CSV and the printed sheet alike. So does
+"std error" in the table of weak spots. A study is refused if two coefficients, required or
+suspected, would share a name, as a factor "a*b" does with the product of a and b.
+
+So that a spreadsheet won't run it as a formula, the CSV puts a ' before a name or label that starts
+with =, @, a tab or a line ending. One that starts with + or - gets it too, unless it's written like
+a number or a phone number. So "+" and "-20C" come out as `'+` and `'-20C`, while "-20" and "-5%"
+stay as they are. The same goes for such a sign after a comma, semicolon, tab or line ending inside a
+name or label, and `'+` itself gets a second '. In Stet, `csv.unescape_formula` takes them off again.
+The printed sheet has none.
+
 A number's coefficient is the change over half of its range. A label's is its difference from the
 mean of the labels, and the last label has none, since it's minus the sum of the others.
 
@@ -253,4 +265,4 @@ Only tested:
 - That the order of new runs is random, and that a seed repeats its design.
 - That more starts never lower the score, unless they change the plain sheet of a study with
   suspected effects.
-- The printed tables and the CSV.
+- The printed tables and the CSV, and that no two columns or coefficients share a name.

@@ -58,7 +58,7 @@ pub Design is Shown {
       "Run sheet (score {@score.to_fixed(3)})\n{aligned(@sheet_rows())}",
       "Precision, in units of one run's noise\n"
         + aligned([cells(["effect", "std error"])] + precisions),
-      "Weakest predictions{caveat}\n{aligned([@factors + ["std error"]] + spots)}",
+      "Weakest predictions{caveat}\n{aligned([@factors + [@own_column("std error")]] + spots)}",
     ]
 
     if not @suspects.is_empty() {
@@ -86,7 +86,8 @@ fn Suspect.largest_leak(self) -> Leak? {
   leaks.first_where(leak => leak.amount.abs() >= largest - 1e-9)
 }
 
-// The run sheet, as CSV for a spreadsheet. A label that would be run as a formula gets a ' first.
+// The run sheet, as CSV for a spreadsheet. A name or label that would be run as a formula gets a '
+// first.
 pub fn Design.csv(self) -> Text {
   var writer = csv.Writer.for_people(',', line_ending: :lf)
   for row in @sheet_rows() { writer.write_row(row) }
@@ -95,9 +96,9 @@ pub fn Design.csv(self) -> Text {
 
 // A header, and then a row for each run.
 fn Design.sheet_rows(self) -> List<List<Text>> {
-  var header = cells(["run"])
-  if @runs.any(run => run.block is not none) { header.push("block") }
-  var rows: List<List<Text>> = [header + @factors + ["status"]]
+  var header = cells([@own_column("run")])
+  if @runs.any(run => run.block is not none) { header.push(@own_column("block")) }
+  var rows: List<List<Text>> = [header + @factors + [@own_column("status")]]
   for at, run in @runs {
     var row = cells(["{at + 1}"])
     if run.block is some(block) { row.push("{block}") }
@@ -107,6 +108,14 @@ fn Design.sheet_rows(self) -> List<List<Text>> {
   }
 
   rows
+}
+
+// The name for a column that stands beside the factors'. They keep theirs, so it gives way.
+fn Design.own_column(self, usual: Str) -> Text {
+  var name: Text = usual
+  while @factors.has(name) { name.push('_') }
+
+  name
 }
 
 fn cells(texts: [Text]) -> List<Text> { copy texts }

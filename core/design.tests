@@ -42,10 +42,12 @@ test "weak spots that are exact are printed without a caveat" {
   expect "{Design { ..sample(1), is_weakest_exact: true }}".contains("\nWeakest predictions\n")
 }
 
-test "a label that a spreadsheet would run as a formula is marked as text" {
+test "a name or label that a spreadsheet would run as a formula is marked as text" {
   var design = sample(none)
-  design.runs[1].settings[1] = :label("=1+1")
-  expect csv.rows(design.csv(), ',')[2][2] == "'=1+1"
+  (text, cell) = each(("=1+1", "'=1+1"), ("+", "'+"), ("-20C", "'-20C"), ("-5%", "-5%"))
+  (design.factors[1], design.runs[1].settings[1]) = (text, :label(text))
+  rows = csv.rows(design.csv(), ',')
+  expect rows[0][2] == cell and rows[2][2] == cell
 }
 
 // No claim reaches the text, and it's what goes to the lab.

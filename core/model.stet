@@ -206,6 +206,15 @@ pub fn Model.new(axes: [Axis], terms: [Term]) -> Model {
   Model { columns, columns_using }
 }
 
+// A factor's name or label can spell another coefficient's name, as "a*b" does a product's. The
+// user would then have no way to tell their figures apart.
+pub fn Model.check_names(self) {
+  var names = Set<Text>()
+  for column in @columns {
+    if not names.add(column.name()) { fail Refusal.duplicate_coefficient(column.name()) }
+  }
+}
+
 // Returns a run's row of the model matrix.
 pub fn Model.row_at(self, point: [Level]) -> List<F64> {
   @columns.map(column => column.value_at(point))

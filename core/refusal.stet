@@ -23,6 +23,7 @@ pub type Refusal =
   | center_forbidden
   | block_off_center(block: Int)
   | centers_hide(Text)
+  | duplicate_coefficient(Text)
 
 pub Refusal is Shown {
   fn text(self) -> Text {
@@ -56,6 +57,8 @@ pub Refusal is Shown {
       :centers_hide(effect) =>
         "center runs hold their blocks' hard-to-change factors at the center, "
           + "and then no sheet was found that can tell {effect} from the other effects"
+      :duplicate_coefficient(name) =>
+        "two coefficients would be named \"{name}\": rename a factor or a label"
     }
   }
 }

@@ -148,6 +148,7 @@ pub fn Problem.new(study: Study, options: Options) -> Problem {
   check_completed(suspected.model, completed)
   needed = runs_needed(required, completed, center, missing)
   if study.runs < needed { fail Refusal.too_few_runs(needed: needed) }
+  suspected.model.check_names()
 
   problem = Problem {
     model: required,
