@@ -22,8 +22,9 @@ None.
 12. My sheet never scores less than the plain sheet would, which is the one that I'd get with
     nothing suspected. More starts may lower my score only by changing the plain sheet.
 13. My sheet has at least as many center runs as I asked for.
-14. A study that gets a sheet gets the same one from release to release, unless it has a rule on a
-    sum, or both center runs and hard-to-change factors.
+14. If I ask for no center runs and have no rule on a sum, a study with at most 2,000 suspected
+    coefficients gets the same design as it did before center runs could be asked for. Only rule 17
+    outranks this, by renaming the sheet's own columns or refusing the study.
 15. If rules leave my blend plenty of allowed runs, I get a sheet, and none of its new runs is
     forbidden.
 16. If I ask for the number of runs that I was told I need, I'm not told again that they're too few,
@@ -42,14 +43,13 @@ None.
 - Three kinds of start are prepared by a stand-in score: one that's singular, and so has no score;
   one whose `block_variance` is above 100, which is taken as 100; and one with suspected effects,
   which may fall short of the least efficiency at a price. If it ends short, it's left out.
-- More starts than cores cost time, and little more memory.
 - Only the first weak spot has to be exact. A scan vouches for it, and the rest come from a search.
 - An effect that the others explain to all but 1e-11, with the blocks' shifts counted, is refused,
   even if the study has a sheet in exact arithmetic. Bunched levels can do that, and so can a
   completed run far outside its range, or an effect seen only faintly between blocks of a huge
   variance.
 - Too few runs also means too few once the completed ones are counted for what they tell: three
-  copies of one run settle only one coefficient.
+  copies of one run settle only one coefficient. It's said before any fault in the rules or blocks.
 - A sheet may have exactly as many runs as coefficients, which leaves none to estimate the noise.
 - Hard-to-change factors need blocks: at least one for the intercept, and one for each coefficient
   that involves only hard factors.
@@ -78,8 +78,8 @@ None.
   be fewer than were asked for.
 - A study with more than 2,000 suspected coefficients is refused at once, before its runs are
   counted. An effect that's also required doesn't count toward that.
-- With any hard-to-change factor, center runs go wherever the sheet scores best, plain or guarded.
-- With none, new center runs go first to the blocks that have the fewest, counting completed ones.
+- With any hard-to-change factor, evenness counts for neither the plain sheet nor the guarded one.
+  With none, new center runs go first to the blocks that have the fewest, counting completed ones.
   One sharing is more even than another if more blocks have a center run, or else more have two, and
   so on. Among those that are equally even, the score decides, and then chance.
 - Only the center runs that were asked for are shared evenly. Any more go where they score best.

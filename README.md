@@ -100,12 +100,16 @@ bunched at one end of their range can cause it. Give them on a scale that spread
 aren't. The effects are then those of the logarithm.
 
 On four cores, eighteen runs of six factors take about 10 ms, 96 runs for 66 coefficients 1 s, and
-240 runs for 211 coefficients 15 s. Hard factors make it about three times as slow, and a limit on
-a sum about ten times. The time is proportional to `starts`. bench/main.stet measures it.
+240 runs for 211 coefficients 10 s. Hard factors make it about three times as slow, and so does a
+limit on a sum. The time is proportional to `starts`, and more starts than cores take little more
+memory. bench/main.stet measures the time.
 
-Where rules tie factors, the time grows with the square of their levels, or faster: a mixture of
-three parts takes 35 ms with 11 levels, and 8 s with 201. The search is weaker there too. For six to
-ten parts, it falls about 1% short of the best sheet in each coefficient's information.
+A blend of eight ingredients in 101 levels, with a fixed total and two limits, takes about 0.6 s in
+16 runs and 1.5 s in 40, as bench/blends.stet measures. Four limits take twice as long, and 1,001
+levels four times. In trials with 4 to 12 ingredients, the sheet came within 0.5% of the best known
+in each coefficient's information. Limits that conflict are refused at once, and so is a total that
+the levels can't add up to. Where other rules tie factors, and no sum does, the time grows with the
+square of their levels, or faster.
 
 ## Effects that you only suspect
 Six two-level knobs need 22 runs to estimate all their pairs. With 18, require the main effects and
@@ -166,8 +170,9 @@ above 1, if this search happens on a better sheet for the required effects than 
 
 The time grows with the square or the cube of the number of coefficients, suspected ones included.
 With all pairs suspected, six switches take about 25 ms, 20 take 2.5 s, 30 take 16 s, and 40 take
-over two minutes and 550 MB. A study with more than 2,000 suspected coefficients is refused at once.
-All the pairs of 63 switches make 1,953, and take about 950 MB even with only four starts.
+a minute and a half and 150 MB. A study with more than 2,000 suspected coefficients is refused at
+once. All the pairs of 63 switches make 1,953. On four cores, they take about 750 MB however many
+starts there are, and over a minute even with only four.
 
 ## Center runs
 The best sheet for straight-line effects keeps to the ends of each range. To see curvature, and to
@@ -258,7 +263,11 @@ Only tested:
   that it could have.
 - That center runs are shared evenly among blocks, or with hard-to-change factors go where they
   score best. For that, 260 small studies are compared with every sheet that they could have.
-- That a study with no center runs gets the same sheet as it did before `center_runs` was added.
+- That a blend with plenty of allowed runs gets a sheet, and a good one, and that limits are only
+  said to forbid every run if they do.
+- That a study keeps the sheet that it used to get, unless it has a rule on a sum, or both center
+  runs and hard-to-change factors.
+- The time and the memory, by test/optimized.sh and the scripts in slow/.
 - That a study isn't refused without cause, and that one is refused if it has enough runs by count
   but can't estimate an effect, or has more than 2,000 suspected coefficients.
 - That the number in "too few runs" is the same for any size that's too small, and is enough.

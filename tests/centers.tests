@@ -133,8 +133,8 @@ test "a block that was started off center takes no center run" {
     == "too little room for the center runs: block 1 holds a hard-to-change factor off center"
 }
 
-fn sheet_of(study: Study) -> Text {
-  plan(study, quick).runs.map(run => run.settings.map(each => each.text()).join(",")).join(" ")
+fn sheet_of(study: Study, options: Options = quick) -> Text {
+  plan(study, options).runs.map(run => run.settings.map(each => each.text()).join(",")).join(" ")
 }
 
 // These were recorded before center runs could be asked for.
@@ -152,4 +152,13 @@ test "a study that asks for none gets the sheet that it always did" {
   expect sheet_of(split) == "0,0 0,-1 -1,1 -1,0 1,-1 1,0 0,1 0,-1"
   wary = Study { ..split, effects: [:main_effects], suspected: [suspect(:squares)] }
   expect sheet_of(wary) == "0,0 0,1 -1,1 -1,-1 1,-1 1,0 -1,1 -1,-1"
+}
+
+// These were recorded while evenness still counted with hard factors, and every sheet was kept.
+test "so does one that asks for some, and has no hard factor" {
+  study = Study { factors: knobs(2, 3), runs: 9, blocks: :sizes([2, 3, 4]), center_runs: 4 }
+  options = Options { starts: 20 }
+  expect sheet_of(study, options) == "0,0 0,0 1,1 -1,-1 0,0 1,-1 0,0 1,-1 -1,1"
+  wary = Study { ..study, suspected: [suspect(:squares)] }
+  expect sheet_of(wary, options) == "0,1 0,0 1,1 -1,-1 0,0 -1,1 0,0 0,0 1,-1"
 }
