@@ -86,8 +86,7 @@ fn Suspect.largest_leak(self) -> Leak? {
   leaks.first_where(leak => leak.amount.abs() >= largest - 1e-9)
 }
 
-// The run sheet, as CSV for a spreadsheet. A name or label that would be run as a formula gets a '
-// first.
+// The run sheet, as CSV for a spreadsheet. A cell that would be run as a formula gets a ' first.
 pub fn Design.csv(self) -> Text {
   var writer = csv.Writer.for_people(',', line_ending: :lf)
   for row in @sheet_rows() { writer.write_row(row) }

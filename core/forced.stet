@@ -6,8 +6,7 @@ part of exchange
 const few_levels = 8
 
 // Under a limit on a sum, nearby levels lead to nearby runs. So it's enough to try the two ends,
-// and a step each way of each size: 1 to 3 levels, 4 to 15, and so on. Later sweeps go on from
-// there.
+// and a step each way of each size: 1 to 3 levels, 4 to 15, and so on. Later sweeps refine it.
 fn levels_to_force(
   problem: Problem,
   factor: Size,
@@ -37,8 +36,7 @@ fn levels_to_force(
 }
 
 // Under a limit on a sum, forced sweeps can go on for long, with each finding a slightly better
-// rounding for a run or two. One that adds under 0.1% to each coefficient's information is the
-// last.
+// rounding for a run or two. So they end once one adds under 0.1% per coefficient.
 fn is_last_gain(problem: Problem, gain: F64) -> Bool {
   problem.region.has_limits() and gain < 0.001 * F64(problem.scored().columns.size)
 }
