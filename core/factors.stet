@@ -145,6 +145,7 @@ proof fn place_is_rank(values: [F64], place: Int) {
   require every at, value in values { (value < values[place]) == (at < place) }
   claim values.count(other => other < values[place]) == place
 
+  // All those before the place are counted, and none from there on.
   count_join(values[..place], values[place..], other => other < values[place])
 }
 

@@ -362,6 +362,7 @@ fn Region.draw_within(self, fixed: Point, max_dead_ends: Size, edit rng: random.
   if not @allows(fixed) { return none }
   var point = copy fixed, open = List<Size>()
   for factor, level in fixed {
+    // Only blank factors are listed as open, as both searches require.
     invariant every at in open { at < factor and fixed[at] == @blank[at] }
     invariant open.all_distinct(at => at)
     invariant every at in 0..fixed.size {
