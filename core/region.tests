@@ -90,6 +90,19 @@ test "a sum that's only just past its limit is forbidden" {
 }
 
 test "making room draws again the factors that a chain of rules reaches" (seed: u32) {
+  // If a factor is at 1, the next has to be too. No rule has a sum, so nothing is steered.
+  rules: List<Rule> = [
+    [:at_least("x0", 1.0), :below("x1", 1.0)],
+    [:at_least("x1", 1.0), :below("x2", 1.0)],
+  ]
+
+  var rng = random.new(seed)
+  region = region_of(4, rules)
+  expect region.make_room([10, 0, 0, 4, 1], 0, [], edit rng) == [10, 10, 10, 4, 1]
+  expect region.make_room([10, 0, 0, 4, 1], 0, [2], edit rng) is none
+}
+
+test "making room steers the factors that a chain of sums reaches" (seed: u32) {
   // Each factor has to be at least the one before it.
   rules = List.filled_by(2, at => {
     rule: Rule = [:sum_above([("x{at}", 1.0), ("x{at + 1}", -1.0)], 0.0)]

@@ -54,29 +54,41 @@ test "rules that hide an effect are refused, naming the effect" {
   expect plan(study, quick) fails :cannot_estimate("a*b")
 }
 
-// Each of twelve machines takes only its own tool, so neither can ever be changed alone.
-fn machines_and_tools() -> Study {
-  names = List.filled_by(12, at => "no. {at}")
+// These factors have the same twelve labels, and each has to match the one before it. So none can
+// ever be changed alone. Only the first one's effect is required.
+fn matched(names: [Text]) -> Study {
+  labels = List.filled_by(12, at => "no. {at}")
   var forbidden = List<Rule>()
-  for machine in names {
-    for tool in names.filter(name => name != machine) {
-      forbidden.push([:equals("machine", :label(machine)), :equals("tool", :label(tool))])
+  for at in 1..names.size {
+    for one in labels {
+      for other in labels.filter(label => label != one) {
+        forbidden.push([:equals(names[at - 1], :label(one)), :equals(names[at], :label(other))])
+      }
     }
   }
 
   Study {
-    factors: [Factor.labels("machine", names), Factor.labels("tool", names)],
-    effects: [:term(["machine"])],
+    factors: names.map(name => Factor.labels(name, labels)),
+    effects: [:term([names[0]])],
     runs: 12,
     forbidden,
   }
 }
+
+fn machines_and_tools() -> Study { matched(["machine", "tool"]) }
 
 test "settings that the rules tie together are changed together" {
   hard: List<List<Text>> = [[], ["machine"], ["machine", "tool"]]
   study = Study { ..machines_and_tools(), blocks: :of_size(1), hard_to_change: hard[each(0..3)] }
   design = plan(study, Options { starts: 1 })
   expect Set.of(design.runs.map(run => "{run.settings[0]}")).size == 12
+}
+
+test "settings that only a chain of rules ties together are changed together" {
+  design = plan(matched(["machine", "tool", "bit"]), Options { starts: 1, seed: each(1..=3) })
+  runs = design.runs.map(run => run.settings)
+  expect runs.all(run => run[0] == run[1] and run[1] == run[2])
+  expect Set.of(runs.map(run => "{run[0]}")).size == 12 and design.score.to_fixed(3) == "4.970"
 }
 
 test "a mixture whose parts add up to one is explored from its pure ingredients" {
