@@ -1,3 +1,4 @@
+import /tests/samples { fixed_total }
 import ./factors { Factor, axes_of }
 
 // Each factor's levels are 0, 0.1, 0.2 and so on, up to 1.
@@ -49,20 +50,20 @@ test "a rule that can't be what was meant is refused" {
 }
 
 test "a run is drawn even if hardly any are allowed" (seed: u32) {
-  region = region_of(12, [[:sum_above(all_of(12), 0.2)], [:sum_below(all_of(12), 0.2)]])
+  region = region_of(12, fixed_total(all_of(12), 0.2))
   expect drawn(region, seed) is some(point) and point[..12].sum() == 2
 }
 
 test "a draw backs out of a choice that leads nowhere" (seed: u32) {
   // No two of the levels add up to 0.95, so the kind has to be q.
-  is_p = Condition.equals("kind", :label("p"))
-  region = region_of(2, [[is_p, :sum_above(all_of(2), 0.95)], [is_p, :sum_below(all_of(2), 0.95)]])
+  is_p: Rule = [:equals("kind", :label("p"))]
+  region = region_of(2, fixed_total(all_of(2), 0.95).map(rule => is_p + rule))
   expect drawn(region, seed) is some(point) and point[2] == 1
 }
 
 test "a draw tells having nothing to find from giving up" {
   expect drawn(region_of(1, [[]]), 1) is none
-  impossible: List<Rule> = [[:sum_above(all_of(3), 1.55)], [:sum_below(all_of(3), 1.55)]]
+  impossible = fixed_total(all_of(3), 1.55)
   expect drawn(region_of(3, impossible), 1) is none
   expect drawn(region_of(3, impossible, max_dead_ends: 40), 1) fails :too_many_dead_ends
 }
@@ -151,25 +152,19 @@ test "under several limits, a draw finds a run just when there is one" {
 test "a run is drawn at once where two limits and a total leave only a sliver" (seed: u32) {
   rising = List.filled_by(8, at => ("x{at}", F64(at)))
   steep = List.filled_by(8, at => ("x{at}", F64(at * at)))
-  rules: List<Rule> = [
-    [:sum_above(all_of(8), 1.0)],
-    [:sum_below(all_of(8), 1.0)],
-    [:sum_below(rising, 4.5)],
-    [:sum_above(steep, 20.5)],
-  ]
-
+  rules = fixed_total(all_of(8), 1.0) + [[:sum_below(rising, 4.5)], [:sum_above(steep, 20.5)]]
   expect drawn(region_of(8, rules, max_dead_ends: 0), seed) is some(point)
     and point[..8] == [0, 0, 0, 0, 5, 5, 0, 0]
   expect drawn(region_of(8, rules + [[:above("x4", 0.4)]], max_dead_ends: 0), seed) is none
 }
 
 test "a total is only said to miss the levels if no sum of them is on it" {
-  region = region_of(12, [[:sum_above(all_of(12), 5.55)], [:sum_below(all_of(12), 5.55)]])
+  region = region_of(12, fixed_total(all_of(12), 5.55))
   expect region.misses_levels(region.blank) and drawn(region, 1) is none
 
   // With steps of 0.2 and 0.3, any whole number of tenths will do, until the second part is set.
   weights: List<(Text, F64)> = [("x0", 2.0), ("x1", 3.0)]
-  mixed = region_of(2, [[:sum_above(weights, 1.7)], [:sum_below(weights, 1.7)]])
+  mixed = region_of(2, fixed_total(weights, 1.7))
   expect not mixed.misses_levels(mixed.blank)
   expect [0, 1, 2, 3].map(level => mixed.misses_levels([11, Size(level), 2]))
     == [true, false, true, false]

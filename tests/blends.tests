@@ -1,8 +1,8 @@
 // Draws blends with a fixed total and a few limits, all built around runs that are allowed.
-import doptimal { Condition, Effect, Factor, Options, Rule, Study, plan }
+import doptimal { Condition, Effect, Factor, Options, Study, plan }
 import random { Rng }
 import ./plain
-import ./samples { number_of, numbers }
+import ./samples { fixed_total, number_of, numbers, unweighted }
 import ./textbook
 
 // `known` is an allowed run, and it still is if one step of any part is traded for another part.
@@ -17,15 +17,15 @@ fn random_blend(edit rng: Rng) -> Blend {
   var known = List.filled(count, 20.0)
   for _ in count..30 { known[rng.below(count)] += 20.0 }
 
-  total = names.map(name => (name, 1.0))
-  var forbidden: List<Rule> = [[:sum_above(total, 600.0)], [:sum_below(total, 600.0)]]
+  parts = List.filled_by(count, at => Factor.range(names[at], 0.0, 600.0, 600 / steps[at] + 1))
+  var forbidden = fixed_total(unweighted(parts), 600.0)
   for _ in 0..rng.between(1, 4) { forbidden.push([random_limit(edit rng, names, known)]) }
   for at, name in names {
     if rng.chance(0.2) { forbidden.push([:above(name, known[at] + 60.0)]) }
   }
 
   study = Study {
-    factors: List.filled_by(count, at => Factor.range(names[at], 0.0, 600.0, 600 / steps[at] + 1)),
+    factors: parts,
     effects: names[1..].map(name => Effect.term([name])),
     runs: rng.between(count, 3 * count),
     forbidden,

@@ -1,32 +1,21 @@
 // Studies that ask for center runs.
 import doptimal { Design, Factor, Options, Refusal, Setting, Study, plan }
-import ./samples { column, knobs, numbers, suspect }
+import ./samples { column, errors, knobs, numbers, one_knob, suspect, tally }
 
 const quick = Options { starts: 5 }
 
 fn is_center(settings: [Setting]) -> Bool { settings.all(setting => setting == :number(0.0)) }
 fn score(design: Design) -> Text { design.score.to_fixed(3) }
 
-// How many runs have the first knob at 0, and then at each end, with the fewer first.
-fn tally(design: Design) -> List<Int> {
-  counts = [0.0, -1.0, 1.0].map(level => Int(column(design, 0).count(x => x == level)))
-  counts[..1] + counts[1..].sorted()
-}
-
 fn six_knobs(runs: Size, center_runs: Size) -> Study {
   Study { factors: knobs(6, 3), runs, center_runs }
-}
-
-fn one_knob(runs: Size, center_runs: Size, done: [F64] = []) -> Study {
-  Study { factors: knobs(1, 3), runs, center_runs, completed: done.map(x => numbers([x])) }
 }
 
 test "six knobs in 18 runs get two new center runs, which every figure counts" {
   design = plan(six_knobs(18, 2))
   centers = design.runs.filter(run => is_center(run.settings))
   expect centers.map(run => run.is_completed) == [false, false] and score(design) == "19.526"
-  expect design.precisions.map(each => each.standard_error.to_fixed(3))
-    == ["0.236", "0.250", "0.250", "0.250", "0.250", "0.250", "0.250"]
+  expect errors(design) == ["0.236", "0.250", "0.250", "0.250", "0.250", "0.250", "0.250"]
 }
 
 test "over 100 seeds, each place on the sheet holds a center run" {

@@ -2,7 +2,7 @@
 import doptimal { Effect, Factor, Options, Setting, Study, plan }
 import random
 import ./drawn { tight_study }
-import ./samples { knobs, numbers, varieties }
+import ./samples { fixed_total, knobs, numbers, unweighted, varieties }
 
 test "a trace ingredient can't be told from the rest of a mixture, whatever the blocks" {
   set_time_limit(120s)
@@ -12,11 +12,10 @@ test "a trace ingredient can't be told from the rest of a mixture, whatever the 
     Factor.numbers("dye", [0.0, 0.1]),
   ]
 
-  total = parts.map(part => (part.name, 1.0))
   study = Study {
     factors: parts,
     runs: 8,
-    forbidden: [[:sum_above(total, 100.0)], [:sum_below(total, 100.0)]],
+    forbidden: fixed_total(unweighted(parts), 100.0),
     blocks: :of_size(4),
     block_variance: each(1.0, 1e4, 1e9),
   }

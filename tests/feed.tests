@@ -1,6 +1,7 @@
 // A feed of eight ingredients in whole percents, with a least protein and a most cost.
 // bench/blends.stet has these with the default options, and times them.
 import doptimal { Design, Effect, Factor, Options, Study, plan }
+import ./samples { fixed_total }
 import ./textbook
 
 const names: List<Text> = ["corn", "wheat", "barley", "oats", "bran", "soy", "fish", "pea"]
@@ -13,17 +14,12 @@ fn weighted(weights: [F64]) -> List<(Text, F64)> {
 }
 
 fn feed(runs: Size, least_protein: F64 = 2200.0) -> Study {
-  total = weighted([1.0; 8])
   Study {
     factors: names.map(name => Factor.range(name, 0.0, 100.0, 101)),
     effects: names[1..].map(name => Effect.term([name])),
     runs,
-    forbidden: [
-      [:sum_above(total, 100.0)],
-      [:sum_below(total, 100.0)],
-      [:sum_below(weighted(proteins), least_protein)],
-      [:sum_above(weighted(costs), 3200.0)],
-    ],
+    forbidden: fixed_total(weighted([1.0; 8]), 100.0)
+      + [[:sum_below(weighted(proteins), least_protein)], [:sum_above(weighted(costs), 3200.0)]],
   }
 }
 

@@ -1,6 +1,6 @@
 import doptimal { Factor, Options, Rule, Setting, Study, plan }
 import random
-import ./samples { column, knobs, numbers }
+import ./samples { column, fixed_total, knobs, numbers, unweighted }
 
 const quick = Options { starts: 10 }
 
@@ -93,12 +93,11 @@ test "settings that only a chain of rules ties together are changed together" {
 
 test "a mixture whose parts add up to one is explored from its pure ingredients" {
   parts = ["a", "b", "c", "d"].map(name => Factor.range(name, 0.0, 1.0, 11))
-  total = parts.map(part => (part.name, 1.0))
   study = Study {
     factors: parts,
     effects: [:term(["a"]), :term(["b"]), :term(["c"])],
     runs: 8,
-    forbidden: [[:sum_above(total, 1.0)], [:sum_below(total, 1.0)]],
+    forbidden: fixed_total(unweighted(parts), 1.0),
   }
 
   design = plan(study, quick)
@@ -135,12 +134,7 @@ test "a started block keeps its hard settings, though tied ones would be more in
 
 test "max_dead_ends limits how long an allowed run is looked for" {
   parts = ["a", "b", "c"].map(name => Factor.range(name, 0.0, 1.0, 11))
-  total = parts.map(part => (part.name, 1.0))
-  study = Study {
-    factors: parts,
-    runs: 4,
-    forbidden: [[:sum_above(total, 1.55)], [:sum_below(total, 1.55)]],
-  }
+  study = Study { factors: parts, runs: 4, forbidden: fixed_total(unweighted(parts), 1.55) }
 
   expect plan(study, quick) fails :everything_forbidden
   expect plan(study, Options { ..quick, max_dead_ends: 40 }) fails :too_many_dead_ends
@@ -154,7 +148,7 @@ fn exact_budget(edit rng: random.Rng, budget: F64 = 300.0) -> Study {
     factors: extras,
     effects: [:term(["x0"])],
     runs: 2,
-    forbidden: [[:sum_above(prices, budget)], [:sum_below(prices, budget)]],
+    forbidden: fixed_total(prices, budget),
   }
 }
 

@@ -1,8 +1,8 @@
 // With a hard-to-change factor, center runs go wherever the sheet scores best.
-import doptimal { Design, Effect, Options, Refusal, Study, plan }
+import doptimal { Effect, Options, Refusal, Study, plan }
 import random
 import ./plain { is_close }
-import ./samples { center_shares, column, knobs, numbers, suspect }
+import ./samples { center_shares, column, errors, knobs, numbers, suspect }
 import ./textbook
 
 const quick = Options { starts: 5 }
@@ -16,10 +16,6 @@ fn split_plot(count: Size, runs: Size, block_size: Size, center_runs: Size) -> S
     hard_to_change: ["a"],
     center_runs,
   }
-}
-
-fn errors(design: Design) -> List<Text> {
-  design.precisions.map(each => each.standard_error.to_fixed(3))
 }
 
 test "one block takes all four center runs, and the hard knob is run at both ends" {

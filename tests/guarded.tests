@@ -1,12 +1,8 @@
 // Sheets that guard against suspected effects.
 import doptimal { Design, Factor, Options, Study, plan }
 import ./plain { is_close }
-import ./samples { as_completed, column, knobs, numbers, suspect, switches }
+import ./samples { as_completed, column, errors, knobs, numbers, suspect, switches, tally }
 import ./textbook { Settings }
-
-fn errors(design: Design) -> List<Text> {
-  design.precisions.map(each => each.standard_error.to_fixed(3))
-}
 
 fn figures(design: Design) -> Text { "{design.score.to_fixed(3)} {design.efficiency.to_fixed(3)}" }
 
@@ -18,12 +14,6 @@ fn printed_rows(design: Design) -> List<Text> {
 
 fn curve() -> Study {
   Study { factors: [Factor.range("x", -1.0, 1.0, 3)], runs: 10, suspected: [suspect(:squares)] }
-}
-
-// How many runs are in the middle, and then how many are at each end, with the fewer first.
-fn tally(design: Design) -> List<Int> {
-  counts = [0.0, -1.0, 1.0].map(level => Int(column(design, 0).count(x => x == level)))
-  counts[..1] + counts[1..].sorted()
 }
 
 test "a suspected square draws runs to the middle" {

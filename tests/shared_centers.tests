@@ -1,12 +1,12 @@
 // How center runs are shared among blocks, when no factor is hard to change.
 import doptimal { Options, Study, plan }
-import ./samples { center_shares, column, knobs, numbers, suspect }
+import ./samples { center_shares, column, knobs, one_knob, suspect }
 
 const quick = Options { starts: 5 }
 
+// One knob in three blocks of three runs.
 fn in_threes(center_runs: Size, done: [F64] = []) -> Study {
-  completed = done.map(x => numbers([x]))
-  Study { factors: knobs(1, 3), runs: 9, blocks: :of_size(3), center_runs, completed }
+  Study { ..one_knob(9, center_runs, done), blocks: :of_size(3) }
 }
 
 test "three blocks get one center run each" {

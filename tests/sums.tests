@@ -2,7 +2,7 @@
 import doptimal { Design, Effect, Factor, Options, Refusal, Rule, Study, plan }
 import random
 import ./paper { Verdict }
-import ./samples { column, number_of, numbers }
+import ./samples { column, fixed_total, number_of, numbers, unweighted }
 
 // A time in milliseconds.
 const t = 1_800_000_000_000.0
@@ -65,13 +65,12 @@ test "0.1 and 0.2 aren't above 0.3" {
 
 test "three thirds make 1" {
   parts = ["x", "y", "z"].map(name => Factor.range(name, 0.0, 1.0, 4))
-  total = parts.map(part => (part.name, 1.0))
   terms: List<List<Text>> = [["x"], ["y"], ["x", "y"], ["x", "z"], ["y", "z"], ["x", "y", "z"]]
   design = plan(Study {
     factors: parts,
     effects: terms.map(term => Effect.term(term)),
     runs: 7,
-    forbidden: [[:sum_above(total, 1.0)], [:sum_below(total, 1.0)]],
+    forbidden: fixed_total(unweighted(parts), 1.0),
   })
 
   expect new_runs(design).has(List.filled(3, 1.0 / 3.0))
