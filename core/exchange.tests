@@ -1,4 +1,4 @@
-import /tests/plain
+import /tests/algebra
 import /tests/samples { knobs, suspect }
 import ./factors { Factor }
 import ./information { Information }
@@ -38,8 +38,8 @@ fn expect_sound_step(problem: Problem, before: Sheet, after: Sheet) {
 }
 
 fn expect_same(updated: Information, fresh: Information) {
-  expect plain.is_close(updated.score, fresh.score)
-  expect plain.are_close(updated.inverse, fresh.inverse)
+  expect algebra.is_close(updated.score, fresh.score)
+  expect algebra.are_close(updated.inverse, fresh.inverse)
 }
 
 test "every accepted exchange improves the score" (seed: u32, variance: u8) {
@@ -147,7 +147,7 @@ test "the sheet is the best that any start reaches, however the starts are share
       if score <= record + 1e-6 and start != 129 { continue }
       if start > 64 and score > record + 1e-6 { late_records += 1 }
       record = max(record, score)
-      expect plain.is_close(best_sheet(problem, start + 1, seed).merit.score(), record)
+      expect algebra.is_close(best_sheet(problem, start + 1, seed).merit.score(), record)
     }
   }
 

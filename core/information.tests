@@ -1,11 +1,11 @@
 import random
-import /tests/plain
+import /tests/algebra
 
 fn random_rows(edit rng: random.Rng, height: Size) -> Matrix {
   List.filled_by(height, _ => List.filled_by(5, at => if at == 0 { 1.0 } else { rng.normal() }))
 }
 
-fn products_of(rows: Matrix) -> plain.Grid { plain.product(plain.transposed(rows), rows) }
+fn products_of(rows: Matrix) -> algebra.Grid { algebra.product(algebra.transposed(rows), rows) }
 
 test "a run of cheap updates agrees with starting afresh" (seed: u32) {
   var rng = random.new(seed)
@@ -15,18 +15,21 @@ test "a run of cheap updates agrees with starting afresh" (seed: u32) {
     columns: List<Size> = [1 + run % 2, 3, 4]
     amounts = columns.map(_ => rng.normal())
     shift = Shift { columns, amounts }
-    before = plain.determinant(products_of(rows))
+    before = algebra.determinant(products_of(rows))
     var leverage = information.leverage(rows[run])
     ratio = information.ratio_for_shift(leverage, 1.0, shift)
     information.apply_shift(edit leverage, 1.0, shift)
 
     for at, column in columns { rows[run][column] += amounts[at] }
-    after = plain.determinant(products_of(rows))
-    expect plain.is_close(ratio, after / before)
-    expect plain.is_close(information.score, after.ln())
-    expect plain.are_close(information.inverse, plain.inverse(products_of(rows)))
+    after = algebra.determinant(products_of(rows))
+    expect algebra.is_close(ratio, after / before)
+    expect algebra.is_close(information.score, after.ln())
+    expect algebra.are_close(information.inverse, algebra.inverse(products_of(rows)))
     fresh = information.leverage(rows[run])
-    expect plain.are_close([leverage.image + [leverage.variance]], [fresh.image + [fresh.variance]])
+    expect algebra.are_close(
+      [leverage.image + [leverage.variance]],
+      [fresh.image + [fresh.variance]],
+    )
   }
 }
 

@@ -1,4 +1,4 @@
-import /tests/plain
+import /tests/algebra
 
 fn ends(blocks: Blocks, runs: Size) -> List<Int> {
   Layout.new(blocks, runs, 1.0).blocks.map(block => Int(block.to))
@@ -24,11 +24,14 @@ test "a variance can't be negative, or so large that rounding would spoil the sh
 }
 
 test "weighting and whitening both stand for the inverse of the covariance" {
-  covariance: plain.Grid = [[3.5, 2.5, 2.5], [2.5, 3.5, 2.5], [2.5, 2.5, 3.5]]
+  covariance: algebra.Grid = [[3.5, 2.5, 2.5], [2.5, 3.5, 2.5], [2.5, 2.5, 3.5]]
   layout = Layout.new(:of_size(3), 3, 2.5)
-  var rows = plain.identity(3)
+  var rows = algebra.identity(3)
   weighted = rows.map(row => layout.blocks[0].weighted(row, total_of(rows)))
-  expect plain.are_close(weighted, plain.inverse(covariance))
+  expect algebra.are_close(weighted, algebra.inverse(covariance))
   layout.whiten(edit rows)
-  expect plain.are_close(plain.product(plain.transposed(rows), rows), plain.inverse(covariance))
+  expect algebra.are_close(
+    algebra.product(algebra.transposed(rows), rows),
+    algebra.inverse(covariance),
+  )
 }

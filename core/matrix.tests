@@ -1,5 +1,5 @@
 import random
-import /tests/plain
+import /tests/algebra
 
 fn random_rows(seed: u32, height: Size, width: Size) -> Matrix {
   var rng = random.new(seed)
@@ -10,18 +10,18 @@ type Width = Int where 1 <= it <= 9
 
 test "Cholesky gives the textbook's determinant and inverse" (seed: u32, width: Width) {
   rows = random_rows(seed, width + 3, width)
-  products = plain.product(plain.transposed(rows), rows)
+  products = algebra.product(algebra.transposed(rows), rows)
   factors = Cholesky.new(cross_products(rows, width))
-  expect plain.is_close(factors.log_determinant(), plain.determinant(products).ln())
-  expect plain.are_close(factors.inverse(), plain.inverse(products))
+  expect algebra.is_close(factors.log_determinant(), algebra.determinant(products).ln())
+  expect algebra.are_close(factors.inverse(), algebra.inverse(products))
 }
 
 test "rotating the rows in gives them too" (seed: u32, width: Width) {
   rows = random_rows(seed, width + 3, width)
-  products = plain.product(plain.transposed(rows), rows)
+  products = algebra.product(algebra.transposed(rows), rows)
   factors = Cholesky.of_rows(rows, width)
-  expect plain.is_close(factors.log_determinant(), plain.determinant(products).ln())
-  expect plain.are_close(factors.inverse(), plain.inverse(products))
+  expect algebra.is_close(factors.log_determinant(), algebra.determinant(products).ln())
+  expect algebra.are_close(factors.inverse(), algebra.inverse(products))
   expect Cholesky.of_rows(rows[..width - 1], width).dependent == [width - 1]
 }
 
@@ -37,12 +37,12 @@ test "columns that earlier ones explain are listed" (seed: u32) {
 
 test "solve agrees with the textbook" (seed: u32, width: Width) {
   square = random_rows(seed, width, width)
-  var right = plain.identity(width)
-  expect plain.is_close(solve(square, edit right), plain.determinant(square))
-  expect plain.are_close(right, plain.inverse(square))
+  var right = algebra.identity(width)
+  expect algebra.is_close(solve(square, edit right), algebra.determinant(square))
+  expect algebra.are_close(right, algebra.inverse(square))
 }
 
 test "solve reports a singular matrix" {
-  var right = plain.identity(2)
+  var right = algebra.identity(2)
   expect solve([[1.0, 2.0], [2.0, 4.0]], edit right) == 0.0
 }

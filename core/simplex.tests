@@ -1,5 +1,5 @@
 import random
-import /tests/plain
+import /tests/algebra
 
 // Three amounts from 0 to 1 that add up to 1, as two limits.
 const total: Matrix = [[1.0, 1.0, 1.0], [-1.0, -1.0, -1.0]]
@@ -23,7 +23,7 @@ test "the first amount in the order moves, and the next only when that one has n
 test "limits that only conflict when they're all taken together are found out" {
   weights = total + [[-1.0, -0.5, 0.0], [1.0, 0.25, 0.0]]
   expect mended(weights, [1.0, -1.0, -0.75, 0.625], [0.0; 3], [0, 1, 2]) is some(found)
-    and plain.are_close([found], [[0.5, 0.5, 0.0]])
+    and algebra.are_close([found], [[0.5, 0.5, 0.0]])
   expect mended(weights, [1.0, -1.0, -0.75, 0.62], [0.0; 3], [0, 1, 2]) is none
 }
 

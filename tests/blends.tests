@@ -1,7 +1,7 @@
 // Draws blends with a fixed total and a few limits, all built around runs that are allowed.
 import doptimal { Condition, Effect, Factor, Options, Study, plan }
 import random { Rng }
-import ./plain
+import ./algebra
 import ./samples { fixed_total, number_of, numbers, unweighted }
 import ./textbook
 
@@ -46,13 +46,13 @@ fn random_limit(edit rng: Rng, names: [Text], known: [F64]) -> Condition {
 
 // The most that trading some of one part for another, in one run, multiplies the determinant by.
 fn best_trade(study: Study, runs: [textbook.Settings]) -> F64 {
-  inverse = plain.inverse(textbook.information_of(study, plain.identity(runs.size), runs))
+  inverse = algebra.inverse(textbook.information_of(study, algebra.identity(runs.size), runs))
   levels = study.factors.map(factor => textbook.levels_of(factor))
   var best = 1.0
   for run in runs {
     for traded in trades_of(levels, run).filter(each => not textbook.is_forbidden(study, each)) {
       rows = [run, traded].map(each => textbook.row_of(study, each))
-      cross = plain.product(plain.product(rows, inverse), plain.transposed(rows))
+      cross = algebra.product(algebra.product(rows, inverse), algebra.transposed(rows))
       best = max(best, (1.0 - cross[0][0]) * (1.0 + cross[1][1]) + cross[0][1] * cross[1][0])
     }
   }

@@ -1,7 +1,7 @@
 import doptimal { Factor, Options, Study, plan }
 import random
 import ./drawn { tight_study }
-import ./plain { is_close }
+import ./algebra { is_close }
 import ./samples { column, knobs, numbers, varieties }
 
 const quick = Options { starts: 10 }
@@ -20,7 +20,7 @@ test "a sheet without blocks numbers none" {
   expect plan(Study { factors: knobs(1, 2), runs: 2 }, quick).runs.all(run => run.block is none)
 }
 
-fn split_plot() -> Study {
+fn classical_split_plot() -> Study {
   Study {
     factors: knobs(3, 2),
     effects: [:main_effects, :interactions],
@@ -32,7 +32,7 @@ fn split_plot() -> Study {
 
 test "the classical split-plot sheet is found, and its hard factor is the less precise" {
   block_variance = each(1.0, 1e9)
-  design = plan(Study { ..split_plot(), block_variance }, quick)
+  design = plan(Study { ..classical_split_plot(), block_variance }, quick)
   for block in column(design, 0).chunks(4) { expect block.all(a => a == block[0]) }
   for precision in design.precisions {
     variance = if precision.effect is "intercept" | "a" {
@@ -65,14 +65,14 @@ test "the search does as well at the largest block variance as at a smaller one"
 
 test "a block that's been started is finished at the setting that it really has" {
   completed = [numbers([0.9, 1.0, 1.0]), numbers([0.9, -1.0, 1.0])]
-  hard = column(plan(Study { ..split_plot(), completed }, quick), 0)
+  hard = column(plan(Study { ..classical_split_plot(), completed }, quick), 0)
   expect hard[..4] == [0.9, 0.9, 0.9, 0.9]
   expect hard[4..].all(a => a.abs() == 1.0)
 }
 
 test "a block isn't finished at a forbidden setting" {
   study = Study {
-    ..split_plot(),
+    ..classical_split_plot(),
     completed: [numbers([2.0, 1.0, 1.0])],
     forbidden: [[:above("a", 1.5)]],
   }
@@ -83,22 +83,25 @@ test "a block isn't finished at a forbidden setting" {
 
 test "completed runs that change a hard factor inside a block are refused" {
   completed = [numbers([1.0, 1.0, 1.0]), numbers([-1.0, 1.0, 1.0])]
-  expect plan(Study { ..split_plot(), completed }, quick) fails :changed_in_block("a", run: 2)
+  expect plan(Study { ..classical_split_plot(), completed }, quick) fails :changed_in_block(
+    "a",
+    run: 2,
+  )
 }
 
 test "hard factors need enough blocks" {
   expect plan(Study {
-    ..split_plot(),
+    ..classical_split_plot(),
     blocks: each(:unblocked, :of_size(16)),
   }) fails :too_few_blocks(needed: 2)
 
-  two_hard = Study { ..split_plot(), hard_to_change: ["b", "a", "b"] }
+  two_hard = Study { ..classical_split_plot(), hard_to_change: ["b", "a", "b"] }
   expect plan(Study { ..two_hard, blocks: :of_size(6) }) fails :too_few_blocks(needed: 4)
   expect plan(two_hard, quick).runs.size == 16
 }
 
 test "a misspelled hard factor is refused" {
-  expect plan(Study { ..split_plot(), hard_to_change: ["A"] }) fails :unknown_factor("A")
+  expect plan(Study { ..classical_split_plot(), hard_to_change: ["A"] }) fails :unknown_factor("A")
 }
 
 test "twenty varieties are compared in four blocks that are as good as fixed" {

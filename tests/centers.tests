@@ -128,10 +128,10 @@ fn sheet_of(study: Study, options: Options = quick) -> Text {
 
 // These were recorded before center runs could be asked for.
 test "a study that asks for none gets the sheet that it always did" {
-  curve = Study { factors: knobs(2, 3), effects: [:main_effects, :squares], runs: 8 }
-  expect sheet_of(curve) == "1,-1 0,1 -1,1 0,0 -1,0 -1,-1 1,1 1,0"
+  curved = Study { factors: knobs(2, 3), effects: [:main_effects, :squares], runs: 8 }
+  expect sheet_of(curved) == "1,-1 0,1 -1,1 0,0 -1,0 -1,-1 1,1 1,0"
   split = Study {
-    ..curve,
+    ..curved,
     blocks: :of_size(2),
     hard_to_change: ["a"],
     completed: [numbers([0.0, 0.0])],

@@ -1,5 +1,5 @@
 import doptimal { Factor, Options, Setting, Study, plan }
-import ./plain { is_close }
+import ./algebra { is_close }
 import ./samples { column, knobs, numbers }
 
 const quick = Options { starts: 10 }

@@ -1,14 +1,14 @@
 // With a hard-to-change factor, center runs go wherever the sheet scores best.
 import doptimal { Effect, Options, Refusal, Study, plan }
 import random
-import ./plain { is_close }
+import ./algebra { is_close }
 import ./samples { center_shares, column, errors, knobs, numbers, suspect }
 import ./textbook
 
 const quick = Options { starts: 5 }
 
 // Knob a is hard to change, so a block with a center run has it at 0 throughout.
-fn split_plot(count: Size, runs: Size, block_size: Size, center_runs: Size) -> Study {
+fn one_hard_knob(count: Size, runs: Size, block_size: Size, center_runs: Size) -> Study {
   Study {
     factors: knobs(count, 3),
     runs,
@@ -19,28 +19,28 @@ fn split_plot(count: Size, runs: Size, block_size: Size, center_runs: Size) -> S
 }
 
 test "one block takes all four center runs, and the hard knob is run at both ends" {
-  design = plan(split_plot(1, 16, 4, 4))
+  design = plan(one_hard_knob(1, 16, 4, 4))
   expect center_shares(design).sorted() == [0, 0, 0, 4]
   expect column(design, 0).has(-1.0) and column(design, 0).has(1.0)
   expect design.score.to_fixed(3) == "1.952" and errors(design)[1] == "0.674"
 }
 
 test "so it does with two easy knobs as well" {
-  design = plan(split_plot(3, 16, 4, 4))
+  design = plan(one_hard_knob(3, 16, 4, 4))
   expect center_shares(design).sorted() == [0, 0, 0, 4] and design.score.to_fixed(3) == "6.921"
   expect errors(design) == ["0.584", "0.674", "0.289", "0.289"]
 }
 
 test "for a curved surface, they take one block or two, whichever scores more" {
   (size, runs, shares, score) = each((3, 15, "0 0 0 0 3", "7.049"), (4, 16, "0 0 2 2", "6.678"))
-  study = split_plot(2, runs, size, size)
+  study = one_hard_knob(2, runs, size, size)
   design = plan(Study { ..study, effects: [:main_effects, :interactions, :squares] })
   expect center_shares(design).sorted().map(share => "{share}").join(" ") == shares
   expect design.score.to_fixed(3) == score
 }
 
 fn in_blocks(sizes: [Size], center_runs: Size) -> Study {
-  Study { ..split_plot(3, sizes.sum(), 1, center_runs), blocks: :sizes(sizes) }
+  Study { ..one_hard_knob(3, sizes.sum(), 1, center_runs), blocks: :sizes(sizes) }
 }
 
 test "a block with a center run has its hard factor at the center" {
@@ -96,7 +96,7 @@ fn best_determinant(study: Study, sizes: [Size]) -> F64 {
     }
 
     if runs.count(run => run == numbers([0.0])) < study.center_runs { continue }
-    if plain.determinant(textbook.information_of(study, weights, runs)) < 1e-9 { continue }
+    if algebra.determinant(textbook.information_of(study, weights, runs)) < 1e-9 { continue }
     best = max(best, textbook.determinant_of(study, weights, runs))
   }
 
@@ -116,7 +116,7 @@ test "among blocks of any sizes, no other sheet scores more, whether it's plain 
     }
 
     study = Study {
-      ..split_plot(1, sizes.sum(), 1, rng.between(1, sizes.sum() - 2)),
+      ..one_hard_knob(1, sizes.sum(), 1, rng.between(1, sizes.sum() - 2)),
       effects,
       blocks: :sizes(sizes),
       suspected: if rng.chance(0.4) { [suspect(:squares)] } else { [] },

@@ -1,7 +1,7 @@
 // Sheets that guard against suspected effects.
 import doptimal { Design, Factor, Options, Study, plan }
-import ./plain { is_close }
-import ./samples { as_completed, column, errors, knobs, numbers, suspect, switches, tally }
+import ./algebra { is_close }
+import ./samples { as_completed, column, errors, knobs, numbers, pairs_suspected, suspect, tally }
 import ./textbook { Settings }
 
 fn figures(design: Design) -> Text { "{design.score.to_fixed(3)} {design.efficiency.to_fixed(3)}" }
@@ -12,12 +12,12 @@ fn printed_rows(design: Design) -> List<Text> {
   text.lines().last_items(design.suspects.size).map(line => "{line}")
 }
 
-fn curve() -> Study {
+fn square_suspected() -> Study {
   Study { factors: [Factor.range("x", -1.0, 1.0, 3)], runs: 10, suspected: [suspect(:squares)] }
 }
 
 test "a suspected square draws runs to the middle" {
-  design = plan(curve())
+  design = plan(square_suspected())
   expect tally(design) == [3, 3, 4] and figures(design) == "5.361 0.831"
   expect errors(design) == ["0.319", "0.381"]
   expect design.suspects[0].standard_error?.to_fixed(3) == "0.692"
@@ -25,13 +25,13 @@ test "a suspected square draws runs to the middle" {
 }
 
 test "a higher least efficiency draws fewer" {
-  design = plan(Study { ..curve(), least_efficiency: 0.9 })
+  design = plan(Study { ..square_suspected(), least_efficiency: 0.9 })
   expect tally(design) == [1, 4, 5] and figures(design) == "5.130 0.943"
   expect design.suspects[0].standard_error?.to_fixed(3) == "1.055"
 }
 
 test "a least efficiency of 1 draws none" {
-  design = plan(Study { ..curve(), least_efficiency: 1.0 })
+  design = plan(Study { ..square_suspected(), least_efficiency: 1.0 })
   expect tally(design) == [0, 5, 5] and figures(design) == "4.605 1.000"
   expect design.suspects[0].standard_error is none
   expect design.suspects[0].leaks.map(leak => leak.amount.round_to(9)) == [1.0, 0.0]
@@ -40,8 +40,10 @@ test "a least efficiency of 1 draws none" {
 test "a sheet may fall short of the least efficiency by 1e-9, and no more" {
   // With one run in the middle, the determinant is 10 * 9 - 1, and the plain sheet's is 100.
   reached = 0.89.sqrt()
-  expect tally(plan(Study { ..curve(), least_efficiency: reached + 0.9e-9 })) == [1, 4, 5]
-  expect tally(plan(Study { ..curve(), least_efficiency: reached + 1.1e-9 })) == [0, 5, 5]
+  expect tally(plan(Study { ..square_suspected(), least_efficiency: reached + 0.9e-9 }))
+    == [1, 4, 5]
+  expect tally(plan(Study { ..square_suspected(), least_efficiency: reached + 1.1e-9 }))
+    == [0, 5, 5]
 }
 
 test "blocks that are too few to require a suspected effect still get a sheet" {
@@ -79,31 +81,32 @@ fn worst_leak(design: Design) -> F64 {
 
 test "six switches in 18 runs are guarded against their pairs" {
   set_time_limit(120s)
-  design = plan(switches(6, 18))
+  design = plan(pairs_suspected(6, 18))
   expect figures(design) == "54.131 0.971" and worst_leak(design) <= 0.280
   expect design.suspects.size == 15
   expect design.suspects.all(each => each.standard_error is some(error) and error < 0.272)
   twice = [suspect(:interactions, 0.1), suspect(:interactions, 1.0)]
-  expect plan(Study { ..switches(6, 18), suspected: twice }) == design
+  expect plan(Study { ..pairs_suspected(6, 18), suspected: twice }) == design
 }
 
 test "small suspicions cost no efficiency" {
   set_time_limit(120s)
-  design = plan(switches(6, 18, size: 0.1))
+  design = plan(pairs_suspected(6, 18, size: 0.1))
   expect figures(design) == "91.454 1.000" and worst_leak(design) <= 0.091
 }
 
 // No single exchange leads from one orthogonal sheet to another.
 test "eight switches in 16 runs are clear of their pairs at full efficiency" {
   set_time_limit(120s)
-  design = plan(Study { ..switches(8, 16), least_efficiency: 1.0 })
+  design = plan(Study { ..pairs_suspected(8, 16), least_efficiency: 1.0 })
   expect figures(design) == "54.174 1.000" and design.suspects.size == 28
   expect printed_rows(design).all(row => row[3..] == "     0.250      -           -")
 }
 
 test "twenty switches in 40 runs do better than the plain sheet" {
   set_time_limit(120s)
-  (asked, options) = (Study { ..switches(20, 40), least_efficiency: 0.95 }, Options { starts: 4 })
+  (asked, options) =
+    (Study { ..pairs_suspected(20, 40), least_efficiency: 0.95 }, Options { starts: 4 })
   design = plan(asked, options)
   plain_sheet = plan(Study { ..asked, suspected: [] }, options)
   expect design.efficiency >= 0.95 and design.suspects.size == 190
@@ -127,7 +130,7 @@ test "a small study gets the best of all the sheets that reach its least efficie
 
   weights = textbook.weights_of(asked)
   sheets = all_sheets(textbook.allowed_runs(asked), asked.runs).map(runs => {
-    required = plain.determinant(textbook.information_of(asked, weights, runs))
+    required = algebra.determinant(textbook.information_of(asked, weights, runs))
     (required, textbook.determinant_of(asked, weights, runs))
   })
 
@@ -141,7 +144,7 @@ test "a small study gets the best of all the sheets that reach its least efficie
 
 test "more starts only lower the score by changing the plain sheet" {
   set_time_limit(120s)
-  asked = Study { ..switches(5, 14), least_efficiency: each(0.8, 0.99) }
+  asked = Study { ..pairs_suspected(5, 14), least_efficiency: each(0.8, 0.99) }
   options = [1, 2, 3, 5, 8, 13, 70].map(starts => Options { starts, seed: 3 })
   scores = options.map(each => plan(asked, each).score)
   plains = options.map(each => plan(Study { ..asked, suspected: [] }, each).runs)

@@ -1,6 +1,6 @@
 // Studies whose best sheet is known from theory or from the literature.
 import doptimal { Factor, Options, Study, plan }
-import ./plain { is_close }
+import ./algebra { is_close }
 import ./samples { column, knobs }
 
 const quick = Options { starts: 20 }

@@ -5,7 +5,7 @@ import random { Rng }
 import ./samples { suspect }
 import ./textbook
 
-fn switches(names: [Text], runs: Size) -> Study {
+fn switches_named(names: [Text], runs: Size) -> Study {
   Study { factors: names.map(name => Factor.numbers(name, [-1.0, 1.0])), runs }
 }
 
@@ -24,9 +24,9 @@ fn expect_header(study: Study, header: Str) {
 }
 
 test "the sheet's own columns give way to the factors' names" {
-  blocked = Study { ..switches(["run", "block", "status"], 4), blocks: :of_size(2) }
+  blocked = Study { ..switches_named(["run", "block", "status"], 4), blocks: :of_size(2) }
   expect_header(blocked, "run_,block_,run,block,status,status_")
-  expect_header(switches(["run", "run_", "block"], 4), "run__,run,run_,block,status")
+  expect_header(switches_named(["run", "run_", "block"], 4), "run__,run,run_,block,status")
 }
 
 // Why the study is refused, or none if it isn't.
@@ -36,7 +36,7 @@ fn refusal_of(study: Study) -> Text? {
 }
 
 test "a factor may be named like a product, unless that product is required or suspected" {
-  study = switches(["a", "b", "a*b"], 8)
+  study = switches_named(["a", "b", "a*b"], 8)
   expect refusal_of(study) is none
   product = Effect.term(["a", "b"])
   expect refusal_of(Study { ..study, effects: [:main_effects, product] })?.contains(`"a*b"`) == true
@@ -44,7 +44,7 @@ test "a factor may be named like a product, unless that product is required or s
 }
 
 test "an effect can't be named like the intercept" {
-  expect refusal_of(switches(["intercept"], 4))?.contains(`"intercept"`) == true
+  expect refusal_of(switches_named(["intercept"], 4))?.contains(`"intercept"`) == true
 }
 
 // These are spelled like the package's own columns and coefficients, or like a marked CSV cell.
@@ -56,7 +56,7 @@ const awkward_names: List<Text> = [
 fn awkward_study(edit rng: Rng) -> Study {
   var factors = ["a", "b"].map(name => Factor.numbers(name, [-1.0, 0.0, 1.0]))
   factors.push(Factor.labels("k", ["x", "y"]))
-  factors.append(switches(rng.sample(awkward_names, 3), 0).factors)
+  factors.append(switches_named(rng.sample(awkward_names, 3), 0).factors)
   var study = Study {
     factors,
     runs: 28,

@@ -20,19 +20,23 @@ fn expect_spread_evenly(study: Study, factor: Size, setting: F64) {
   expect counts.filter(count => (F64(count) - mean).abs() > 4.0 * deviation) == []
 }
 
-fn curve() -> Study {
+fn two_curved_knobs() -> Study {
   Study { factors: knobs(2, 3), effects: [:main_effects, :squares], runs: 9 }
 }
 
 test "new runs come in a random order" {
   set_time_limit(120s)
-  expect_spread_evenly(curve(), 0, each(-1.0, 0.0))
-  expect_spread_evenly(Study { ..curve(), completed: [[:number(1.0), :number(1.0)]] }, 0, 0.0)
+  expect_spread_evenly(two_curved_knobs(), 0, each(-1.0, 0.0))
+  expect_spread_evenly(
+    Study { ..two_curved_knobs(), completed: [[:number(1.0), :number(1.0)]] },
+    0,
+    0.0,
+  )
 }
 
 test "so do blocks, and the runs inside each" {
   set_time_limit(120s)
-  split = Study { ..curve(), blocks: :of_size(3), hard_to_change: ["a"] }
+  split = Study { ..two_curved_knobs(), blocks: :of_size(3), hard_to_change: ["a"] }
   expect_spread_evenly(split, each(0, 1), 0.0)
 }
 

@@ -2,7 +2,7 @@
 import doptimal { Design, Options, Study, plan }
 import random
 import ./drawn { centered_study, random_sheet, random_study, suspicious_study, tiny_study }
-import ./plain { Grid, is_close }
+import ./algebra { Grid, is_close }
 import ./samples { as_completed, knobs }
 import ./textbook { Settings }
 
@@ -25,7 +25,7 @@ fn expect_rules_kept(study: Study, design: Design) {
 fn expect_true_figures(study: Study, design: Design) {
   runs = design.runs.map(run => run.settings)
   weights = textbook.weights_of(study)
-  inverse = plain.inverse(textbook.information_of(study, weights, runs))
+  inverse = algebra.inverse(textbook.information_of(study, weights, runs))
   expect is_close(design.score, textbook.determinant_of(study, weights, runs).ln())
   expect design.precisions.map(precision => precision.effect) == textbook.names_of(study)
   for at, precision in design.precisions {
@@ -36,24 +36,24 @@ fn expect_true_figures(study: Study, design: Design) {
 fn expect_true_suspects(study: Study, design: Design) {
   runs = design.runs.map(run => run.settings)
   (weights, required) = (textbook.weights_of(study), textbook.names_of(study))
-  inverse = plain.inverse(textbook.information_of(study, weights, runs))
+  inverse = algebra.inverse(textbook.information_of(study, weights, runs))
   var next = 0
   for (effect, _) in textbook.suspects_of(study) {
     wider = textbook.requiring(study, [effect])
     (names, information) = (textbook.names_of(wider), textbook.information_of(wider, weights, runs))
 
     // Blocks don't change what can be estimated, and without them a zero is plain to see.
-    unblocked = textbook.information_of(wider, plain.identity(study.runs), runs)
-    is_estimable = plain.determinant(unblocked) > 1e-9
+    unblocked = textbook.information_of(wider, algebra.identity(study.runs), runs)
+    is_estimable = algebra.determinant(unblocked) > 1e-9
     for at in required.size..names.size {
       found = design.suspects[next]
       next += 1
       expect found.effect == names[at] and found.leaks.map(leak => leak.into) == required
-      leaks = plain.product([copy information[at][..required.size]], inverse)
-      expect plain.are_close([found.leaks.map(leak => leak.amount)], leaks)
+      leaks = algebra.product([copy information[at][..required.size]], inverse)
+      expect algebra.are_close([found.leaks.map(leak => leak.amount)], leaks)
       expect (found.standard_error is not none) == is_estimable
       if found.standard_error is some(error) {
-        expect is_close(error, plain.inverse(information)[at][at].sqrt())
+        expect is_close(error, algebra.inverse(information)[at][at].sqrt())
       }
     }
   }
@@ -63,7 +63,7 @@ fn expect_true_suspects(study: Study, design: Design) {
 
 fn expect_true_weak_spots(study: Study, design: Design) {
   runs = design.runs.map(run => run.settings)
-  inverse = plain.inverse(textbook.information_of(study, textbook.weights_of(study), runs))
+  inverse = algebra.inverse(textbook.information_of(study, textbook.weights_of(study), runs))
   allowed = textbook.allowed_runs(study)
   errors = allowed.map(run => textbook.variance_at(study, inverse, run).sqrt())
   spots = design.weak_spots
@@ -94,7 +94,7 @@ fn expect_floor_kept(study: Study, design: Design, plain_sheet: Design) {
 }
 
 fn efficiency_of(study: Study, weights: Grid, runs: [Settings], plain_sheet: Design) -> F64 {
-  determinant = plain.determinant(textbook.information_of(study, weights, runs))
+  determinant = algebra.determinant(textbook.information_of(study, weights, runs))
   (determinant / plain_sheet.score.exp()).pow(1.0 / F64(plain_sheet.precisions.size))
 }
 
@@ -139,7 +139,7 @@ test "a design keeps the rules, tells the truth and can't be bettered by one exc
     weights = textbook.weights_of(study)
     for _ in 0..5 {
       runs = random_sheet(study, edit rng) else return
-      expect plain.determinant(textbook.information_of(study, weights, runs)) < 1e-9
+      expect algebra.determinant(textbook.information_of(study, weights, runs)) < 1e-9
     }
 
     return
@@ -183,7 +183,7 @@ test "so does a design with center runs, and luck finds no sheet that's more eve
   rivals = List
     .filled_by(8, _ => random_sheet(study, edit rng))
     .filter_map(runs => runs)
-    .filter(runs => plain.determinant(textbook.information_of(study, weights, runs)) >= 1e-9)
+    .filter(runs => algebra.determinant(textbook.information_of(study, weights, runs)) >= 1e-9)
 
   plain_sheet = plan(Study { ..study, suspected: [] }, options) catch _ {
     expect rivals.is_empty()
@@ -197,12 +197,12 @@ test "so does a design with center runs, and luck finds no sheet that's more eve
   expect_true_weak_spots(study, design)
   expect_floor_kept(study, design, plain_sheet)
   expect_no_exchange_helps(study, design, plain_sheet)
-  evenness = evenness_of(study, design.runs.map(run => run.settings))
-  expect rivals.all(runs => evenness_of(study, runs) <= evenness)
+  evenness = evenness_that_counts(study, design.runs.map(run => run.settings))
+  expect rivals.all(runs => evenness_that_counts(study, runs) <= evenness)
 }
 
 // With a hard-to-change factor, evenness doesn't count.
-fn evenness_of(study: Study, runs: [Settings]) -> List<Int> {
+fn evenness_that_counts(study: Study, runs: [Settings]) -> List<Int> {
   evenness = textbook.evenness_of(study, runs) else panic("the sheet has too few center runs")
   if study.hard_to_change.is_empty() { evenness } else { [] }
 }
@@ -217,7 +217,7 @@ fn best_from(study: Study, weights: Grid, runs: [Settings]) -> (List<Int>, F64)?
   }
 
   determinant = textbook.determinant_of(study, weights, runs)
-  if determinant < 1e-9 { none } else { (evenness_of(study, runs), determinant) }
+  if determinant < 1e-9 { none } else { (evenness_that_counts(study, runs), determinant) }
 }
 
 test "a tiny study gets its best sheet, after any even share, and is only refused if it has none" {
@@ -232,7 +232,7 @@ test "a tiny study gets its best sheet, after any even share, and is only refuse
     }
 
     design = plan(study)
-    expect evenness_of(study, design.runs.map(run => run.settings)) == evenness
+    expect evenness_that_counts(study, design.runs.map(run => run.settings)) == evenness
     expect is_close(design.score, determinant.ln())
     planned += 1
   }

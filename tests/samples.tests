@@ -49,7 +49,7 @@ pub fn one_knob(runs: Size, center_runs: Size, done: [F64] = []) -> Study {
 pub fn suspect(take effect: Effect, size: F64 = 1.0) -> Suspicion { Suspicion { effect, size } }
 
 // Switches whose main effects are required, and whose pairs are suspected.
-pub fn switches(count: Size, runs: Size, size: F64 = 1.0) -> Study {
+pub fn pairs_suspected(count: Size, runs: Size, size: F64 = 1.0) -> Study {
   Study { factors: knobs(count, 2), runs, suspected: [suspect(:interactions, size)] }
 }
 

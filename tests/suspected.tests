@@ -1,7 +1,7 @@
 // What a given sheet is worth when some effects are suspected, and which suspicions are refused.
 import doptimal { Effect, Factor, Options, Refusal, Setting, Study, plan }
-import ./plain { is_close }
-import ./samples { knobs, numbers, suspect, switches, varieties }
+import ./algebra { is_close }
+import ./samples { knobs, numbers, pairs_suspected, suspect, varieties }
 
 const quick = Options { starts: 5 }
 
@@ -12,7 +12,7 @@ fn half_fraction() -> Study {
     [1.0, -1.0, -1.0],
     [1.0, 1.0, 1.0],
   ]
-  Study { ..switches(3, 4), completed: completed.map(run => numbers(run)) }
+  Study { ..pairs_suspected(3, 4), completed: completed.map(run => numbers(run)) }
 }
 
 fn resins(labels: [Text]) -> Study {
@@ -70,26 +70,27 @@ test "the order of the labels doesn't change a sheet's score" {
 }
 
 test "only required effects count toward too few runs" {
-  expect plan(switches(6, 7), quick).runs.size == 7
-  expect plan(switches(6, 6), quick) fails :too_few_runs(needed: 7)
+  expect plan(pairs_suspected(6, 7), quick).runs.size == 7
+  expect plan(pairs_suspected(6, 6), quick) fails :too_few_runs(needed: 7)
 }
 
 test "a size has to be from 0.01 to 100, even if its effect is required" {
-  expect plan(switches(6, 18, each(0.01, 100.0)), quick).runs.size == 18
+  expect plan(pairs_suspected(6, 18, each(0.01, 100.0)), quick).runs.size == 18
   size = each(0.0, 0.0099, 100.01, 101.0, -1.0, F64.nan(), F64.infinity())
   suspected = [suspect(each(Effect.interactions, Effect.main_effects), size)]
-  expect plan(Study { ..switches(6, 18), suspected }, quick) fails :bad_suspected_size
+  expect plan(Study { ..pairs_suspected(6, 18), suspected }, quick) fails :bad_suspected_size
 }
 
 test "a least efficiency has to be from 0 to 1, even with nothing suspected" {
-  expect plan(Study { ..switches(6, 18), least_efficiency: each(0.0, 1.0) }, quick).runs.size == 18
-  asked = Study { ..switches(6, 18), least_efficiency: each(-0.01, 1.01, F64.nan()) }
+  expect plan(Study { ..pairs_suspected(6, 18), least_efficiency: each(0.0, 1.0) }, quick).runs.size
+    == 18
+  asked = Study { ..pairs_suspected(6, 18), least_efficiency: each(-0.01, 1.01, F64.nan()) }
   expect plan(asked, quick) fails :bad_least_efficiency
   expect plan(Study { ..asked, suspected: [] }, quick) fails :bad_least_efficiency
 }
 
 test "a misnamed suspected effect is refused like a required one" {
-  asked = Study { ..switches(6, 18), suspected: [suspect(:term(["a", "zz"]))] }
+  asked = Study { ..pairs_suspected(6, 18), suspected: [suspect(:term(["a", "zz"]))] }
   expect plan(asked, quick) fails :unknown_factor("zz")
   squared = Study { ..resins(["p", "q", "r"]), suspected: [suspect(:term(["resin", "resin"]))] }
   expect plan(squared, quick) fails :not_numeric("resin")
@@ -97,9 +98,9 @@ test "a misnamed suspected effect is refused like a required one" {
 
 test "an effect that's suspected twice takes the larger size" {
   (small, large) = (suspect(:interactions, 0.1), suspect(:interactions, 1.0))
-  design = plan(switches(6, 18), quick)
-  expect plan(Study { ..switches(6, 18), suspected: [small, large] }, quick) == design
-  expect plan(Study { ..switches(6, 18), suspected: [large, small] }, quick) == design
+  design = plan(pairs_suspected(6, 18), quick)
+  expect plan(Study { ..pairs_suspected(6, 18), suspected: [small, large] }, quick) == design
+  expect plan(Study { ..pairs_suspected(6, 18), suspected: [large, small] }, quick) == design
 }
 
 test "an effect that's also required is only required" {

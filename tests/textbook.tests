@@ -1,6 +1,6 @@
 // What a sheet is worth, worked out the slow way from a study's own words.
 import doptimal { Condition, Effect, Factor, Setting, Study }
-import ./plain { Grid }
+import ./algebra { Grid }
 import ./samples { number_of }
 
 pub type Settings = List<Setting>
@@ -136,24 +136,24 @@ pub fn blocks_of(study: Study) -> List<Int?> {
 // The inverse of the runs' covariance.
 pub fn weights_of(study: Study) -> Grid {
   blocks = blocks_of(study)
-  var covariance = plain.identity(study.runs)
+  var covariance = algebra.identity(study.runs)
   for i, block in blocks {
     for j, other in blocks {
       if block is not none and block == other { covariance[i][j] += study.block_variance }
     }
   }
 
-  plain.inverse(covariance)
+  algebra.inverse(covariance)
 }
 
 pub fn information_of(study: Study, weights: Grid, runs: [Settings]) -> Grid {
   rows = runs.map(run => row_of(study, run))
-  plain.product(plain.transposed(rows), plain.product(weights, rows))
+  algebra.product(algebra.transposed(rows), algebra.product(weights, rows))
 }
 
 pub fn variance_at(study: Study, inverse: Grid, run: Settings) -> F64 {
   row: Grid = [row_of(study, run)]
-  plain.product(plain.product(row, inverse), plain.transposed(row))[0][0]
+  algebra.product(algebra.product(row, inverse), algebra.transposed(row))[0][0]
 }
 
 // The products that are suspected and aren't required, each once, with its largest size.
@@ -191,7 +191,7 @@ fn mean_products(study: Study, effect: Effect) -> Grid {
     }))
   }
 
-  plain.product(plain.transposed(rows), rows).map(row => row.map(sum => sum / F64(rows.size)))
+  algebra.product(algebra.transposed(rows), rows).map(row => row.map(sum => sum / F64(rows.size)))
 }
 
 // The determinant whose logarithm is the score.
@@ -208,7 +208,7 @@ pub fn determinant_of(study: Study, weights: Grid, runs: [Settings]) -> F64 {
     from += means.size
   }
 
-  plain.determinant(information)
+  algebra.determinant(information)
 }
 
 // A middle number has as many below it as above it, or one fewer.

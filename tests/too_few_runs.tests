@@ -2,7 +2,7 @@
 import doptimal { Options, Study, plan }
 import random
 import ./drawn { centered_study }
-import ./plain
+import ./algebra
 import ./samples { knobs, numbers, varieties }
 import ./textbook
 
@@ -22,10 +22,12 @@ fn runs_needed(study: Study) -> Int {
   center = textbook.center_of(study)
   missing = max(study.center_runs - study.completed.count(run => run == center), 0)
   fixed = study.completed + List.filled(missing, center)
-  var independent = plain.Grid()
+  var independent = algebra.Grid()
   for run in fixed {
     rows = independent + [textbook.row_of(study, run)]
-    if plain.determinant(plain.product(rows, plain.transposed(rows))) > 1e-9 { independent = rows }
+    if algebra.determinant(algebra.product(rows, algebra.transposed(rows))) > 1e-9 {
+      independent = rows
+    }
   }
 
   fixed.size + textbook.names_of(study).size - independent.size

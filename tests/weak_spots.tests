@@ -1,5 +1,5 @@
 import doptimal { Factor, Options, Study, plan }
-import ./plain { is_close }
+import ./algebra { is_close }
 import ./samples { knobs, numbers }
 
 const quick = Options { starts: 10 }
