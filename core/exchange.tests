@@ -79,7 +79,7 @@ test "the information stays true through several exchanges in one run" (seed: u3
   expect_sound_step(problem, before, after)
 }
 
-test "every forced exchange improves the score too" (seed: u32, variance: u8) {
+test "every forced exchange improves the score" (seed: u32, variance: u8) {
   total: List<(Text, F64)> = [("a", 1.0), ("b", 1.0), ("c", 1.0)]
   problem = uneven_blocks(seed, F64(variance) / 16.0, [[:sum_above(total, 0.5)]])
   var rng = random.new(seed)

@@ -16,7 +16,7 @@ test "Cholesky gives the textbook's determinant and inverse" (seed: u32, width: 
   expect algebra.are_close(factors.inverse(), algebra.inverse(products))
 }
 
-test "rotating the rows in gives them too" (seed: u32, width: Width) {
+test "rotating the rows in gives the textbook's determinant and inverse" (seed: u32, width: Width) {
   rows = random_rows(seed, width + 3, width)
   products = algebra.product(algebra.transposed(rows), rows)
   factors = Cholesky.of_rows(rows, width)

@@ -27,7 +27,7 @@ test "limits that only conflict when they're all taken together are found out" {
   expect mended(weights, [1.0, -1.0, -0.75, 0.62], [0.0; 3], [0, 1, 2]) is none
 }
 
-test "as bounds come and go, it keeps every limit, or else no point of a grid could" (seed: u32) {
+test "as bounds change, a Simplex keeps every limit, or else no point of a grid could" (seed: u32) {
   var rng = random.new(seed)
   weights = List.filled_by(rng.between(1, 5), _ => {
     List.filled_by(3, _ => F64(rng.between(-4, 4)) / 4.0)

@@ -109,7 +109,7 @@ test "twenty varieties are compared in four blocks that are as good as fixed" {
   expect plan(study, quick).runs.size == 24
 }
 
-test "an effect that's only seen between such blocks doesn't spoil the sheet" {
+test "an effect that's only seen between blocks of a huge variance doesn't spoil the sheet" {
   study = Study { factors: knobs(11, 2), runs: 12, blocks: :of_size(6), block_variance: 1e9 }
 
   // With no run to spare, the best is a Hadamard matrix, less what the two blocks' shifts take.
@@ -117,7 +117,7 @@ test "an effect that's only seen between such blocks doesn't spoil the sheet" {
 }
 
 // A start that's prepared as if there were no blocks ends below -105.8 here.
-test "pairs that are as good as fixed are still well chosen" {
+test "blocks of two that are as good as fixed still get well-chosen runs" {
   set_time_limit(120s)
   study = Study {
     factors: knobs(2, 2) + [varieties(8), Factor { ..varieties(8), name: "soil" }],

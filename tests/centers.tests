@@ -68,7 +68,7 @@ test "a completed center run counts as one" {
   expect column(plan(one_knob(6, 2, [1e-300, 1.0])), 0).count(x => x == 0.0) == 2
 }
 
-test "none is added once enough are completed" {
+test "no center run is added once enough are completed" {
   design = plan(one_knob(6, 2, [0.0, 0.0, 0.0]))
   expect not column(design, 0)[3..].has(0.0) and score(design) == "2.833"
 }
@@ -85,7 +85,7 @@ test "center runs need room beside the completed runs" {
   expect plan(Study { ..asked, runs: 4 }).runs.size == 4
 }
 
-test "the plain sheet has the center runs too" {
+test "efficiency is measured against a plain sheet that has the center runs" {
   asked = Study { ..one_knob(10, 2), suspected: [suspect(:squares)] }
   strict = plan(Study { ..asked, least_efficiency: 1.0 })
   expect tally(strict) == [2, 4, 4] and score(strict) == "5.338"
@@ -127,7 +127,7 @@ fn sheet_of(study: Study, options: Options = quick) -> Text {
 }
 
 // These were recorded before center runs could be asked for.
-test "a study that asks for none gets the sheet that it always did" {
+test "a study that asks for no center runs gets its recorded sheet" {
   curved = Study { factors: knobs(2, 3), effects: [:main_effects, :squares], runs: 8 }
   expect sheet_of(curved) == "1,-1 0,1 -1,1 0,0 -1,0 -1,-1 1,1 1,0"
   split = Study {
@@ -144,7 +144,7 @@ test "a study that asks for none gets the sheet that it always did" {
 }
 
 // These were recorded while evenness still counted with hard factors, and every sheet was kept.
-test "so does one that asks for some, and has no hard factor" {
+test "a study with center runs and no hard factor gets its recorded sheet" {
   study = Study { factors: knobs(2, 3), runs: 9, blocks: :sizes([2, 3, 4]), center_runs: 4 }
   options = Options { starts: 20 }
   expect sheet_of(study, options) == "0,0 0,0 1,1 -1,-1 0,0 1,-1 0,0 1,-1 -1,1"

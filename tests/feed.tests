@@ -34,19 +34,19 @@ test "a feed with two limits gets a sheet that's within 1% of the best" {
   expect design.score >= least_score and is_allowed(feed(runs), design)
 }
 
-test "so does one with only a least protein, or only its total" {
+test "a feed with only a least protein, or only its total, gets a sheet within 1% of the best" {
   study = feed(16)
   expect plan(Study { ..study, forbidden: study.forbidden[..3] }, quick).score >= 12.802
   expect plan(Study { ..study, forbidden: study.forbidden[..2] }, quick).score.to_fixed(3)
     == "15.249"
 }
 
-test "a feed whose limits can't both be met is told so" {
+test "a feed whose limits can't both be met is told that every run is forbidden" {
   expect plan(feed(16, least_protein: 4000.0), quick) fails :everything_forbidden
 }
 
 // Eight parts of 5 add up to 40, and the other 60 aren't a whole number of steps of 0.55.
-test "so is a feed whose levels can't add up to its total" {
+test "a feed whose levels can't add up to its total is told that every run is forbidden" {
   study = Study { ..feed(16), factors: names.map(name => Factor.range(name, 5.0, 60.0, 101)) }
   expect plan(study, quick) fails :everything_forbidden
 }

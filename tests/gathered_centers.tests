@@ -25,13 +25,13 @@ test "one block takes all four center runs, and the hard knob is run at both end
   expect design.score.to_fixed(3) == "1.952" and errors(design)[1] == "0.674"
 }
 
-test "so it does with two easy knobs as well" {
+test "one block takes all four center runs when there are two easy knobs beside the hard one" {
   design = plan(one_hard_knob(3, 16, 4, 4))
   expect center_shares(design).sorted() == [0, 0, 0, 4] and design.score.to_fixed(3) == "6.921"
   expect errors(design) == ["0.584", "0.674", "0.289", "0.289"]
 }
 
-test "for a curved surface, they take one block or two, whichever scores more" {
+test "for a curved surface, center runs take one block or two, whichever scores more" {
   (size, runs, shares, score) = each((3, 15, "0 0 0 0 3", "7.049"), (4, 16, "0 0 2 2", "6.678"))
   study = one_hard_knob(2, runs, size, size)
   design = plan(Study { ..study, effects: [:main_effects, :interactions, :squares] })
@@ -80,7 +80,7 @@ test "center runs that leave no block to vary a hard factor are refused" {
       + "and then no sheet was found that can tell a from the other effects"
 }
 
-test "they aren't blamed for an effect that no sheet could show" {
+test "center runs aren't blamed for an effect that no sheet could show" {
   asked = Study { ..in_blocks([4, 4, 4], 3), effects: [:main_effects, :term(["b", "b", "b"])] }
   expect plan(asked, quick) fails :cannot_estimate("b^3")
 }
@@ -103,7 +103,7 @@ fn best_determinant(study: Study, sizes: [Size]) -> F64 {
   best
 }
 
-test "among blocks of any sizes, no other sheet scores more, whether it's plain or guarded" {
+test "no sheet places center runs better among uneven blocks, whether it's plain or guarded" {
   set_time_limit(120s)
   var planned = 0
   for seed in 0..60 {

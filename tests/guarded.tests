@@ -24,13 +24,13 @@ test "a suspected square draws runs to the middle" {
   expect design.suspects[0].leaks[0].amount.to_fixed(3) == "0.696"
 }
 
-test "a higher least efficiency draws fewer" {
+test "a higher least efficiency draws fewer runs to the middle" {
   design = plan(Study { ..square_suspected(), least_efficiency: 0.9 })
   expect tally(design) == [1, 4, 5] and figures(design) == "5.130 0.943"
   expect design.suspects[0].standard_error?.to_fixed(3) == "1.055"
 }
 
-test "a least efficiency of 1 draws none" {
+test "a least efficiency of 1 draws no run to the middle" {
   design = plan(Study { ..square_suspected(), least_efficiency: 1.0 })
   expect tally(design) == [0, 5, 5] and figures(design) == "4.605 1.000"
   expect design.suspects[0].standard_error is none

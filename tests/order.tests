@@ -34,7 +34,7 @@ test "new runs come in a random order" {
   )
 }
 
-test "so do blocks, and the runs inside each" {
+test "new blocks come in a random order, and so do the runs inside each" {
   set_time_limit(120s)
   split = Study { ..two_curved_knobs(), blocks: :of_size(3), hard_to_change: ["a"] }
   expect_spread_evenly(split, each(0, 1), 0.0)

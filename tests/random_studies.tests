@@ -175,7 +175,7 @@ test "a guarded design keeps the rules and its floor, tells the truth and is a p
   expect_no_exchange_helps(study, design, plain_sheet)
 }
 
-test "so does a design with center runs, and luck finds no sheet that's more even" (seed: u32) {
+test "a design with center runs is sound, and luck finds no sheet that's more even" (seed: u32) {
   set_time_limit(120s)
   var rng = random.new(seed)
   study = centered_study(edit rng)
@@ -291,7 +291,7 @@ test "each weak spot is a local peak, and the first is the weakest if that's pro
 }
 
 // Each start is a chance to break a rule, but only the best one's sheet is seen. So this uses one.
-test "a single start keeps the rules too" {
+test "a single start's sheet keeps the rules" {
   set_time_limit(120s)
   var planned = 0
   for seed in 0..600 {

@@ -103,7 +103,7 @@ test "an effect that's suspected twice takes the larger size" {
   expect plan(Study { ..pairs_suspected(6, 18), suspected: [large, small] }, quick) == design
 }
 
-test "an effect that's also required is only required" {
+test "a suspected effect that's also required is only required" {
   asked = Study { factors: knobs(6, 2), runs: 18 }
   design = plan(Study { ..asked, suspected: [suspect(:main_effects), suspect(:term([]))] })
   expect design == plan(asked) and "{design}" == "{plan(asked)}"
@@ -125,7 +125,7 @@ test "the 2,016 pairs of 64 switches are refused, with a sentence that gives the
 }
 
 // A study within the limit goes on to have its runs counted, which saves planning it.
-test "the limit is 2,000 coefficients, each counted once, and none of them required" {
+test "the limit is 2,000 suspected coefficients, each counted once, and none of them required" {
   at_limit = Study {
     factors: knobs(1, 2) + [varieties(2001)],
     effects: [:term(["a"])],

@@ -33,7 +33,7 @@ fn runs_needed(study: Study) -> Int {
   fixed.size + textbook.names_of(study).size - independent.size
 }
 
-test "any size that's too small is told the same number, and that's enough" (seed: u32) {
+test "every sheet that's too small is told the same number of runs, which is enough" (seed: u32) {
   set_time_limit(120s)
   var rng = random.new(seed)
   var study = Study { ..centered_study(edit rng), center_runs: rng.below(4) }
@@ -50,7 +50,7 @@ test "any size that's too small is told the same number, and that's enough" (see
   }
 }
 
-test "the number is exact for up to 2,000 coefficients, and only a lower bound beyond" {
+test "the runs needed are exact for up to 2,000 coefficients, and only a lower bound beyond" {
   set_time_limit(120s)
   (coefficients, needed) = each((2000, 2002), (2001, 2001))
   study = Study {
