@@ -48,6 +48,15 @@ test "a two-level knob's center is its lower level" {
   expect column(design, 0).count(x => x == -1.0) == 5
 }
 
+test "a range that runs downward has the same center and sheet as one that runs upward" {
+  study = Study { factors: [Factor.range("heat", 200.0, 150.0, 3)], runs: 3, center_runs: 1 }
+  design = plan(study)
+  expect column(design, 0).sorted_by(heat => heat) == [150.0, 175.0, 200.0]
+  expect score(design) == "1.792" and errors(design) == ["0.577", "0.707"]
+  upward = Study { ..study, factors: [Factor.range("heat", 150.0, 200.0, 3)] }
+  expect "{design}" == "{plan(upward)}"
+}
+
 test "a completed run's setting doesn't move the center" {
   design = plan(one_knob(6, 2, [5.0, 6.0, 7.0]), quick)
   expect column(design, 0).count(x => x == 0.0) == 2

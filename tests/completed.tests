@@ -1,3 +1,4 @@
+import csv
 import doptimal { Factor, Options, Setting, Study, plan }
 import ./algebra { is_close }
 import ./samples { column, knobs, numbers }
@@ -64,4 +65,11 @@ test "a completed run that doesn't suit the factors is refused" {
   }
 
   expect plan(study, quick) fails :bad_completed_run(run: 2)
+}
+
+test "a completed run's label is marked in the CSV wherever a spreadsheet would see a formula" {
+  labels: List<Text> = ["@lab", "'+", "-20", "a;+b"]
+  completed = labels.map(label => List.filled(1, Setting.label(label)))
+  design = plan(Study { factors: [Factor.labels("kind", labels)], runs: 4, completed })
+  expect csv.rows(design.csv(), ',')[1..].map(row => row[1]) == ["'@lab", "''+", "-20", "a;'+b"]
 }

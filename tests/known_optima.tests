@@ -1,9 +1,15 @@
 // Studies whose best sheet is known from theory or from the literature.
-import doptimal { Factor, Options, Study, plan }
+import doptimal { Effect, Factor, Options, Study, plan }
 import ./algebra { is_close }
-import ./samples { column, knobs }
+import ./samples { column, errors, fixed_total, knobs, number_of, refusal_of, unweighted }
 
 const quick = Options { starts: 20 }
+
+test "a study with no factors estimates just the mean" {
+  design = plan(Study { factors: [], runs: 2 })
+  expect design.score.to_fixed(3) == "0.693" and errors(design) == ["0.707"]
+  expect design.csv() == "run,status\n1,new\n2,new\n"
+}
 
 test "a line is best estimated from its ends" {
   design = plan(Study { factors: [Factor.range("dose", 10.0, 50.0, 9)], runs: 4 }, quick)
@@ -47,4 +53,28 @@ test "a start that's almost surely singular is repaired" {
   labels = List.filled_by(15, at => "variety {at}")
   design = plan(Study { factors: [Factor.labels("seed", labels)], runs: 15 }, Options { starts: 1 })
   expect Set.of(design.runs.map(run => "{run.settings[0]}")).size == 15
+}
+
+// Four ingredients that add up to 100, with the effects of each but the first, and of all pairs.
+fn curved_blend(runs: Size) -> Study {
+  parts = ["a", "b", "c", "d"].map(name => Factor.range(name, 0.0, 100.0, 21))
+  Study {
+    factors: parts,
+    effects: parts[1..].map(part => Effect.term([part.name])) + [Effect.interactions],
+    runs,
+    forbidden: fixed_total(unweighted(parts), 100.0),
+  }
+}
+
+test "a blend's pairs are best estimated from its pure ingredients and half-and-half blends" {
+  set_time_limit(120s)
+  design = plan(curved_blend(10))
+  blends = design.runs.map(run => run.settings.map(number_of).sorted_by(share => share))
+  expect blends.count(shares => shares == [0.0, 0.0, 0.0, 100.0]) == 4
+  expect blends.count(shares => shares == [0.0, 0.0, 50.0, 50.0]) == 6
+  expect design.score.to_fixed(3) == "4.159"
+}
+
+test "a blend is refused a center run if its middle levels don't add up to its total" {
+  expect refusal_of(Study { ..curved_blend(11), center_runs: 1 }) == "the rules forbid a center run"
 }

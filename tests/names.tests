@@ -2,7 +2,7 @@
 import csv
 import doptimal { Design, Effect, Factor, Options, Study, plan }
 import random { Rng }
-import ./samples { suspect }
+import ./samples { refusal_of, suspect }
 import ./textbook
 
 fn switches_named(names: [Text], runs: Size) -> Study {
@@ -29,10 +29,9 @@ test "the sheet's own columns give way to the factors' names" {
   expect_header(switches_named(["run", "run_", "block"], 4), "run__,run,run_,block,status")
 }
 
-// Why the study is refused, or none if it isn't.
-fn refusal_of(study: Study) -> Text? {
-  _ = plan(study) catch refusal { return "{refusal}" }
-  none
+test "the weak spots' own column gives way to the factors' names" {
+  design = plan(switches_named(["std error", "std error_"], 4))
+  expect header_under(design, "Weakest") == ["std-error", "std-error_", "std-error__"]
 }
 
 test "a factor may be named like a product, unless that product is required or suspected" {

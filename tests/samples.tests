@@ -1,5 +1,5 @@
 // Pieces of studies that several tests use.
-import doptimal { Design, Effect, Factor, Rule, Setting, Study, Suspicion }
+import doptimal { Design, Effect, Factor, Rule, Setting, Study, Suspicion, plan }
 
 // Factors named a, b, c and so on, which run from -1 to 1.
 pub fn knobs(count: Size, levels: Size) -> List<Factor> {
@@ -63,4 +63,10 @@ pub fn center_shares(design: Design) -> List<Int> {
   design.runs.chunks_by(run => run.block).map(runs => {
     Int(runs.count(run => run.settings.all(setting => setting == :number(0.0))))
   })
+}
+
+// Why the study is refused, or none if it isn't.
+pub fn refusal_of(study: Study) -> Text? {
+  _ = plan(study) catch refusal { return "{refusal}" }
+  none
 }

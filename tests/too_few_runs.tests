@@ -3,7 +3,7 @@ import doptimal { Options, Study, plan }
 import random
 import ./drawn { centered_study }
 import ./algebra
-import ./samples { knobs, numbers, varieties }
+import ./samples { knobs, numbers, refusal_of, varieties }
 import ./textbook
 
 test "three copies of one completed run settle one coefficient, whatever size was asked for" {
@@ -60,4 +60,22 @@ test "the runs needed are exact for up to 2,000 coefficients, and only a lower b
   }
 
   expect plan(study) fails :too_few_runs(needed: needed)
+}
+
+test "too few runs is said before a mistake in the rules or blocks" {
+  study = Study { factors: knobs(6, 3), runs: 7 }
+  (mistaken, sentence) = each(
+    (Study { ..study, forbidden: [[:above("zz", 0.0)]] }, `no factor is named "zz"`),
+    (
+      Study { ..study, blocks: :sizes([2, 2]) },
+      "block sizes must be above zero, and add up to the number of runs",
+    ),
+    (
+      Study { ..study, hard_to_change: ["a"] },
+      "too few blocks: the hard-to-change factors need at least 2",
+    ),
+  )
+
+  expect refusal_of(Study { ..mistaken, runs: 6 }) == "too few runs: this study needs at least 7"
+  expect refusal_of(mistaken) == "{sentence}"
 }
