@@ -3,6 +3,7 @@ part centers, forced, gains, guarded, order
 
 import parallel
 import random
+import ./chance { shuffled }
 import ./factors { Level, Point }
 import ./information { Shift, Singular, Update }
 import ./layout { Block, total_of }
@@ -277,14 +278,6 @@ fn Sheet.sweep(edit self, problem: Problem, moves: Moves, edit rng: random.Rng) 
   }
 }
 
-fn shuffled(from: Size, to: Size, edit rng: random.Rng) -> List<Size> {
-  claim every item in result { from <= item < to }
-
-  var order = List.filled_by(to - from, at => Size(from + at))
-  rng.shuffle(edit order)
-  order
-}
-
 // Sweeps until that stops helping. Each sweep is scored afresh, so that the updates' rounding
 // errors neither build up nor pass for progress.
 fn climb(problem: Problem, take start: Sheet, ridge: F64, edit rng: random.Rng) -> Sheet {
@@ -428,12 +421,10 @@ spec fn is_sound(problem: Problem, outcome: Outcome) -> Bool {
   }
 }
 
-// Each start has its own stream of random numbers, so it can be run again, and the answer doesn't
-// depend on how many cores share the starts.
 fn run_start(problem: Problem, seed: Int, start: Int) -> Outcome {
   claim if succeeds { is_sound(problem, result) }
 
-  var rng = random.stream(seed, start)
+  var rng = chance.stream(seed, :start(start))
 
   // Center runs may have taken blocks that the effects need, so they get a second try in fewer.
   outcome = run_spread(problem, spread_of(problem), edit rng)
@@ -543,8 +534,7 @@ fn reordered(problem: Problem, take best: Sheet, seed: Int) -> Sheet {
   proved require is_valid_sheet(problem, best.points) and best.is_fresh(problem, 0.0)
   claim is_valid_sheet(problem, result.points) and result.is_fresh(problem, 0.0)
 
-  // The search for weak spots has stream -1.
-  var rng = random.stream(seed, -2)
+  var rng = chance.stream(seed, :run_order)
   points = in_random_order(problem, best.points, edit rng)
 
   // A sheet that only just counts as estimable, or as efficient enough, may not in another order.

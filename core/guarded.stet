@@ -12,7 +12,7 @@ pub fn guarded_sheet(problem: Problem, plain: [Point], starts: Size, seed: Int) 
   proved require is_valid_sheet(problem, plain)
   claim if succeeds { is_valid_sheet(problem, result.points) }
 
-  var rng = random.stream(seed, -3)
+  var rng = chance.stream(seed, :climb_from_plain)
   var best = improved(problem, plain, edit rng)
   outcome = best_outcome(problem, starts, seed)
   if is_better(outcome.score(), best.merit.score()) and outcome is :found(sheet) { best = sheet }

@@ -2,7 +2,7 @@
 part peaks
 
 import parallel
-import random
+import ./chance
 import ./factors { Level, Point, is_offered }
 import ./information { Information, Leverage, Shift }
 import ./refusal { Refusal }
@@ -44,8 +44,7 @@ pub fn find_peaks(problem: Problem, information: Information, options: Options) 
   is_first_exact = can_scan(problem, options.max_scan)
   if options.weak_spots == 0 { return no_peaks(is_first_exact) }
 
-  // A sheet's starts have the streams from 0 up.
-  var rng = random.stream(options.seed, -1)
+  var rng = chance.stream(options.seed, :weak_spots)
   var origins = List<Point>()
   if is_first_exact {
     origins.push(scan(problem, information) else return no_peaks(true))
