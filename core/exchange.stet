@@ -66,6 +66,38 @@ fn Sheet.focus_on(self, problem: Problem, block: Block, run: Size, total: [F64])
   Focus { run, weight: 1.0 - block.pooling, row, leverage }
 }
 
+// Returns what the determinant would be multiplied by if the run moved to this point, whose row
+// differs only in the given columns. `amounts` is scratch space.
+inline fn Focus.ratio_for(
+  self,
+  problem: Problem,
+  merit: Merit,
+  point: [Level],
+  columns: [Size],
+  edit amounts: List<F64>,
+) -> F64 {
+  problem.scored().differences(point, @row, columns, edit amounts)
+  merit.ratio_for_shift(@leverage, @weight, Shift { columns, amounts })
+}
+
+// Updates the focus, the merit and the block's total for that move.
+inline fn Focus.move_to(
+  edit self,
+  problem: Problem,
+  edit merit: Merit,
+  point: [Level],
+  columns: [Size],
+  edit amounts: List<F64>,
+  edit total: [F64],
+) {
+  problem.scored().differences(point, @row, columns, edit amounts)
+  merit.apply_shift(edit @leverage, @weight, Shift { columns, amounts })
+  for at, column in columns {
+    @row[column] += amounts[at]
+    total[column] += amounts[at]
+  }
+}
+
 // Tries each easy factor of one run in turn. `total` is the sum of its block's rows, and is kept
 // so.
 fn Sheet.improve_run(edit self, problem: Problem, block: Block, run: Size, edit total: [F64]) {
@@ -116,20 +148,13 @@ fn Sheet.improve_setting(
     prove point == before.with_item_at(factor, level)
     proof one_change(problem.region, before, point, factor)
     if not problem.region.still_allows(point, factor) { continue }
-    problem.scored().differences(point, focus.row, columns, edit amounts)
-    shift = Shift { columns, amounts }
-    consider(edit best, level, @merit.ratio_for_shift(focus.leverage, focus.weight, shift))
+    consider(edit best, level, focus.ratio_for(problem, @merit, point, columns, edit amounts))
   }
 
   point[factor] = best?.choice else current
   prove point == before.with_item_at(factor, best?.choice else current)
   if best is none { return }
-  problem.scored().differences(point, focus.row, columns, edit amounts)
-  @merit.apply_shift(edit focus.leverage, focus.weight, Shift { columns, amounts })
-  for at, column in columns {
-    focus.row[column] += amounts[at]
-    total[column] += amounts[at]
-  }
+  focus.move_to(problem, edit @merit, point, columns, edit amounts, edit total)
 }
 
 // Whether the point breaks no rule, and differs at most in having another offered level of a

@@ -89,15 +89,12 @@ fn Sheet.force_run(
       identical(run_ratio(problem, @merit, focus, columns, found.choice), some(found.ratio))
     }
 
-    problem.scored().differences(candidate, focus.row, columns, edit amounts)
-    shift = Shift { columns, amounts }
-    consider(edit best, candidate, @merit.ratio_for_shift(focus.leverage, focus.weight, shift))
+    ratio = focus.ratio_for(problem, @merit, candidate, columns, edit amounts)
+    consider(edit best, candidate, ratio)
   }
 
   chosen = best else return
-  problem.scored().differences(chosen.choice, focus.row, columns, edit amounts)
-  @merit.apply_shift(edit focus.leverage, focus.weight, Shift { columns, amounts })
-  matrix.add_scaled(edit total, 1.0, amounts)
+  focus.move_to(problem, edit @merit, chosen.choice, columns, edit amounts, edit total)
   proof valid.run_changed(problem, block, @points, run, chosen.choice)
   @points[run] = chosen.choice
 }
