@@ -1,8 +1,9 @@
 // Coordinate exchange: improves a sheet one setting at a time, until no change helps.
-part centers, forced, gains, guarded, order
+part forced, gains, guarded, order
 
 import parallel
 import random
+import ./centers { Held, Sharing }
 import ./chance { shuffled }
 import ./factors { Level, Point }
 import ./information { Shift, Singular, Update }
@@ -275,13 +276,13 @@ fn Sheet.sweep(edit self, problem: Problem, moves: Moves, edit rng: random.Rng) 
   claim is_valid_sheet(problem, @points)
 
   done = problem.completed.size
-  held = held_centers(problem, @points, edit rng)
+  held = centers.hold_for_sweep(problem, @points, edit rng)
   for at in shuffled(problem.layout.block_of(done), problem.layout.blocks.size, edit rng) {
     // No exchange touches a held run, and there are enough of those.
-    invariant has_valid_runs(problem, @points) and has_centers_at(problem, @points, held)
+    invariant has_valid_runs(problem, @points) and has_centers_at(problem, @points, held.marks)
 
     block = problem.layout.blocks[at]
-    if block.from >= done and not held[block.from..block.to].has(true) {
+    if block.from >= done and not held.has_any_in(block) {
       for factor in problem.hard {
         match moves {
           :single => @improve_block(problem, block, factor)
@@ -292,7 +293,7 @@ fn Sheet.sweep(edit self, problem: Problem, moves: Moves, edit rng: random.Rng) 
 
     var total = total_of(problem.scored().rows_at(@points[block.from..block.to]))
     for run in shuffled(max(block.from, done), block.to, edit rng) {
-      if held[run] { continue }
+      if held.has(run) { continue }
       match moves {
         :single => @improve_run(problem, block, run, edit total)
         :forced => for factor in problem.easy {
@@ -326,16 +327,16 @@ fn climb(problem: Problem, take start: Sheet, ridge: F64, edit rng: random.Rng) 
   }
 }
 
-fn random_sheet(problem: Problem, spread: Spread, edit rng: random.Rng) -> List<Point> {
+fn random_sheet(problem: Problem, sharing: Sharing, edit rng: random.Rng) -> List<Point> {
   claim if succeeds { is_valid_sheet(problem, result) }
 
-  held = draw_centers(problem, spread, edit rng)
+  held = centers.hold_for_start(problem, sharing, edit rng)
   var points = copy problem.completed
   for at, block in problem.layout.blocks {
     finish_block(edit points, problem, block, at + 1, held, edit rng)
   }
 
-  proof valid.marks_are_counted(problem, points, held)
+  proof valid.marks_are_counted(problem, points, held.marks)
   points
 }
 
@@ -346,23 +347,23 @@ fn finish_block(
   problem: Problem,
   block: Block,
   number: Int,
-  held: [Bool],
+  held: Held,
   edit rng: random.Rng,
 ) {
   proved require points.size == max(problem.completed.size, block.from)
   proved require problem.completed.is_prefix_of(points)
-  proved require valid.has_room_for(problem, block, held)
+  proved require valid.has_room_for(problem, block, held.marks)
   claim if succeeds {
     (old points).is_prefix_of(points)
       and points.size == max(problem.completed.size, block.to)
       and valid.is_valid_block(problem, block, points)
       and every run in block.from..block.to {
-        if held[run] { points[run] == problem.center }
+        if held.marks[run] { points[run] == problem.center }
       }
   }
 
   spec done = problem.completed.size
-  if points.size == block.from and held[block.from..block.to].has(true) {
+  if points.size == block.from and held.has_any_in(block) {
     points.push(problem.center)
   } else if points.size == block.from {
     first = problem.region.draw(problem.region.blank, edit rng)
@@ -380,10 +381,10 @@ fn finish_block(
     }
 
     invariant every run in block.from..min(points.size, block.to) {
-      if held[run] { points[run] == problem.center }
+      if held.marks[run] { points[run] == problem.center }
     }
 
-    if held[points.size] {
+    if held.has(points.size) {
       points.push(problem.center)
     } else {
       next = problem.region.draw(fixed, edit rng) else fail Refusal.block_forbidden(block: number)
@@ -450,21 +451,20 @@ fn run_start(problem: Problem, seed: Int, start: Int) -> Outcome {
   claim if succeeds { is_sound(problem, result) }
 
   var rng = chance.stream(seed, :start(start))
-
-  // Center runs may have taken blocks that the effects need, so they get a second try in fewer.
-  outcome = run_spread(problem, spread_of(problem), edit rng)
-  if outcome is :singular(_) and do_centers_take_blocks(problem) {
-    return run_spread(problem, :tight, edit rng)
+  sharing = centers.usual_sharing(problem)
+  outcome = attempt(problem, sharing, edit rng)
+  if outcome is :singular(_) and sharing.fallback() is some(fallback) {
+    return attempt(problem, fallback, edit rng)
   }
 
   outcome
 }
 
-fn run_spread(problem: Problem, spread: Spread, edit rng: random.Rng) -> Outcome {
+fn attempt(problem: Problem, sharing: Sharing, edit rng: random.Rng) -> Outcome {
   claim if succeeds { is_sound(problem, result) }
 
   // Another start may have more luck. Any other refusal would be the same for all of them.
-  points = random_sheet(problem, spread, edit rng) catch :too_many_dead_ends { return :gave_up }
+  points = random_sheet(problem, sharing, edit rng) catch :too_many_dead_ends { return :gave_up }
   :found(eased_in(problem, points, edit rng) catch e { return :singular(column: e.column) })
 }
 
@@ -535,14 +535,8 @@ pub fn best_sheet(problem: Problem, starts: Size, seed: Int) -> Sheet {
     is_valid_sheet(problem, result.points) and result.is_fresh(problem, 0.0)
   }
 
-  outcome = best_outcome(problem, starts, seed)
-  if outcome is :singular(column) and do_centers_take_blocks(problem) {
-    // The center runs aren't to blame if the study is refused without them too.
-    _ = sheet_of(problem, best_outcome(problem.without_center_runs(), starts, seed))
-    fail Refusal.centers_hide(problem.model.columns[column].name())
-  }
-
-  reordered(problem, sheet_of(problem, outcome), seed)
+  best = centers.find_or_blame(problem, tried => sheet_of(tried, best_outcome(tried, starts, seed)))
+  reordered(problem, best, seed)
 }
 
 fn sheet_of(problem: Problem, take outcome: Outcome) -> Sheet {
