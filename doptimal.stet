@@ -5,12 +5,12 @@ pub module
 import ./core/audit
 import ./core/choice { Choice }
 import ./core/design
-import ./core/exchange
 import ./core/factors
 import ./core/layout
 import ./core/leaks
 import ./core/model
 import ./core/prediction
+import ./core/ranking
 import ./core/refusal
 import ./core/region
 import ./core/sheet
@@ -92,7 +92,7 @@ pub fn plan(study: Study, options: Options = Options {}) -> Design fails Refusal
         and prediction.find_peaks(problem, chosen.information, options) returns peaks
         and sheet.lists(result, problem, peaks)
         and identical(result.suspects, leaks.report(problem, chosen.points, chosen.information))
-        and exchange.best_sheet(problem, options.starts, options.seed) returns plain
+        and ranking.best_sheet(problem, options.starts, options.seed) returns plain
         and chosen.follows_from(problem, plain.points)
     }
   }

@@ -1,8 +1,8 @@
 // Chooses between the plain sheet and one that guards against the suspected effects.
-import ./exchange
 import ./factors { Point }
 import ./information { Information, Singular }
 import ./merit { Floor }
+import ./ranking
 import ./refusal { Refusal }
 import ./study { Options, Problem }
 import ./valid { is_valid_sheet }
@@ -42,11 +42,11 @@ pub fn choose(problem: Problem, options: Options) -> Choice {
 
   claim if succeeds { result.efficiency >= problem.least_efficiency - 1e-9 }
   claim if succeeds {
-    exchange.best_sheet(problem, options.starts, options.seed) returns plain
+    ranking.best_sheet(problem, options.starts, options.seed) returns plain
       and result.follows_from(problem, plain.points)
   }
 
-  plain = exchange.best_sheet(problem, options.starts, options.seed)
+  plain = ranking.best_sheet(problem, options.starts, options.seed)
   information = plain.merit.information
   if problem.suspects.is_empty() {
     return Choice { points: plain.points, information, score: information.score, efficiency: 1.0 }
@@ -73,7 +73,7 @@ fn guard(problem: Problem, plain: [Point], options: Options) -> Choice {
   guarded = problem.guarded(plain)
   floor = guarded.floor else panic("a guarded problem has a floor")
   fallback = Choice { ..rate(problem, floor, plain), efficiency: 1.0 }
-  proposed = exchange.guarded_sheet(guarded, plain, options.starts, options.seed)
+  proposed = ranking.guarded_sheet(guarded, plain, options.starts, options.seed)
   found = rate(problem, floor, proposed.points)
   if floor.allows(found.efficiency) and found.score > fallback.score { found } else { fallback }
 }

@@ -1,16 +1,14 @@
 // Coordinate exchange: improves a sheet one setting at a time, until no change helps.
-part forced, gains, guarded, order
+part forced, gains
 
-import parallel
 import random
-import ./centers { Held, Sharing }
+import ./centers
 import ./chance { shuffled }
 import ./factors { Level, Point }
-import ./information { Shift, Singular, Update }
+import ./information { Shift, Update }
 import ./layout { Block, total_of }
 import ./matrix { Matrix }
 import ./merit { Leverages, Merit }
-import ./refusal { Refusal }
 import ./region { agree_apart_from, one_change }
 import ./study { Problem }
 import ./valid {
@@ -19,16 +17,7 @@ import ./valid {
 }
 
 // A smaller gain than this could be rounding error, and chasing those would go round in circles.
-const least_ratio = 1.0 + 1e-9
-
-// Making a column estimable only outweighs other gains if it tells more than the ridge does, so
-// these go down past matrix.least_share. The large ones come first, since they round less.
-const repair_ridges = [1e-6, 1e-8, 1e-10, 1e-12]
-
-// If an effect is only seen between blocks, the rounding in a quick update grows with the square of
-// their variance, until it hides the way up. At this one it's harmless, and the sheets that are
-// good are nearly the same as at any larger one.
-const mild_variance = 100.0
+pub const least_ratio = 1.0 + 1e-9
 
 // A change that's worth making, and what it multiplies the determinant by.
 type Exchange<T: Owned> { choice: T, ratio: F64 }
@@ -42,7 +31,7 @@ fn consider<T: Owned + Copy>(edit best: Exchange<T>?, choice: T, ratio: F64) {
 // `merit` is always that of `points`, but during a sweep it's updated and not worked out.
 pub type Sheet { pub readonly points: List<Point>, pub readonly merit: Merit }
 
-fn Sheet.new(problem: Problem, points: [Point], ridge: F64 = 0.0) -> Sheet {
+pub fn Sheet.new(problem: Problem, points: [Point], ridge: F64 = 0.0) -> Sheet {
   Sheet { merit: problem.merit(points, ridge), points }
 }
 
@@ -246,11 +235,11 @@ fn still_allows_all(
 }
 
 // Whether these runs could take the block's place.
-spec fn fits(problem: Problem, block: Block, runs: [Point]) -> Bool {
+pub spec fn fits(problem: Problem, block: Block, runs: [Point]) -> Bool {
   runs.size == block.to - block.from and is_valid_new_block(problem, runs)
 }
 
-fn put_block(edit points: [Point], problem: Problem, block: Block, runs: [Point]) {
+pub fn put_block(edit points: [Point], problem: Problem, block: Block, runs: [Point]) {
   proved require has_valid_runs(problem, points) and is_new_block(problem, block)
   proved require fits(problem, block, runs)
   claim has_valid_runs(problem, points)
@@ -306,7 +295,7 @@ fn Sheet.sweep(edit self, problem: Problem, moves: Moves, edit rng: random.Rng) 
 
 // Sweeps until that stops helping. Each sweep is scored afresh, so that the updates' rounding
 // errors neither build up nor pass for progress.
-fn climb(problem: Problem, take start: Sheet, ridge: F64, edit rng: random.Rng) -> Sheet {
+pub fn climb(problem: Problem, take start: Sheet, ridge: F64, edit rng: random.Rng) -> Sheet {
   proved require is_valid_sheet(problem, start.points) and start.is_fresh(problem, ridge)
   claim is_valid_sheet(problem, result.points) and result.is_fresh(problem, ridge)
   claim identical(result, old start) or result.merit.score() > (old start).merit.score()
@@ -325,238 +314,4 @@ fn climb(problem: Problem, take start: Sheet, ridge: F64, edit rng: random.Rng) 
     if not (next.merit.score() > best.merit.score()) { return best }
     best = next
   }
-}
-
-fn random_sheet(problem: Problem, sharing: Sharing, edit rng: random.Rng) -> List<Point> {
-  claim if succeeds { is_valid_sheet(problem, result) }
-
-  held = centers.hold_for_start(problem, sharing, edit rng)
-  var points = copy problem.completed
-  for at, block in problem.layout.blocks {
-    finish_block(edit points, problem, block, at + 1, held, edit rng)
-  }
-
-  proof valid.marks_are_counted(problem, points, held.marks)
-  points
-}
-
-// A block's first run, whether it's completed or drawn, sets its hard-to-change factors. So a new
-// block that has a center run begins with one.
-fn finish_block(
-  edit points: List<Point>,
-  problem: Problem,
-  block: Block,
-  number: Int,
-  held: Held,
-  edit rng: random.Rng,
-) {
-  proved require points.size == max(problem.completed.size, block.from)
-  proved require problem.completed.is_prefix_of(points)
-  proved require valid.has_room_for(problem, block, held.marks)
-  claim if succeeds {
-    (old points).is_prefix_of(points)
-      and points.size == max(problem.completed.size, block.to)
-      and valid.is_valid_block(problem, block, points)
-      and every run in block.from..block.to {
-        if held.marks[run] { points[run] == problem.center }
-      }
-  }
-
-  spec done = problem.completed.size
-  if points.size == block.from and held.has_any_in(block) {
-    points.push(problem.center)
-  } else if points.size == block.from {
-    first = problem.region.draw(problem.region.blank, edit rng)
-    points.push(first else fail Refusal.everything_forbidden)
-  }
-
-  fixed = List.filled_by(problem.axes.size, factor => {
-    if problem.hard.has(factor) { points[block.from][factor] } else { problem.region.blank[factor] }
-  })
-
-  spec leader = points[block.from]
-  while points.size < block.to {
-    invariant every run in max(block.from, done)..points.size {
-      is_valid_run(problem, points[run], leader, block.from < done)
-    }
-
-    invariant every run in block.from..min(points.size, block.to) {
-      if held.marks[run] { points[run] == problem.center }
-    }
-
-    if held.has(points.size) {
-      points.push(problem.center)
-    } else {
-      next = problem.region.draw(fixed, edit rng) else fail Refusal.block_forbidden(block: number)
-      points.push(next)
-    }
-  }
-}
-
-// With few runs to spare, most random sheets are singular. This climbs until one isn't.
-fn repaired(problem: Problem, take points: List<Point>, edit rng: random.Rng) -> Sheet {
-  proved require is_valid_sheet(problem, points)
-  claim if succeeds {
-    is_valid_sheet(problem, result.points) and result.is_fresh(problem, 0.0)
-  }
-
-  var current = points
-  for ridge in repair_ridges {
-    // A ridge is of no use once it's lost in rounding.
-    start = Sheet.new(problem, current, ridge) catch _ { break }
-    current = climb(problem, start, ridge, edit rng).points
-    return Sheet.new(problem, current) catch _ { continue }
-  }
-
-  Sheet.new(problem, current)
-}
-
-// Climbs as far as it can, after a repair if the sheet needs one.
-fn improved(problem: Problem, points: [Point], edit rng: random.Rng) -> Sheet {
-  proved require is_valid_sheet(problem, points)
-  claim if succeeds {
-    is_valid_sheet(problem, result.points) and result.is_fresh(problem, 0.0)
-  }
-
-  start = Sheet.new(problem, points) catch _ { repaired(problem, points, edit rng) }
-  climb(problem, start, 0.0, edit rng)
-}
-
-// The same, but by way of a mild block variance if the study's is larger, and of prices if it has
-// a floor.
-fn eased_in(problem: Problem, points: [Point], edit rng: random.Rng) -> Sheet {
-  proved require is_valid_sheet(problem, points)
-  claim if succeeds {
-    is_valid_sheet(problem, result.points) and result.is_fresh(problem, 0.0)
-  }
-
-  if problem.floor is some(floor) { return priced_in(problem, floor.plain, points, edit rng) }
-  if problem.layout.variance <= mild_variance { return improved(problem, points, edit rng) }
-  mild = improved(problem.with_block_variance(mild_variance), points, edit rng)
-  improved(problem, mild.points, edit rng)
-}
-
-type Outcome = found(Sheet) | singular(column: Size) | gave_up
-
-spec fn is_sound(problem: Problem, outcome: Outcome) -> Bool {
-  opaque
-  if outcome is :found(sheet) {
-    is_valid_sheet(problem, sheet.points) and sheet.is_fresh(problem, 0.0)
-  } else {
-    true
-  }
-}
-
-fn run_start(problem: Problem, seed: Int, start: Int) -> Outcome {
-  claim if succeeds { is_sound(problem, result) }
-
-  var rng = chance.stream(seed, :start(start))
-  sharing = centers.usual_sharing(problem)
-  outcome = attempt(problem, sharing, edit rng)
-  if outcome is :singular(_) and sharing.fallback() is some(fallback) {
-    return attempt(problem, fallback, edit rng)
-  }
-
-  outcome
-}
-
-fn attempt(problem: Problem, sharing: Sharing, edit rng: random.Rng) -> Outcome {
-  claim if succeeds { is_sound(problem, result) }
-
-  // Another start may have more luck. Any other refusal would be the same for all of them.
-  points = random_sheet(problem, sharing, edit rng) catch :too_many_dead_ends { return :gave_up }
-  :found(eased_in(problem, points, edit rng) catch e { return :singular(column: e.column) })
-}
-
-fn Outcome.score(self) -> F64 {
-  if self is :found(sheet) { sheet.merit.score() } else { -F64.infinity() }
-}
-
-// A tie goes to the earlier start, even if rounding favors the later one.
-fn is_better(later: F64, earlier: F64) -> Bool { later > earlier + least_ratio.ln() }
-
-// A sheet can take many MB. So with more starts than this, none keeps its own, and the winner is
-// run again, which adds little to the time of so many.
-const few_starts = 8
-
-// What's remembered of a start.
-data Trial { start: Int, score: F64, outcome: Outcome? }
-
-spec fn is_sound_trial(problem: Problem, trial: Trial) -> Bool {
-  if trial.outcome is some(outcome) { is_sound(problem, outcome) } else { true }
-}
-
-fn Trial.new(problem: Problem, seed: Int, start: Int, is_kept: Bool) -> Trial {
-  claim if succeeds { is_sound_trial(problem, result) }
-
-  outcome = run_start(problem, seed, start)
-  Trial { start, score: outcome.score(), outcome: if is_kept { outcome } else { none } }
-}
-
-fn keep_better(edit best: Trial, take other: Trial) {
-  claim identical(best, old best) or identical(best, old other)
-
-  if is_better(other.score, best.score) { best = other }
-}
-
-fn best_of(problem: Problem, seed: Int, from: Int, to: Int, is_kept: Bool) -> Trial {
-  require from < to
-  claim if succeeds { is_sound_trial(problem, result) }
-
-  var best = Trial.new(problem, seed, from, is_kept)
-  for start in from + 1..to {
-    keep_better(edit best, Trial.new(problem, seed, start, is_kept))
-  }
-
-  best
-}
-
-fn best_outcome(problem: Problem, starts: Size, seed: Int) -> Outcome {
-  require starts > 0
-  claim if succeeds { is_sound(problem, result) }
-
-  parts = min(starts, 64)
-  trials = parallel.filled_by(parts, part => {
-    best_of(problem, seed, starts * part / parts, starts * (part + 1) / parts, starts <= few_starts)
-  })
-
-  // This step keeps the proof from having to look inside the parallel loop on each pass below.
-  prove every each in trials { is_sound_trial(problem, each) }
-  var best = copy trials[0]
-  for at in 1..parts { keep_better(edit best, trials[at]) }
-
-  best.outcome else run_start(problem, seed, best.start)
-}
-
-// Returns the best sheet that any start reaches.
-pub fn best_sheet(problem: Problem, starts: Size, seed: Int) -> Sheet {
-  require starts > 0
-  claim if succeeds {
-    is_valid_sheet(problem, result.points) and result.is_fresh(problem, 0.0)
-  }
-
-  best = centers.find_or_blame(problem, tried => sheet_of(tried, best_outcome(tried, starts, seed)))
-  reordered(problem, best, seed)
-}
-
-fn sheet_of(problem: Problem, take outcome: Outcome) -> Sheet {
-  claim if succeeds { (old outcome) is :found(sheet) and identical(result, sheet) }
-
-  match take outcome {
-    :found(sheet) => sheet
-    :singular(column) => fail Refusal.cannot_estimate(problem.model.columns[column].name())
-    :gave_up => fail Refusal.too_many_dead_ends
-  }
-}
-
-fn reordered(problem: Problem, take best: Sheet, seed: Int) -> Sheet {
-  proved require is_valid_sheet(problem, best.points) and best.is_fresh(problem, 0.0)
-  claim is_valid_sheet(problem, result.points) and result.is_fresh(problem, 0.0)
-
-  var rng = chance.stream(seed, :run_order)
-  points = in_random_order(problem, best.points, edit rng)
-
-  // A sheet that only just counts as estimable, or as efficient enough, may not in another order.
-  sheet = Sheet.new(problem, points) catch _ { return best }
-  if sheet.merit.falls_short() { best } else { sheet }
 }

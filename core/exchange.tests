@@ -1,8 +1,8 @@
 import /tests/algebra
 import /tests/samples { knobs, suspect }
-import ./factors { Factor }
 import ./information { Information }
 import ./region { Rule }
+import ./start { random_sheet }
 import ./study { Options, Study }
 
 // A change to a block has one form for blocks of up to 4 runs here, and another for larger ones.
@@ -101,55 +101,4 @@ test "every forced exchange improves the score" (seed: u32, variance: u8) {
   }
 
   expect sheet.points.all(point => problem.region.allows(point))
-}
-
-test "shuffling reaches every order that keeps the blocks and the completed runs, and no other" {
-  asked = Study {
-    factors: knobs(1, 2),
-    runs: 9,
-    completed: [[:number(1.0)]],
-    blocks: :sizes([3, 2, 1, 2, 1]),
-  }
-
-  problem = Problem.new(asked, Options {})
-  points = List.filled_by(9, at => List.filled(1, Size(at)))
-  var rng = random.new(1), orders = Set<List<Size>>()
-  for _ in 0..1000 {
-    order = in_random_order(problem, points, edit rng).map(point => point[0])
-    expect order[0] == 0 and order[1..3].sorted() == [1, 2]
-    expect [order[3..5].sorted(), order[6..8].sorted()].sorted() == [[3, 4], [6, 7]]
-    expect [order[5], order[8]].sorted() == [5, 8]
-    _ = orders.add(order)
-  }
-
-  // Three pairs of runs and two pairs of blocks can each come either way round.
-  expect orders.size == 32
-}
-
-test "the sheet is the best that any start reaches, however the starts are shared out" {
-  set_time_limit(120s)
-
-  // Uneven levels leave this study with so many local optima that late starts still set records.
-  asked = Study {
-    factors: List.filled_by(5, at => Factor.numbers("x{at}", [0.0, 0.3 + 0.07 * F64(at), 1.0])),
-    effects: [:main_effects, :interactions, :squares],
-    runs: 21,
-  }
-
-  problem = Problem.new(asked, Options {})
-  var late_records = 0
-  for seed in 0..8 {
-    scores = List.filled_by(130, start => run_start(problem, seed, start).score())
-
-    // Each start that sets a record has to count, whether it's the last one or not.
-    var record = -F64.infinity()
-    for start, score in scores {
-      if score <= record + 1e-6 and start != 129 { continue }
-      if start > 64 and score > record + 1e-6 { late_records += 1 }
-      record = max(record, score)
-      expect algebra.is_close(best_sheet(problem, start + 1, seed).merit.score(), record)
-    }
-  }
-
-  expect late_records >= 2
 }

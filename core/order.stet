@@ -1,6 +1,24 @@
 // Puts a finished sheet in a random order. The search's own order won't do, since rounding favors
 // some orders over others, and a block's first run is drawn and moved differently from the rest.
-part of exchange
+import random
+import ./chance
+import ./exchange { Sheet, put_block }
+import ./factors { Point }
+import ./layout { Block }
+import ./study { Problem }
+import ./valid { is_new_block, is_new_run, is_valid_sheet }
+
+pub fn reordered(problem: Problem, take best: Sheet, seed: Int) -> Sheet {
+  proved require is_valid_sheet(problem, best.points) and best.is_fresh(problem, 0.0)
+  claim is_valid_sheet(problem, result.points) and result.is_fresh(problem, 0.0)
+
+  var rng = chance.stream(seed, :run_order)
+  points = in_random_order(problem, best.points, edit rng)
+
+  // A sheet that only just counts as estimable, or as efficient enough, may not in another order.
+  sheet = Sheet.new(problem, points) catch _ { return best }
+  if sheet.merit.falls_short() { best } else { sheet }
+}
 
 // Shuffles the new runs inside each block, and the new blocks among those of the same size. That
 // leaves the information as it was, but for rounding.
