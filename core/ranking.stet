@@ -17,53 +17,51 @@ fn is_better(later: F64, earlier: F64) -> Bool { later > earlier + least_ratio.l
 // run again, which adds little to the time of so many.
 const few_starts = 8
 
-// What's remembered of a start.
-data Trial { start: Int, score: F64, outcome: Outcome? }
+// The most ranges that the starts are split into, for the cores to share.
+const max_ranges = 64
 
-spec fn is_sound_trial(problem: Problem, trial: Trial) -> Bool {
-  if trial.outcome is some(outcome) { is_sound(problem, outcome) } else { true }
-}
+data Trial { start: Size, score: F64 }
 
-fn Trial.new(problem: Problem, seed: Int, start: Int, is_kept: Bool) -> Trial {
-  claim if succeeds { is_sound_trial(problem, result) }
-
-  outcome = run_start(problem, seed, start)
-  Trial { start, score: outcome.score(), outcome: if is_kept { outcome } else { none } }
-}
-
-fn keep_better(edit best: Trial, take other: Trial) {
-  claim identical(best, old best) or identical(best, old other)
-
-  if is_better(other.score, best.score) { best = other }
-}
-
-fn best_of(problem: Problem, seed: Int, from: Int, to: Int, is_kept: Bool) -> Trial {
+// Returns the best of the trials from..to.
+fn best_trial(from: Size, to: Size, trial_at: fn(Size) -> Trial fails Refusal) -> Trial {
   require from < to
-  claim if succeeds { is_sound_trial(problem, result) }
 
-  var best = Trial.new(problem, seed, from, is_kept)
-  for start in from + 1..to {
-    keep_better(edit best, Trial.new(problem, seed, start, is_kept))
+  var best = trial_at(from)
+  for at in from + 1..to {
+    other = trial_at(at)
+    if is_better(other.score, best.score) { best = other }
   }
 
   best
+}
+
+// Runs every start, keeping only scores, and returns the number of the best.
+fn best_start(problem: Problem, starts: Size, seed: Int) -> Size {
+  ranges = min(starts, max_ranges)
+  winners = parallel.filled_by(ranges, at => {
+    best_trial(starts * at / ranges, starts * (at + 1) / ranges, start => {
+      Trial { start, score: run_start(problem, seed, start).score() }
+    })
+  })
+
+  best_trial(0, ranges, at => winners[at]).start
 }
 
 fn best_outcome(problem: Problem, starts: Size, seed: Int) -> Outcome {
   require starts > 0
   claim if succeeds { is_sound(problem, result) }
 
-  parts = min(starts, 64)
-  trials = parallel.filled_by(parts, part => {
-    best_of(problem, seed, starts * part / parts, starts * (part + 1) / parts, starts <= few_starts)
-  })
+  if starts > few_starts {
+    winner = best_start(problem, starts, seed)
+    return run_start(problem, seed, winner)
+  }
 
-  // This step keeps the proof from having to look inside the parallel loop on each pass below.
-  prove every each in trials { is_sound_trial(problem, each) }
-  var best = copy trials[0]
-  for at in 1..parts { keep_better(edit best, trials[at]) }
+  var outcomes = parallel.filled_by(starts, start => run_start(problem, seed, start))
 
-  best.outcome else run_start(problem, seed, best.start)
+  // This step keeps the proof from having to look inside the parallel loop again below.
+  prove every outcome in outcomes { is_sound(problem, outcome) }
+  best = best_trial(0, starts, start => Trial { start, score: outcomes[start].score() })
+  outcomes.swap_remove(best.start)
 }
 
 // Returns the best sheet that any start reaches.
