@@ -23,7 +23,7 @@ fn uneven_blocks(seed: u32, block_variance: F64, forbidden: [Rule] = []) -> Prob
   wary = Study { ..asked, effects: [:main_effects], suspected, least_efficiency: 1.0 }
   problem = Problem.new(wary, Options {})
   var rng = random.new(seed)
-  problem.guarded(random_sheet(problem, :even, edit rng), price) catch _ { problem }
+  problem.guarded(random_sheet(problem, :even, edit rng)).with_price(price) catch _ { problem }
 }
 
 // Either nothing changed, or the score rose. And the updated information is the true one.

@@ -1,11 +1,9 @@
 // What the search raises. For the plain sheet, that's just the information's score. A guarded one
 // counts the suspected effects too, and pays for any shortfall from the least efficiency.
-import ./factors { Point }
 import ./information { Information, Leverage, Shift, Update }
 
 // The least efficiency, and what it's measured against.
 pub data Floor {
-  plain: List<Point>,
   // The plain sheet's score for the required columns, of which there are `width`.
   plain_score: F64,
   width: Size,

@@ -6,7 +6,7 @@ import ./exchange { Sheet, least_ratio }
 import ./factors { Point }
 import ./order { reordered }
 import ./refusal { Refusal }
-import ./start { Outcome, improved, is_sound, run_start }
+import ./start { Outcome, Starter, is_sound, repair_and_climb }
 import ./study { Problem }
 import ./valid { is_valid_sheet }
 
@@ -36,30 +36,26 @@ fn best_trial(from: Size, to: Size, trial_at: fn(Size) -> Trial fails Refusal) -
 }
 
 // Runs every start, keeping only scores, and returns the number of the best.
-fn best_start(problem: Problem, starts: Size, seed: Int) -> Size {
+fn best_start(starter: Starter, starts: Size) -> Size {
   ranges = min(starts, max_ranges)
   winners = parallel.filled_by(ranges, at => {
     best_trial(starts * at / ranges, starts * (at + 1) / ranges, start => {
-      Trial { start, score: run_start(problem, seed, start).score() }
+      Trial { start, score: starter.run(start).score() }
     })
   })
 
   best_trial(0, ranges, at => winners[at]).start
 }
 
-fn best_outcome(problem: Problem, starts: Size, seed: Int) -> Outcome {
+fn best_outcome(starter: Starter, starts: Size) -> Outcome {
   require starts > 0
-  claim if succeeds { is_sound(problem, result) }
+  claim if succeeds { is_sound(starter.problem, result) }
 
-  if starts > few_starts {
-    winner = best_start(problem, starts, seed)
-    return run_start(problem, seed, winner)
-  }
-
-  var outcomes = parallel.filled_by(starts, start => run_start(problem, seed, start))
+  if starts > few_starts { return starter.run(best_start(starter, starts)) }
+  var outcomes = parallel.filled_by(starts, start => starter.run(start))
 
   // This step keeps the proof from having to look inside the parallel loop again below.
-  prove every outcome in outcomes { is_sound(problem, outcome) }
+  prove every outcome in outcomes { is_sound(starter.problem, outcome) }
   best = best_trial(0, starts, start => Trial { start, score: outcomes[start].score() })
   outcomes.swap_remove(best.start)
 }
@@ -71,7 +67,10 @@ pub fn best_sheet(problem: Problem, starts: Size, seed: Int) -> Sheet {
     is_valid_sheet(problem, result.points) and result.is_fresh(problem, 0.0)
   }
 
-  best = centers.find_or_blame(problem, tried => sheet_of(tried, best_outcome(tried, starts, seed)))
+  best = centers.find_or_blame(problem, tried => {
+    sheet_of(tried, best_outcome(Starter.plain(tried, seed), starts))
+  })
+
   reordered(problem, best, seed)
 }
 
@@ -85,17 +84,27 @@ fn sheet_of(problem: Problem, take outcome: Outcome) -> Sheet {
   }
 }
 
-// Returns the best sheet that any start reaches. The plain sheet is the first, so there is one.
+// The same, for a problem that guards against suspected effects, and has a floor on efficiency. The
+// plain sheet counts as the first start, so there is a best one.
 pub fn guarded_sheet(problem: Problem, plain: [Point], starts: Size, seed: Int) -> Sheet {
   require starts > 0
   proved require is_valid_sheet(problem, plain)
   claim if succeeds { is_valid_sheet(problem, result.points) }
 
   var rng = chance.stream(seed, :climb_from_plain)
-  var best = improved(problem, plain, edit rng)
-  outcome = best_outcome(problem, starts, seed)
+  var best = repair_and_climb(problem, plain, edit rng)
+  outcome = best_guarded_outcome(problem, plain, starts, seed)
   if is_better(outcome.score(), best.merit.score()) and outcome is :found(sheet) { best = sheet }
 
   // The plain sheet is in a random order already.
   if best.points == plain { best } else { reordered(problem, best, seed) }
+}
+
+fn best_guarded_outcome(problem: Problem, plain: [Point], starts: Size, seed: Int) -> Outcome {
+  require starts > 0
+  claim if succeeds { is_sound(problem, result) }
+
+  // If the plain sheet is singular at a mild variance, no start has a floor to be prepared against.
+  starter = Starter.guarded(problem, plain, seed) catch e { return :singular(column: e.column) }
+  best_outcome(starter, starts)
 }

@@ -15,7 +15,8 @@ test "the sheet is the best that any start reaches, however the starts are share
   problem = Problem.new(asked, Options {})
   var late_records = 0
   for seed in 0..8 {
-    scores = List.filled_by(130, start => run_start(problem, seed, start).score())
+    starter = Starter.plain(problem, seed)
+    scores = List.filled_by(130, start => starter.run(start).score())
 
     // Each start that sets a record has to count, whether it's the last one or not.
     var record = -F64.infinity()

@@ -171,9 +171,7 @@ pub fn Problem.new(study: Study, options: Options) -> Problem {
 
 // The same sheets are valid as before, and only their scores differ.
 pub fn Problem.with_block_variance(self, variance: F64) -> Problem {
-  claim every points: List<Point> {
-    valid.is_valid_sheet(result, points) == valid.is_valid_sheet(self, points)
-  }
+  claim valid.have_same_sheets(result, self)
 
   Problem { ..self, layout: @layout.with_variance(variance) }
 }
@@ -181,13 +179,8 @@ pub fn Problem.with_block_variance(self, variance: F64) -> Problem {
 pub fn Problem.without_center_runs(self) -> Problem { Problem { ..self, center_runs: 0 } }
 
 // The same sheets are valid here too, but they're scored with the suspected effects counted.
-pub fn Problem.guarded(self, plain: [Point], price: F64 = F64.infinity()) -> Problem {
-  claim if succeeds {
-    every points: List<Point> {
-      valid.is_valid_sheet(result, points) == valid.is_valid_sheet(self, points)
-    }
-  }
-
+pub fn Problem.guarded(self, plain: [Point]) -> Problem {
+  claim if succeeds { valid.have_same_sheets(result, self) }
   claim if succeeds {
     result.floor is some(floor)
       and @information(plain) returns fresh
@@ -197,14 +190,20 @@ pub fn Problem.guarded(self, plain: [Point], price: F64 = F64.infinity()) -> Pro
   }
 
   floor = Floor {
-    plain,
     plain_score: @information(plain).score,
     width: @model.columns.size,
     least_efficiency: @least_efficiency,
-    price,
   }
 
   Problem { ..self, floor }
+}
+
+// The same guarded problem, except that a sheet may fall short of its floor at this price.
+pub fn Problem.with_price(self, price: F64) -> Problem {
+  claim valid.have_same_sheets(result, self)
+
+  floor = @floor else panic("only a guarded problem has a price")
+  Problem { ..self, floor: Floor { ..floor, price } }
 }
 
 // The columns that the search scores.

@@ -7,6 +7,11 @@ pub spec fn is_valid_sheet(problem: Problem, points: [Point]) -> Bool {
   has_valid_runs(problem, points) and center_count(problem, points) >= problem.center_runs
 }
 
+// Whether the same sheets are valid for both, however differently they score.
+pub spec fn have_same_sheets(one: Problem, other: Problem) -> Bool {
+  every points: List<Point> { is_valid_sheet(one, points) == is_valid_sheet(other, points) }
+}
+
 pub spec fn center_count(problem: Problem, points: [Point]) -> Int {
   points.count(point => point == problem.center)
 }
