@@ -1,5 +1,6 @@
-// The combinations of settings that a new run may use.
-part limits, meaning, steering
+// The combinations of settings that a new run may use. This file compiles a study's rules, and
+// checks a run against them. drawing.stet searches for runs that they allow.
+part drawing, limits, meaning, steering
 
 import random
 import ./factors { Axis, Level, Point, Setting, find_factor }
@@ -25,13 +26,6 @@ pub type Rule = List<Condition>
 // Each term of a sum is given this benefit of the doubt, so that 0.1 + 0.2 isn't above 0.3. Users
 // are promised at most 1e-14 on paper, and rounding can add 6e-16 to it.
 const sum_slack = 9.3e-15
-
-// How many dead ends a draw puts up with before it first starts over.
-const first_patience = 16
-
-// A draw that's still stuck at this patience checks whether the levels can reach its totals at all.
-// That costs more than most draws do.
-const stuck_patience = 4 * first_patience
 
 // What one factor adds to a sum, at each level. One more value, the least that a new run can add,
 // stands for a factor that isn't set yet.
@@ -246,13 +240,6 @@ pub proof fn one_change(region: Region, before: [Level], after: [Level], factor:
   }
 }
 
-// Whether the point keeps the levels that `fixed` has, and has an offered one for each blank.
-pub spec fn Region.completes(self, fixed: [Level], point: [Level]) -> Bool {
-  point.size == fixed.size and fixed.size == @blank.size and every factor, level in fixed {
-    if level == @blank[factor] { point[factor] < @offered[factor] } else { point[factor] == level }
-  }
-}
-
 pub fn Region.new(axes: [Axis], forbidden: [Rule], max_dead_ends: Size) -> Region {
   claim if succeeds { result.is_over(axes) and result.means(axes, forbidden) }
 
@@ -313,192 +300,4 @@ pub fn Region.still_allows(self, point: [Level], factor: Size) -> Bool {
   claim if @permits_apart_from(point, factor) { result == @permits(point) }
 
   not @rules_using[factor].any(rule => @rules[rule].all(threshold => threshold.holds(point)))
-}
-
-// Returns a random allowed run that agrees with `fixed` wherever that's set, or none if there's no
-// such run. Drawing until one is allowed wouldn't do, since the allowed runs may be very rare.
-pub fn Region.draw(self, fixed: Point, edit rng: random.Rng) -> Point? fails Refusal {
-  require fixed.size == @blank.size
-  claim if succeeds and result is some(point) { @permits(point) and @completes(fixed, point) }
-
-  @draw_within(fixed, @max_dead_ends, edit rng)
-}
-
-// Changes the factors that are tied to this one, apart from the held ones, to make the point
-// allowed. Under a limit on a sum, a few of them are moved just far enough. Otherwise they're all
-// drawn again. It only looks briefly, since the search can do without any one such move.
-pub fn Region.make_room(
-  self,
-  point: Point,
-  factor: Size,
-  held: [Size],
-  edit rng: random.Rng,
-) -> Point? {
-  require point.size == @blank.size
-  claim if result is some(made) {
-    @permits(made) and made.size == point.size and every at, level in point {
-      is_kept = level < @blank[at] and (at == factor or held.has(at))
-      made[at] == level or (made[at] < @offered[at] and not is_kept)
-    }
-  }
-
-  var fixed = copy point
-  for other in @ties[factor] {
-    invariant fixed.size == point.size and every at, level in point {
-      fixed[at] == level or (fixed[at] == @blank[at] and at != factor and not held.has(at))
-    }
-
-    if not held.has(other) { fixed[other] = @blank[other] }
-  }
-
-  if @is_tied_to_limit(factor) { return @draw_near(fixed, point, edit rng) }
-  @draw_within(fixed, first_patience, edit rng) catch _ { none }
-}
-
-fn Region.draw_within(self, fixed: Point, max_dead_ends: Size, edit rng: random.Rng) -> Point? {
-  proved require fixed.size == @blank.size
-  claim if succeeds and result is some(point) { @permits(point) and @completes(fixed, point) }
-
-  if not @allows(fixed) { return none }
-  var point = copy fixed, open = List<Size>()
-  for factor, level in fixed {
-    // Only blank factors are listed as open, as both searches require.
-    invariant every at in open { at < factor and fixed[at] == @blank[at] }
-    invariant open.all_distinct(at => at)
-    invariant every at in 0..fixed.size {
-      if at < factor and fixed[at] == @blank[at] and not open.has(at) {
-        point[at] < @offered[at]
-      } else {
-        point[at] == fixed[at]
-      }
-    }
-
-    if level != @blank[factor] { continue }
-    if @rules_using[factor].is_empty() {
-      spec before = point
-      point[factor] = rng.below(@offered[factor])
-      proof one_change(self, before, point, factor)
-    } else {
-      open.push(factor)
-    }
-  }
-
-  rng.shuffle(edit open)
-  if @fill_in_order(point, open, edit rng) is some(filled) { return filled }
-
-  // An unlucky first choice can take ages to undo, so this starts over, ever more patiently.
-  var patience = min(first_patience, max_dead_ends)
-  spec start = point
-  spec opened = open
-  loop {
-    invariant point == start and is_permutation(open, opened)
-
-    for search in @searches() {
-      invariant point == start and is_permutation(open, opened)
-
-      var dead_ends_left: Int = patience
-      rng.shuffle(edit open)
-      is_filled = match search {
-        :steered => @fill_anywhere(edit point, open, edit dead_ends_left, edit rng)
-        :tightest_first => @fill(edit point, open, edit dead_ends_left, edit rng)
-      }
-
-      if is_filled { return point }
-      if dead_ends_left >= 0 { return none }
-    }
-
-    if patience == stuck_patience and @misses_levels(point) { return none }
-    if patience == max_dead_ends { fail Refusal.too_many_dead_ends }
-    patience = min(2 * patience, max_dead_ends)
-  }
-}
-
-// Steering sees ahead under limits on sums, and taking the tightest factor first does under rules
-// that have several conditions.
-type Search = steered | tightest_first
-
-fn Region.searches(self) -> List<Search> {
-  if not @has_limits() { return [:tightest_first] }
-  if @rules.all(rule => rule.size == 1) { [:steered] } else { [:steered, :tightest_first] }
-}
-
-// Whether these are factors that the point hasn't set, each listed once.
-spec fn Region.are_open(self, point: [Level], open: [Size]) -> Bool {
-  point.size == @blank.size
-    and open.all_distinct(factor => factor)
-    and every factor in open { factor < point.size and point[factor] == @blank[factor] }
-}
-
-// Whether the point is `start`, with an offered level for each of the open factors.
-spec fn Region.fills(self, start: [Level], open: [Size], point: [Level]) -> Bool {
-  point.size == start.size and start.size == @offered.size and every factor, level in start {
-    if open.has(factor) { point[factor] < @offered[factor] } else { point[factor] == level }
-  }
-}
-
-// Most rules have no dead ends, and this is then several times as fast as `fill`.
-fn Region.fill_in_order(self, start: Point, open: [Size], edit rng: random.Rng) -> Point? {
-  proved require @permits(start) and start.size == @blank.size
-  proved require every factor in open { factor < start.size }
-  claim if result is some(point) { @permits(point) and @fills(start, open, point) }
-
-  var point = copy start
-  for factor in open {
-    levels = @possible_levels(edit point, factor)
-    point[factor] = try rng.choice(levels)
-  }
-
-  point
-}
-
-// Sets the open factors by backtracking, the most restricted one first. If it returns false, the
-// point is as it was.
-// allow(deep-input): it goes one call deeper for each factor that a rule mentions.
-fn Region.fill(
-  self,
-  edit point: Point,
-  open: [Size],
-  edit dead_ends_left: Int,
-  edit rng: random.Rng,
-) -> Bool {
-  proved require @permits(point) and @are_open(point, open)
-  claim if result { @permits(point) and @fills(old point, open, point) } else { point == old point }
-  decreases open.size
-
-  var choices = open.map(factor => @possible_levels(edit point, factor))
-  tightest = choices.find_min_by(levels => levels.size) else return true
-  var rest = copy open
-  factor = rest.swap_remove(tightest)
-  var levels = choices.swap_remove(tightest)
-  rng.shuffle(edit levels)
-  for level in levels {
-    // A try that fails puts the other factors back. Without this, the proof takes a long search.
-    invariant agree_apart_from(old point, point, factor)
-
-    point[factor] = level
-    if @fill(edit point, rest, edit dead_ends_left, edit rng) { return true }
-    dead_ends_left -= 1
-    if dead_ends_left < 0 { break }
-  }
-
-  point[factor] = @blank[factor]
-  false
-}
-
-fn Region.possible_levels(self, edit point: Point, factor: Size) -> List<Level> {
-  proved require @permits(point) and factor < point.size and point.size == @blank.size
-  claim point == (old point).with_item_at(factor, @blank[factor])
-  claim every level in result {
-    level < @offered[factor] and @permits((old point).with_item_at(factor, level))
-  }
-
-  var levels = List<Level>()
-  for level in 0..@offered[factor] {
-    point[factor] = level
-    proof one_change(self, old point, point, factor)
-    if @still_allows(point, factor) { levels.push(level) }
-  }
-
-  point[factor] = @blank[factor]
-  levels
 }

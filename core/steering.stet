@@ -8,7 +8,12 @@ const move_patience = 8
 
 // Returns an allowed run near the target that agrees with `fixed` wherever that's set, if a brief
 // search finds one.
-fn Region.draw_near(self, take fixed: Point, target: [Level], edit rng: random.Rng) -> Point? {
+fn Region.draw_steered_near(
+  self,
+  take fixed: Point,
+  target: [Level],
+  edit rng: random.Rng,
+) -> Point? {
   proved require fixed.size == @blank.size
   claim if result is some(made) { @permits(made) and @completes(old fixed, made) }
 
@@ -17,12 +22,12 @@ fn Region.draw_near(self, take fixed: Point, target: [Level], edit rng: random.R
   var open = List.filled_by(point.size, at => Size(at))
   open.retain(factor => point[factor] == @blank[factor])
   rng.shuffle(edit open)
-  if @fill_near(edit point, open, target, edit dead_ends_left) { point } else { none }
+  if @fill_steered_near(edit point, open, target, edit dead_ends_left) { point } else { none }
 }
 
 // Sets the open factors near the target's levels. The earlier ones in `open` are the likelier to
 // move. If it returns false, the point is as it was.
-fn Region.fill_near(
+fn Region.fill_steered_near(
   self,
   edit point: Point,
   open: [Size],
@@ -38,7 +43,7 @@ fn Region.fill_near(
 }
 
 // The same, from a random target.
-fn Region.fill_anywhere(
+fn Region.fill_steered(
   self,
   edit point: Point,
   open: [Size],
@@ -50,7 +55,7 @@ fn Region.fill_anywhere(
 
   var target = copy point
   for factor in open { target[factor] = rng.below(@offered[factor]) }
-  @fill_near(edit point, open, target, edit dead_ends_left)
+  @fill_steered_near(edit point, open, target, edit dead_ends_left)
 }
 
 // Sets the open factors by backtracking. The guide has to have been fitted to the point.
