@@ -56,25 +56,46 @@ pub fn Region.make_room(
   @draw_within(fixed, first_patience, edit rng) catch _ { none }
 }
 
+// Like `draw`, but it gives up after this many dead ends.
 fn Region.draw_within(self, fixed: Point, max_dead_ends: Size, edit rng: random.Rng) -> Point? {
   proved require fixed.size == @blank.size
   claim if succeeds and result is some(point) { @permits(point) and @completes(fixed, point) }
 
   if not @allows(fixed) { return none }
-  var point = copy fixed, open = List<Size>()
-  for factor, level in fixed {
+  var point = copy fixed
+  var open = @set_free_factors(edit point, edit rng)
+  rng.shuffle(edit open)
+  if @fill_without_backtracking(point, open, edit rng) is some(filled) { return filled }
+  @fill_with_restarts(point, open, max_dead_ends, edit rng)
+}
+
+// Gives a random level to each blank factor that no rule mentions, and returns the other blank
+// ones.
+fn Region.set_free_factors(self, edit point: Point, edit rng: random.Rng) -> List<Size> {
+  proved require @permits(point) and point.size == @blank.size
+  claim @permits(point) and @are_open(point, result)
+  claim every factor, level in old point {
+    if level == @blank[factor] and not result.has(factor) {
+      point[factor] < @offered[factor]
+    } else {
+      point[factor] == level
+    }
+  }
+
+  var open = List<Size>()
+  for factor in 0..point.size {
     // Only blank factors are listed as open, as both searches require.
-    invariant every at in open { at < factor and fixed[at] == @blank[at] }
+    invariant every at in open { at < factor and (old point)[at] == @blank[at] }
     invariant open.all_distinct(at => at)
-    invariant every at in 0..fixed.size {
-      if at < factor and fixed[at] == @blank[at] and not open.has(at) {
+    invariant every at, level in old point {
+      if at < factor and level == @blank[at] and not open.has(at) {
         point[at] < @offered[at]
       } else {
-        point[at] == fixed[at]
+        point[at] == level
       }
     }
 
-    if level != @blank[factor] { continue }
+    if point[factor] != @blank[factor] { continue }
     if @rules_using[factor].is_empty() {
       spec before = point
       point[factor] = rng.below(@offered[factor])
@@ -84,27 +105,38 @@ fn Region.draw_within(self, fixed: Point, max_dead_ends: Size, edit rng: random.
     }
   }
 
-  rng.shuffle(edit open)
-  if @fill_without_backtracking(point, open, edit rng) is some(filled) { return filled }
+  open
+}
 
-  // An unlucky first choice can take ages to undo, so this starts over, ever more patiently.
-  var patience = min(first_patience, max_dead_ends)
-  spec start = point
-  spec opened = open
+// Sets the open factors, or returns none if nothing would do. An unlucky first choice can take ages
+// to undo, so the searches take turns, and start over ever more patiently.
+fn Region.fill_with_restarts(
+  self,
+  start: Point,
+  open: [Size],
+  max_dead_ends: Size,
+  edit rng: random.Rng,
+) -> Point? {
+  proved require @permits(start) and @are_open(start, open)
+  claim if succeeds and result is some(point) { @permits(point) and @fills(start, open, point) }
+
+  var point = copy start, order = copy open, patience = min(first_patience, max_dead_ends)
   loop {
-    invariant point == start and is_permutation(open, opened)
+    invariant point == start and is_permutation(order, open)
 
     for search in @searches() {
-      invariant point == start and is_permutation(open, opened)
+      invariant point == start and is_permutation(order, open)
 
       var dead_ends_left: Int = patience
-      rng.shuffle(edit open)
+      rng.shuffle(edit order)
       is_filled = match search {
-        :steered => @fill_steered(edit point, open, edit dead_ends_left, edit rng)
-        :tightest_first => @fill_tightest_first(edit point, open, edit dead_ends_left, edit rng)
+        :steered => @fill_steered(edit point, order, edit dead_ends_left, edit rng)
+        :tightest_first => @fill_tightest_first(edit point, order, edit dead_ends_left, edit rng)
       }
 
       if is_filled { return point }
+
+      // A search that ends with patience to spare has tried everything.
       if dead_ends_left >= 0 { return none }
     }
 
@@ -137,7 +169,8 @@ spec fn Region.fills(self, start: [Level], open: [Size], point: [Level]) -> Bool
   }
 }
 
-// Most rules have no dead ends, and this is then several times as fast as either search.
+// A shortcut, which gives up at its first dead end. Most rules have none, and it's then several
+// times as fast as either search.
 fn Region.fill_without_backtracking(
   self,
   start: Point,
