@@ -215,6 +215,15 @@ pub fn Axis.numbers(self) -> List<F64> {
   })
 }
 
+// Where each level lies. The offered numbers run from -1 to 1, and labels are counted from 0.
+pub fn Axis.places(self) -> List<F64> {
+  List.filled_by(@settings.size, level => {
+    :numeric(center, half_range) = @scale else return F64(level)
+    :number(value) = @settings[level] else panic("a numeric axis has numbers")
+    (value - center) / half_range
+  })
+}
+
 fn are_finite(values: [F64]) -> Bool { values.all(value => value.is_finite()) }
 
 pub fn axes_of(factors: [Factor]) -> List<Axis> {

@@ -6,8 +6,8 @@ part of region
 // the terms' sizes, which is ten times what a sum may be past its limit by.
 const limit_slack = 1e-13
 
-// Where each of a factor's levels lies. Numbers run from -1 to 1, and labels are counted from 0.
-// Each offered level outside low..=high is forbidden, whatever the other settings are.
+// Where each of a factor's levels lies. Each offered level outside low..=high is forbidden,
+// whatever the other settings are.
 data Ruler { places: List<F64>, low: Level, high: Level } where low <= high
 
 // A rule that has one sum. It applies to the runs that meet its other conditions, the gates.
@@ -25,12 +25,6 @@ type Limits {
 fn Ruler.new(axis: Axis, factor: Size, rules: [List<Threshold>]) -> Ruler {
   claim result.high < axis.offered
 
-  places = List.filled_by(axis.settings.size, level => {
-    :numeric(center, half_range) = axis.scale else return F64(level)
-    :number(value) = axis.settings[level] else panic("a numeric axis has numbers")
-    (value - center) / half_range
-  })
-
   var is_open = List.filled(axis.offered, true)
   for rule in rules {
     if rule is [:switch(own, marks)] and own == factor {
@@ -40,7 +34,7 @@ fn Ruler.new(axis: Axis, factor: Size, rules: [List<Threshold>]) -> Ruler {
 
   // If no level is open, the rules refuse every run before a Simplex sees it.
   Ruler {
-    places,
+    places: axis.places(),
     low: is_open.find(true) else 0,
     high: is_open.find_last_where(flag => flag) else 0,
   }
@@ -60,40 +54,26 @@ fn Ruler.level_at(self, place: F64) -> Level? {
   if (@places[level] - place).abs() <= simplex.tolerance { level } else { none }
 }
 
-// `rules` has the thresholds for each of `forbidden`.
-fn Limits.new(axes: [Axis], forbidden: [Rule], rules: [List<Threshold>]) -> Limits {
+fn Limits.new(axes: [Axis], rules: [List<Threshold>]) -> Limits {
   unmarked = List.filled(axes.size, false)
   var limits = Limits { is_summed: unmarked, is_gate: unmarked }
-  for at, rule in rules {
-    gates = rule.filter(threshold => threshold is :switch(_, _))
-    if gates.size != rule.size - 1 { continue }
-    for condition in forbidden[at] {
-      match condition {
-        :sum_above(terms, limit) => limits.add(axes, terms, limit, 1.0, gates)
-        :sum_below(terms, limit) => limits.add(axes, terms, limit, -1.0, gates)
-        else => {}
-      }
+  for rule in rules {
+    if rule.filter(threshold => threshold is :sum(_, _)) is [:sum(shares, limit)] {
+      limits.add(axes, shares, limit, gates: rule.filter(threshold => threshold is :switch(_, _)))
     }
   }
 
   limits
 }
 
-fn Limits.add(
-  edit self,
-  axes: [Axis],
-  terms: [(Text, F64)],
-  limit: F64,
-  sign: F64,
-  gates: [Threshold],
-) {
-  var weights = List.filled(axes.size, 0.0), most = Total { rounded: sign * limit }
-  for (name, weight) in terms {
-    factor = find_factor(axes, name)
-    :numeric(center, half_range) = axes[factor].scale else fail Refusal.not_numeric(name)
-    (middle, swing) = (sign * weight * center, sign * weight * half_range)
-    weights[factor] += swing
-    @is_summed[factor] = true
+// Restates the sum in terms of its factors' places.
+fn Limits.add(edit self, axes: [Axis], shares: [Share], limit: F64, gates: [Threshold]) {
+  var weights = List.filled(axes.size, 0.0), most = Total { rounded: limit }
+  for share in shares {
+    :numeric(center, half_range) = axes[share.factor].scale else panic("only numbers are summed")
+    (middle, swing) = (share.weight * center, share.weight * half_range)
+    weights[share.factor] += swing
+    @is_summed[share.factor] = true
     most = most.plus(limit_slack * (middle.abs() + swing.abs()) - middle)
   }
 

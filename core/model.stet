@@ -190,7 +190,7 @@ pub type Model {
 
 pub fn Model.new(axes: [Axis], terms: [Term]) -> Model {
   claim every factors: List<Factor> {
-    if succeeds and stand_for(axes, factors) {
+    if stand_for(axes, factors) {
       result.columns.size == terms.sum(term => width_of(factors, term))
     }
   }
@@ -238,7 +238,7 @@ pub fn Model.differences(
 
 fn columns_of(axes: [Axis], term: Term) -> List<Column> {
   claim every factors: List<Factor> {
-    if succeeds and stand_for(axes, factors) { result.size == width_of(factors, term) }
+    if stand_for(axes, factors) { result.size == width_of(factors, term) }
   }
 
   var columns: List<Column> = [Column { parts: [] }]
@@ -266,8 +266,8 @@ fn crossed(columns: [Column], parts: [Part]) -> List<Column> {
 // add up to zero.
 fn parts_of(axis: Axis, factor: Size, power: Int) -> List<Part> {
   match axis.scale {
-    :numeric(center, half_range) => {
-      values = axis.numbers().map(value => ((value - center) / half_range).powi(power))
+    :numeric(_, _) => {
+      values = axis.places().map(place => place.powi(power))
       [Part { factor, name: if power == 1 { axis.name } else { "{axis.name}^{power}" }, values }]
     }
     :categorical => {

@@ -27,9 +27,9 @@ pub type Rule = List<Condition>
 // are promised at most 1e-14 on paper, and rounding can add 6e-16 to it.
 const sum_slack = 9.3e-15
 
-// What one factor adds to a sum, at each level. One more value, the least that a new run can add,
-// stands for a factor that isn't set yet.
-data Share { factor: Size, values: List<F64> }
+// What one factor adds to a sum, at each level: its weight times its setting, less the slack. One
+// more value, the least that a new run can add, stands for a factor that isn't set yet.
+data Share { factor: Size, weight: F64, values: List<F64> }
 
 // Every condition is turned into one of these forms.
 type Threshold =
@@ -107,9 +107,9 @@ proof fn rule_ignores(rule: [Threshold], one: [Level], other: [Level], factor: I
   }
 }
 
-fn share_of(axes: [Axis], factor: Size, take values: List<F64>) -> Share {
+fn share_of(axes: [Axis], factor: Size, weight: F64, take values: List<F64>) -> Share {
   least = values[..axes[factor].offered].min_by(value => value) else panic("an axis has levels")
-  Share { factor, values: values + [least] }
+  Share { factor, weight, values: values + [least] }
 }
 
 fn threshold_of(axes: [Axis], condition: Condition) -> Threshold {
@@ -174,7 +174,8 @@ fn weighted_sum(axes: [Axis], weights: [(Text, F64)], limit: F64, sign: F64) -> 
     factor = find_factor(axes, name)
     terms = axes[factor].numbers().map(value => sign * weight * value)
     for term in terms { magnitude += term.abs() }
-    shares.push(share_of(axes, factor, terms.map(term => term - sum_slack * term.abs())))
+    values = terms.map(term => term - sum_slack * term.abs())
+    shares.push(share_of(axes, factor, sign * weight, values))
   }
 
   if not magnitude.is_finite() { fail Refusal.rule_not_finite }
@@ -247,7 +248,7 @@ pub fn Region.new(axes: [Axis], forbidden: [Rule], max_dead_ends: Size) -> Regio
   rules_using = List.filled_by(axes.size, factor => rules_mentioning(rules, factor))
   Region {
     ties: List.filled_by(axes.size, factor => ties_of(factor, rules, rules_using)),
-    limits: Limits.new(axes, forbidden, rules),
+    limits: Limits.new(axes, rules),
     rulers: List.filled_by(axes.size, factor => Ruler.new(axes[factor], factor, rules)),
     rules,
     rules_using,
