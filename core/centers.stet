@@ -26,7 +26,7 @@ pub type Sharing =
 
 // A block with a center run has its hard factors at their center throughout.
 fn do_centers_take_blocks(problem: Problem) -> Bool {
-  problem.missing_centers() > 0 and not problem.hard.is_empty()
+  problem.missing_centers > 0 and not problem.hard.is_empty()
 }
 
 // Taking a block costs precision. So then starts differ in how many they take, and the score
@@ -60,7 +60,7 @@ pub fn hold_for_start(problem: Problem, sharing: Sharing, edit rng: random.Rng) 
       and every block in problem.layout.blocks { has_room_for(problem, block, result.marks) }
   }
 
-  if problem.missing_centers() == 0 { return hold_completed(problem) }
+  if problem.missing_centers == 0 { return hold_completed(problem) }
   if not problem.region.allows(problem.center) { fail Refusal.center_forbidden }
 
   // There are runs enough, so only a started block can leave too few that could be center runs.
@@ -78,7 +78,7 @@ pub fn hold_for_sweep(problem: Problem, points: [Point], edit rng: random.Rng) -
   proved require is_valid_sheet(problem, points)
   claim are_enough(problem, result.marks) and has_centers_at(problem, points, result.marks)
 
-  if problem.missing_centers() == 0 { return hold_completed(problem) }
+  if problem.missing_centers == 0 { return hold_completed(problem) }
   is_eligible = points.map(point => point == problem.center)
   Deal { problem, is_eligible, favor: :roomy, sharing: usual_sharing(problem) }.held(edit rng)
 }
@@ -176,7 +176,7 @@ fn Deal.seated_blocks(self, edit rng: random.Rng) -> List<Block> {
 // The first few of the seated blocks that have room for a new center run. Between them, they have
 // enough.
 fn Deal.hosts_among(self, seated: [Block], edit rng: random.Rng) -> List<Block> {
-  missing = @problem.missing_centers()
+  missing = @problem.missing_centers
   var hosts = seated.filter(block => @new_room_in(block) > 0)
 
   // A started block has its hard factors set already, so it costs nothing to take.

@@ -54,7 +54,7 @@ pub fn choose(problem: Problem, options: Options) -> Choice {
 
   // The plain sheet can estimate the required effects, so this only fails if a column overflows.
   guard(problem, plain.points, options) catch Singular(e) {
-    fail Refusal.cannot_estimate(problem.suspects.model.columns[e.column].name())
+    fail Refusal.cannot_estimate(problem.suspects.whole_model.columns[e.column].name())
   }
 }
 

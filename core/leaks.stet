@@ -8,7 +8,7 @@ import ./study { Problem }
 // `information` is that of the points, for the required effects.
 pub fn report(problem: Problem, points: [Point], information: Information) -> List<Suspect> {
   if problem.suspects.is_empty() { return [] }
-  whole = problem.suspects.model
+  whole = problem.suspects.whole_model
   rows = problem.whitened(whole, points)
   names = problem.model.columns.map(column => column.name())
   required = rows.map(row => copy row[..names.size])

@@ -1,18 +1,16 @@
 // What a user asks for, and the checked form of it that the search works on.
 import math
+import ./budget { Budget }
 import ./factors { Axis, Factor, Point, Setting, axes_of, find_factor, has_settings, is_point_of }
 import ./information { Information }
 import ./layout { Blocks, Layout }
-import ./matrix { Cholesky, Matrix }
+import ./matrix { Matrix }
 import ./merit { Floor, Guard, Merit }
 import ./model { Effect, Model }
 import ./refusal { Refusal }
 import ./region { Region, Rule }
 import ./suspects { Suspects, Suspicion }
 import ./valid
-
-// A larger model with too few runs gets a rough count of them, since it might not fit in memory.
-const max_counted_columns = 2_000
 
 pub data Study {
   factors: List<Factor>,
@@ -72,6 +70,8 @@ pub type Problem {
   pub readonly completed: List<Point>,
   pub readonly center: Point,
   pub readonly center_runs: Size,
+  // How many of those the new runs have to supply.
+  pub readonly missing_centers: Size,
 }
   claim @region.is_over(@axes)
   claim layout.end_of(@layout.blocks) == @runs and @completed.size <= @runs
@@ -79,6 +79,7 @@ pub type Problem {
   claim every factor in @easy { factor < @axes.size and not @hard.has(factor) }
   claim every point in @completed { is_point_of(@axes, point) }
   claim @center == @axes.map(axis => axis.middle())
+  claim @missing_centers == max(@center_runs - @completed.count(point => point == @center), 0)
 
 // Whether the tables say just what the study does.
 pub spec fn Problem.stands_for(self, study: Study) -> Bool {
@@ -107,6 +108,8 @@ spec fn Problem.has_sound_blocks(self, study: Study) -> Bool {
   }
 }
 
+// A study with several mistakes is refused for the first that's found, so users see the order of
+// these steps.
 pub fn Problem.new(study: Study, options: Options) -> Problem {
   claim if succeeds {
     max(result.model.columns.size, study.completed.size) <= study.runs
@@ -121,41 +124,27 @@ pub fn Problem.new(study: Study, options: Options) -> Problem {
   terms = model.terms_of(axes, study.effects)
   sizes = suspects.sizes_of(axes, terms, study.suspected)
   if not (0.0 <= study.least_efficiency <= 1.0) { fail Refusal.bad_least_efficiency }
-  var completed = List<Point>()
-  for at, settings in study.completed {
-    invariant factors.stand_for(axes, study.factors) and completed.size == at
-    invariant every run, point in completed { has_settings(axes, point, study.completed[run]) }
-
-    completed.push(admit_run(edit axes, settings) else fail Refusal.bad_completed_run(run: at + 1))
-  }
-
-  for name in study.hard_to_change { _ = find_factor(axes, name) }
-  all = List.filled_by(axes.size, factor => Size(factor))
-  hard = all.filter(factor => study.hard_to_change.has(axes[factor].name))
-  easy = all.filter(factor => not hard.has(factor))
-
-  columns = model.column_count(axes, terms)
+  completed = admit_completed(edit axes, study)
+  (hard, easy) = hard_and_easy(axes, study.hard_to_change)
   center = axes.map(axis => axis.middle())
-  missing = centers_missing(completed, center, study.center_runs)
-  if columns > max_counted_columns and study.runs < max(columns, completed.size) {
-    repeats = max(study.center_runs - 1, 0)
-    fail Refusal.too_few_runs(
-      needed: max(columns.saturating_add(repeats), completed.size + missing)
-    )
-  }
 
+  budget = Budget { runs: study.runs, completed, center, center_runs: study.center_runs }
+  budget.check_roughly(model.column_count(axes, terms))
   (required, suspected) = (Model.new(axes, terms), Suspects.new(axes, terms, sizes))
-  check_completed(suspected.model, completed)
-  needed = runs_needed(required, completed, center, missing)
-  if study.runs < needed { fail Refusal.too_few_runs(needed: needed) }
-  suspected.model.check_names()
+  check_no_overflow(suspected.whole_model, completed)
+  budget.check_exactly(required)
+  suspected.whole_model.check_names()
 
+  // "Too few runs" comes before any fault in the rules or blocks, so those are only read from here.
+  region = Region.new(axes, study.forbidden, options.max_dead_ends)
+  layout = Layout.new(study.blocks, study.runs, study.block_variance)
   problem = Problem {
     model: required,
     suspects: Frozen.of(suspected),
     least_efficiency: study.least_efficiency,
-    region: Region.new(axes, study.forbidden, options.max_dead_ends),
-    layout: Layout.new(study.blocks, study.runs, study.block_variance),
+    region,
+    layout,
+    missing_centers: budget.missing_centers(),
     hard,
     easy,
     axes,
@@ -176,7 +165,9 @@ pub fn Problem.with_block_variance(self, variance: F64) -> Problem {
   Problem { ..self, layout: @layout.with_variance(variance) }
 }
 
-pub fn Problem.without_center_runs(self) -> Problem { Problem { ..self, center_runs: 0 } }
+pub fn Problem.without_center_runs(self) -> Problem {
+  Problem { ..self, center_runs: 0, missing_centers: 0 }
+}
 
 // The same sheets are valid here too, but they're scored with the suspected effects counted.
 pub fn Problem.guarded(self, plain: [Point]) -> Problem {
@@ -208,14 +199,27 @@ pub fn Problem.with_price(self, price: F64) -> Problem {
 
 // The columns that the search scores.
 pub inline fn Problem.scored(self) -> read Model {
-  if @floor is none { @model } else { @suspects.model }
+  if @floor is none { @model } else { @suspects.whole_model }
 }
 
-// How many center runs the new runs have to supply.
-pub fn Problem.missing_centers(self) -> Size { centers_missing(@completed, @center, @center_runs) }
+// Gives the axes any settings that only completed runs have, and returns those runs as points.
+fn admit_completed(edit axes: [Axis], study: Study) -> List<Point> {
+  proved require factors.stand_for(axes, study.factors)
+  claim if succeeds {
+    factors.stand_for(axes, study.factors)
+      and result.size == study.completed.size
+      and every run, point in result { has_settings(axes, point, study.completed[run]) }
+  }
 
-fn centers_missing(completed: [Point], center: Point, asked: Size) -> Size {
-  max(asked - completed.count(point => point == center), 0)
+  var completed = List<Point>()
+  for at, settings in study.completed {
+    invariant factors.stand_for(axes, study.factors) and completed.size == at
+    invariant every run, point in completed { has_settings(axes, point, study.completed[run]) }
+
+    completed.push(admit_run(edit axes, settings) else fail Refusal.bad_completed_run(run: at + 1))
+  }
+
+  completed
 }
 
 fn admit_run(edit axes: [Axis], settings: [Setting]) -> Point? {
@@ -227,6 +231,15 @@ fn admit_run(edit axes: [Axis], settings: [Setting]) -> Point? {
   for factor, setting in settings { point.push(try axes[factor].admit(setting)) }
 
   point
+}
+
+// Returns the factors that are hard to change, and then the rest.
+fn hard_and_easy(axes: [Axis], hard_to_change: [Text]) -> (List<Size>, List<Size>) {
+  for name in hard_to_change { _ = find_factor(axes, name) }
+  all = List.filled_by(axes.size, factor => Size(factor))
+  hard = all.filter(factor => hard_to_change.has(axes[factor].name))
+  easy = all.filter(factor => not hard.has(factor))
+  (hard, easy)
 }
 
 // A column that's constant within each block can only be estimated by comparing blocks.
@@ -251,20 +264,12 @@ fn Problem.check_blocks(self, study: Study) {
   }
 }
 
-fn check_completed(whole: Model, completed: [Point]) {
+// Refuses a completed run that's so far out of range that its row overflows.
+fn check_no_overflow(whole: Model, completed: [Point]) {
   for at, point in completed {
     row = whole.row_at(point)
     if not math.dot(row, row).is_finite() { fail Refusal.bad_completed_run(run: at + 1) }
   }
-}
-
-// Counts the completed runs, the missing center runs, and one more for each column that those leave
-// open. It isn't told how many runs were asked for, so asking again can't change its answer.
-fn runs_needed(required: Model, completed: [Point], center: Point, missing: Size) -> Int {
-  var rows = required.rows_at(completed)
-  if missing > 0 { rows.push(required.row_at(center)) }
-  open = Cholesky.new(matrix.cross_products(rows, required.columns.size)).dependent.size
-  max(required.columns.size, completed.size + missing + open)
 }
 
 // Works out a sheet's information for the required effects afresh.
@@ -274,7 +279,7 @@ pub fn Problem.information(self, points: [Point], ridge: F64 = 0.0) -> Informati
 
 // The same, for the required and suspected effects together.
 pub fn Problem.whole_information(self, points: [Point], ridge: F64 = 0.0) -> Information {
-  Information.with_prior(@suspects.prior, @whitened(@suspects.model, points), ridge)
+  Information.with_prior(@suspects.prior, @whitened(@suspects.whole_model, points), ridge)
 }
 
 // Works out afresh what the search makes of a sheet.

@@ -12,7 +12,7 @@ const max_columns = 2_000
 
 pub type Suspects {
   // The required columns, and then the suspected ones.
-  pub readonly model: Model,
+  pub readonly whole_model: Model,
   // The columns of each suspected term.
   pub readonly terms: List<List<Size>>,
   // What the sizes tell before any run is made, as rows that could have come from runs.
@@ -48,7 +48,7 @@ pub fn Suspects.new(axes: [Axis], required: [Term], sizes: Map<Term, F64>) -> Su
     from += rows.size
   }
 
-  Suspects { model: whole, terms, prior }
+  Suspects { whole_model: whole, terms, prior }
 }
 
 pub fn Suspects.is_empty(self) -> Bool { @terms.is_empty() }
