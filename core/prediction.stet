@@ -43,45 +43,52 @@ pub fn find_peaks(problem: Problem, information: Information, options: Options) 
 
   is_first_exact = can_scan(problem, options.max_scan)
   if options.weak_spots == 0 { return no_peaks(is_first_exact) }
-
-  var rng = chance.stream(options.seed, :weak_spots)
-  var origins = List<Point>()
+  var scanned = List<Point>()
   if is_first_exact {
-    origins.push(scan(problem, information) else return no_peaks(true))
+    scanned.push(scan(problem, information) else return no_peaks(true))
   }
 
-  spec scanned = origins
+  // If no run is allowed, there was no scan, or it would have said so.
+  origins = with_drawn_origins(problem, information, options, scanned) else return no_peaks(false)
+  if origins.is_empty() { fail Refusal.too_many_dead_ends }
+  highest_first = highest_peaks(problem, information, origins, options.weak_spots)
+  Peaks { highest_first, is_first_exact }
+}
+
+// Adds random allowed points to climb from, or returns none if no run is allowed.
+fn with_drawn_origins(
+  problem: Problem,
+  information: Information,
+  options: Options,
+  scanned: [Point],
+) -> List<Point>? {
+  proved require scanned.size <= 1 and every origin in scanned { is_allowed(problem, origin) }
+  claim if succeeds and result is some(origins) {
+    scanned.is_prefix_of(origins) and every origin in origins { is_allowed(problem, origin) }
+  }
+
+  var origins = copy scanned, rng = chance.stream(options.seed, :weak_spots)
   for _ in 0..climbs_per_start * options.starts {
     invariant scanned.is_prefix_of(origins)
     invariant every origin in origins { is_allowed(problem, origin) }
 
-    // If no run is allowed, there was no scan, or it would have said so.
     drawn = problem.region.draw(problem.region.blank, edit rng) catch :too_many_dead_ends {
       continue
     }
 
-    origins.push(drawn else return no_peaks(false))
+    origins.push(try drawn)
     if origins.size > batch_size + options.weak_spots {
       origins = winnowed(problem, information, origins, options.weak_spots)
     }
   }
 
-  if origins.is_empty() { fail Refusal.too_many_dead_ends }
-  tops = parallel.map(origins, origin => climb(problem, information, origin))
-  sorted = ranked(problem, information, tops)
-  prove if scanned.size > 0 {
-    scanned[0] == origins[0]
-      and sorted.size > 0
-      and exceeds(problem, information, tops[0], sorted[0].variance) == false
-      and variance_at(problem, information, tops[0])
-        >= variance_at(problem, information, scanned[0])
-  }
-
-  Peaks { highest_first: sorted.first_items(options.weak_spots), is_first_exact }
+  origins
 }
 
 // Returns the first origin, and the highest peaks that any lead to. A climb from a peak stays
-// there, so these lead to the same highest peaks as all the origins do.
+// there, so these lead to the same highest peaks as all the origins do. The first is kept because
+// it's the scan's point if there was a scan, and the proof that no point beats the first weak spot
+// rests on the last round of climbs starting from it.
 fn winnowed(
   problem: Problem,
   information: Information,
@@ -91,8 +98,36 @@ fn winnowed(
   proved require origins.size > 0 and every origin in origins { is_allowed(problem, origin) }
   claim result.first() == origins[0] and every point in result { is_allowed(problem, point) }
 
+  origins[..1] + highest_peaks(problem, information, origins, count).map(peak => peak.point)
+}
+
+// Climbs from each origin, and returns at most `count` of the peaks, with the highest first.
+fn highest_peaks(
+  problem: Problem,
+  information: Information,
+  origins: [Point],
+  count: Size,
+) -> List<Peak> {
+  proved require every origin in origins { is_allowed(problem, origin) }
+  claim result.size <= count and every peak in result {
+    is_allowed(problem, peak.point)
+      and is_peak(problem, information, peak.point)
+      and identical(peak.variance, variance_at(problem, information, peak.point))
+  }
+
+  // The highest is at least as high as the first origin.
+  claim if count > 0 and origins.size > 0 {
+    result.first() is some(first)
+      and not (variance_at(problem, information, origins[0]) > first.variance)
+  }
+
   tops = parallel.map(origins, origin => climb(problem, information, origin))
-  origins[..1] + ranked(problem, information, tops).first_items(count).map(peak => peak.point)
+  sorted = ranked(problem, information, tops)
+  prove if origins.size > 0 {
+    sorted.size > 0 and exceeds(problem, information, tops[0], sorted[0].variance) == false
+  }
+
+  sorted.first_items(count)
 }
 
 fn no_peaks(is_first_exact: Bool) -> Peaks { Peaks { highest_first: [], is_first_exact } }
