@@ -8,6 +8,7 @@ import ./layout { Block }
 import ./study { Problem }
 import ./valid { is_new_block, is_new_run, is_valid_sheet }
 
+// Returns the sheet in a random order, with its merit worked out afresh.
 pub fn reordered(problem: Problem, take best: Sheet, seed: Int) -> Sheet {
   proved require is_valid_sheet(problem, best.points) and best.is_fresh(problem, 0.0)
   claim is_valid_sheet(problem, result.points) and result.is_fresh(problem, 0.0)

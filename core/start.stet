@@ -147,6 +147,7 @@ fn repair_singular(problem: Problem, take points: List<Point>, edit rng: random.
   Sheet.new(problem, current)
 }
 
+// The completed runs, and then allowed ones at random, with the center runs among them.
 pub fn random_sheet(problem: Problem, sharing: Sharing, edit rng: random.Rng) -> List<Point> {
   claim if succeeds { is_valid_sheet(problem, result) }
 

@@ -1,6 +1,6 @@
-// Finds an allowed run near one that isn't. A Simplex, the guide, moves as few settings as it can
-// to keep the limits on sums, and then those are rounded to levels, one at a time. The guide only
-// proposes and prunes. What's allowed is up to the rules themselves.
+// The steered search, which finds an allowed run near one that isn't. A Simplex, the guide, moves
+// as few settings as it can to keep the limits on sums, and then those are rounded to levels, one
+// at a time. The guide only proposes and prunes. What's allowed is up to the rules themselves.
 part of region
 
 // How many dead ends a move puts up with. Trying more moves pays better than trying one for longer.
