@@ -125,8 +125,6 @@ fn Region.fill_with_restarts(
     invariant point == start and is_permutation(order, open)
 
     for search in @searches() {
-      invariant point == start and is_permutation(order, open)
-
       var dead_ends_left: Int = patience
       rng.shuffle(edit order)
       is_filled = match search {

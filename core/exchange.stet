@@ -62,10 +62,12 @@ inline fn Focus.ratio_for(
   self,
   problem: Problem,
   merit: Merit,
-  point: [Level],
+  point: Point,
   columns: [Size],
   edit amounts: List<F64>,
 ) -> F64 {
+  claim identical(run_ratio(problem, merit, self, columns, point), some(result))
+
   problem.scored().differences(point, @row, columns, edit amounts)
   merit.ratio_for_shift(@leverage, @weight, Shift { columns, amounts })
 }
@@ -75,7 +77,7 @@ inline fn Focus.move_to(
   edit self,
   problem: Problem,
   edit merit: Merit,
-  point: [Level],
+  point: Point,
   columns: [Size],
   edit amounts: List<F64>,
   edit total: [F64],

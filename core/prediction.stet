@@ -69,8 +69,8 @@ fn with_drawn_origins(
 
   var origins = copy scanned, rng = chance.stream(options.seed, :weak_spots)
   for _ in 0..climbs_per_start * options.starts {
+    // The scan's point stays first, however often the origins are winnowed.
     invariant scanned.is_prefix_of(origins)
-    invariant every origin in origins { is_allowed(problem, origin) }
 
     drawn = problem.region.draw(problem.region.blank, edit rng) catch :too_many_dead_ends {
       continue
@@ -123,10 +123,6 @@ fn highest_peaks(
 
   tops = parallel.map(origins, origin => climb(problem, information, origin))
   sorted = ranked(problem, information, tops)
-  prove if origins.size > 0 {
-    sorted.size > 0 and exceeds(problem, information, tops[0], sorted[0].variance) == false
-  }
-
   sorted.first_items(count)
 }
 

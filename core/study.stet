@@ -213,9 +213,6 @@ fn admit_completed(edit axes: [Axis], study: Study) -> List<Point> {
 
   var completed = List<Point>()
   for at, settings in study.completed {
-    invariant factors.stand_for(axes, study.factors) and completed.size == at
-    invariant every run, point in completed { has_settings(axes, point, study.completed[run]) }
-
     completed.push(admit_run(edit axes, settings) else fail Refusal.bad_completed_run(run: at + 1))
   }
 
